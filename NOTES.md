@@ -1,0 +1,19 @@
+# Notes
+
+## Open questions about the spec
+SPEC.md is a brief, so these are decided here, and the owner may want them otherwise.
+- **Does the new patch count?** Yes. If it has only one way to lie, it's sewn and won like any other.
+- **Must a patch touch the quilt?** No, any empty spot will do. When it had to touch, trial games were mostly one patch sewn a move, and favored one seat.
+- **Where do patches come from?** From a tray of three that everyone shares, refilled at random.
+- **Does a refusal cost the turn?** No. The player is told why, and tries again.
+- **When does a game end?** When no patch in the tray fits any empty spot. Most patches sewn wins, and loose ones count for nobody.
+- **Do games outlast a connection or the server?** No. There are no accounts, and nothing is saved.
+
+## Rules that must always hold
+1. No two touching edges match.
+2. My patch is refused exactly when no way of turning the loose patches would avoid every match.
+3. My move wins me exactly the loose patches that all valid arrangements now agree on.
+4. A sewn patch never turns or changes owner.
+5. Every patch that's sewn or refused comes with reasons, and they're true.
+6. Nobody moves out of turn, and a move that's rejected changes nothing.
+7. When it's my turn there's a move that I can make, and at the end whoever sewed the most wins.
