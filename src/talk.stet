@@ -1,0 +1,75 @@
+// Handles one connection. Only this task writes to its socket, and everything for a player goes
+// through their outbox, so replies and news stay in order and a slow reader delays nobody else.
+import net
+import shared_state
+import server/listener
+import ./command { Name }
+import ./hall { Shared }
+
+const max_line_size = 256
+const idle_timeout_with_name = 1h
+
+pub const options: listener.Options = listener.Options {
+  idle_timeout: 5m,
+  shutdown_timeout: 4s,
+  files_per_connection: 0,
+  memory_per_connection: 2 * hall.max_outbox_size,
+}
+
+// However the connection ends, even in a panic, its Guest is dropped, and that runs the cleanup.
+unique type Guest { name: Name } cleanup exit(name)
+
+fn exit(name: Name) { shared_state.change(Shared, (state, _) => state.exit(name)) }
+
+pub fn handle_connection(edit connection: listener.Connection) {
+  guest = greet(edit connection) else return
+  connection.idle_timeout = idle_timeout_with_name
+  loop {
+    outbox = shared_state.change(Shared, (state, _) => state.take_outbox(guest.name))
+    connection.send(outbox.text)
+    if outbox.is_last { return }
+
+    connection.mark_idle()  // A shutdown doesn't wait for a connection that is between commands.
+    line = connection.read_line_or(
+      max_line_size,
+      hall.output_signal(guest.name),
+      () => shared_state.read(Shared, state => state.has_output(guest.name)),
+    ) else continue
+    shared_state.change(
+      Shared,
+      (state, tx) => state.run_line(edit tx, guest.name, line.utf8_lossy()),
+    )
+  }
+}
+
+// Asks for a name until it gets a free one. A line that isn't a name ends the connection, since the
+// client may be speaking some other protocol. After this, a typing slip is forgiven.
+fn greet(edit connection: listener.Connection) -> Guest? {
+  connection.send("Welcome to No Two Edges Alike. What's your name?\n")
+  loop {
+    connection.mark_idle()
+    name = command.parse_name(connection.read_line(max_line_size).utf8_lossy()) else {
+      connection.send("A name is 1 to {command.max_name_size} letters or digits. Goodbye.\n")
+      return none
+    }
+
+    if shared_state.change(Shared, (state, tx) => state.enter(edit tx, name)) {
+      return Guest { name }
+    }
+
+    connection.send("Someone here has that name. What else can I call you?\n")
+  }
+}
+
+// The listener calls this whenever a connection ends, unless handle_connection returned normally.
+pub fn send_goodbye(socket: net.Conn, reason: listener.EndReason) {
+  message = match reason {
+    :full => "The server is full. Try again later.\n"
+    :draining => "The server is shutting down. Goodbye.\n"
+    :idle => "You've been silent for too long. Goodbye.\n"
+    :too_long => "That line is too long. Goodbye.\n"
+    :stopped(_) | :closed | :aborted => return
+  }
+
+  _ = Net.write(socket, message)
+}
