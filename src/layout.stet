@@ -1,7 +1,12 @@
 // Patches as they lie on the quilt, and the search for what follows from one of them lying a
 // certain way. Each pair of touching edges rules out some pairs of poses, so this is 2-SAT, and
 // following implications settles it without any backtracking.
+part proofs/layout
+
 import ./patch { Lie, Patch, Pose, Side, Spot }
+import ./rules {
+  clash, has_no_match, has_no_match_away_from, has_pose, is_chain, is_true_of, is_valid, opposite,
+}
 
 // A player's thread, numbered by their seat.
 pub type Thread = Size
@@ -32,15 +37,37 @@ pub fn Layout.pose_at(self, spot: Spot) -> Pose {
 // Returns a valid arrangement with a loose patch in the pose `start`, or the shortest reason why
 // there's none. Only that patch's edges may match as the layout lies now.
 pub fn Layout.suppose(self, start: Pose) -> Verdict {
+  proved require not @sewn.has(start.spot), has_no_match_away_from(self, start.spot)
+  claim if result is :possible(way) { is_valid(self, way) and has_pose(way, start) }
+  claim if result is :impossible(reason) { reason.chain[0] == start and is_true_of(self, reason) }
+  claim if result is :impossible(_) {
+    every way: Arrangement { not (is_valid(self, way) and has_pose(way, start)) }
+  }
+
   // Each pose that `start` forces, with the chain that leads to it.
   var forced = Map<Pose, List<Pose>>(), queue: List<Pose> = [start], done = 0
   forced[start] = [start]
   while done < queue.size {
+    invariant 0 <= done <= queue.size and forced.has(start) and not forced.has(opposite(start))
+    invariant every each: Pose { forced.has(each) == queue.has(each) }
+    invariant every each, path in forced { leads_to(self, path, start, each) }
+    invariant every i in 0..done { is_settled(self, forced, queue[i]) }
+
     pose = queue[done]
     chain = forced.get(pose) else panic("a queued pose has a chain")
-    for rival in @rivals_of(pose) {
+    rivals = @rivals_of(pose)
+    for at, rival in rivals {
+      invariant done < queue.size and queue[done] == pose
+      invariant forced.has(start) and not forced.has(opposite(start))
+      invariant every each: Pose { forced.has(each) == queue.has(each) }
+      invariant every each, path in forced { leads_to(self, path, start, each) }
+      invariant every i in 0..done { is_settled(self, forced, queue[i]) }
+      invariant every i in 0..at { is_avoided(self, forced, rivals[i]) }
+
       if rival == start or (@sewn.has(rival.spot) and rival == @pose_at(rival.spot)) {
-        return :impossible(Reason { chain, obstacle: rival })
+        reason = Reason { chain, obstacle: rival }
+        proof reason_rules_out(self, reason)
+        return :impossible(reason)
       }
 
       next = rival.flipped()
@@ -54,11 +81,16 @@ pub fn Layout.suppose(self, start: Pose) -> Verdict {
   }
 
   // No other patch can match one of these, or it would have been forced too. So the others stay.
-  :possible(rearranged(@turned, queue))
+  proof forced_poses_agree(self, forced, start)
+  way = rearranged(@turned, queue)
+  proof forced_poses_fit(self, forced, start, way)
+  :possible(way)
 }
 
 // Returns the poses of neighbors that would put the same color against one of this pose's edges.
 fn Layout.rivals_of(self, pose: Pose) -> List<Pose> {
+  claim every other: Pose { result.has(other) == clash(@patches, pose, other) }
+
   var rivals = List<Pose>()
   own = @patches.get(pose.spot) else return rivals
   for side in Side.all {
@@ -75,7 +107,18 @@ fn Layout.rivals_of(self, pose: Pose) -> List<Pose> {
 }
 
 fn rearranged(take turned: Arrangement, poses: [Pose]) -> Arrangement {
-  for pose in poses {
+  proved require every pose in poses { not poses.has(opposite(pose)) }
+  claim every pose in poses { has_pose(result, pose) }
+  claim every pose: Pose {
+    if has_pose(result, pose) { poses.has(pose) or has_pose(old turned, pose) }
+  }
+
+  for at, pose in poses {
+    invariant every i in 0..at { has_pose(turned, poses[i]) }
+    invariant every each: Pose {
+      if has_pose(turned, each) { poses.has(each) or has_pose(old turned, each) }
+    }
+
     if pose.lie is :turned { turned.add(pose.spot) } else { turned.swap_remove(pose.spot) }
   }
 
