@@ -1,0 +1,127 @@
+// One game: whose turn it is, the tray that everyone picks from, and who wins.
+import random
+import ./layout { Reason, Thread }
+import ./patch { Color, Patch, Spot }
+import ./quilt { Quilt, Refusal }
+
+pub const min_quilt_size = 4
+pub const max_seats = 4
+pub const tray_size = 3
+
+pub type QuiltSize = Int where min_quilt_size <= it <= patch.max_quilt_size
+pub type SeatCount = Int where 2 <= it <= max_seats
+pub type Slot = Int where 0 <= it < tray_size
+pub type Tray = [Patch; tray_size]
+
+// Takes the patch in a slot of the tray, and puts it on a spot.
+pub data Move { slot: Slot, spot: Spot }
+
+pub type IllegalMove = out_of_turn | off_quilt | spot_taken | refused(Refusal)
+
+pub type Game {
+  pub readonly size: QuiltSize,
+  pub readonly seats: SeatCount,
+  pub readonly quilt: Quilt,
+  pub readonly tray: Tray,
+  pub readonly turn: Thread?,  // This is none once the game is over.
+  dealer: random.Rng,
+}
+  claim if @turn is some(thread) { thread < @seats }
+
+  // The game goes on for exactly as long as there's a move to make.
+  claim (@turn is not none) == any move: Move { is_legal(@size, @quilt, @tray, move) }
+
+spec fn is_legal(size: QuiltSize, quilt: Quilt, tray: Tray, move: Move) -> Bool {
+  move.spot.column < size and move.spot.row < size and quilt.accepts(move.spot, tray[move.slot])
+}
+
+pub fn Game.new(size: QuiltSize, seats: SeatCount, seed: u64) -> Game {
+  var dealer = random.new(seed)
+  tray = [deal(edit dealer), deal(edit dealer), deal(edit dealer)]
+  quilt = Quilt()
+  Game {
+    size,
+    seats,
+    quilt,
+    tray,
+    turn: if has_move(size, quilt, tray) { 0 } else { none },
+    dealer,
+  }
+}
+
+// Opposite edges always differ, so a patch is never stuck with one color toward a neighbor. The
+// first stitches have to come from a closed loop, which gives loose strings time to grow.
+fn deal(edit dealer: random.Rng) -> Patch {
+  (top, bottom) = two_colors(edit dealer)
+  (left, right) = two_colors(edit dealer)
+  Patch { top, right, bottom, left }
+}
+
+fn two_colors(edit dealer: random.Rng) -> (Color, Color) {
+  colors = dealer.sample(Color.all, 2)
+  (colors[0], colors[1])
+}
+
+// Makes a move, and returns the reasons for the patches that it sewed.
+pub fn Game.play(edit self, thread: Thread, move: Move) -> List<Reason> fails IllegalMove {
+  spec sewn_before = old @quilt.layout.sewn
+
+  // Only the player whose turn it is can move, and they can make any legal move.
+  claim succeeds == (old @turn == thread and is_legal(old @size, old @quilt, old @tray, move))
+  claim if fails { identical(self, old self) }
+  claim if succeeds {
+    @quilt.layout.patches.get(move.spot) == (old @tray)[move.slot]
+      and (@turn is none or @turn == (thread + 1) % @seats)
+  }
+
+  // Nobody loses a patch, and only the mover gains any.
+  claim every spot, owner in sewn_before { @quilt.layout.sewn.get(spot) == owner }
+  claim every spot, owner in @quilt.layout.sewn { sewn_before.has(spot) or owner == thread }
+
+  if @turn != thread { fail :out_of_turn }
+  if move.spot.column >= @size or move.spot.row >= @size { fail :off_quilt }
+  if @quilt.layout.patches.has(move.spot) { fail :spot_taken }
+  reasons = @quilt.place(move.spot, @tray[move.slot], thread) catch refusal {
+    fail :refused(refusal)
+  }
+
+  @tray[move.slot] = deal(edit @dealer)
+  @turn = if has_move(@size, @quilt, @tray) { (thread + 1) % @seats } else { none }
+  reasons
+}
+
+fn has_move(size: QuiltSize, quilt: Quilt, tray: Tray) -> Bool {
+  claim result == any move: Move { is_legal(size, quilt, tray, move) }
+
+  moves_on(size).any(move => quilt.accepts(move.spot, tray[move.slot]))
+}
+
+// Every move on a quilt of this size, whether or not its patch would fit.
+pub fn moves_on(size: QuiltSize) -> List<Move> {
+  claim every move: Move {
+    result.has(move) == (move.spot.column < size and move.spot.row < size)
+  }
+
+  var moves = List<Move>()
+  for row in 0..size {
+    for column in 0..size {
+      for slot in 0..tray_size { moves.push(Move { slot, spot: Spot { column, row } }) }
+    }
+  }
+
+  moves
+}
+
+pub fn Game.score(self, thread: Thread) -> Int {
+  @quilt.layout.sewn.values().count(owner => owner == thread)
+}
+
+// The threads that have sewn the most patches.
+pub fn Game.leaders(self) -> List<Thread> {
+  claim every thread in 0..@seats {
+    result.has(thread) == every other in 0..@seats { @score(other) <= @score(thread) }
+  }
+
+  threads: List<Thread> = List.filled_by(@seats, thread => thread)
+  threads.filter(thread => threads.all(other => @score(other) <= @score(thread)))
+}
