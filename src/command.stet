@@ -1,5 +1,7 @@
 // Parses the lines that players type. Case and extra spaces don't matter.
+import ./game { QuiltSize }
 
+const default_quilt_size = 6
 pub const max_name_size = 12
 
 // Others see a name, so it can't hold anything that would pass for the server's own words.
@@ -11,19 +13,32 @@ fn is_name(text: Str) -> Bool {
 
 pub fn parse_name(line: Str) -> Name? { Name.of(line.trim().lower_ascii()) }
 
-pub type Command = help | quit
+pub type RoomId = Int
+
+pub type Command = help | quit | rooms | new(QuiltSize) | join(RoomId) | robot | leave
 
 pub fn parse(line: Str) -> Command? {
   lowered = line.lower_ascii()
   match lowered.words().list() {
     ["help"] => :help
     ["quit"] => :quit
+    ["rooms"] => :rooms
+    ["new"] => :new(default_quilt_size)
+    ["new", size] => :new(try QuiltSize.of(try size.parse_digits(10)))
+    ["join", id] => :join(try id.parse_digits(10))
+    ["robot"] => :robot
+    ["leave"] => :leave
     else => none
   }
 }
 
 pub const help = """
   Commands:
+    new [SIZE]   open a room, for a quilt 4 to 8 patches wide (6 if you don't say)
+    rooms        list the rooms that you can join
+    join ROOM    sit down in one of them
+    robot        seat a computer player in your room
+    leave        leave your room
     help         show this list
     quit         disconnect
   """
@@ -31,4 +46,6 @@ pub const help = """
 expect parse_name(" Ann2 ") == "ann2"
 expect parse_name(each("", "ann lee", "änn", "a\rb", "thirteenchars")) is none
 expect parse("  QUIT ") == :quit
-expect parse(each("", "quit now", "sew")) is none
+expect parse("new") == :new(6) and parse("new 4") == :new(4) and parse("new  8") == :new(8)
+expect parse(each("", "quit now", "sew", "new 3", "new 9", "join", "join -1")) is none
+expect parse("join 99999999999999999999") is none

@@ -2,23 +2,34 @@
 // so if it fails or panics, the state stays as it was and the other connections carry on.
 import shared_state { SharedState, Table, Tx, Visitor }
 import tasks
-import ./command { Command, Name }
+import ./command { Name, RoomId }
+import ./game { QuiltSize }
+import ./room { Complaint, Room }
 
 // A player who falls further behind than this is disconnected.
 pub const max_outbox_size = 256 << 10
+const max_rooms_listed = 50
 
 const output_added = tasks.Notify.new()
 
 // What a player has yet to be sent. If `is_last` is set, their connection ends after that.
 pub data Outbox { text: Text = "", is_last: Bool = false }
 
-data Player { outbox: Outbox = Outbox {} }
+data Player { outbox: Outbox = Outbox {}, room: RoomId? = none }
 
 pub shared port Shared = SharedState<Hall>
 
-pub type Hall { players: Table<Name, Player> = Table() }
+// A room lasts only while a person is in it, so the limit on connections also limits the rooms.
+pub type Hall {
+  players: Table<Name, Player> = Table(),
+  rooms: Table<RoomId, Room> = Table(),
+  last_room_id: RoomId = 0,
+}
 
-fn Hall.visit_tables(edit self, edit visitor: Visitor) { @players.visit(edit visitor) }
+fn Hall.visit_tables(edit self, edit visitor: Visitor) {
+  @players.visit(edit visitor)
+  @rooms.visit(edit visitor)
+}
 
 pub fn new() -> SharedState<Hall> { shared_state.new(Hall {}, Hall.visit_tables) }
 
@@ -32,25 +43,85 @@ pub fn Hall.enter(edit self, edit tx: Tx, name: Name) -> Bool {
   true
 }
 
-pub fn Hall.exit(edit self, name: Name) { @players.remove(name) }
+pub fn Hall.exit(edit self, edit tx: Tx, name: Name) {
+  if @players.at(name).room is some(id) { @leave_room(edit tx, name, id) }
+  @players.remove(name)
+}
 
 // ## Commands
 
-pub fn Hall.run_line(edit self, edit tx: Tx, name: Name, line: Str) {
+pub fn Hall.run_line(edit self, edit tx: Tx, name: Name, line: Str) fails Complaint {
   if line.is_blank() { return }
   parsed = command.parse(line)
-    else return @tell(edit tx, name, "I don't understand that. Type help for the commands.")
-  @run(edit tx, name, parsed)
-}
-
-fn Hall.run(edit self, edit tx: Tx, name: Name, parsed: Command) {
+    else fail Complaint { text: "I don't understand that. Type help for the commands." }
   match parsed {
     :help => @tell(edit tx, name, command.help)
     :quit => {
       @tell(edit tx, name, "Goodbye.")
       @players.at_to_edit(name).outbox.is_last = true
     }
+    :rooms => @tell(edit tx, name, @list_rooms())
+    :new(size) => @open_room(edit tx, name, size)
+    :join(id) => @join_room(edit tx, name, id)
+    :robot => {
+      id = @room_of(name)
+      @tell_room(edit tx, id, @rooms.at_to_edit(id).add_robot())
+    }
+    :leave => {
+      @leave_room(edit tx, name, @room_of(name))
+      @tell(edit tx, name, "You've left the room.")
+    }
   }
+}
+
+// ## Rooms
+
+fn Hall.room_of(self, name: Name) -> RoomId {
+  @players.at(name).room else fail Complaint { text: "You aren't in a room. Type new, or rooms." }
+}
+
+fn Hall.check_has_no_room(self, name: Name) {
+  if @players.at(name).room is some(id) {
+    fail Complaint { text: "You're already in room {id}. Type leave first." }
+  }
+}
+
+fn Hall.list_rooms(self) -> Text {
+  ids = @rooms.keys_where((_, each) => each.is_open()).sorted()
+  if ids.is_empty() {
+    return "No room is waiting for players. Type new to open one."
+  }
+
+  var lines = ids.last_items(max_rooms_listed).map(id => "Room {id} is {@rooms.at(id).summary()}.")
+  if ids.size > lines.size {
+    lines.push("Older rooms not shown: {ids.size - lines.size}.")
+  }
+
+  lines.join("\n")
+}
+
+fn Hall.open_room(edit self, edit tx: Tx, name: Name, size: QuiltSize) {
+  @check_has_no_room(name)
+  @last_room_id += 1
+  id = @last_room_id
+  @rooms.put(id, Room(size, name))
+  @players.at_to_edit(name).room = id
+  @tell(edit tx, name, "You've opened room {id}. Others can type join {id}, or you can type robot.")
+}
+
+fn Hall.join_room(edit self, edit tx: Tx, name: Name, id: RoomId) {
+  @check_has_no_room(name)
+  edit joined = @rooms.get_to_edit(id) else fail Complaint { text: "There's no room {id}." }
+  news = joined.add_person(name)
+  @players.at_to_edit(name).room = id
+  @tell_room(edit tx, id, news)
+}
+
+fn Hall.leave_room(edit self, edit tx: Tx, name: Name, id: RoomId) {
+  @players.at_to_edit(name).room = none
+  news = @rooms.at_to_edit(id).remove_person(name)
+  if @rooms.at(id).people().is_empty() { return @rooms.remove(id) }
+  @tell_room(edit tx, id, news)
 }
 
 // ## Output
@@ -58,13 +129,17 @@ fn Hall.run(edit self, edit tx: Tx, name: Name, parsed: Command) {
 // This is woken whenever something is added to the player's outbox.
 pub fn output_signal(name: Name) -> tasks.Notify { output_added.derive_from_text(name) }
 
-fn Hall.tell(edit self, edit tx: Tx, name: Name, message: Str) {
+pub fn Hall.tell(edit self, edit tx: Tx, name: Name, message: Str) {
   edit outbox = @players.at_to_edit(name).outbox
   if outbox.is_last { return }
   outbox.is_last = outbox.text.size + message.size > max_outbox_size
   outbox.text.add(if outbox.is_last { "You fell too far behind." } else { message })
   outbox.text.push('\n')
   tx.wake_all(output_signal(name))
+}
+
+fn Hall.tell_room(edit self, edit tx: Tx, id: RoomId, message: Str) {
+  for name in @rooms.at(id).people() { @tell(edit tx, name, message) }
 }
 
 pub fn Hall.has_output(self, name: Name) -> Bool { not @players.at(name).outbox.text.is_empty() }

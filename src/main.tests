@@ -86,3 +86,64 @@ test "a shutdown says goodbye, and doesn't wait for an idle player" {
     expect receive("ann") == "The server is shutting down. Goodbye.\n"
   })
 }
+
+// ## Rooms
+
+test "players find a room, fill it and leave it" {
+  with_server(() => {
+    for name in ["ann", "bob", "cy"] { enter(name) }
+    expect send("bob", "rooms") == "No room is waiting for players. Type new to open one.\n"
+    expect send("bob", "join 1") == "There's no room 1.\n"
+    expect send("bob", "robot") == "You aren't in a room. Type new, or rooms.\n"
+    expect send("ann", "new 5").starts_with("You've opened room 1.")
+    expect send("ann", each("new", "join 1")) == "You're already in room 1. Type leave first.\n"
+    expect send("bob", "rooms") == "Room 1 is 5 by 5, with ann.\n"
+
+    expect send("bob", "join 1") == "bob sits down. The room is 5 by 5, with ann, bob.\n"
+    expect receive("ann") == "bob sits down. The room is 5 by 5, with ann, bob.\n"
+    expect send("ann", "robot\nrobot\nrobot").ends_with("robot 1, robot 2.\nThat room is full.\n")
+    expect send("cy", "rooms").starts_with("No room")
+    expect send("cy", "join 1") == "That room is full.\n"
+
+    close("bob")
+    expect receive("ann") == "bob leaves.\n"
+    expect send("cy", "rooms") == "Room 1 is 5 by 5, with ann, robot 1, robot 2.\n"
+    expect send("ann", "leave") == "You've left the room.\n"
+    expect send("cy", "join 1") == "There's no room 1.\n"
+  })
+}
+
+test "of those who join a room at once, only as many as fit get a seat" {
+  with_server(() => {
+    names = ["bob", "cy", "di"]
+    enter("ann")
+    for name in names { enter(name) }
+    _ = send("ann", "new\nrobot")
+    replies = simulate(only: [], () => tasks.map(names, name => send(name, "join 1")))
+    expect replies.count(reply => reply.contains("sits down")) == 2
+    expect replies.count(reply => reply == "That room is full.\n") == 1
+  })
+}
+
+test "a long list of rooms shows the newest" {
+  with_server(() => {
+    for i in 1..=52 { _ = send("p{i}", "p{i}\nnew") }
+    lines = send("p1", "rooms").lines().map(line => Text(line))
+    expect lines.size == 51
+    expect lines[0] == "Room 3 is 6 by 6, with p3."
+    expect lines[50] == "Older rooms not shown: 2."
+  })
+}
+
+test "a player who stops reading is disconnected, and holds nobody up" {
+  with_server(() => {
+    for name in ["ann", "bob"] { enter(name) }
+    _ = send("ann", "new")
+    for _ in 0..7 { _ = send("bob", "join 1\nleave\n".repeat(1000)) }
+    expect send("bob", "help") == "{command.help}\n"
+
+    backlog = write_bytes("ann", "", 10s)
+    expect backlog.bytes().ends_with("You fell too far behind.\n")
+    expect backlog.is_closed()
+  })
+}

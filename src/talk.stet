@@ -19,7 +19,9 @@ pub const options: listener.Options = listener.Options {
 // However the connection ends, even in a panic, its Guest is dropped, and that runs the cleanup.
 unique type Guest { name: Name } cleanup exit(name)
 
-fn exit(name: Name) { shared_state.change(Shared, (state, _) => state.exit(name)) }
+fn exit(name: Name) {
+  shared_state.change(Shared, (state, tx) => state.exit(edit tx, name))
+}
 
 pub fn handle_connection(edit connection: listener.Connection) {
   guest = greet(edit connection) else return
@@ -35,10 +37,14 @@ pub fn handle_connection(edit connection: listener.Connection) {
       hall.output_signal(guest.name),
       () => shared_state.read(Shared, state => state.has_output(guest.name)),
     ) else continue
-    shared_state.change(
-      Shared,
-      (state, tx) => state.run_line(edit tx, guest.name, line.utf8_lossy()),
-    )
+    run_line(guest.name, line.utf8_lossy())
+  }
+}
+
+// A command that complains fails its change, so whatever it had done is dropped.
+fn run_line(name: Name, line: Str) {
+  shared_state.change(Shared, (state, tx) => state.run_line(edit tx, name, line)) catch complaint {
+    shared_state.change(Shared, (state, tx) => state.tell(edit tx, name, complaint.text))
   }
 }
 
