@@ -1,5 +1,6 @@
 // Parses the lines that players type. Case and extra spaces don't matter.
-import ./game { QuiltSize }
+import ./game { Move, QuiltSize, Slot }
+import ./patch
 
 const default_quilt_size = 6
 pub const max_name_size = 12
@@ -15,7 +16,17 @@ pub fn parse_name(line: Str) -> Name? { Name.of(line.trim().lower_ascii()) }
 
 pub type RoomId = Int
 
-pub type Command = help | quit | rooms | new(QuiltSize) | join(RoomId) | robot | leave
+pub type Command =
+  | help
+  | quit
+  | rooms
+  | new(QuiltSize)
+  | join(RoomId)
+  | robot
+  | leave
+  | start
+  | look
+  | play(Move)
 
 pub fn parse(line: Str) -> Command? {
   lowered = line.lower_ascii()
@@ -28,9 +39,15 @@ pub fn parse(line: Str) -> Command? {
     ["join", id] => :join(try id.parse_digits(10))
     ["robot"] => :robot
     ["leave"] => :leave
+    ["start"] => :start
+    ["look"] => :look
+    [number, spot] => :play(Move { slot: try parse_slot(number), spot: try patch.parse_spot(spot) })
     else => none
   }
 }
+
+// Players count the tray's slots from 1.
+fn parse_slot(word: Str) -> Slot? { Slot.of((try word.parse_digits(10)) - 1) }
 
 pub const help = """
   Commands:
@@ -38,7 +55,10 @@ pub const help = """
     rooms        list the rooms that you can join
     join ROOM    sit down in one of them
     robot        seat a computer player in your room
-    leave        leave your room
+    start        begin the game, with 2 to 4 players
+    2 C3         on your turn, put patch 2 from the tray on the spot C3
+    look         show the quilt again
+    leave        leave your room, and let a robot finish your game
     help         show this list
     quit         disconnect
   """
@@ -49,3 +69,5 @@ expect parse("  QUIT ") == :quit
 expect parse("new") == :new(6) and parse("new 4") == :new(4) and parse("new  8") == :new(8)
 expect parse(each("", "quit now", "sew", "new 3", "new 9", "join", "join -1")) is none
 expect parse("join 99999999999999999999") is none
+expect parse("3 B4") == :play(Move { slot: 2, spot: patch.Spot { column: 1, row: 3 } })
+expect parse(each("0 a1", "4 a1", "1 a9", "1", "a1 1", "1 a1 a2")) is none

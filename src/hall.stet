@@ -1,5 +1,6 @@
 // The state that all connections share, and what each command does to it. A change runs on a draft,
 // so if it fails or panics, the state stays as it was and the other connections carry on.
+import random
 import shared_state { SharedState, Table, Tx, Visitor }
 import tasks
 import ./command { Name, RoomId }
@@ -24,6 +25,7 @@ pub type Hall {
   players: Table<Name, Player> = Table(),
   rooms: Table<RoomId, Room> = Table(),
   last_room_id: RoomId = 0,
+  rng: random.Rng,  // This seeds each room.
 }
 
 fn Hall.visit_tables(edit self, edit visitor: Visitor) {
@@ -31,7 +33,9 @@ fn Hall.visit_tables(edit self, edit visitor: Visitor) {
   @rooms.visit(edit visitor)
 }
 
-pub fn new() -> SharedState<Hall> { shared_state.new(Hall {}, Hall.visit_tables) }
+pub fn new(seed: Int) -> SharedState<Hall> {
+  shared_state.new(Hall { rng: random.new(seed) }, Hall.visit_tables)
+}
 
 // ## Coming and going
 
@@ -71,6 +75,15 @@ pub fn Hall.run_line(edit self, edit tx: Tx, name: Name, line: Str) fails Compla
       @leave_room(edit tx, name, @room_of(name))
       @tell(edit tx, name, "You've left the room.")
     }
+    :start => {
+      id = @room_of(name)
+      @carry_on(edit tx, id, @rooms.at_to_edit(id).start())
+    }
+    :look => @tell(edit tx, name, @rooms.at(@room_of(name)).view(name) else fail room.not_started())
+    :play(move) => {
+      id = @room_of(name)
+      @carry_on(edit tx, id, @rooms.at_to_edit(id).play(name, move))
+    }
   }
 }
 
@@ -104,9 +117,13 @@ fn Hall.open_room(edit self, edit tx: Tx, name: Name, size: QuiltSize) {
   @check_has_no_room(name)
   @last_room_id += 1
   id = @last_room_id
-  @rooms.put(id, Room(size, name))
+  @rooms.put(id, Room(size, name, @rng.next()))
   @players.at_to_edit(name).room = id
-  @tell(edit tx, name, "You've opened room {id}. Others can type join {id}, or you can type robot.")
+  @tell(
+    edit tx,
+    name,
+    "You've opened room {id}. Others can type join {id}, or you can type robot. Then type start.",
+  )
 }
 
 fn Hall.join_room(edit self, edit tx: Tx, name: Name, id: RoomId) {
@@ -121,7 +138,25 @@ fn Hall.leave_room(edit self, edit tx: Tx, name: Name, id: RoomId) {
   @players.at_to_edit(name).room = none
   news = @rooms.at_to_edit(id).remove_person(name)
   if @rooms.at(id).people().is_empty() { return @rooms.remove(id) }
+  @carry_on(edit tx, id, news)
+}
+
+// Tells a room its news, lets any robots move, and shows everyone where the game stands. The room
+// closes when its game ends.
+fn Hall.carry_on(edit self, edit tx: Tx, id: RoomId, news: Str) {
   @tell_room(edit tx, id, news)
+  while @rooms.at_to_edit(id).play_robot() is some(move) { @tell_room(edit tx, id, move) }
+
+  people = @rooms.at(id).people()
+  for name in people {
+    if @rooms.at(id).view(name) is some(view) { @tell(edit tx, name, view) }
+  }
+
+  if @rooms.at(id).is_finished() {
+    @tell_room(edit tx, id, "To play again, type new, or rooms.")
+    for name in people { @players.at_to_edit(name).room = none }
+    @rooms.remove(id)
+  }
 }
 
 // ## Output

@@ -1,4 +1,4 @@
-// no-two-edges --listen HOST:PORT
+// no-two-edges --listen HOST:PORT [--seed N]
 //
 // The server for No Two Edges Alike, a quilting game. README.md says how to play.
 
@@ -11,12 +11,13 @@ import ./talk
 
 data Options is cli.Cli {
   listen: net.Address,  // where players connect
+  seed: Int?,           // deals the same patches on every run (random by default)
 }
 
 // The exit code is 2 for a bad option, and 1 for any other failure.
 fn main() {
-  Options { listen: address } = cli.read<Options>("no-two-edges")
-  with Shared = hall.new() {
+  Options { listen: address, seed } = cli.read<Options>("no-two-edges")
+  with Shared = hall.new(seed else Random.below(Int.max_value())) {
     has_listened = listener.serve(
       address.host,
       address.port,

@@ -3,11 +3,12 @@
 import tasks
 import server/scenarios { checkpoint, close, send_sigterm, wait, write_bytes }
 import ./command
+import ./game
 
 with scenarios
 
 fn with_server(scenario: fn()) {
-  scenarios.run(main, settings: ["--listen", "127.0.0.1:8090"], scenario)
+  scenarios.run(main, settings: ["--listen", "127.0.0.1:8090", "--seed", "1"], scenario)
 }
 
 // Sends a line on the named connection, which stays open, and returns what arrives within a second.
@@ -145,5 +146,103 @@ test "a player who stops reading is disconnected, and holds nobody up" {
     backlog = write_bytes("ann", "", 10s)
     expect backlog.bytes().ends_with("You fell too far behind.\n")
     expect backlog.is_closed()
+  })
+}
+
+// ## Playing
+
+// Ann has the first move, and Bob the second.
+fn start_game() {
+  for name in ["ann", "bob"] { enter(name) }
+  _ = send("ann", "new 4")
+  _ = send("bob", "join 1")
+  expect send("bob", "start").ends_with("Sewn: ann (#) 0, bob (%) 0\nWaiting for ann.\n")
+  expect receive("ann").contains("\nYour move, ann.")
+}
+
+test "a game needs two players, and starts once" {
+  with_server(() => {
+    for name in ["ann", "bob"] { enter(name) }
+    _ = send("ann", "new")
+    expect send("ann", each("look", "1 a1")) == "The game hasn't started. Type start.\n"
+    expect send("ann", "start") == "It takes two. Wait for someone to join, or type robot.\n"
+    expect send("ann", "robot\nstart").contains("The game begins.")
+
+    expect send("ann", each("start", "robot")) == "That room's game has already started.\n"
+    expect send("bob", "join 1") == "That room's game has already started.\n"
+    expect send("bob", "rooms").starts_with("No room")
+  })
+}
+
+test "everyone sees a move, but a rejected one changes nothing and only its player hears of it" {
+  with_server(() => {
+    start_game()
+    expect send("ann", "2 b2").starts_with("ann puts patch 2 at B2, and sews nothing.\n")
+    expect receive("bob").starts_with("ann puts patch 2 at B2, and sews nothing.\n")
+
+    view = send("bob", "look")
+    expect send("ann", "1 a1") == "It isn't your turn.\n"
+    expect send("bob", "1 b2") == "B2 already has a patch.\n"
+    expect send("bob", "1 e1") == "E1 is off the quilt.\n"
+    expect send("bob", "look") == view
+    expect receive("ann") == ""
+  })
+}
+
+test "when two players go for one spot at once, it goes to the one whose turn it is" {
+  with_server(() => {
+    start_game()
+    replies = simulate(only: [], () => tasks.map(["ann", "bob"], name => send(name, "1 a1")))
+    expect replies[0].starts_with("ann puts patch 1 at A1")
+    expect replies[1].contains("It isn't your turn.")
+      or replies[1].contains("A1 already has a patch.")
+    expect send("ann", "look").ends_with("Waiting for bob.\n")
+  })
+}
+
+test "a robot takes over from a player who goes, and the room closes with the last person" {
+  with_server(() => {
+    start_game()
+    _ = send("ann", "1 a1")
+    if each(true, false) { close("bob") } else { _ = send("bob", each("leave", "quit")) }
+
+    news = receive("ann")
+    expect news.starts_with("bob leaves, and a robot carries on in their thread.\nbob's robot puts")
+    expect news.contains("Sewn: ann (#) 0, bob's robot (%) 0\nYour move, ann.")
+
+    _ = send("ann", "leave")
+    expect send("ann", "join 1") == "There's no room 1.\n"
+  })
+}
+
+// Tries each patch on each spot, and returns the reply to the first move that's accepted.
+fn make_any_move(name: Str) -> Text {
+  for move in game.moves_on(4) {
+    reply = send(name, "{move.slot + 1} {move.spot}")
+    if reply.starts_with("{name} puts") { return reply }
+  }
+
+  panic("{name} has no move")
+}
+
+test "two people play a game to its end, and can then start another" {
+  with_server(() => {
+    start_game()
+    var mover = "ann", other = "bob", ending = "", sewn = Map<Text, Int>()
+    while not ending.contains("Game over.") {
+      story = make_any_move(mover)
+      sewn.get_or_insert(mover, 0) += story.count("is sewn upright") + story.count("is sewn turned")
+      ending = receive(other)
+      swap(edit mover, edit other)
+    }
+
+    expect sewn.get("ann") == 9 and sewn.get("bob") == 4
+    expect ending.lines().last_items(3) == [
+      "Sewn: ann (#) 9, bob (%) 4",
+      "Game over. The quilt is full. The winner is ann.",
+      "To play again, type new, or rooms.",
+    ]
+    expect send("ann", "new").starts_with("You've opened room 2.")
+    expect send("bob", "join 2").starts_with("bob sits down.")
   })
 }

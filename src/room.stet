@@ -1,7 +1,13 @@
-// A room: who sits in it, and what they're told. Methods return the news for everyone in the room,
-// and fail with a Complaint for the one who asked.
+// A room: who sits in it, their game, and what they're told. Methods return the news for everyone
+// in the room, and fail with a Complaint for the one who asked.
+import random
 import ./command { Name }
-import ./game { QuiltSize }
+import ./game { Game, IllegalMove, Move, QuiltSize, SeatCount }
+import ./layout { Thread }
+import ./picture
+import ./quilt
+import ./robot
+import ./story
 
 // Why a command did nothing, in words for the player who sent it.
 pub data Complaint { text: Text }
@@ -16,15 +22,20 @@ fn Seat.label(self) -> Text {
   }
 }
 
-pub type Room { size: QuiltSize, seats: List<Seat> } where seats.size <= game.max_seats
+pub type Room { size: QuiltSize, seats: List<Seat>, playing: Game? = none, rng: random.Rng }
+  where seats.size <= game.max_seats
 
-pub fn Room.new(size: QuiltSize, host: Name) -> Room { Room { size, seats: [:person(host)] } }
+pub fn Room.new(size: QuiltSize, host: Name, seed: u64) -> Room {
+  Room { size, seats: [:person(host)], rng: random.new(seed) }
+}
 
 pub fn Room.people(self) -> List<Name> {
   @seats.filter_map(seat => if seat is :person(name) { name } else { none })
 }
 
-pub fn Room.is_open(self) -> Bool { @seats.size < game.max_seats }
+pub fn Room.is_open(self) -> Bool { @playing is none and @seats.size < game.max_seats }
+
+pub fn Room.is_finished(self) -> Bool { @playing is some(current) and current.turn is none }
 
 pub fn Room.summary(self) -> Text {
   "{@size} by {@size}, with {@seats.map(seat => seat.label()).join(", ")}"
@@ -40,16 +51,112 @@ pub fn Room.add_robot(edit self) -> Text {
 }
 
 fn Room.add_seat(edit self, seat: Seat) -> Text {
+  @check_not_started()
   if @seats.size >= game.max_seats { fail Complaint { text: "That room is full." } }
   @seats.push(seat)
   "{seat.label()} sits down. The room is {@summary()}."
 }
 
+// Once the game has begun, a robot takes the seat, so that the others can finish.
 pub fn Room.remove_person(edit self, name: Name) -> Text {
-  _ = @seats.remove(@thread_of(name))
-  "{name} leaves."
+  thread = @thread_of(name)
+  if @playing is none {
+    _ = @seats.remove(thread)
+    return "{name} leaves."
+  }
+
+  @seats[thread] = :robot("{name}'s robot")
+  "{name} leaves, and a robot carries on in their thread."
 }
 
-fn Room.thread_of(self, name: Name) -> Size {
+fn Room.thread_of(self, name: Name) -> Thread {
   @seats.find(:person(name)) else panic("a player has a seat in their room")
+}
+
+// ## Playing
+
+fn Room.check_not_started(self) {
+  if @playing is not none {
+    fail Complaint { text: "That room's game has already started." }
+  }
+}
+
+pub fn not_started() -> Complaint { Complaint { text: "The game hasn't started. Type start." } }
+
+pub fn Room.start(edit self) -> Text {
+  @check_not_started()
+  seats = SeatCount.of(@seats.size)
+    else fail Complaint { text: "It takes two. Wait for someone to join, or type robot." }
+  @playing = Game(@size, seats, @rng.next())
+  "The game begins."
+}
+
+pub fn Room.play(edit self, name: Name, move: Move) -> Text { @play_as(@thread_of(name), move) }
+
+// Makes a robot's move if it's a robot's turn.
+pub fn Room.play_robot(edit self) -> Text? {
+  current = try @playing
+  thread = try current.turn
+  if @seats[thread] is :person(_) { return none }
+  move = robot.choose_move(current, edit @rng) else panic("there's a move until the game is over")
+  @play_as(thread, move) catch _ { panic("a robot only chooses legal moves") }
+}
+
+fn Room.play_as(edit self, thread: Thread, move: Move) -> Text {
+  edit current = @playing else fail not_started()
+  before = copy current.quilt.layout
+  reasons = current.play(thread, move) catch why {
+    fail Complaint { text: describe_illegal_move(current, move, why) }
+  }
+
+  sewn = if reasons.is_empty() { "nothing" } else { reasons.size.with_noun("patch", "patches") }
+  headline = "{@seats[thread].label()} puts patch {move.slot + 1} at {move.spot}, and sews {sewn}."
+  ([headline] + story.tell_effects(before, current.quilt.layout, reasons)).join("\n")
+}
+
+fn describe_illegal_move(current: Game, move: Move, why: IllegalMove) -> Text {
+  match why {
+    :out_of_turn => "It isn't your turn."
+    :off_quilt => "{move.spot} is off the quilt."
+    :spot_taken => "{move.spot} already has a patch."
+    :refused(refusal) => {
+      tried = quilt.with_patch(current.quilt.layout, move.spot, current.tray[move.slot])
+      story.tell_refusal(tried, refusal)
+    }
+  }
+}
+
+// ## What a player sees
+
+// Returns none until the game starts.
+pub fn Room.view(self, name: Name) -> Text? {
+  current = try @playing
+  drawn = picture.draw_quilt(current.quilt.layout, current.size)
+  thread = current.turn else return "\n{drawn}\n\n{@scores(current)}\n{@verdict(current)}"
+  prompt: Text = if thread == @thread_of(name) {
+    "Your move, {name}. Type a tray number and a spot, such as 2 C3."
+  } else {
+    "Waiting for {@seats[thread].label()}."
+  }
+
+  "\n{drawn}\n\n{picture.draw_tray(current.tray)}\n\n{@scores(current)}\n{prompt}"
+}
+
+fn Room.scores(self, current: Game) -> Text {
+  scores = List.filled_by(@seats.size, thread => {
+    "{@seats[thread].label()} ({picture.thread_mark(thread)}) {current.score(thread)}"
+  })
+
+  "Sewn: {scores.join(", ")}"
+}
+
+fn Room.verdict(self, current: Game) -> Text {
+  is_full = current.quilt.layout.patches.size == current.size * current.size
+  cause = if is_full { "The quilt is full." } else { "Nothing in the tray fits anywhere." }
+  outcome: Text = match current.leaders().map(thread => @seats[thread].label()) {
+    [winner] => "The winner is {winner}."
+    leaders => "It's a tie between {leaders.join(" and ")}."
+  }
+
+  "Game over. {cause} {outcome}"
 }
