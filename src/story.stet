@@ -32,7 +32,7 @@ pub fn tell_refusal(layout: Layout, refusal: Refusal) -> Text {
 // A reason with one step takes one line, and a longer one has a line for each step.
 fn tell_reason(layout: Layout, reason: Reason) -> Text {
   chain = reason.chain
-  opening = "If it were {reason.supposed().lie.name}"
+  opening = "If {reason.supposed().lie.name}"
   if chain.size == 1 { return "{opening}, it {tell_dead_end(layout, reason)}" }
 
   var text = "{opening}:"
@@ -49,9 +49,9 @@ fn tell_dead_end(layout: Layout, reason: Reason) -> Text {
   obstacle = reason.obstacle
   color = color_toward(layout, reason.chain[reason.chain.size - 1], obstacle.spot).name
   if obstacle == reason.supposed() {
-    "would show {color} to {obstacle.spot}, which would have {color} there too."
+    "would match the {color} edge of {obstacle.spot} itself."
   } else {
-    "would show {color} to {obstacle.spot}, which is sewn with {color} there."
+    "would match the {color} edge of sewn {obstacle.spot}."
   }
 }
 

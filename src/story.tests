@@ -22,19 +22,19 @@ const square: [(Str, Str)] = [("a1", "rryb"), ("b1", "ryyb"), ("b2", "ryyb"), ("
 
 test "a loop is told step by step" {
   expect story_of(square) == [
-    "  A1 is sewn upright. If it were turned:",
+    "  A1 is sewn upright. If turned:",
     "    A1 would show blue to B1, so B1 would have to be turned.",
     "    B1 would show red to B2, so B2 would have to be turned.",
     "    B2 would show yellow to A2, so A2 would have to be turned.",
-    "    A2 would show red to A1, which would have red there too.",
+    "    A2 would match the red edge of A1 itself.",
   ]
 }
 
 test "a string is told as it falls, after the patches that had to turn around" {
   expect story_of([("a1", "rryb"), ("b1", "rryb"), ("c1", "rryr")])[..2]
-    == ["  Turned around to make room: A1, B1.", "  B1 is sewn turned. If it were upright:"]
+    == ["  Turned around to make room: A1, B1.", "  B1 is sewn turned. If upright:"]
   expect story_of([("a1", "rryb"), ("b1", "rryb"), ("c1", "rryr")]).last()
-    == "  A1 is sewn turned. If it were upright, it would show red to B1, which is sewn with red there."
+    == "  A1 is sewn turned. If upright, it would match the red edge of sewn B1."
 }
 
 test "a refusal rules out both ways" {
@@ -42,7 +42,7 @@ test "a refusal rules out both ways" {
   sewn_pair = [("a1", "rryb"), ("a2", "rbry"), ("c1", "rbyr"), ("c2", "rbry")]
   expect story_of(sewn_pair + [("b1", "brry")]) == [
     "That patch can't lie either way at B1. Try another move.",
-    "  If it were upright, it would show red to C1, which is sewn with red there.",
-    "  If it were turned, it would show red to A1, which is sewn with red there.",
+    "  If upright, it would match the red edge of sewn C1.",
+    "  If turned, it would match the red edge of sewn A1.",
   ]
 }
