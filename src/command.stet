@@ -1,6 +1,7 @@
 // Parses the lines that players type. Case and extra spaces don't matter.
 import ./game { Move, QuiltSize, Slot }
 import ./patch
+import ./picture { Style }
 
 const default_quilt_size = 6
 pub const max_name_size = 12
@@ -18,6 +19,8 @@ pub type RoomId = Int
 
 pub type Command =
   | help
+  | rules
+  | style(Style)
   | quit
   | rooms
   | new(QuiltSize)
@@ -32,6 +35,9 @@ pub fn parse(line: Str) -> Command? {
   lowered = line.lower_ascii()
   match lowered.words().list() {
     ["help"] => :help
+    ["rules"] => :rules
+    ["color", "on"] => :style(:color)
+    ["color", "off"] => :style(:plain)
     ["quit"] => :quit
     ["rooms"] => :rooms
     ["new"] => :new(default_quilt_size)
@@ -51,6 +57,7 @@ fn parse_slot(word: Str) -> Slot? { Slot.of((try word.parse_digits(10)) - 1) }
 
 pub const help = """
   Commands:
+    rules        explain the game
     new [SIZE]   open a room, for a quilt 4 to 8 patches wide (6 if you don't say)
     rooms        list the rooms that you can join
     join ROOM    sit down in one of them
@@ -59,8 +66,31 @@ pub const help = """
     2 C3         on your turn, put patch 2 from the tray on the spot C3
     look         show the quilt again
     leave        leave your room, and let a robot finish your game
+    color on     draw the edges in color, or stop with color off
     help         show this list
     quit         disconnect
+  """
+
+pub const rules = """
+  Each patch has four edges, which are red, yellow or blue. It can lie upright (^)
+  or turned halfway around (v). Edges that touch must never be the same color.
+
+  On your turn, put a patch from the tray on any empty spot. You don't say which
+  way it lies: it stays loose, and may be turned around to suit later patches.
+  If no way of turning the loose patches avoids every match, it's refused, and you
+  try another move.
+
+  Each patch that your move leaves with only one way to lie is sewn down in your
+  thread, and is yours for good. That may be a whole string of them.
+
+     .-r-.              ##R##
+     y ^ b  is loose.   Y ^ B  is sewn in the thread #.
+     '-b-'              ##B##
+
+  The game ends when nothing in the tray fits anywhere. Whoever sewed most wins.
+
+  A tip: nothing is forced until four or more patches close a loop. After that,
+  look for a gap between a sewn patch and a string of loose ones.
   """
 
 expect parse_name(" Ann2 ") == "ann2"

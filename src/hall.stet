@@ -5,6 +5,7 @@ import shared_state { SharedState, Table, Tx, Visitor }
 import tasks
 import ./command { Name, RoomId }
 import ./game { QuiltSize }
+import ./picture { Style }
 import ./room { Complaint, Room }
 
 // A player who falls further behind than this is disconnected.
@@ -16,7 +17,7 @@ const output_added = tasks.Notify.new()
 // What a player has yet to be sent. If `is_last` is set, their connection ends after that.
 pub data Outbox { text: Text = "", is_last: Bool = false }
 
-data Player { outbox: Outbox = Outbox {}, room: RoomId? = none }
+data Player { outbox: Outbox = Outbox {}, room: RoomId? = none, style: Style = :plain }
 
 pub shared port Shared = SharedState<Hall>
 
@@ -60,6 +61,11 @@ pub fn Hall.run_line(edit self, edit tx: Tx, name: Name, line: Str) fails Compla
     else fail Complaint { text: "I don't understand that. Type help for the commands." }
   match parsed {
     :help => @tell(edit tx, name, command.help)
+    :rules => @tell(edit tx, name, command.rules)
+    :style(style) => {
+      @players.at_to_edit(name).style = style
+      @tell(edit tx, name, "Color is {if style is :color { "on" } else { "off" }}.")
+    }
     :quit => {
       @tell(edit tx, name, "Goodbye.")
       @players.at_to_edit(name).outbox.is_last = true
@@ -79,7 +85,7 @@ pub fn Hall.run_line(edit self, edit tx: Tx, name: Name, line: Str) fails Compla
       id = @room_of(name)
       @carry_on(edit tx, id, @rooms.at_to_edit(id).start())
     }
-    :look => @tell(edit tx, name, @rooms.at(@room_of(name)).view(name) else fail room.not_started())
+    :look => @tell(edit tx, name, @view(name, @room_of(name)) else fail room.not_started())
     :play(move) => {
       id = @room_of(name)
       @carry_on(edit tx, id, @rooms.at_to_edit(id).play(name, move))
@@ -149,7 +155,7 @@ fn Hall.carry_on(edit self, edit tx: Tx, id: RoomId, news: Str) {
 
   people = @rooms.at(id).people()
   for name in people {
-    if @rooms.at(id).view(name) is some(view) { @tell(edit tx, name, view) }
+    if @view(name, id) is some(view) { @tell(edit tx, name, view) }
   }
 
   if @rooms.at(id).is_finished() {
@@ -157,6 +163,10 @@ fn Hall.carry_on(edit self, edit tx: Tx, id: RoomId, news: Str) {
     for name in people { @players.at_to_edit(name).room = none }
     @rooms.remove(id)
   }
+}
+
+fn Hall.view(self, name: Name, id: RoomId) -> Text? {
+  @rooms.at(id).view(name, @players.at(name).style)
 }
 
 // ## Output

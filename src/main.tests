@@ -27,6 +27,7 @@ test "a player gives a name, is forgiven a slip, and quits" {
   with_server(() => {
     expect receive("ann") == "Welcome to No Two Edges Alike. What's your name?\n"
     expect send("ann", "Ann\r") == "Hello, ann.\n{command.help}\n"
+    expect send("ann", "rules") == "{command.rules}\n"
     expect send("ann", "") == ""
     expect send("ann", "hlep") == "I don't understand that. Type help for the commands.\n"
 
@@ -212,6 +213,17 @@ test "a robot takes over from a player who goes, and the room closes with the la
 
     _ = send("ann", "leave")
     expect send("ann", "join 1") == "There's no room 1.\n"
+  })
+}
+
+test "color is each player's own choice" {
+  with_server(() => {
+    start_game()
+    plain = send("ann", "look")
+    expect send("ann", "color on") == "Color is on.\n"
+    expect send("ann", "look").contains("\u{1b}[")
+    expect not send("bob", "look").contains("\u{1b}[")
+    expect send("ann", "color off\nlook") == "Color is off.\n{plain}"
   })
 }
 

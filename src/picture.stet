@@ -7,31 +7,40 @@
 import arrays
 import ./game { Game, Tray }
 import ./layout { Layout, Thread }
-import ./patch { Lie, Patch, Side, Spot }
+import ./patch { Color, Lie, Patch, Side, Spot }
 
 const thread_marks: [Str; game.max_seats] = ["#", "%", "@", "="]
 const margin = "   "
 const gap = "  "
 
+// With `:color`, each edge's letter gets a background in its color, by ANSI escape codes.
+pub type Style = plain | color
+
 type Tile = [Text; 3]
+
+table ansi_background(color: Color) -> Str {
+  :red    => "97;41"
+  :yellow => "30;43"
+  :blue   => "97;44"
+}
 
 pub fn thread_mark(thread: Thread) -> Str { thread_marks[thread] }
 
-pub fn draw_quilt(layout: Layout, size: game.QuiltSize) -> Text {
+pub fn draw_quilt(layout: Layout, size: game.QuiltSize, style: Style) -> Text {
   letters = List.filled_by(size, column => "  {patch.column_letter(column)}  ")
   var lines: List<Text> = [(margin + letters.join(gap)).trim_end()]
   for row in 0..size {
-    tiles = List.filled_by(size, column => tile_at(layout, Spot { column, row }))
+    tiles = List.filled_by(size, column => tile_at(layout, Spot { column, row }, style))
     lines.append(side_by_side(tiles, " {row + 1} "))
   }
 
   lines.join("\n")
 }
 
-pub fn draw_tray(tray: Tray) -> Text {
+pub fn draw_tray(tray: Tray, style: Style) -> Text {
   numbers = List.filled_by(tray.size, slot => "  {slot + 1}  ")
   heading = "Tray" + numbers.join(gap)[1..].trim_end()
-  tiles = tray.map(each => patch_tile(each, :upright, none))
+  tiles = tray.map(each => patch_tile(each, :upright, none, style))
   "{heading}\n{side_by_side(tiles, margin).join("\n")}"
 }
 
@@ -43,15 +52,15 @@ fn side_by_side(tiles: [Tile], label: Str) -> List<Text> {
   })
 }
 
-fn tile_at(layout: Layout, spot: Spot) -> Tile {
+fn tile_at(layout: Layout, spot: Spot, style: Style) -> Tile {
   found = layout.patches.get(spot) else return ["     ", "  .  ", "     "]
-  patch_tile(found, layout.pose_at(spot).lie, layout.sewn.get(spot))
+  patch_tile(found, layout.pose_at(spot).lie, layout.sewn.get(spot), style)
 }
 
-fn patch_tile(shown: Patch, lie: Lie, owner: Thread?) -> Tile {
+fn patch_tile(shown: Patch, lie: Lie, owner: Thread?, style: Style) -> Tile {
   [top, right, bottom, left] = arrays.map(
     [Side.top, Side.right, Side.bottom, Side.left],
-    side => letter(shown.color_at(side, lie), is_sewn: owner is not none),
+    side => letter(shown.color_at(side, lie), is_sewn: owner is not none, style: style),
   )
   middle = "{left} {if lie is :upright { "^" } else { "v" }} {right}"
   thread = owner else return [".-{top}-.", middle, "'-{bottom}-'"]
@@ -59,7 +68,10 @@ fn patch_tile(shown: Patch, lie: Lie, owner: Thread?) -> Tile {
   ["{stitches}{top}{stitches}", middle, "{stitches}{bottom}{stitches}"]
 }
 
-fn letter(color: patch.Color, is_sewn: Bool) -> Text {
-  initial = color.name[..1]
-  if is_sewn { initial.upper_ascii() } else { initial }
+fn letter(color: Color, is_sewn: Bool, style: Style) -> Text {
+  initial: Text = if is_sewn { color.name[..1].upper_ascii() } else { color.name[..1] }
+  match style {
+    :plain => initial
+    :color => "\u{1b}[{ansi_background(color)}m{initial}\u{1b}[0m"
+  }
 }

@@ -129,9 +129,9 @@ fn describe_illegal_move(current: Game, move: Move, why: IllegalMove) -> Text {
 // ## What a player sees
 
 // Returns none until the game starts.
-pub fn Room.view(self, name: Name) -> Text? {
+pub fn Room.view(self, name: Name, style: picture.Style) -> Text? {
   current = try @playing
-  drawn = picture.draw_quilt(current.quilt.layout, current.size)
+  drawn = picture.draw_quilt(current.quilt.layout, current.size, style)
   thread = current.turn else return "\n{drawn}\n\n{@scores(current)}\n{@verdict(current)}"
   prompt: Text = if thread == @thread_of(name) {
     "Your move, {name}. Type a tray number and a spot, such as 2 C3."
@@ -139,7 +139,7 @@ pub fn Room.view(self, name: Name) -> Text? {
     "Waiting for {@seats[thread].label()}."
   }
 
-  "\n{drawn}\n\n{picture.draw_tray(current.tray)}\n\n{@scores(current)}\n{prompt}"
+  "\n{drawn}\n\n{picture.draw_tray(current.tray, style)}\n\n{@scores(current)}\n{prompt}"
 }
 
 fn Room.scores(self, current: Game) -> Text {
