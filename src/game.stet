@@ -64,19 +64,24 @@ fn two_colors(edit dealer: random.Rng) -> (Color, Color) {
 
 // Makes a move, and returns the reasons for the patches that it sewed.
 pub fn Game.play(edit self, thread: Thread, move: Move) -> List<Reason> fails IllegalMove {
-  spec sewn_before = old @quilt.layout.sewn
+  spec before = old @quilt.layout
 
   // Only the player whose turn it is can move, and they can make any legal move.
   claim succeeds == (old @turn == thread and is_legal(old @size, old @quilt, old @tray, move))
   claim if fails { identical(self, old self) }
+  claim @size == old @size and @seats == old @seats
   claim if succeeds {
     @quilt.layout.patches.get(move.spot) == (old @tray)[move.slot]
       and (@turn is none or @turn == (thread + 1) % @seats)
   }
 
-  // Nobody loses a patch, and only the mover gains any.
-  claim every spot, owner in sewn_before { @quilt.layout.sewn.get(spot) == owner }
-  claim every spot, owner in @quilt.layout.sewn { sewn_before.has(spot) or owner == thread }
+  // No sewn patch is lost or turned, and only the mover gains any.
+  claim every spot, owner in before.sewn {
+    @quilt.layout.sewn.get(spot) == owner
+      and @quilt.layout.turned.has(spot) == before.turned.has(spot)
+  }
+
+  claim every spot, owner in @quilt.layout.sewn { before.sewn.has(spot) or owner == thread }
 
   if @turn != thread { fail :out_of_turn }
   if move.spot.column >= @size or move.spot.row >= @size { fail :off_quilt }
