@@ -113,12 +113,7 @@ fn rearranged(take turned: Arrangement, poses: [Pose]) -> Arrangement {
     if has_pose(result, pose) { poses.has(pose) or has_pose(old turned, pose) }
   }
 
-  for at, pose in poses {
-    invariant every i in 0..at { has_pose(turned, poses[i]) }
-    invariant every each: Pose {
-      if has_pose(turned, each) { poses.has(each) or has_pose(old turned, each) }
-    }
-
+  for pose in poses {
     if pose.lie is :turned { turned.add(pose.spot) } else { turned.swap_remove(pose.spot) }
   }
 

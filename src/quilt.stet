@@ -68,7 +68,6 @@ pub fn Quilt.accepts(self, spot: Spot, patch: Patch) -> Bool {
     == (not @layout.patches.has(spot) and can_be_arranged(with_patch(@layout, spot, patch)))
 
   if @layout.patches.has(spot) { return false }
-  proof only_new_patch_can_match(@layout, spot, patch)
   _ = make_room(with_patch(@layout, spot, patch), spot) catch _ { return false }
   true
 }
@@ -88,13 +87,6 @@ pub fn with_patch(take layout: Layout, spot: Spot, patch: Patch) -> Layout {
 proof fn only_new_patch_can_match(layout: Layout, spot: Spot, patch: Patch) {
   require has_no_match(layout.patches, layout.turned)
   claim has_no_match_away_from(with_patch(layout, spot, patch), spot)
-
-  spec patches = with_patch(layout, spot, patch).patches
-  prove every a: Pose {
-    every b: Pose {
-      if a.spot != spot and b.spot != spot { clash(patches, a, b) == clash(layout.patches, a, b) }
-    }
-  }
 }
 
 // Lays the new patch at `spot` upright if it can be, and turns the others as needed to suit it.
@@ -137,7 +129,6 @@ fn sew_forced(edit layout: Layout, thread: Thread) -> List<Reason> {
 
   var reasons = List<Reason>()
   while shortest_reason(layout) is some(reason) {
-    invariant identical(layout.patches, before.patches) and identical(layout.turned, before.turned)
     invariant every spot, owner in before.sewn { layout.sewn.get(spot) == owner }
     invariant every spot, owner in layout.sewn {
       before.sewn.has(spot)
@@ -170,13 +161,6 @@ fn shortest_reason(layout: Layout) -> Reason? {
   var shortest: Reason? = none
   for spot, _ in layout.patches {
     invariant if shortest is some(reason) { is_grounds_to_sew(layout, reason) }
-    invariant if shortest is none {
-      every each, _ in layout.patches {
-        _rest.has(each)
-          or layout.sewn.has(each)
-          or not is_agreed(layout, each, layout.turned.has(each))
-      }
-    }
 
     if layout.sewn.has(spot) { continue }
     :impossible(reason) = layout.suppose(layout.pose_at(spot).flipped()) else continue

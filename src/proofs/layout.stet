@@ -8,10 +8,7 @@ proof fn chain_is_followed(patches: Map<Spot, Patch>, chain: [Pose], way: Arrang
   require has_no_match(patches, way), has_pose(way, chain[0])
   claim has_pose(way, chain[i])
 
-  if i > 0 {
-    chain_is_followed(patches, chain, way, i - 1)
-    prove clash(patches, chain[i - 1], opposite(chain[i]))
-  }
+  if i > 0 { chain_is_followed(patches, chain, way, i - 1) }
 }
 
 proof fn reason_rules_out(layout: Layout, reason: Reason) {
@@ -66,10 +63,7 @@ proof fn opposite_is_not_forced(
   require not forced.has(opposite(chain[0]))
   claim not forced.has(opposite(chain[i]))
 
-  if i > 0 {
-    opposite_is_not_forced(layout, forced, chain, i - 1)
-    prove clash(layout.patches, opposite(chain[i]), chain[i - 1])
-  }
+  if i > 0 { opposite_is_not_forced(layout, forced, chain, i - 1) }
 }
 
 proof fn forced_poses_agree(layout: Layout, forced: Map<Pose, List<Pose>>, start: Pose) {
@@ -103,12 +97,5 @@ proof fn forced_poses_fit(
   prove every spot, _ in layout.sewn { way.has(spot) == layout.turned.has(spot) } by {
     prove not forced.has(Pose { spot, lie: :upright })
       and not forced.has(Pose { spot, lie: :turned })
-    prove has_pose(way, Pose { spot, lie: :upright }) or has_pose(way, Pose { spot, lie: :turned })
-  }
-
-  prove every a: Pose {
-    every b: Pose {
-      if clash(layout.patches, a, b) and forced.has(a) { not has_pose(way, b) }
-    }
   }
 }
