@@ -4,10 +4,9 @@
 //     .-r-.                 ##R##
 //     y ^ b  is loose, and  Y ^ B  is sewn in the thread #.
 //     '-b-'                 ##B##
-import arrays
 import ./game { Game, Tray }
 import ./layout { Layout, Thread }
-import ./patch { Color, Lie, Patch, Side, Spot }
+import ./patch { Color, Lie, Patch, Spot }
 
 const thread_marks: [Str; game.max_seats] = ["#", "%", "@", "="]
 const margin = "   "
@@ -58,10 +57,11 @@ fn tile_at(layout: Layout, spot: Spot, style: Style) -> Tile {
 }
 
 fn patch_tile(shown: Patch, lie: Lie, owner: Thread?, style: Style) -> Tile {
-  [top, right, bottom, left] = arrays.map(
-    [Side.top, Side.right, Side.bottom, Side.left],
-    side => letter(shown.color_at(side, lie), is_sewn: owner is not none, style: style),
-  )
+  is_sewn = owner is not none
+  top = letter(shown.color_at(:top, lie), is_sewn, style)
+  right = letter(shown.color_at(:right, lie), is_sewn, style)
+  bottom = letter(shown.color_at(:bottom, lie), is_sewn, style)
+  left = letter(shown.color_at(:left, lie), is_sewn, style)
   middle = "{left} {if lie is :upright { "^" } else { "v" }} {right}"
   thread = owner else return [".-{top}-.", middle, "'-{bottom}-'"]
   stitches = thread_mark(thread).repeat(2)

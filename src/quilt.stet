@@ -2,8 +2,8 @@
 import ./layout { Arrangement, Layout, Reason, Thread }
 import ./patch { Patch, Pose, Spot }
 import ./rules {
-  can_be_arranged, clash, has_no_match, has_no_match_away_from, has_pose, is_agreed, explains,
-  is_true_of, is_valid,
+  can_be_arranged, explains, has_no_match, has_no_match_away_from, has_pose, is_agreed, is_true_of,
+  is_valid,
 }
 
 pub type Quilt { pub readonly layout: Layout = Layout {} }
