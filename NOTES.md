@@ -17,3 +17,16 @@ SPEC.md is a brief, so these are decided here, and the owner may want them other
 5. Every patch that's sewn or refused comes with reasons, and they're true.
 6. Nobody moves out of turn, and a move that's rejected changes nothing.
 7. When it's my turn there's a move that I can make, and at the end whoever sewed the most wins.
+
+## Other rules that a player would notice
+- A dealt patch has different colors on opposite edges, so nothing is sewn until patches close a loop.
+- A new patch is drawn upright if it can be, even if other loose patches have to turn for that.
+- When a move sews several patches, the one with the shortest reason is told first.
+- Seats move in the order in which they sat down. Anyone in a room may add a robot or start the game.
+- Players who share the highest score tie.
+- The robot takes the most patches that it can at once, and doesn't look ahead.
+- A player who leaves or is disconnected can't come back to that game. Their patches stay in their thread.
+- A room closes when its game ends, or when its last person leaves.
+- `rooms` shows the 50 newest that have a free seat and haven't started.
+- A name is 1 to 12 letters or digits, is shown in lower case, and is held until its connection ends. Anything else in place of a name ends the connection, but a mistyped command doesn't.
+- There's no clock on a turn. A connection ends after an hour of silence (five minutes before it has a name), a line over 256 bytes, or 256 KB of output that's waiting to be sent.
