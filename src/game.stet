@@ -2,7 +2,8 @@
 import random
 import ./layout { Reason, Thread }
 import ./patch { Color, Patch, Spot }
-import ./quilt { Quilt, Refusal }
+import ./quilt { Quilt, Refusal, with_patch }
+import ./rules { adds_patch, can_be_arranged, explains, keeps_sewn, sews_exactly }
 
 pub const min_quilt_size = 4
 pub const max_seats = 4
@@ -36,6 +37,9 @@ spec fn is_legal(size: QuiltSize, quilt: Quilt, tray: Tray, move: Move) -> Bool 
 }
 
 pub fn Game.new(size: QuiltSize, seats: SeatCount, seed: u64) -> Game {
+  claim result.size == size and result.seats == seats and result.turn == 0
+  claim result.quilt.layout.patches.is_empty() and result.quilt.layout.sewn.is_empty()
+
   var dealer = random.new(seed)
   tray = [deal(edit dealer), deal(edit dealer), deal(edit dealer)]
   quilt = Quilt()
@@ -65,23 +69,27 @@ fn two_colors(edit dealer: random.Rng) -> (Color, Color) {
 // Makes a move, and returns the reasons for the patches that it sewed.
 pub fn Game.play(edit self, thread: Thread, move: Move) -> List<Reason> fails IllegalMove {
   spec before = old @quilt.layout
+  spec chosen = (old @tray)[move.slot]
+  spec proposed = with_patch(before, move.spot, chosen)
 
   // Only the player whose turn it is can move, and they can make any legal move.
   claim succeeds == (old @turn == thread and is_legal(old @size, old @quilt, old @tray, move))
   claim if fails { identical(self, old self) }
+  claim if fails why { is_fair_rejection(old self, thread, move, why) }
   claim @size == old @size and @seats == old @seats
-  claim if succeeds {
-    @quilt.layout.patches.get(move.spot) == (old @tray)[move.slot]
-      and (@turn is none or @turn == (thread + 1) % @seats)
-  }
+  claim if succeeds { @turn is none or @turn == (thread + 1) % @seats }
+
+  // The chosen patch goes on the chosen spot, and all the others stay where they were.
+  claim if succeeds { adds_patch(before, move.spot, chosen, @quilt.layout) }
+  claim every slot in 0..tray_size { slot == move.slot or @tray[slot] == (old @tray)[slot] }
 
   // No sewn patch is lost or turned, and only the mover gains any.
-  claim every spot, owner in before.sewn {
-    @quilt.layout.sewn.get(spot) == owner
-      and @quilt.layout.turned.has(spot) == before.turned.has(spot)
-  }
-
+  claim keeps_sewn(before, @quilt.layout)
   claim every spot, owner in @quilt.layout.sewn { before.sewn.has(spot) or owner == thread }
+
+  // The mover wins just the patches that are now forced, and is told truly why.
+  claim if succeeds { sews_exactly(proposed, thread, @quilt.layout) }
+  claim if succeeds { explains(result, before.sewn, @quilt.layout) }
 
   if @turn != thread { fail :out_of_turn }
   if move.spot.column >= @size or move.spot.row >= @size { fail :off_quilt }
@@ -93,6 +101,23 @@ pub fn Game.play(edit self, thread: Thread, move: Move) -> List<Reason> fails Il
   @tray[move.slot] = deal(edit @dealer)
   @turn = if has_move(@size, @quilt, @tray) { (thread + 1) % @seats } else { none }
   reasons
+}
+
+// Whether what a player is told against their move is true.
+pub spec fn is_fair_rejection(game: Game, thread: Thread, move: Move, why: IllegalMove) -> Bool {
+  layout = game.quilt.layout
+  is_on_quilt = move.spot.column < game.size and move.spot.row < game.size
+  match why {
+    :out_of_turn => game.turn != thread
+    :off_quilt => not is_on_quilt
+    :spot_taken => layout.patches.has(move.spot)
+    :refused(refusal) => {
+      proposed = with_patch(layout, move.spot, game.tray[move.slot])
+      not layout.patches.has(move.spot)
+        and not can_be_arranged(proposed)
+        and refusal.rules_out_both(proposed, move.spot)
+    }
+  }
 }
 
 fn has_move(size: QuiltSize, quilt: Quilt, tray: Tray) -> Bool {

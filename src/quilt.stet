@@ -3,7 +3,7 @@ import ./layout { Arrangement, Layout, Reason, Thread }
 import ./patch { Patch, Pose, Spot }
 import ./rules {
   can_be_arranged, explains, has_no_match, has_no_match_away_from, has_pose, is_agreed, is_true_of,
-  is_valid,
+  is_valid, keeps_sewn, sews_exactly,
 }
 
 pub type Quilt { pub readonly layout: Layout = Layout {} }
@@ -16,7 +16,7 @@ pub fn Quilt.new() -> Quilt { Quilt {} }
 // Why a patch can lie neither way.
 pub data Refusal { if_upright: Reason, if_turned: Reason }
 
-spec fn Refusal.rules_out_both(self, layout: Layout, spot: Spot) -> Bool {
+pub spec fn Refusal.rules_out_both(self, layout: Layout, spot: Spot) -> Bool {
   @if_upright.chain[0] == Pose { spot, lie: :upright }
     and is_true_of(layout, @if_upright)
     and @if_turned.chain[0] == Pose { spot, lie: :turned }
@@ -34,22 +34,8 @@ pub fn Quilt.place(edit self, spot: Spot, patch: Patch, thread: Thread) -> List<
   claim succeeds == can_be_arranged(proposed)
   claim if fails { identical(self, old self) }
   claim if succeeds { identical(@layout.patches, proposed.patches) }
-
-  // Sewn patches never turn or change owner.
-  claim every each, owner in before.sewn {
-    @layout.sewn.get(each) == owner and @layout.turned.has(each) == before.turned.has(each)
-  }
-
-  // A loose patch is sewn exactly when all valid arrangements agree on it, and then it's the
-  // mover's.
-  claim if succeeds {
-    every each, _ in @layout.patches {
-      if not before.sewn.has(each) {
-        is_won = is_agreed(proposed, each, @layout.turned.has(each))
-        @layout.sewn.get(each) == if is_won { thread } else { none }
-      }
-    }
-  }
+  claim keeps_sewn(before, @layout)
+  claim if succeeds { sews_exactly(proposed, thread, @layout) }
 
   // Whatever happens comes with true reasons.
   claim if succeeds { explains(result, before.sewn, @layout) }

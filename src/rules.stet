@@ -81,6 +81,31 @@ pub spec fn is_agreed(layout: Layout, spot: Spot, is_turned: Bool) -> Bool {
   }
 }
 
+// Whether `after` has the patches of `before`, each where it was, and just this one more.
+pub spec fn adds_patch(before: Layout, spot: Spot, patch: Patch, after: Layout) -> Bool {
+  not before.patches.has(spot) and every each: Spot {
+    after.patches.get(each) == if each == spot { patch } else { before.patches.get(each) }
+  }
+}
+
+// Whether no patch that was sewn `before` has turned or changed owner.
+pub spec fn keeps_sewn(before: Layout, after: Layout) -> Bool {
+  every spot, owner in before.sewn {
+    after.sewn.get(spot) == owner and after.turned.has(spot) == before.turned.has(spot)
+  }
+}
+
+// Whether each loose patch of `proposed` is sewn in `after` exactly if all valid arrangements agree
+// on it, and then in this thread.
+pub spec fn sews_exactly(proposed: Layout, thread: Thread, after: Layout) -> Bool {
+  every spot, _ in proposed.patches {
+    if not proposed.sewn.has(spot) {
+      is_won = is_agreed(proposed, spot, after.turned.has(spot))
+      after.sewn.get(spot) == if is_won { thread } else { none }
+    }
+  }
+}
+
 // Whether each pose in a chain really forces the next.
 pub spec fn is_chain(patches: Map<Spot, Patch>, chain: [Pose]) -> Bool {
   every i in 1..chain.size { clash(patches, chain[i - 1], opposite(chain[i])) }
