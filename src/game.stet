@@ -3,7 +3,9 @@ import random
 import ./layout { Reason, Thread }
 import ./patch { Color, Patch, Spot }
 import ./quilt { Quilt, Refusal, with_patch }
-import ./rules { adds_patch, can_be_arranged, explains, keeps_sewn, sews_exactly }
+import ./rules {
+  adds_patch, can_be_arranged, explains, keeps_sewn, scores_for, sewn_in, sews_exactly,
+}
 
 pub const min_quilt_size = 4
 pub const max_seats = 4
@@ -28,6 +30,7 @@ pub type Game {
   dealer: random.Rng,
 }
   claim if @turn is some(thread) { thread < @seats }
+  claim every _, owner in @quilt.layout.sewn { owner < @seats }
 
   // The game goes on for exactly as long as there's a move to make.
   claim (@turn is not none) == any move: Move { is_legal(@size, @quilt, @tray, move) }
@@ -91,6 +94,9 @@ pub fn Game.play(edit self, thread: Thread, move: Move) -> List<Reason> fails Il
   claim if succeeds { sews_exactly(proposed, thread, @quilt.layout) }
   claim if succeeds { explains(result, before.sewn, @quilt.layout) }
 
+  // The mover scores one for each reason, and nobody else's score changes.
+  claim if succeeds { scores_for(thread, result.size, before, @quilt.layout) }
+
   if @turn != thread { fail :out_of_turn }
   if move.spot.column >= @size or move.spot.row >= @size { fail :off_quilt }
   if @quilt.layout.patches.has(move.spot) { fail :spot_taken }
@@ -143,15 +149,22 @@ pub fn moves_on(size: QuiltSize) -> List<Move> {
 }
 
 pub fn Game.score(self, thread: Thread) -> Int {
+  claim result == sewn_in(@quilt.layout, thread)
+
   @quilt.layout.sewn.values().count(owner => owner == thread)
 }
 
 // The threads that have sewn the most patches.
 pub fn Game.leaders(self) -> List<Thread> {
-  claim every thread in 0..@seats {
-    result.has(thread) == every other in 0..@seats { @score(other) <= @score(thread) }
-  }
+  claim every thread: Thread { result.has(thread) == has_sewn_most(self, thread) }
+  claim not result.is_empty() and result.all_distinct(thread => thread)
 
   threads: List<Thread> = List.filled_by(@seats, thread => thread)
   threads.filter(thread => threads.all(other => @score(other) <= @score(thread)))
+}
+
+spec fn has_sewn_most(game: Game, thread: Thread) -> Bool {
+  layout = game.quilt.layout
+  thread < game.seats
+    and every other in 0..game.seats { sewn_in(layout, other) <= sewn_in(layout, thread) }
 }

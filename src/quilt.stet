@@ -3,7 +3,7 @@ import ./layout { Arrangement, Layout, Reason, Thread }
 import ./patch { Patch, Pose, Spot }
 import ./rules {
   can_be_arranged, explains, has_no_match, has_no_match_away_from, has_pose, is_agreed, is_true_of,
-  is_valid, keeps_sewn, sews_exactly,
+  is_valid, keeps_sewn, scores_for, sews_exactly,
 }
 
 pub type Quilt { pub readonly layout: Layout = Layout {} }
@@ -36,6 +36,7 @@ pub fn Quilt.place(edit self, spot: Spot, patch: Patch, thread: Thread) -> List<
   claim if succeeds { identical(@layout.patches, proposed.patches) }
   claim keeps_sewn(before, @layout)
   claim if succeeds { sews_exactly(proposed, thread, @layout) }
+  claim if succeeds { scores_for(thread, result.size, before, @layout) }
 
   // Whatever happens comes with true reasons.
   claim if succeeds { explains(result, before.sewn, @layout) }
@@ -112,6 +113,7 @@ fn sew_forced(edit layout: Layout, thread: Thread) -> List<Reason> {
   }
 
   claim explains(result, before.sewn, layout)
+  claim scores_for(thread, result.size, before, layout)
 
   var reasons = List<Reason>()
   while shortest_reason(layout) is some(reason) {
@@ -125,6 +127,7 @@ fn sew_forced(edit layout: Layout, thread: Thread) -> List<Reason> {
 
     invariant every way: Arrangement { is_valid(layout, way) == is_valid(before, way) }
     invariant explains(reasons, before.sewn, layout)
+    invariant scores_for(thread, reasons.size, before, layout)
 
     layout.sewn[reason.supposed().spot] = thread
     reasons.push(reason)

@@ -144,3 +144,15 @@ pub spec fn explains(reasons: [Reason], before: Map<Spot, Thread>, layout: Layou
         or has_reason(reasons, i, reason.obstacle.spot))
   }
 }
+
+// How many patches are sewn in this thread.
+pub spec fn sewn_in(layout: Layout, thread: Thread) -> Int {
+  layout.sewn.entry_list().count(entry => entry.value == thread)
+}
+
+// Whether this thread's score has gone up by `points`, and the others are as they were.
+pub spec fn scores_for(thread: Thread, points: Int, before: Layout, after: Layout) -> Bool {
+  every each: Thread {
+    sewn_in(after, each) == sewn_in(before, each) + if each == thread { points } else { 0 }
+  }
+}
