@@ -72,29 +72,15 @@ fn two_colors(edit dealer: random.Rng) -> (Color, Color) {
 // Makes a move, and returns the reasons for the patches that it sewed.
 pub fn Game.play(edit self, thread: Thread, move: Move) -> List<Reason> fails IllegalMove {
   spec before = old @quilt.layout
-  spec chosen = (old @tray)[move.slot]
-  spec proposed = with_patch(before, move.spot, chosen)
 
   // Only the player whose turn it is can move, and they can make any legal move.
-  claim succeeds == (old @turn == thread and is_legal(old @size, old @quilt, old @tray, move))
+  claim succeeds == (old @turn == thread and (old self).allows(move))
   claim if fails { identical(self, old self) }
   claim if fails why { is_fair_rejection(old self, thread, move, why) }
-  claim @size == old @size and @seats == old @seats
-  claim if succeeds { @turn is none or @turn == (thread + 1) % @seats }
+  claim if succeeds { @follows(old self, move) }
 
-  // The chosen patch goes on the chosen spot, and all the others stay where they were.
-  claim if succeeds { adds_patch(before, move.spot, chosen, @quilt.layout) }
-  claim every slot in 0..tray_size { slot == move.slot or @tray[slot] == (old @tray)[slot] }
-
-  // No sewn patch is lost or turned, and only the mover gains any.
-  claim keeps_sewn(before, @quilt.layout)
-  claim every spot, owner in @quilt.layout.sewn { before.sewn.has(spot) or owner == thread }
-
-  // The mover wins just the patches that are now forced, and is told truly why.
-  claim if succeeds { sews_exactly(proposed, thread, @quilt.layout) }
+  // Each patch that's sewn has a true reason and scores one, and nobody else's score changes.
   claim if succeeds { explains(result, before.sewn, @quilt.layout) }
-
-  // The mover scores one for each reason, and nobody else's score changes.
   claim if succeeds { scores_for(thread, result.size, before, @quilt.layout) }
 
   if @turn != thread { fail :out_of_turn }
@@ -107,6 +93,26 @@ pub fn Game.play(edit self, thread: Thread, move: Move) -> List<Reason> fails Il
   @tray[move.slot] = deal(edit @dealer)
   @turn = if has_move(@size, @quilt, @tray) { (thread + 1) % @seats } else { none }
   reasons
+}
+
+pub spec fn Game.allows(self, move: Move) -> Bool { is_legal(@size, @quilt, @tray, move) }
+
+// Whether this game is what `earlier` becomes when the seat whose turn it is makes this move.
+pub spec fn Game.follows(self, earlier: Game, move: Move) -> Bool {
+  mover = earlier.turn else return false
+  (before, after) = (earlier.quilt.layout, @quilt.layout)
+  chosen = earlier.tray[move.slot]
+  keeps_tray = every slot in 0..tray_size { slot == move.slot or @tray[slot] == earlier.tray[slot] }
+  only_mover_gains = every spot, owner in after.sewn { before.sewn.has(spot) or owner == mover }
+
+  @size == earlier.size
+    and @seats == earlier.seats
+    and (@turn is none or @turn == (mover + 1) % @seats)
+    and keeps_tray
+    and adds_patch(before, move.spot, chosen, after)
+    and keeps_sewn(before, after)
+    and only_mover_gains
+    and sews_exactly(with_patch(before, move.spot, chosen), mover, after)
 }
 
 // Whether what a player is told against their move is true.

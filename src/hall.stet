@@ -28,6 +28,15 @@ pub type Hall {
   last_room_id: RoomId = 0,
   rng: random.Rng,  // This seeds each room.
 }
+  // A player is in a room exactly if they have a seat there, so nobody is in two.
+  claim every name: Name, id: RoomId {
+    (@players.get(name) is some(player) and player.room == id)
+      == (@rooms.get(id) is some(found) and found.has_person(name))
+  }
+
+  claim every id: RoomId {
+    if @rooms.has(id) { id <= @last_room_id }
+  }
 
 fn Hall.visit_tables(edit self, edit visitor: Visitor) {
   @players.visit(edit visitor)
@@ -141,6 +150,9 @@ fn Hall.join_room(edit self, edit tx: Tx, name: Name, id: RoomId) {
 }
 
 fn Hall.leave_room(edit self, edit tx: Tx, name: Name, id: RoomId) {
+  proved require @players.get(name)?.room == id
+  claim @players.get(name)?.room is none
+
   @players.at_to_edit(name).room = none
   news = @rooms.at_to_edit(id).remove_person(name)
   if @rooms.at(id).people().is_empty() { return @rooms.remove(id) }
@@ -150,19 +162,55 @@ fn Hall.leave_room(edit self, edit tx: Tx, name: Name, id: RoomId) {
 // Tells a room its news, lets any robots move, and shows everyone where the game stands. The room
 // closes when its game ends.
 fn Hall.carry_on(edit self, edit tx: Tx, id: RoomId, news: Str) {
-  @tell_room(edit tx, id, news)
-  while @rooms.at_to_edit(id).play_robot() is some(move) { @tell_room(edit tx, id, move) }
-
-  people = @rooms.at(id).people()
-  for name in people {
-    if @view(name, id) is some(view) { @tell(edit tx, name, view) }
+  claim every name: Name {
+    if (old @players).get(name)?.room is none { @players.get(name)?.room is none }
   }
 
+  @tell_room(edit tx, id, news)
+  @let_robots_move(edit tx, id)
+  @show_game(edit tx, id)
   if @rooms.at(id).is_finished() {
     @tell_room(edit tx, id, "To play again, type new, or rooms.")
-    for name in people { @players.at_to_edit(name).room = none }
-    @rooms.remove(id)
+    @close_room(id)
   }
+}
+
+fn Hall.let_robots_move(edit self, edit tx: Tx, id: RoomId) {
+  claim every name: Name { @players.get(name)?.room == (old @players).get(name)?.room }
+
+  while @rooms.at_to_edit(id).play_robot() is some(move) {
+    invariant every name: Name { @players.get(name)?.room == (old @players).get(name)?.room }
+
+    @tell_room(edit tx, id, move)
+  }
+}
+
+fn Hall.show_game(edit self, edit tx: Tx, id: RoomId) {
+  claim @has_same_seating(old self)
+
+  for name in @rooms.at(id).people() {
+    invariant @has_same_seating(old self)
+
+    if @view(name, id) is some(view) { @tell(edit tx, name, view) }
+  }
+}
+
+fn Hall.close_room(edit self, id: RoomId) {
+  claim every name: Name {
+    if (old @players).get(name)?.room is none { @players.get(name)?.room is none }
+  }
+
+  people = @rooms.at(id).people()
+  for at, name in people {
+    invariant every each: Name {
+      @players.get(each)?.room
+        == if people[..at].has(each) { none } else { (old @players).get(each)?.room }
+    }
+
+    @players.at_to_edit(name).room = none
+  }
+
+  @rooms.remove(id)
 }
 
 fn Hall.view(self, name: Name, id: RoomId) -> Text? {
@@ -174,7 +222,21 @@ fn Hall.view(self, name: Name, id: RoomId) -> Text? {
 // This is woken whenever something is added to the player's outbox.
 pub fn output_signal(name: Name) -> tasks.Notify { output_added.derive_from_text(name) }
 
+// Whether the rooms are as they were in `earlier`, and so is where each player sits.
+spec fn Hall.has_same_seating(self, earlier: Hall) -> Bool {
+  identical(@rooms, earlier.rooms)
+    and @last_room_id == earlier.last_room_id
+    and @has_same_players(earlier)
+    and every name: Name { @players.get(name)?.room == earlier.players.get(name)?.room }
+}
+
+spec fn Hall.has_same_players(self, earlier: Hall) -> Bool {
+  every name: Name { @players.has(name) == earlier.players.has(name) }
+}
+
 pub fn Hall.tell(edit self, edit tx: Tx, name: Name, message: Str) {
+  claim @has_same_seating(old self)
+
   edit outbox = @players.at_to_edit(name).outbox
   if outbox.is_last { return }
   outbox.is_last = outbox.text.size + message.size > max_outbox_size
@@ -184,7 +246,13 @@ pub fn Hall.tell(edit self, edit tx: Tx, name: Name, message: Str) {
 }
 
 fn Hall.tell_room(edit self, edit tx: Tx, id: RoomId, message: Str) {
-  for name in @rooms.at(id).people() { @tell(edit tx, name, message) }
+  claim @has_same_seating(old self)
+
+  for name in @rooms.at(id).people() {
+    invariant @has_same_seating(old self)
+
+    @tell(edit tx, name, message)
+  }
 }
 
 pub fn Hall.has_output(self, name: Name) -> Bool { not @players.at(name).outbox.text.is_empty() }

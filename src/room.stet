@@ -24,12 +24,30 @@ fn Seat.label(self) -> Text {
 
 pub type Room { size: QuiltSize, seats: List<Seat>, playing: Game? = none, rng: random.Rng }
   where seats.size <= game.max_seats
+  claim if @playing is some(current) { current.size == @size and current.seats == @seats.size }
+
+  // Nobody has two seats.
+  claim every i, seat in @seats {
+    every j in 0..i { seat is :robot(_) or @seats[j] != seat }
+  }
+
+pub spec fn Room.has_person(self, name: Name) -> Bool { @seats.has(:person(name)) }
+
+// The seat whose turn it is, while a game is going on.
+spec fn Room.seat_to_move(self) -> Seat? {
+  current = try @playing
+  @seats.get(try current.turn)
+}
 
 pub fn Room.new(size: QuiltSize, host: Name, seed: u64) -> Room {
+  claim result.seats == [:person(host)] and result.size == size and result.playing is none
+
   Room { size, seats: [:person(host)], rng: random.new(seed) }
 }
 
 pub fn Room.people(self) -> List<Name> {
+  claim every name: Name { result.has(name) == @has_person(name) }
+
   @seats.filter_map(seat => if seat is :person(name) { name } else { none })
 }
 
@@ -43,7 +61,12 @@ pub fn Room.summary(self) -> Text {
 
 // ## Seats
 
-pub fn Room.add_person(edit self, name: Name) -> Text { @add_seat(:person(name)) }
+pub fn Room.add_person(edit self, name: Name) -> Text {
+  proved require not @has_person(name)
+  claim if succeeds { @seats == old @seats + [:person(name)] }
+
+  @add_seat(:person(name))
+}
 
 // A robot's label has a space, so no person can have it.
 pub fn Room.add_robot(edit self) -> Text {
@@ -51,6 +74,11 @@ pub fn Room.add_robot(edit self) -> Text {
 }
 
 fn Room.add_seat(edit self, seat: Seat) -> Text {
+  proved require seat is :robot(_) or not @seats.has(seat)
+  claim succeeds == (old @playing is none and old @seats.size < game.max_seats)
+  claim @seats == if succeeds { old @seats + [seat] } else { old @seats }
+  claim identical(@playing, old @playing)
+
   @check_not_started()
   if @seats.size >= game.max_seats { fail Complaint { text: "That room is full." } }
   @seats.push(seat)
@@ -59,6 +87,17 @@ fn Room.add_seat(edit self, seat: Seat) -> Text {
 
 // Once the game has begun, a robot takes the seat, so that the others can finish.
 pub fn Room.remove_person(edit self, name: Name) -> Text {
+  claim identical(@playing, old @playing)
+  claim every each: Name {
+    @has_person(each) == (each != name and (old self).has_person(each))
+  }
+
+  // Before a game the others close up in order, and during one they keep their threads.
+  claim if @playing is none { @seats == (old @seats).filter(seat => seat != :person(name)) }
+  claim if @playing is not none {
+    every thread, seat in old @seats { seat == :person(name) or @seats.get(thread) == seat }
+  }
+
   thread = @thread_of(name)
   if @playing is none {
     _ = @seats.remove(thread)
@@ -84,6 +123,10 @@ fn Room.check_not_started(self) {
 pub fn not_started() -> Complaint { Complaint { text: "The game hasn't started. Type start." } }
 
 pub fn Room.start(edit self) -> Text {
+  claim succeeds == (old @playing is none and @seats.size >= 2)
+  claim @seats == old @seats
+  claim if succeeds { @seat_to_move() == @seats[0] } else { identical(self, old self) }
+
   @check_not_started()
   seats = SeatCount.of(@seats.size)
     else fail Complaint { text: "It takes two. Wait for someone to join, or type robot." }
@@ -91,10 +134,23 @@ pub fn Room.start(edit self) -> Text {
   "The game begins."
 }
 
-pub fn Room.play(edit self, name: Name, move: Move) -> Text { @play_as(@thread_of(name), move) }
+pub fn Room.play(edit self, name: Name, move: Move) -> Text {
+  // Only the person whose turn it is can move, and they can make any legal move.
+  claim succeeds == ((old self).seat_to_move() == :person(name) and (old self).allows(move))
+  claim if succeeds { @follows(old self, move) } else { identical(self, old self) }
+
+  @play_as(@thread_of(name), move)
+}
 
 // Makes a robot's move if it's a robot's turn.
 pub fn Room.play_robot(edit self) -> Text? {
+  // A robot never moves for a person, and never leaves them waiting.
+  claim (result is not none) == ((old self).seat_to_move() is some(:robot(_)))
+  claim if result is none { identical(self, old self) }
+  claim if result is not none {
+    any move: Move { @follows(old self, move) }
+  }
+
   current = try @playing
   thread = try current.turn
   if @seats[thread] is :person(_) { return none }
@@ -103,6 +159,10 @@ pub fn Room.play_robot(edit self) -> Text? {
 }
 
 fn Room.play_as(edit self, thread: Thread, move: Move) -> Text {
+  claim succeeds
+    == (old @playing is some(current) and current.turn == thread and (old self).allows(move))
+  claim if succeeds { @follows(old self, move) } else { identical(self, old self) }
+
   edit current = @playing else fail not_started()
   before = copy current.quilt.layout
   reasons = current.play(thread, move) catch why {
@@ -112,6 +172,16 @@ fn Room.play_as(edit self, thread: Thread, move: Move) -> Text {
   sewn = if reasons.is_empty() { "nothing" } else { reasons.size.with_noun("patch", "patches") }
   headline = "{@seats[thread].label()} puts patch {move.slot + 1} at {move.spot}, and sews {sewn}."
   ([headline] + story.tell_effects(before, current.quilt.layout, reasons)).join("\n")
+}
+
+spec fn Room.allows(self, move: Move) -> Bool { @playing is some(current) and current.allows(move) }
+
+// Whether this room is what `earlier` becomes when the seat whose turn it is makes this move.
+spec fn Room.follows(self, earlier: Room, move: Move) -> Bool {
+  @seats == earlier.seats
+    and @playing is some(current)
+    and earlier.playing is some(previous)
+    and current.follows(previous, move)
 }
 
 fn describe_illegal_move(current: Game, move: Move, why: IllegalMove) -> Text {
