@@ -216,6 +216,98 @@ test "a robot takes over from a player who goes, and the room closes with the la
   })
 }
 
+test "when someone leaves before the start, the others close up and move in that order" {
+  with_server(() => {
+    names = ["ann", "bob", "cy", "di"]
+    for name in names { enter(name) }
+    _ = send("ann", "new 8")
+    for name in names[1..] { _ = send(name, "join 1") }
+
+    // Whoever comes back goes to the end.
+    leaver = each("ann", "bob", "di")
+    var order = names.filter(name => name != leaver)
+    _ = send(leaver, "leave")
+    if each(false, true) {
+      _ = send(leaver, "join 1")
+      order.push(leaver)
+    }
+
+    expect send("cy", "start")
+      .contains("Sewn: {order[0]} (#) 0, {order[1]} (%) 0, {order[2]} (@) 0")
+    for turn in 0..=order.size {
+      mover = order[turn % order.size]
+      for name in order {
+        _ = receive(name)
+        prompt = if name == mover { "\nYour move, {name}." } else { "\nWaiting for {mover}.\n" }
+        expect send(name, "look").contains(prompt)
+        if name != mover { expect send(name, "1 h8") == "It isn't your turn.\n" }
+      }
+
+      expect send(mover, "1 a{turn + 1}").starts_with("{mover} puts patch 1 at A{turn + 1},")
+    }
+
+    if not order.has(leaver) {
+      expect send(leaver, "1 h8") == "You aren't in a room. Type new, or rooms.\n"
+    }
+  })
+}
+
+// The seats that moved, in the order that this news tells of them.
+fn movers_in(news: Str) -> List<Text> {
+  news.lines().filter(line => line.contains(" puts ")).map(line => Text(line.cut_text(" puts ").0))
+}
+
+test "robots in the first seats move as the game starts, and then wait for the person" {
+  with_server(() => {
+    for name in ["ann", "bob"] { enter(name) }
+    _ = send("ann", "new 4\nrobot\nrobot")
+    _ = send("bob", "join 1")
+    _ = send("ann", "leave")
+
+    opening = send("bob", "start")
+    expect movers_in(opening) == ["robot 1", "robot 2"]
+    expect opening.contains("Sewn: robot 1 (#) 0, robot 2 (%) 0, bob (@) 0\nYour move, bob.")
+    expect movers_in(make_any_move("bob")) == ["bob", "robot 1", "robot 2"]
+  })
+}
+
+test "a player who goes out of turn is played for only when their turn comes" {
+  with_server(() => {
+    start_game()
+    close("bob")
+    news = receive("ann")
+    expect movers_in(news) == [] and news.contains("Your move, ann.")
+
+    // Taking the same name again doesn't give the seat back.
+    expect send("again", "bob").contains("Hello, bob.")
+    expect send("again", "join 1") == "That room's game has already started.\n"
+    expect send("again", "1 a1") == "You aren't in a room. Type new, or rooms.\n"
+    expect movers_in(send("ann", "1 a1")) == ["ann", "bob's robot"]
+    expect receive("again") == ""
+  })
+}
+
+test "when one player leaves as another starts the game, the first who stayed has the move" {
+  with_server(() => {
+    for name in ["ann", "bob", "cy"] { enter(name) }
+    _ = send("ann", "new 4")
+    for name in ["bob", "cy"] { _ = send(name, "join 1") }
+    lines = [("ann", "leave"), ("cy", "start")]
+    replies = simulate(only: [], () => tasks.map(lines, ((name, line)) => send(name, line)))
+
+    had_started = replies[0].contains("The game begins.")
+    expect movers_in(receive("bob")).size == if had_started { 1 } else { 0 }
+    seats = if had_started {
+      "ann's robot (#) 0, bob (%) 0, cy (@) 0"
+    } else {
+      "bob (#) 0, cy (%) 0"
+    }
+
+    expect send("bob", "look").contains("Sewn: {seats}\nYour move, bob.")
+    expect send("cy", "1 a1").ends_with("It isn't your turn.\n")
+  })
+}
+
 test "color is each player's own choice" {
   with_server(() => {
     start_game()
