@@ -7,8 +7,10 @@ import ./game
 
 with scenarios
 
-fn with_server(scenario: fn()) {
-  scenarios.run(main, settings: ["--listen", "127.0.0.1:8090", "--seed", "1"], scenario)
+fn with_server(scenario: fn()) { with_seed(1, scenario) }
+
+fn with_seed(seed: Int, scenario: fn()) {
+  scenarios.run(main, settings: ["--listen", "127.0.0.1:8090", "--seed", "{seed}"], scenario)
 }
 
 // Sends a line on the named connection, which stays open, and returns what arrives within a second.
@@ -321,6 +323,7 @@ test "color is each player's own choice" {
 
 // Tries each patch on each spot, and returns the reply to the first move that's accepted.
 fn make_any_move(name: Str) -> Text {
+  _ = receive(name)
   for move in game.moves_on(4) {
     reply = send(name, "{move.slot + 1} {move.spot}")
     if reply.starts_with("{name} puts") { return reply }
@@ -348,5 +351,23 @@ test "two people play a game to its end, and can then start another" {
     ]
     expect send("ann", "new").starts_with("You've opened room 2.")
     expect send("bob", "join 2").starts_with("bob sits down.")
+  })
+}
+
+test "a game that's stuck before the quilt is full ends for both players" {
+  with_seed(112, () => {
+    start_game()
+    for turn in 0..14 { _ = make_any_move(["ann", "bob"][turn % 2]) }
+    ending = make_any_move("ann")
+    expect receive("bob") == ending
+    expect ending.lines().last_items(6) == [
+      " 4 r ^ y  B v R    .    Y ^ R",
+      "   '-b-'  %%R%%         ##Y##",
+      "",
+      "Sewn: ann (#) 9, bob (%) 5",
+      "Game over. Nothing in the tray fits anywhere. The winner is ann.",
+      "To play again, type new, or rooms.",
+    ]
+    expect send("bob", "1 c4") == "You aren't in a room. Type new, or rooms.\n"
   })
 }

@@ -3,7 +3,9 @@
 
 It knows only what a player is shown. It works out each refusal and stitch by its own method, the
 transitive closure of the implications, and checks every printed reason against the picture.
+When a game ends early, it checks that nothing fitted.
 """
+import contextlib
 import os
 import random
 import re
@@ -96,10 +98,11 @@ class Game:
 
     def __init__(self, names):
         self.players = [Player(name) for name in names]
-        room = re.search(r"\d+", self.players[0].ask(f"new {SIZE}", "You've opened")[-1])[0]
+        self.room = int(re.search(r"\d+", self.players[0].ask(f"new {SIZE}", "You've opened")[-1])[0])
         for player in self.players[1:]:
-            player.ask(f"join {room}", f"{player.name} sits down")
+            player.ask(f"join {self.room}", f"{player.name} sits down")
         self.patches, self.sewn, self.owners = {}, {}, {}
+        self.tray, self.dealt = [None] * 3, []  # A slot is None until its new patch is shown.
         self.refusals = self.longest_string = 0
         print("start", file=self.players[0].file, flush=True)
         self.check_view([player.read(*self.ENDINGS) for player in self.players][0])
@@ -120,10 +123,23 @@ class Game:
         self.is_over = lines[-1].startswith("Game over")
         if self.is_over:
             winners = [p.name for p, score in zip(self.players, scores) if score == max(scores)]
-            assert lines[-1].endswith(f"winner is {winners[0]}." if len(winners) == 1
-                                      else f"tie between {' and '.join(winners)}.")
+            cause = "Nothing in the tray fits anywhere." if self.empty_spots() else "The quilt is full."
+            outcome = "The winner is" if len(winners) == 1 else "It's a tie between"
+            assert lines[-1] == f"Game over. {cause} {outcome} {' and '.join(winners)}.", lines[-1]
         else:
-            self.tray = [edges for edges, _, _ in read_tiles(lines[-6:-3]).values()]
+            tray = [edges for edges, _, _ in read_tiles(lines[-6:-3]).values()]
+            assert len(tray) == 3 and all(kept in (None, shown) for kept, shown in zip(self.tray, tray))
+            self.dealt += [shown for kept, shown in zip(self.tray, tray) if kept is None]
+            self.tray = tray
+
+    def empty_spots(self):
+        return [(x, y) for x in range(SIZE) for y in range(SIZE) if (x, y) not in self.patches]
+
+    def check_nothing_fitted(self):
+        for patch in self.tray:
+            patch = patch or find_next_deal(self)
+            for spot in self.empty_spots():
+                assert forced_lies({**self.patches, spot: patch}) is None, f"{patch} fits at {spot}"
 
     def try_move(self, slot, spot):
         seat = len(self.patches) % len(self.players)
@@ -149,7 +165,7 @@ class Game:
             check_reason(reason, patches, self.sewn, spot_of(word), 1 - LIES.index(way))
             self.sewn[spot_of(word)], self.owners[spot_of(word)] = LIES.index(way), seat
         assert self.sewn == forced, story
-        self.patches = patches
+        self.patches, self.tray[slot] = patches, None
         self.longest_string = max(self.longest_string, len(stitches))
         self.check_view(lines)
         for other in self.players:
@@ -158,8 +174,7 @@ class Game:
 
     def take_turn(self, rng, is_stingy):
         """A stingy player tries to sew nothing, which builds up the longest strings."""
-        moves = [(slot, (x, y)) for slot in range(3) for x in range(SIZE) for y in range(SIZE)
-                 if (x, y) not in self.patches]
+        moves = [(slot, spot) for slot in range(3) for spot in self.empty_spots()]
         rng.shuffle(moves)
         if is_stingy:
             keeps_loose = lambda move: forced_lies({**self.patches, move[1]: self.tray[move[0]]}) == self.sewn
@@ -167,11 +182,41 @@ class Game:
         assert any(self.try_move(*move) for move in moves), "the game is stuck"
 
 
-def main():
+@contextlib.contextmanager
+def running_server():
     address = f"127.0.0.1:{os.environ['PORT']}"
     server = subprocess.Popen([os.environ["PROGRAM"], "--listen", address, "--seed", "1"], stdout=subprocess.PIPE)
     try:
         server.stdout.readline()
+        yield
+    finally:
+        server.terminate()
+        server.wait()
+
+
+def find_next_deal(game):
+    """Returns the patch that was dealt as a game ended, which its players weren't shown.
+
+    With the same seed, the same room is dealt the same patches whatever the moves are. So this
+    plays that room again on a new server, in other ways, until a game gets one move further.
+    """
+    for attempt in range(20):
+        with running_server():
+            opener = Player("opener")
+            for _ in range(1, game.room):
+                opener.ask("new\nleave", "You've left")
+            replay, rng = Game(["ann", "bob"]), random.Random(attempt)
+            while not replay.is_over:
+                replay.take_turn(rng, is_stingy=False)
+
+        if len(replay.dealt) > len(game.dealt):
+            assert replay.dealt[:len(game.dealt)] == game.dealt
+            return replay.dealt[len(game.dealt)]
+    raise AssertionError(f"no game in room {game.room} got further")
+
+
+def main():
+    with running_server():
         rng = random.Random(1)
         games = [Game([f"g{i}p{seat}" for seat in range(2 + i % 3)]) for i in range(12)]
         while not all(game.is_over for game in games):
@@ -179,13 +224,15 @@ def main():
                 if not game.is_over:
                     game.take_turn(rng, is_stingy=i % 2 == 0)
 
-        refusals = sum(game.refusals for game in games)
-        longest = max(game.longest_string for game in games)
-        print(f"{refusals} refusals, and up to {longest} patches sewn in one move")
-        assert refusals >= 50 and longest >= 20, "the games were too tame to show much"
-    finally:
-        server.terminate()
-        server.wait()
+    stuck = [game for game in games if game.empty_spots()]
+    for game in stuck:
+        game.check_nothing_fitted()
+
+    refusals = sum(game.refusals for game in games)
+    longest = max(game.longest_string for game in games)
+    print(f"{refusals} refusals, up to {longest} patches sewn in one move, and {len(stuck)} early endings")
+    assert refusals >= 50 and longest >= 20, "the games were too tame to show much"
+    assert 2 <= len(stuck) < len(games), "the games didn't show both endings"
 
 
 if __name__ == "__main__":

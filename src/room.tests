@@ -1,0 +1,62 @@
+const names: List<Name> = ["ann", "bob", "cy", "di"]
+
+// A finished game, with what its players could count from the news as it went.
+data Outcome { last_lines: List<Text>, moves_made: Int, scores: List<Int> }
+
+// Plays random moves until the game is over.
+fn play_out(size: QuiltSize, seats: SeatCount, seed: u64) -> Outcome {
+  var room = Room(size, names[0], seed), rng = random.new(seed)
+  for name in names[1..seats] { _ = room.add_person(name) }
+  _ = room.start()
+
+  var moves = game.moves_on(size), moves_made = 0, scores = List.filled(seats, 0)
+  while not room.is_finished() {
+    seat = moves_made % seats
+    rng.shuffle(edit moves)
+    news = play_first(edit room, names[seat], moves)
+    scores[seat] += news.count(" is sewn ")
+    moves_made += 1
+  }
+
+  view = room.view("ann", :plain) else panic("the game has started")
+  Outcome { last_lines: view.lines().last_items(2).map(line => Text(line)), moves_made, scores }
+}
+
+fn play_first(edit room: Room, name: Name, moves: [Move]) -> Text {
+  for move in moves {
+    return room.play(name, move) catch _ { continue }
+  }
+
+  panic("{name} has no move")
+}
+
+test "a game that's stuck with a spot still empty says so" {
+  outcome = play_out(4, 2, 35)
+  expect outcome.moves_made == 15
+  expect outcome.last_lines == [
+    "Sewn: ann (#) 3, bob (%) 12",
+    "Game over. Nothing in the tray fits anywhere. The winner is bob.",
+  ]
+}
+
+test "those who share the highest score tie, and nobody else does" {
+  expect play_out(5, 3, 51).last_lines == [
+    "Sewn: ann (#) 1, bob (%) 11, cy (@) 11",
+    "Game over. Nothing in the tray fits anywhere. It's a tie between bob and cy.",
+  ]
+}
+
+test "an ending agrees with the news of the moves" (size: QuiltSize, seats: SeatCount, seed: u64) {
+  Outcome { last_lines, moves_made, scores } = play_out(size, seats, seed)
+  var listed = List<Text>(), winners = List<Text>()
+  for seat, score in scores {
+    listed.push("{names[seat]} ({"#%@="[seat..seat + 1]}) {score}")
+    if score == scores.max() { winners.push(names[seat]) }
+  }
+
+  is_full = moves_made == size * size
+  cause = if is_full { "The quilt is full." } else { "Nothing in the tray fits anywhere." }
+  opening = if winners.size == 1 { "The winner is" } else { "It's a tie between" }
+  expect last_lines
+    == ["Sewn: {listed.join(", ")}", "Game over. {cause} {opening} {winners.join(" and ")}."]
+}
