@@ -72,6 +72,8 @@ fn two_colors(edit dealer: random.Rng) -> (Color, Color) {
 // Makes a move, and returns the reasons for the patches that it sewed.
 pub fn Game.play(edit self, thread: Thread, move: Move) -> List<Reason> fails IllegalMove {
   spec before = old @quilt.layout
+  claim never panics
+  claim terminates
 
   // Only the player whose turn it is can move, and they can make any legal move.
   claim succeeds == (old @turn == thread and (old self).allows(move))

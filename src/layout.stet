@@ -3,7 +3,7 @@
 // following implications settles it without any backtracking.
 part proofs/layout
 
-import ./patch { Lie, Patch, Pose, Side, Spot }
+import ./patch { Lie, Patch, Pose, Side, Spot, max_quilt_size }
 import ./rules {
   clash, has_no_match, has_no_match_away_from, has_pose, is_chain, is_true_of, is_valid, opposite,
 }
@@ -44,6 +44,9 @@ pub fn Layout.suppose(self, start: Pose) -> Verdict {
     every way: Arrangement { not (is_valid(self, way) and has_pose(way, start)) }
   }
 
+  claim never panics
+  claim terminates
+
   // Each pose that `start` forces, with the chain that leads to it.
   var forced = Map<Pose, List<Pose>>(), queue: List<Pose> = [start], done = 0
   forced[start] = [start]
@@ -52,7 +55,10 @@ pub fn Layout.suppose(self, start: Pose) -> Verdict {
     invariant every each: Pose { forced.has(each) == queue.has(each) }
     invariant every each, path in forced { leads_to(self, path, start, each) }
     invariant every i in 0..done { is_settled(self, forced, queue[i]) }
+    invariant queue.size == forced.size
+    decreases pose_count - done
 
+    proof poses_are_few(forced)
     pose = queue[done]
     chain = forced.get(pose) else panic("a queued pose has a chain")
     rivals = @rivals_of(pose)
@@ -62,6 +68,7 @@ pub fn Layout.suppose(self, start: Pose) -> Verdict {
       invariant every each: Pose { forced.has(each) == queue.has(each) }
       invariant every each, path in forced { leads_to(self, path, start, each) }
       invariant every i in 0..done { is_settled(self, forced, queue[i]) }
+      invariant queue.size == forced.size
       invariant every i in 0..at { is_avoided(self, forced, rivals[i]) }
 
       if rival == start or (@sewn.has(rival.spot) and rival == @pose_at(rival.spot)) {

@@ -53,6 +53,8 @@ pub fn Quilt.place(edit self, spot: Spot, patch: Patch, thread: Thread) -> List<
 pub fn Quilt.accepts(self, spot: Spot, patch: Patch) -> Bool {
   claim result
     == (not @layout.patches.has(spot) and can_be_arranged(with_patch(@layout, spot, patch)))
+  claim never panics
+  claim terminates
 
   if @layout.patches.has(spot) { return false }
   _ = make_room(with_patch(@layout, spot, patch), spot) catch _ { return false }
@@ -128,6 +130,7 @@ fn sew_forced(edit layout: Layout, thread: Thread) -> List<Reason> {
     invariant every way: Arrangement { is_valid(layout, way) == is_valid(before, way) }
     invariant explains(reasons, before.sewn, layout)
     invariant scores_for(thread, reasons.size, before, layout)
+    decreases layout.patches.keys().count(spot => not layout.sewn.has(spot))
 
     layout.sewn[reason.supposed().spot] = thread
     reasons.push(reason)

@@ -99,3 +99,17 @@ proof fn forced_poses_fit(
       and not forced.has(Pose { spot, lie: :turned })
   }
 }
+
+// ## The search ends, since it visits no pose twice
+
+const pose_count = 2 * max_quilt_size * max_quilt_size
+
+spec fn pose_number(pose: Pose) -> Int {
+  2 * (pose.spot.row * max_quilt_size + pose.spot.column) + Int(pose.lie)
+}
+
+proof fn poses_are_few(forced: Map<Pose, List<Pose>>) {
+  claim forced.size <= pose_count
+
+  pigeonhole_in_range(forced.keys(), pose_number, 0, pose_count)
+}
