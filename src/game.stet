@@ -36,7 +36,9 @@ pub type Game {
   claim (@turn is not none) == any move: Move { is_legal(@size, @quilt, @tray, move) }
 
 spec fn is_legal(size: QuiltSize, quilt: Quilt, tray: Tray, move: Move) -> Bool {
-  move.spot.column < size and move.spot.row < size and quilt.accepts(move.spot, tray[move.slot])
+  move.spot.column < size
+    and move.spot.row < size
+    and quilt.has_room_for(move.spot, tray[move.slot])
 }
 
 pub fn Game.new(size: QuiltSize, seats: SeatCount, seed: u64) -> Game {

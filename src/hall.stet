@@ -214,6 +214,8 @@ fn Hall.close_room(edit self, id: RoomId) {
 }
 
 fn Hall.view(self, name: Name, id: RoomId) -> Text? {
+  proved require @players.get(name)?.room == id
+
   @rooms.at(id).view(name, @players.at(name).style)
 }
 

@@ -49,10 +49,15 @@ pub fn Quilt.place(edit self, spot: Spot, patch: Patch, thread: Thread) -> List<
   reasons
 }
 
+pub spec fn Quilt.has_room_for(self, spot: Spot, patch: Patch) -> Bool {
+  opaque
+
+  not @layout.patches.has(spot) and can_be_arranged(with_patch(@layout, spot, patch))
+}
+
 // Whether `place` would take this patch.
 pub fn Quilt.accepts(self, spot: Spot, patch: Patch) -> Bool {
-  claim result
-    == (not @layout.patches.has(spot) and can_be_arranged(with_patch(@layout, spot, patch)))
+  claim result == @has_room_for(spot, patch)
   claim never panics
   claim terminates
 

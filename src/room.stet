@@ -135,6 +135,10 @@ pub fn Room.start(edit self) -> Text {
 }
 
 pub fn Room.play(edit self, name: Name, move: Move) -> Text {
+  proved require @has_person(name)
+  claim never panics
+  claim terminates
+
   // Only the person whose turn it is can move, and they can make any legal move.
   claim succeeds == ((old self).seat_to_move() == :person(name) and (old self).allows(move))
   claim if succeeds { @follows(old self, move) } else { identical(self, old self) }
@@ -144,6 +148,9 @@ pub fn Room.play(edit self, name: Name, move: Move) -> Text {
 
 // Makes a robot's move if it's a robot's turn.
 pub fn Room.play_robot(edit self) -> Text? {
+  claim never panics
+  claim terminates
+
   // A robot never moves for a person, and never leaves them waiting.
   claim (result is not none) == ((old self).seat_to_move() is some(:robot(_)))
   claim if result is none { identical(self, old self) }
@@ -159,6 +166,7 @@ pub fn Room.play_robot(edit self) -> Text? {
 }
 
 fn Room.play_as(edit self, thread: Thread, move: Move) -> Text {
+  claim never panics
   claim succeeds
     == (old @playing is some(current) and current.turn == thread and (old self).allows(move))
   claim if succeeds { @follows(old self, move) } else { identical(self, old self) }
@@ -185,6 +193,9 @@ spec fn Room.follows(self, earlier: Room, move: Move) -> Bool {
 }
 
 fn describe_illegal_move(current: Game, move: Move, why: IllegalMove) -> Text {
+  proved require any thread: Thread { game.is_fair_rejection(current, thread, move, why) }
+  claim never panics
+
   match why {
     :out_of_turn => "It isn't your turn."
     :off_quilt => "{move.spot} is off the quilt."
@@ -200,6 +211,10 @@ fn describe_illegal_move(current: Game, move: Move, why: IllegalMove) -> Text {
 
 // Returns none until the game starts.
 pub fn Room.view(self, name: Name, style: picture.Style) -> Text? {
+  proved require @has_person(name)
+  claim never panics
+  claim terminates
+
   current = try @playing
   drawn = picture.draw_quilt(current.quilt.layout, current.size, style)
   thread = current.turn else return "\n{drawn}\n\n{@scores(current)}\n{@verdict(current)}"
