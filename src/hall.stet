@@ -58,6 +58,10 @@ pub fn Hall.enter(edit self, edit tx: Tx, name: Name) -> Bool {
 }
 
 pub fn Hall.exit(edit self, edit tx: Tx, name: Name) {
+  require @players.has(name)
+  claim never panics except [shared_state.Table.remove]
+  claim terminates
+
   if @players.at(name).room is some(id) { @leave_room(edit tx, name, id) }
   @players.remove(name)
 }
@@ -65,6 +69,18 @@ pub fn Hall.exit(edit self, edit tx: Tx, name: Name) {
 // ## Commands
 
 pub fn Hall.run_line(edit self, edit tx: Tx, name: Name, line: Str) fails Complaint {
+  require @players.has(name)
+  claim terminates
+
+  // The room numbers could run out after 2^63 rooms, and a proof can't see that a Table counts and
+  // lists its own rows correctly.
+  claim never panics except [
+    Hall.open_room,
+    Hall.list_rooms,
+    shared_state.Table.put,
+    shared_state.Table.remove,
+  ]
+
   if line.is_blank() { return }
   parsed = command.parse(line)
     else fail Complaint { text: "I don't understand that. Type help for the commands." }
@@ -105,10 +121,18 @@ pub fn Hall.run_line(edit self, edit tx: Tx, name: Name, line: Str) fails Compla
 // ## Rooms
 
 fn Hall.room_of(self, name: Name) -> RoomId {
+  proved require @players.has(name)
+  claim never panics
+  claim if succeeds { @players.get(name)?.room == result }
+
   @players.at(name).room else fail Complaint { text: "You aren't in a room. Type new, or rooms." }
 }
 
 fn Hall.check_has_no_room(self, name: Name) {
+  proved require @players.has(name)
+  claim never panics
+  claim succeeds == (@players.get(name)?.room is none)
+
   if @players.at(name).room is some(id) {
     fail Complaint { text: "You're already in room {id}. Type leave first." }
   }
@@ -120,7 +144,11 @@ fn Hall.list_rooms(self) -> Text {
     return "No room is waiting for players. Type new to open one."
   }
 
-  var lines = ids.last_items(max_rooms_listed).map(id => "Room {id} is {@rooms.at(id).summary()}.")
+  var lines = ids.last_items(max_rooms_listed).map(id => {
+    listed = @rooms.get(id) else panic("keys_where only returns keys that are in the table")
+    "Room {id} is {listed.summary()}."
+  })
+
   if ids.size > lines.size {
     lines.push("Older rooms not shown: {ids.size - lines.size}.")
   }
@@ -129,6 +157,8 @@ fn Hall.list_rooms(self) -> Text {
 }
 
 fn Hall.open_room(edit self, edit tx: Tx, name: Name, size: QuiltSize) {
+  proved require @players.has(name)
+
   @check_has_no_room(name)
   @last_room_id += 1
   id = @last_room_id
@@ -142,6 +172,8 @@ fn Hall.open_room(edit self, edit tx: Tx, name: Name, size: QuiltSize) {
 }
 
 fn Hall.join_room(edit self, edit tx: Tx, name: Name, id: RoomId) {
+  proved require @players.has(name)
+
   @check_has_no_room(name)
   edit joined = @rooms.get_to_edit(id) else fail Complaint { text: "There's no room {id}." }
   news = joined.add_person(name)
@@ -151,7 +183,8 @@ fn Hall.join_room(edit self, edit tx: Tx, name: Name, id: RoomId) {
 
 fn Hall.leave_room(edit self, edit tx: Tx, name: Name, id: RoomId) {
   proved require @players.get(name)?.room == id
-  claim @players.get(name)?.room is none
+  claim never panics except [shared_state.Table.remove]
+  claim @has_same_players(old self) and @players.get(name)?.room is none
 
   @players.at_to_edit(name).room = none
   news = @rooms.at_to_edit(id).remove_person(name)
@@ -162,6 +195,9 @@ fn Hall.leave_room(edit self, edit tx: Tx, name: Name, id: RoomId) {
 // Tells a room its news, lets any robots move, and shows everyone where the game stands. The room
 // closes when its game ends.
 fn Hall.carry_on(edit self, edit tx: Tx, id: RoomId, news: Str) {
+  proved require @rooms.has(id)
+  claim never panics except [shared_state.Table.remove]
+  claim @has_same_players(old self)
   claim every name: Name {
     if (old @players).get(name)?.room is none { @players.get(name)?.room is none }
   }
@@ -176,16 +212,24 @@ fn Hall.carry_on(edit self, edit tx: Tx, id: RoomId, news: Str) {
 }
 
 fn Hall.let_robots_move(edit self, edit tx: Tx, id: RoomId) {
+  proved require @rooms.has(id)
+  claim never panics
+  claim terminates
+  claim @rooms.has(id) and @has_same_players(old self)
   claim every name: Name { @players.get(name)?.room == (old @players).get(name)?.room }
 
   while @rooms.at_to_edit(id).play_robot() is some(move) {
+    invariant @rooms.has(id) and @has_same_players(old self)
     invariant every name: Name { @players.get(name)?.room == (old @players).get(name)?.room }
+    decreases @rooms.at(id).max_moves_left()
 
     @tell_room(edit tx, id, move)
   }
 }
 
 fn Hall.show_game(edit self, edit tx: Tx, id: RoomId) {
+  proved require @rooms.has(id)
+  claim never panics
   claim @has_same_seating(old self)
 
   for name in @rooms.at(id).people() {
@@ -196,12 +240,16 @@ fn Hall.show_game(edit self, edit tx: Tx, id: RoomId) {
 }
 
 fn Hall.close_room(edit self, id: RoomId) {
+  proved require @rooms.has(id)
+  claim never panics except [shared_state.Table.remove]
+  claim @has_same_players(old self)
   claim every name: Name {
     if (old @players).get(name)?.room is none { @players.get(name)?.room is none }
   }
 
   people = @rooms.at(id).people()
   for at, name in people {
+    invariant @has_same_players(old self)
     invariant every each: Name {
       @players.get(each)?.room
         == if people[..at].has(each) { none } else { (old @players).get(each)?.room }
@@ -237,6 +285,8 @@ spec fn Hall.has_same_players(self, earlier: Hall) -> Bool {
 }
 
 pub fn Hall.tell(edit self, edit tx: Tx, name: Name, message: Str) {
+  require @players.has(name)
+  claim never panics
   claim @has_same_seating(old self)
 
   edit outbox = @players.at_to_edit(name).outbox
@@ -248,6 +298,8 @@ pub fn Hall.tell(edit self, edit tx: Tx, name: Name, message: Str) {
 }
 
 fn Hall.tell_room(edit self, edit tx: Tx, id: RoomId, message: Str) {
+  proved require @rooms.has(id)
+  claim never panics
   claim @has_same_seating(old self)
 
   for name in @rooms.at(id).people() {

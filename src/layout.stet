@@ -3,7 +3,7 @@
 // following implications settles it without any backtracking.
 part proofs/layout
 
-import ./patch { Lie, Patch, Pose, Side, Spot, max_quilt_size }
+import ./patch { Lie, Patch, Pose, Side, Spot, max_spot_count }
 import ./rules {
   clash, has_no_match, has_no_match_away_from, has_pose, is_chain, is_true_of, is_valid, opposite,
 }

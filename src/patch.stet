@@ -1,6 +1,7 @@
 // Patches, and the spots where they lie.
 
 pub const max_quilt_size = 8
+pub const max_spot_count = max_quilt_size * max_quilt_size
 
 pub type Color = red | yellow | blue
 

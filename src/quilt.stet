@@ -10,6 +10,7 @@ pub type Quilt { pub readonly layout: Layout = Layout {} }
   // No two touching edges match.
   claim has_no_match(@layout.patches, @layout.turned)
   claim every spot, _ in @layout.sewn { @layout.patches.has(spot) }
+  claim @layout.patches.size <= patch.max_spot_count
 
 pub fn Quilt.new() -> Quilt { Quilt {} }
 
@@ -45,6 +46,7 @@ pub fn Quilt.place(edit self, spot: Spot, patch: Patch, thread: Thread) -> List<
   proof only_new_patch_can_match(@layout, spot, patch)
   var layout = make_room(with_patch(@layout, spot, patch), spot)
   reasons = sew_forced(edit layout, thread)
+  proof patches_are_few(layout.patches)
   @layout = layout
   reasons
 }
@@ -76,6 +78,12 @@ pub fn with_patch(take layout: Layout, spot: Spot, patch: Patch) -> Layout {
 
   layout.patches[spot] = patch
   layout
+}
+
+proof fn patches_are_few(patches: Map<Spot, Patch>) {
+  claim patches.size <= patch.max_spot_count
+
+  pigeonhole_in_range(patches.keys(), rules.spot_number, 0, patch.max_spot_count)
 }
 
 proof fn only_new_patch_can_match(layout: Layout, spot: Spot, patch: Patch) {

@@ -4,6 +4,7 @@ import random
 import ./command { Name }
 import ./game { Game, IllegalMove, Move, QuiltSize, SeatCount }
 import ./layout { Thread }
+import ./patch
 import ./picture
 import ./quilt
 import ./robot
@@ -87,6 +88,8 @@ fn Room.add_seat(edit self, seat: Seat) -> Text {
 
 // Once the game has begun, a robot takes the seat, so that the others can finish.
 pub fn Room.remove_person(edit self, name: Name) -> Text {
+  proved require @has_person(name)
+  claim never panics
   claim identical(@playing, old @playing)
   claim every each: Name {
     @has_person(each) == (each != name and (old self).has_person(each))
@@ -158,6 +161,8 @@ pub fn Room.play_robot(edit self) -> Text? {
     any move: Move { @follows(old self, move) }
   }
 
+  claim if result is not none { 0 <= @max_moves_left() < (old self).max_moves_left() }
+
   current = try @playing
   thread = try current.turn
   if @seats[thread] is :person(_) { return none }
@@ -180,6 +185,11 @@ fn Room.play_as(edit self, thread: Thread, move: Move) -> Text {
   sewn = if reasons.is_empty() { "nothing" } else { reasons.size.with_noun("patch", "patches") }
   headline = "{@seats[thread].label()} puts patch {move.slot + 1} at {move.spot}, and sews {sewn}."
   ([headline] + story.tell_effects(before, current.quilt.layout, reasons)).join("\n")
+}
+
+pub spec fn Room.max_moves_left(self) -> Int {
+  patch.max_spot_count
+    - if @playing is some(current) { current.quilt.layout.patches.size } else { 0 }
 }
 
 spec fn Room.allows(self, move: Move) -> Bool { @playing is some(current) and current.allows(move) }

@@ -83,9 +83,11 @@ pub spec fn is_agreed(layout: Layout, spot: Spot, is_turned: Bool) -> Bool {
 
 // Whether `after` has the patches of `before`, each where it was, and just this one more.
 pub spec fn adds_patch(before: Layout, spot: Spot, patch: Patch, after: Layout) -> Bool {
-  not before.patches.has(spot) and every each: Spot {
-    after.patches.get(each) == if each == spot { patch } else { before.patches.get(each) }
-  }
+  not before.patches.has(spot)
+    and after.patches.size == before.patches.size + 1
+    and every each: Spot {
+      after.patches.get(each) == if each == spot { patch } else { before.patches.get(each) }
+    }
 }
 
 // Whether no patch that was sewn `before` has turned or changed owner.
@@ -156,3 +158,6 @@ pub spec fn scores_for(thread: Thread, points: Int, before: Layout, after: Layou
     sewn_in(after, each) == sewn_in(before, each) + if each == thread { points } else { 0 }
   }
 }
+
+// Gives each spot a number of its own, for proofs that count them.
+pub spec fn spot_number(spot: Spot) -> Int { spot.row * patch.max_quilt_size + spot.column }

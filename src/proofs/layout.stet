@@ -102,11 +102,9 @@ proof fn forced_poses_fit(
 
 // ## The search ends, since it visits no pose twice
 
-const pose_count = 2 * max_quilt_size * max_quilt_size
+const pose_count = 2 * max_spot_count
 
-spec fn pose_number(pose: Pose) -> Int {
-  2 * (pose.spot.row * max_quilt_size + pose.spot.column) + Int(pose.lie)
-}
+spec fn pose_number(pose: Pose) -> Int { 2 * rules.spot_number(pose.spot) + Int(pose.lie) }
 
 proof fn poses_are_few(forced: Map<Pose, List<Pose>>) {
   claim forced.size <= pose_count
