@@ -4,7 +4,7 @@ import random
 import shared_state { SharedState, Table, Tx, Visitor }
 import tasks
 import ./command { Name, RoomId }
-import ./game { QuiltSize }
+import ./game { Move, QuiltSize }
 import ./picture { Style }
 import ./room { Complaint, Room }
 
@@ -43,6 +43,24 @@ fn Hall.visit_tables(edit self, edit visitor: Visitor) {
   @rooms.visit(edit visitor)
 }
 
+spec fn Hall.allows(self, name: Name, move: Move) -> Bool {
+  id = @players.get(name)?.room else return false
+  @rooms.get(id) is some(found) and found.waits_for(name) and found.allows(move)
+}
+
+// Whether every game that was waiting for someone other than `actor` is just as it was.
+spec fn Hall.spares_others(self, earlier: Hall, actor: Name) -> Bool {
+  every name: Name { name == actor or @holds_turn(earlier, name) }
+}
+
+spec fn Hall.holds_turn(self, earlier: Hall, name: Name) -> Bool {
+  every id: RoomId {
+    if earlier.rooms.get(id) is some(before) and before.waits_for(name) {
+      @rooms.get(id) is some(after) and after.holds_turn(before, name)
+    }
+  }
+}
+
 pub fn new(seed: Int) -> SharedState<Hall> {
   shared_state.new(Hall { rng: random.new(seed) }, Hall.visit_tables)
 }
@@ -61,6 +79,7 @@ pub fn Hall.exit(edit self, edit tx: Tx, name: Name) {
   require @players.has(name)
   claim never panics except [shared_state.Table.remove]
   claim terminates
+  claim @spares_others(old self, name)
 
   if @players.at(name).room is some(id) { @leave_room(edit tx, name, id) }
   @players.remove(name)
@@ -71,6 +90,14 @@ pub fn Hall.exit(edit self, edit tx: Tx, name: Name) {
 pub fn Hall.run_line(edit self, edit tx: Tx, name: Name, line: Str) fails Complaint {
   require @players.has(name)
   claim terminates
+
+  // While it's my turn, nothing that anyone else types changes my game or takes my turn.
+  claim @spares_others(old self, name)
+
+  // A move is accepted exactly when it's legal in the sender's room, and it's their turn there.
+  claim if not line.is_blank() and command.parse(line) is some(:play(move)) {
+    succeeds == (old self).allows(name, move)
+  }
 
   // The room numbers could run out after 2^63 rooms, and a proof can't see that a Table counts and
   // lists its own rows correctly.
@@ -123,7 +150,7 @@ pub fn Hall.run_line(edit self, edit tx: Tx, name: Name, line: Str) fails Compla
 fn Hall.room_of(self, name: Name) -> RoomId {
   proved require @players.has(name)
   claim never panics
-  claim if succeeds { @players.get(name)?.room == result }
+  claim if succeeds { @players.get(name)?.room == result } else { @players.get(name)?.room is none }
 
   @players.at(name).room else fail Complaint { text: "You aren't in a room. Type new, or rooms." }
 }
@@ -185,6 +212,7 @@ fn Hall.leave_room(edit self, edit tx: Tx, name: Name, id: RoomId) {
   proved require @players.get(name)?.room == id
   claim never panics except [shared_state.Table.remove]
   claim @has_same_players(old self) and @players.get(name)?.room is none
+  claim @spares_others(old self, name)
 
   @players.at_to_edit(name).room = none
   news = @rooms.at_to_edit(id).remove_person(name)
@@ -202,6 +230,8 @@ fn Hall.carry_on(edit self, edit tx: Tx, id: RoomId, news: Str) {
     if (old @players).get(name)?.room is none { @players.get(name)?.room is none }
   }
 
+  claim every name: Name { @holds_turn(old self, name) }
+
   @tell_room(edit tx, id, news)
   @let_robots_move(edit tx, id)
   @show_game(edit tx, id)
@@ -217,10 +247,12 @@ fn Hall.let_robots_move(edit self, edit tx: Tx, id: RoomId) {
   claim terminates
   claim @rooms.has(id) and @has_same_players(old self)
   claim every name: Name { @players.get(name)?.room == (old @players).get(name)?.room }
+  claim every name: Name { @holds_turn(old self, name) }
 
   while @rooms.at_to_edit(id).play_robot() is some(move) {
     invariant @rooms.has(id) and @has_same_players(old self)
     invariant every name: Name { @players.get(name)?.room == (old @players).get(name)?.room }
+    invariant every name: Name { @holds_turn(old self, name) }
     decreases @rooms.at(id).max_moves_left()
 
     @tell_room(edit tx, id, move)
@@ -245,6 +277,10 @@ fn Hall.close_room(edit self, id: RoomId) {
   claim @has_same_players(old self)
   claim every name: Name {
     if (old @players).get(name)?.room is none { @players.get(name)?.room is none }
+  }
+
+  claim every other: RoomId {
+    other == id or identical(@rooms.get(other), (old @rooms).get(other))
   }
 
   people = @rooms.at(id).people()

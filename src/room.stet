@@ -40,6 +40,17 @@ spec fn Room.seat_to_move(self) -> Seat? {
   @seats.get(try current.turn)
 }
 
+pub spec fn Room.waits_for(self, name: Name) -> Bool { @seat_to_move() == :person(name) }
+
+// Whether a person whose turn it was in `earlier` still has that turn, in just the same game.
+pub spec fn Room.holds_turn(self, earlier: Room, name: Name) -> Bool {
+  if earlier.waits_for(name) {
+    @waits_for(name) and identical(@playing, earlier.playing)
+  } else {
+    true
+  }
+}
+
 pub fn Room.new(size: QuiltSize, host: Name, seed: u64) -> Room {
   claim result.seats == [:person(host)] and result.size == size and result.playing is none
 
@@ -95,6 +106,8 @@ pub fn Room.remove_person(edit self, name: Name) -> Text {
     @has_person(each) == (each != name and (old self).has_person(each))
   }
 
+  claim every other: Name { other == name or @holds_turn(old self, other) }
+
   // Before a game the others close up in order, and during one they keep their threads.
   claim if @playing is none { @seats == (old @seats).filter(seat => seat != :person(name)) }
   claim if @playing is not none {
@@ -143,7 +156,7 @@ pub fn Room.play(edit self, name: Name, move: Move) -> Text {
   claim terminates
 
   // Only the person whose turn it is can move, and they can make any legal move.
-  claim succeeds == ((old self).seat_to_move() == :person(name) and (old self).allows(move))
+  claim succeeds == ((old self).waits_for(name) and (old self).allows(move))
   claim if succeeds { @follows(old self, move) } else { identical(self, old self) }
 
   @play_as(@thread_of(name), move)
@@ -192,7 +205,9 @@ pub spec fn Room.max_moves_left(self) -> Int {
     - if @playing is some(current) { current.quilt.layout.patches.size } else { 0 }
 }
 
-spec fn Room.allows(self, move: Move) -> Bool { @playing is some(current) and current.allows(move) }
+pub spec fn Room.allows(self, move: Move) -> Bool {
+  @playing is some(current) and current.allows(move)
+}
 
 // Whether this room is what `earlier` becomes when the seat whose turn it is makes this move.
 spec fn Room.follows(self, earlier: Room, move: Move) -> Bool {
