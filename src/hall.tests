@@ -1,0 +1,166 @@
+// Runs generated commands on a hall and on a plain model of who sits where.
+import sim
+
+type Person = ann | bob | cy
+
+type Step =
+  | new(Person)
+  | join(Person, host: Person)
+  | robot(Person)
+  | start(Person)
+  | move(Person)
+  | play_on(Person)  // Everyone in their room takes turns until the game ends.
+  | leave(Person)
+  | reconnect(Person)
+
+type Steps = List<Step> where it.size <= 40
+
+// A seat that's none is a robot's. `moves_made` is none until the game starts.
+data ModelRoom { id: RoomId, seats: List<Person?>, moves_made: Int? = none }
+
+fn ModelRoom.mover(self) -> Person? { @seats[(try @moves_made) % @seats.size] }
+
+type Trial { hall: Hall, rooms: List<ModelRoom> = [], rooms_opened: Int = 0 }
+
+fn name_of(person: Person) -> Name { Name.of(person.name) else panic("not a name") }
+
+// Returns whether the line was accepted. Like the server, it drops the changes of one that wasn't.
+fn Trial.send(edit self, person: Person, line: Str) -> Bool {
+  var draft = copy @hall, tx = Tx.for_test()
+  draft.run_line(edit tx, name_of(person), line) catch _ { return false }
+  @hall = draft
+  true
+}
+
+fn Trial.room_of(self, person: Person) -> Int? { @rooms.find_where(each => each.seats.has(person)) }
+
+fn Trial.has_free_seat(self, at: Int?) -> Bool {
+  at is some(i) and @rooms[i].moves_made is none and @rooms[i].seats.size < 4
+}
+
+fn Trial.vacate(edit self, person: Person) {
+  at = @room_of(person) else return
+  edit left = @rooms[at]
+  seat = left.seats.find(person) else panic("no seat")
+  if left.moves_made is none { _ = left.seats.remove(seat) } else { left.seats[seat] = none }
+  if left.seats.all(each => each is none) { _ = @rooms.remove(at) }
+}
+
+fn Trial.take_step(edit self, step: Step) {
+  match step {
+    :new(person) => {
+      is_free = @room_of(person) is none
+      expect @send(person, "new 4") == is_free
+      if is_free {
+        @rooms_opened += 1
+        @rooms.push(ModelRoom { id: @rooms_opened, seats: [person] })
+      }
+    }
+    :join(person, host) => {
+      at = @room_of(host)
+      can_join = @room_of(person) is none and @has_free_seat(at)
+      expect @send(person, "join {at.map(i => @rooms[i].id) else @rooms_opened + 1}") == can_join
+      if can_join and at is some(i) { @rooms[i].seats.push(person) }
+    }
+    :robot(person) => {
+      at = @room_of(person)
+      can_add = @has_free_seat(at)
+      expect @send(person, "robot") == can_add
+      if can_add and at is some(i) { @rooms[i].seats.push(none) }
+    }
+    :start(person) => {
+      at = @room_of(person)
+      can_start = at is some(i) and @rooms[i].moves_made is none and @rooms[i].seats.size >= 2
+      expect @send(person, "start") == can_start
+      if can_start and at is some(i) { @rooms[i].moves_made = 0 }
+    }
+    :move(person) => {
+      is_mover = @room_of(person) is some(i) and @rooms[i].mover() == person
+      expect @try_every_move(person) == is_mover
+    }
+    :play_on(person) => {
+      while @room_of(person) is some(i) and @rooms[i].mover() is some(mover) {
+        @take_step(:move(mover))
+      }
+    }
+    :leave(person) => {
+      expect @send(person, "leave") == (@room_of(person) is not none)
+      @vacate(person)
+    }
+    :reconnect(person) => {
+      var tx = Tx.for_test()
+      @hall.exit(edit tx, name_of(person))
+      expect @hall.enter(edit tx, name_of(person))
+      @vacate(person)
+    }
+  }
+
+  @read_news()
+  @compare()
+}
+
+fn Trial.try_every_move(edit self, person: Person) -> Bool {
+  for move in game.moves_on(4) {
+    if @send(person, "{move.slot + 1} {move.spot}") { return true }
+  }
+
+  false
+}
+
+// The model follows a game by its news, which has to reach just the people in its room.
+fn Trial.read_news(edit self) {
+  news = Person.all.map(person => @hall.take_outbox(name_of(person)).text)
+  moves = news.map(text => text.lines().filter(line => line.contains(" puts ")).join("\n"))
+  for person in Person.all {
+    expect @room_of(person) is not none or moves[Int(person)] == ""
+  }
+
+  var ended = List<RoomId>()
+  for edit each in @rooms {
+    people = each.seats.filter_map(seat => seat)
+    heard = moves[Int(people[0])]
+    expect people.all(person => moves[Int(person)] == heard)
+    for line in heard.lines() {
+      if each.mover() is some(mover) {
+        expect line.starts_with("{mover.name} puts ")
+      } else {
+        expect line.contains("robot")
+      }
+
+      each.moves_made = (each.moves_made else panic("a move before the start")) + 1
+    }
+
+    if people.all(person => news[Int(person)].contains("Game over.")) { ended.push(each.id) }
+  }
+
+  @rooms.retain(each => not ended.has(each.id))
+}
+
+fn Trial.compare(self) {
+  expect @hall.rooms.keys().sorted() == @rooms.map(each => each.id)
+  for person in Person.all {
+    expect @hall.players.at(name_of(person)).room == @room_of(person).map(i => @rooms[i].id)
+  }
+
+  for each in @rooms {
+    people = each.seats.filter_map(seat => seat)
+    expect @hall.rooms.at(each.id).people() == people.map(name_of)
+
+    // Nobody is left waiting for a robot.
+    expect (each.mover() is none) == (each.moves_made is none)
+  }
+}
+
+// Random steps seldom get as far as a game, so most runs begin in a room that's ready for one.
+const openings: List<List<Step>> = [
+  [],
+  [:new(:ann), :robot(:ann), :join(:bob, :ann), :join(:cy, :ann)],
+  [:new(:ann), :join(:bob, :ann), :robot(:bob), :join(:cy, :ann), :start(:cy)],
+  [:new(:ann), :robot(:ann), :start(:ann), :new(:bob), :join(:cy, :bob), :start(:bob)],
+]
+
+test "a hall agrees with a plain list of rooms" (steps: Steps, seed: u64) {
+  var trial = Trial { hall: Hall { rng: random.new(seed) } }, tx = Tx.for_test()
+  for person in Person.all { expect trial.hall.enter(edit tx, name_of(person)) }
+  for step in sim.one_of(openings) + steps { trial.take_step(step) }
+}
