@@ -31,6 +31,7 @@ pub type Game {
 }
   claim if @turn is some(thread) { thread < @seats }
   claim every _, owner in @quilt.layout.sewn { owner < @seats }
+  claim every dealt in @tray { dealt.top != dealt.bottom and dealt.left != dealt.right }
 
   // The game goes on for exactly as long as there's a move to make.
   claim (@turn is not none) == any move: Move { is_legal(@size, @quilt, @tray, move) }
@@ -61,12 +62,16 @@ pub fn Game.new(size: QuiltSize, seats: SeatCount, seed: u64) -> Game {
 // Opposite edges always differ, so a patch is never stuck with one color toward a neighbor. The
 // first stitches have to come from a closed loop, which gives loose strings time to grow.
 fn deal(edit dealer: random.Rng) -> Patch {
+  claim result.top != result.bottom and result.left != result.right
+
   (top, bottom) = two_colors(edit dealer)
   (left, right) = two_colors(edit dealer)
   Patch { top, right, bottom, left }
 }
 
 fn two_colors(edit dealer: random.Rng) -> (Color, Color) {
+  claim result.0 != result.1
+
   colors = dealer.sample(Color.all, 2)
   (colors[0], colors[1])
 }

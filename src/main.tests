@@ -80,6 +80,19 @@ test "a long line or a long silence ends the connection" {
   })
 }
 
+test "a line may have 256 bytes, and a stranger has five minutes to give a name" {
+  with_server(() => {
+    enter("ann")
+    expect send("ann", "help".pad_end(256)) == "{command.help}\n"
+
+    _ = receive("stranger")
+    wait(290s)
+    expect receive("stranger") == ""
+    wait(1m)
+    expect receive("stranger") == "You've been silent for too long. Goodbye.\n"
+  })
+}
+
 test "a shutdown says goodbye, and doesn't wait for an idle player" {
   with_server(() => {
     enter("ann")
@@ -307,6 +320,21 @@ test "when one player leaves as another starts the game, the first who stayed ha
 
     expect send("bob", "look").contains("Sewn: {seats}\nYour move, bob.")
     expect send("cy", "1 a1").ends_with("It isn't your turn.\n")
+  })
+}
+
+test "a player who stalls is replaced after an hour, and the others' game goes on" {
+  with_server(() => {
+    start_game()
+    for _ in 0..2 {
+      wait(29m)
+      expect send("bob", "look").ends_with("Waiting for ann.\n")
+    }
+
+    wait(5m)
+    expect receive("ann") == "You've been silent for too long. Goodbye.\n"
+    news = receive("bob")
+    expect movers_in(news) == ["ann's robot"] and news.contains("Your move, bob.")
   })
 }
 

@@ -39,6 +39,9 @@ pub fn Quilt.place(edit self, spot: Spot, patch: Patch, thread: Thread) -> List<
   claim if succeeds { sews_exactly(proposed, thread, @layout) }
   claim if succeeds { scores_for(thread, result.size, before, @layout) }
 
+  // The new patch is drawn upright if it can be.
+  claim if succeeds { @layout.turned.has(spot) == is_agreed(proposed, spot, true) }
+
   // Whatever happens comes with true reasons.
   claim if succeeds { explains(result, before.sewn, @layout) }
   claim if fails refusal { refusal.rules_out_both(proposed, spot) }
@@ -100,6 +103,7 @@ fn make_room(take layout: Layout, spot: Spot) -> Layout fails Refusal {
     is_valid(old layout, result.turned)
       and identical(result.patches, old layout.patches)
       and identical(result.sewn, old layout.sewn)
+      and result.turned.has(spot) == is_agreed(old layout, spot, true)
   }
 
   layout.turned = match layout.suppose(Pose { spot, lie: :upright }) {

@@ -100,6 +100,25 @@ test "a quilt agrees with a model that tries every arrangement" (seed: Int, is_a
     }
 
     expect ways.has(way_now)
+    expect quilt.layout.turned.has(spot) == ways.all(way => is_turned(way, pieces.size - 1))
     expect quilt.layout.sewn == owners
+  }
+}
+
+test "of the patches that a move sews, the one with the shortest reason is told first" (seed: Int) {
+  var rng = random.new(seed), quilt = Quilt()
+  for _ in 0..40 {
+    spot = Spot { column: rng.below(4), row: rng.below(4) }
+    (down, across) = (rng.sample(Color.all, 2), rng.sample(Color.all, 2))
+    patch = Patch { top: down[0], right: across[0], bottom: down[1], left: across[1] }
+    if not quilt.accepts(spot, patch) { continue }
+
+    sewn_before = copy quilt.layout.sewn
+    reasons = quilt.place(spot, patch, 0)
+    unsewn = Layout { ..quilt.layout, sewn: sewn_before }
+    for reason in reasons {
+      :impossible(own) = unsewn.suppose(reason.supposed()) else panic("it was forced")
+      expect reasons[0].chain.size <= own.chain.size
+    }
   }
 }
