@@ -22,6 +22,10 @@ def spot_of(word):
     return ord(word[0]) - ord("A"), int(word[1]) - 1
 
 
+def word_of(spot):
+    return f"{chr(ord('A') + spot[0])}{spot[1] + 1}"
+
+
 def shows(patches, spot, turned, neighbor):
     side = STEPS.index((neighbor[0] - spot[0], neighbor[1] - spot[1]))
     return patches[spot][(side + 2 * turned) % 4]
@@ -105,13 +109,26 @@ class Game:
         self.tray, self.dealt = [None] * 3, []  # A slot is None until its new patch is shown.
         self.refusals = self.longest_string = 0
         print("start", file=self.players[0].file, flush=True)
-        self.check_view([player.read(*self.ENDINGS) for player in self.players][0])
+        views = [player.read(*self.ENDINGS) for player in self.players]
+        self.check_view(views[0])
+        self.check_prompts(views)
+
+    def check_prompts(self, views):
+        mover = self.players[len(self.patches) % len(self.players)]
+        for player, lines in zip(self.players, views):
+            if self.is_over:
+                assert lines[-1] == views[0][-1]
+            elif player is mover:
+                assert lines[-1].startswith(f"Your move, {mover.name}."), lines[-1]
+            else:
+                assert lines[-1] == f"Waiting for {mover.name}.", lines[-1]
 
     def check_view(self, lines):
         top = next(i for i, line in enumerate(lines) if line.startswith("     A")) + 1
         drawn = {(column, row): tile for row in range(SIZE)
                  for column, tile in read_tiles(lines[top + 3 * row:][:3]).items()}
         assert drawn.keys() == self.patches.keys()
+        self.lies = {spot: turned for spot, (_, turned, _) in drawn.items()}
         for (x, y), (edges, turned, owner) in drawn.items():
             assert edges == (self.patches[x, y] * 2)[2 * turned:][:4]
             assert owner == self.owners.get((x, y), -1) and turned == self.sewn.get((x, y), turned)
@@ -119,7 +136,8 @@ class Game:
             assert (x, y + 1) not in drawn or edges[2] != drawn[x, y + 1][0][0]
 
         scores = [list(self.owners.values()).count(i) for i in range(len(self.players))]
-        assert [int(n) for n in re.findall(r"\) (\d+)", lines[-2])] == scores
+        listed = [f"{p.name} ({mark}) {score}" for p, mark, score in zip(self.players, MARKS, scores)]
+        assert lines[-2] == f"Sewn: {', '.join(listed)}", lines[-2]
         self.is_over = lines[-1].startswith("Game over")
         if self.is_over:
             winners = [p.name for p, score in zip(self.players, scores) if score == max(scores)]
@@ -146,12 +164,13 @@ class Game:
         mover = self.players[seat]
         patches = {**self.patches, spot: self.tray[slot]}
         forced = forced_lies(patches)
-        move = f"{slot + 1} {chr(ord('A') + spot[0])}{spot[1] + 1}"
+        move = f"{slot + 1} {word_of(spot)}"
         if forced is None:
             # The reply to the second line marks the end of the first's.
             reply = "\n".join(mover.ask(f"{move}\ncolor off", "Color is off")[:-1])
             headline, *reasons = re.split(r"\n  (?=If)", reply)
-            assert headline.startswith("That patch can't lie either way") and len(reasons) == 2, reply
+            assert headline.startswith(f"That patch can't lie either way at {word_of(spot)}."), reply
+            assert len(reasons) == 2, reply
             for turned, reason in enumerate(reasons):
                 check_reason(reason, patches, self.sewn, spot, turned)
             self.refusals += 1
@@ -167,9 +186,18 @@ class Game:
         assert self.sewn == forced, story
         self.patches, self.tray[slot] = patches, None
         self.longest_string = max(self.longest_string, len(stitches))
+        lies_before = self.lies
         self.check_view(lines)
-        for other in self.players:
-            assert other is mover or other.read(*self.ENDINGS)[:-1] == lines[:-1]
+
+        count = {0: "nothing", 1: "1 patch"}.get(len(stitches), f"{len(stitches)} patches")
+        assert lines[0] == f"{mover.name} puts patch {slot + 1} at {word_of(spot)}, and sews {count}.", story
+        moved = {word_of(each) for each, lie in lies_before.items() if self.lies[each] != lie}
+        told = re.search(r"Turned around to make room: (.*)\.", story)
+        assert moved == set(told[1].split(", ") if told else []), story
+
+        views = [lines if player is mover else player.read(*self.ENDINGS) for player in self.players]
+        assert all(view[:-1] == lines[:-1] for view in views)
+        self.check_prompts(views)
         return True
 
     def take_turn(self, rng, is_stingy):
