@@ -251,7 +251,6 @@ fn Hall.let_robots_move(edit self, edit tx: Tx, id: RoomId) {
 
   while @rooms.at_to_edit(id).play_robot() is some(move) {
     invariant @rooms.has(id) and @has_same_players(old self)
-    invariant every name: Name { @players.get(name)?.room == (old @players).get(name)?.room }
     invariant every name: Name { @holds_turn(old self, name) }
     decreases @rooms.at(id).max_moves_left()
 
@@ -265,8 +264,6 @@ fn Hall.show_game(edit self, edit tx: Tx, id: RoomId) {
   claim @has_same_seating(old self)
 
   for name in @rooms.at(id).people() {
-    invariant @has_same_seating(old self)
-
     if @view(name, id) is some(view) { @tell(edit tx, name, view) }
   }
 }
@@ -338,11 +335,7 @@ fn Hall.tell_room(edit self, edit tx: Tx, id: RoomId, message: Str) {
   claim never panics
   claim @has_same_seating(old self)
 
-  for name in @rooms.at(id).people() {
-    invariant @has_same_seating(old self)
-
-    @tell(edit tx, name, message)
-  }
+  for name in @rooms.at(id).people() { @tell(edit tx, name, message) }
 }
 
 pub fn Hall.has_output(self, name: Name) -> Bool { not @players.at(name).outbox.text.is_empty() }

@@ -146,7 +146,6 @@ fn sew_forced(edit layout: Layout, thread: Thread) -> List<Reason> {
 
     invariant every way: Arrangement { is_valid(layout, way) == is_valid(before, way) }
     invariant explains(reasons, before.sewn, layout)
-    invariant scores_for(thread, reasons.size, before, layout)
     decreases layout.patches.keys().count(spot => not layout.sewn.has(spot))
 
     layout.sewn[reason.supposed().spot] = thread
