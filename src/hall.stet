@@ -61,6 +61,15 @@ spec fn Hall.holds_turn(self, earlier: Hall, name: Name) -> Bool {
   }
 }
 
+spec fn Hall.waits_for_robot(self, id: RoomId) -> Bool {
+  @rooms.get(id) is some(found) and found.waits_for_robot()
+}
+
+// Whether no room has been left with a robot's move still to make.
+spec fn Hall.keeps_robots_moving(self, earlier: Hall) -> Bool {
+  every id: RoomId { earlier.waits_for_robot(id) or not @waits_for_robot(id) }
+}
+
 pub fn new(seed: Int) -> SharedState<Hall> {
   shared_state.new(Hall { rng: random.new(seed) }, Hall.visit_tables)
 }
@@ -79,7 +88,10 @@ pub fn Hall.exit(edit self, edit tx: Tx, name: Name) {
   require @players.has(name)
   claim never panics except [shared_state.Table.remove]
   claim terminates
-  claim @spares_others(old self, name)
+  claim @spares_others(old self, name) and @keeps_robots_moving(old self)
+  claim every each: Name {
+    @players.has(each) == (each != name and (old @players).has(each))
+  }
 
   if @players.at(name).room is some(id) { @leave_room(edit tx, name, id) }
   @players.remove(name)
@@ -93,6 +105,9 @@ pub fn Hall.run_line(edit self, edit tx: Tx, name: Name, line: Str) fails Compla
 
   // While it's my turn, nothing that anyone else types changes my game or takes my turn.
   claim @spares_others(old self, name)
+
+  // Robots make their moves before the command that gave them the turn is over.
+  claim @keeps_robots_moving(old self)
 
   // A move is accepted exactly when it's legal in the sender's room, and it's their turn there.
   claim if not line.is_blank() and command.parse(line) is some(:play(move)) {
@@ -212,7 +227,7 @@ fn Hall.leave_room(edit self, edit tx: Tx, name: Name, id: RoomId) {
   proved require @players.get(name)?.room == id
   claim never panics except [shared_state.Table.remove]
   claim @has_same_players(old self) and @players.get(name)?.room is none
-  claim @spares_others(old self, name)
+  claim @spares_others(old self, name) and @keeps_robots_moving(old self)
 
   @players.at_to_edit(name).room = none
   news = @rooms.at_to_edit(id).remove_person(name)
@@ -231,6 +246,7 @@ fn Hall.carry_on(edit self, edit tx: Tx, id: RoomId, news: Str) {
   }
 
   claim every name: Name { @holds_turn(old self, name) }
+  claim not @waits_for_robot(id) and @keeps_robots_moving(old self)
 
   @tell_room(edit tx, id, news)
   @let_robots_move(edit tx, id)
@@ -248,6 +264,7 @@ fn Hall.let_robots_move(edit self, edit tx: Tx, id: RoomId) {
   claim @rooms.has(id) and @has_same_players(old self)
   claim every name: Name { @players.get(name)?.room == (old @players).get(name)?.room }
   claim every name: Name { @holds_turn(old self, name) }
+  claim not @waits_for_robot(id) and @keeps_robots_moving(old self)
 
   while @rooms.at_to_edit(id).play_robot() is some(move) {
     invariant @rooms.has(id) and @has_same_players(old self)
@@ -276,6 +293,7 @@ fn Hall.close_room(edit self, id: RoomId) {
     if (old @players).get(name)?.room is none { @players.get(name)?.room is none }
   }
 
+  claim not @rooms.has(id)
   claim every other: RoomId {
     other == id or identical(@rooms.get(other), (old @rooms).get(other))
   }

@@ -42,6 +42,8 @@ spec fn Room.seat_to_move(self) -> Seat? {
 
 pub spec fn Room.waits_for(self, name: Name) -> Bool { @seat_to_move() == :person(name) }
 
+pub spec fn Room.waits_for_robot(self) -> Bool { @seat_to_move() is some(:robot(_)) }
+
 // Whether a person whose turn it was in `earlier` still has that turn, in just the same game.
 pub spec fn Room.holds_turn(self, earlier: Room, name: Name) -> Bool {
   if earlier.waits_for(name) {
@@ -168,7 +170,7 @@ pub fn Room.play_robot(edit self) -> Text? {
   claim terminates
 
   // A robot never moves for a person, and never leaves them waiting.
-  claim (result is not none) == ((old self).seat_to_move() is some(:robot(_)))
+  claim (result is not none) == (old self).waits_for_robot()
   claim if result is none { identical(self, old self) }
   claim if result is not none {
     any move: Move { @follows(old self, move) }
