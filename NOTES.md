@@ -7,6 +7,7 @@ SPEC.md is a brief, so these are decided here, and the owner may want them other
 - **Where do patches come from?** From a tray of three that everyone shares, refilled at random.
 - **Does a refusal cost the turn?** No. The player is told why, and tries again.
 - **When does a game end?** When no patch in the tray fits any empty spot. Most patches sewn wins, and loose ones count for nobody.
+- **Should the last tray be shown?** It isn't, so when a game ends early, players can't see for themselves that the patch just dealt doesn't fit.
 - **Do games outlast a connection or the server?** No. There are no accounts, and nothing is saved.
 
 ## Rules that must always hold
@@ -17,6 +18,8 @@ SPEC.md is a brief, so these are decided here, and the owner may want them other
 5. Every patch that's sewn or refused comes with reasons, and they're true.
 6. Nobody moves out of turn, and a move that's rejected changes nothing.
 7. When it's my turn there's a move that I can make, and at the end whoever sewed the most wins.
+8. My move changes no other patch's place or colors, on the quilt or in the tray.
+9. A legal move never ends in a panic, and I'm never left waiting for a robot.
 
 ## Other rules that a player would notice
 - A dealt patch has different colors on opposite edges, so nothing is sewn until patches close a loop.
