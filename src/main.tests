@@ -165,6 +165,18 @@ test "a player who stops reading is disconnected, and holds nobody up" {
   })
 }
 
+test "a stranger who keeps coming and going can't get a room's host disconnected" {
+  with_server(() => {
+    for name in ["ann", "bob"] { enter(name) }
+    _ = send("ann", "new")
+
+    // Ann's link is slower than Bob's, so she reads all this a moment later.
+    for _ in 0..7 { _ = send("bob", "join 1\nleave\n".repeat(1000)) }
+    expect not write_bytes("ann", "", 10s).is_closed()
+    expect send("ann", "robot\nstart").contains("Your move, ann.")
+  })
+}
+
 // ## Playing
 
 // Ann has the first move, and Bob the second.
