@@ -32,6 +32,12 @@ fn Trial.send(edit self, person: Person, line: Str) -> Bool {
   true
 }
 
+fn Trial.reconnect(edit self, person: Person) {
+  var tx = Tx.for_test()
+  @hall.exit(edit tx, name_of(person))
+  expect @hall.enter(edit tx, name_of(person))
+}
+
 fn Trial.room_of(self, person: Person) -> Int? { @rooms.find_where(each => each.seats.has(person)) }
 
 fn Trial.has_free_seat(self, at: Int?) -> Bool {
@@ -88,9 +94,7 @@ fn Trial.take_step(edit self, step: Step) {
       @vacate(person)
     }
     :reconnect(person) => {
-      var tx = Tx.for_test()
-      @hall.exit(edit tx, name_of(person))
-      expect @hall.enter(edit tx, name_of(person))
+      @reconnect(person)
       @vacate(person)
     }
   }
@@ -163,4 +167,58 @@ test "a hall agrees with a plain list of rooms" (steps: Steps, seed: u64) {
   var trial = Trial { hall: Hall { rng: random.new(seed) } }, tx = Tx.for_test()
   for person in Person.all { expect trial.hall.enter(edit tx, name_of(person)) }
   for step in sim.one_of(openings) + steps { trial.take_step(step) }
+}
+
+// ## What others can make a player hear
+
+// Everything that a player can do.
+type Act =
+  | help
+  | rules
+  | color
+  | quit
+  | rooms
+  | new
+  | join
+  | robot
+  | leave
+  | start
+  | look
+  | move
+  | reconnect
+
+fn Trial.act(edit self, person: Person, act: Act) {
+  match act {
+    :color => _ = @send(person, "color on")
+    :join => _ = @send(person, "join 1")
+    :move => _ = @try_every_move(person)
+    :reconnect => @reconnect(person)
+    else => _ = @send(person, act.name)
+  }
+
+  _ = @hall.take_outbox(name_of(person))
+}
+
+// Ann's room, with bob outside it, waiting in it, and about to move in its game.
+const hostings: List<List<Step>> = [
+  [:new(:ann)],
+  [:new(:ann), :join(:bob, :ann)],
+  [:new(:bob), :robot(:bob), :join(:ann, :bob), :start(:bob)],
+]
+
+test "nothing that one player keeps doing can fill another's outbox" {
+  var trial = Trial { hall: Hall { rng: random.new(1) } }, tx = Tx.for_test()
+  for person in Person.all { expect trial.hall.enter(edit tx, name_of(person)) }
+  for step in each(hostings) { trial.take_step(step) }
+
+  // Bob repeats his routine for as long as ann still hears of it.
+  routine = [each(Act.all), each(Act.all), each(Act.all)]
+  var quiet_rounds = 0
+  while quiet_rounds < 3 {
+    size_before = trial.hall.players.at("ann").outbox.text.size
+    for act in routine { trial.act(:bob, act) }
+    outbox = trial.hall.players.at("ann").outbox
+    expect not outbox.is_last
+    quiet_rounds = if outbox.text.size == size_before { quiet_rounds + 1 } else { 0 }
+  }
 }
