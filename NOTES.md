@@ -20,6 +20,7 @@ SPEC.md is a brief, so these are decided here, and the owner may want them other
 7. When it's my turn there's a move that I can make, and at the end whoever sewed the most wins.
 8. My move changes no other patch's place or colors, on the quilt or in the tray.
 9. A legal move never ends in a panic, and I'm never left waiting for a robot.
+10. Nobody can get me disconnected by making more news than I can read.
 
 ## Other rules that a player would notice
 - A dealt patch has different colors on opposite edges, so nothing is sewn until patches close a loop.
@@ -30,6 +31,7 @@ SPEC.md is a brief, so these are decided here, and the owner may want them other
 - The robot takes the most patches that it can at once, and doesn't look ahead.
 - A player who leaves or is disconnected can't come back to that game. Their patches stay in their thread.
 - A room closes when its game ends, or when its last person leaves.
-- `rooms` shows the 50 newest that have a free seat and haven't started.
+- A room can be joined 100 times in all. Then its people are told that nobody else can join, and they can still add robots and play.
+- `rooms` shows the 50 newest that can be joined.
 - A name is 1 to 12 letters or digits, is shown in lower case, and is held until its connection ends. Anything else in place of a name ends the connection, but a mistyped command doesn't.
-- There's no clock on a turn. A connection ends after an hour of silence (five minutes before it has a name), a line over 256 bytes, or 256 KB of output that's waiting to be sent.
+- There's no clock on a turn. A connection ends after an hour of silence (five minutes before it has a name), a line over 256 bytes, a minute in which it takes none of the output that's being sent, or 256 KB of output that's waiting to be sent.

@@ -222,3 +222,14 @@ test "nothing that one player keeps doing can fill another's outbox" {
     quiet_rounds = if outbox.text.size == size_before { quiet_rounds + 1 } else { 0 }
   }
 }
+
+test "a player who is over 256 KB behind is told so, and then hears no more" {
+  var hall = Hall { rng: random.new(1) }, tx = Tx.for_test()
+  expect hall.enter(edit tx, "ann")
+  _ = hall.take_outbox("ann")
+
+  backlog = "x".repeat(256 << 10)
+  for message in [backlog[..], "one more", "and another"] { hall.tell(edit tx, "ann", message) }
+  expect hall.take_outbox("ann")
+    == Outbox { text: "{backlog}\nYou fell too far behind.\n", is_last: true }
+}

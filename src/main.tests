@@ -156,12 +156,39 @@ test "a player who stops reading is disconnected, and holds nobody up" {
   with_server(() => {
     for name in ["ann", "bob"] { enter(name) }
     _ = send("ann", "new")
-    for _ in 0..7 { _ = send("bob", "join 1\nleave\n".repeat(1000)) }
-    expect send("bob", "help") == "{command.help}\n"
+    _ = write_bytes("ann", "rules\n".repeat(1000), 0s)
+    wait(50s)
+    expect send("bob", "join 1") == "bob sits down. The room is 6 by 6, with ann, bob.\n"
 
-    backlog = write_bytes("ann", "", 10s)
-    expect backlog.bytes().ends_with("You fell too far behind.\n")
-    expect backlog.is_closed()
+    wait(1m)
+    expect receive("bob") == "ann leaves.\n"
+    expect write_bytes("ann", "", 10s).is_closed()
+  })
+}
+
+test "a room can be joined 100 times, and then its people are told that it's closed to others" {
+  with_server(() => {
+    for name in ["ann", "bob", "cy"] { enter(name) }
+    _ = send("ann", "new")
+    expect send("bob", "join 1\nleave\n".repeat(98)).count("bob sits down.") == 98
+
+    // A join that's refused doesn't count, and nor does a robot.
+    _ = send("bob", "join 1\nrobot\nrobot")
+    expect send("cy", "join 1") == "That room is full.\n"
+    _ = send("bob", "leave")
+    expect send("cy", "rooms").starts_with("Room 1 is")
+    expect not receive("ann").contains("nobody else")
+
+    last_news = send("cy", "join 1")
+    expect last_news.ends_with(
+      "cy.\nSo many have come and gone that nobody else can join this room.\n"
+    )
+    expect receive("ann") == last_news
+
+    _ = send("cy", "leave")
+    expect send("bob", "rooms").starts_with("No room")
+    expect send("bob", "join 1") == "Too many people have been in and out of that room.\n"
+    expect send("ann", "start").contains("Your move, ann.")
   })
 }
 

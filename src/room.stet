@@ -10,6 +10,10 @@ import ./quilt
 import ./robot
 import ./story
 
+// Everyone in a room hears of each person who comes and goes. Without a limit, a stranger could
+// make that news faster than they can read it, and so have them disconnected.
+const max_joins = 100
+
 // Why a command did nothing, in words for the player who sent it.
 pub data Complaint { text: Text }
 
@@ -23,8 +27,13 @@ fn Seat.label(self) -> Text {
   }
 }
 
-pub type Room { size: QuiltSize, seats: List<Seat>, playing: Game? = none, rng: random.Rng }
-  where seats.size <= game.max_seats
+pub type Room {
+  size: QuiltSize,
+  seats: List<Seat>,
+  joins_left: Size = max_joins,
+  playing: Game? = none,
+  rng: random.Rng,
+} where seats.size <= game.max_seats
   claim if @playing is some(current) { current.size == @size and current.seats == @seats.size }
 
   // Nobody has two seats.
@@ -65,7 +74,9 @@ pub fn Room.people(self) -> List<Name> {
   @seats.filter_map(seat => if seat is :person(name) { name } else { none })
 }
 
-pub fn Room.is_open(self) -> Bool { @playing is none and @seats.size < game.max_seats }
+pub fn Room.is_open(self) -> Bool {
+  @playing is none and @seats.size < game.max_seats and @joins_left > 0
+}
 
 pub fn Room.is_finished(self) -> Bool { @playing is some(current) and current.turn is none }
 
@@ -77,9 +88,17 @@ pub fn Room.summary(self) -> Text {
 
 pub fn Room.add_person(edit self, name: Name) -> Text {
   proved require not @has_person(name)
+  claim succeeds == (old self).is_open()
   claim if succeeds { @seats == old @seats + [:person(name)] }
 
-  @add_seat(:person(name))
+  if @joins_left == 0 {
+    fail Complaint { text: "Too many people have been in and out of that room." }
+  }
+
+  news = @add_seat(:person(name))
+  @joins_left -= 1
+  if @joins_left > 0 { return news }
+  "{news}\nSo many have come and gone that nobody else can join this room."
 }
 
 // A robot's label has a space, so no person can have it.
