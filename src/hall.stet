@@ -78,6 +78,13 @@ pub fn new(seed: Int) -> SharedState<Hall> {
 
 // Returns false if someone else has the name.
 pub fn Hall.enter(edit self, edit tx: Tx, name: Name) -> Bool {
+  claim never panics except [shared_state.Table.put]
+  claim result == not (old @players).has(name)
+  claim identical(@rooms, old @rooms)
+  claim every each: Name {
+    @players.has(each) == (each == name or (old @players).has(each))
+  }
+
   if @players.has(name) { return false }
   @players.put(name, Player {})
   @tell(edit tx, name, "Hello, {name}.\n{command.help}")
@@ -117,8 +124,8 @@ pub fn Hall.run_line(edit self, edit tx: Tx, name: Name, line: Str) fails Compla
   // The room numbers could run out after 2^63 rooms, and a proof can't see that a Table counts and
   // lists its own rows correctly.
   claim never panics except [
-    Hall.open_room,
-    Hall.list_rooms,
+    out_of_room_ids,
+    listed_room_is_missing,
     shared_state.Table.put,
     shared_state.Table.remove,
   ]
@@ -187,7 +194,7 @@ fn Hall.list_rooms(self) -> Text {
   }
 
   var lines = ids.last_items(max_rooms_listed).map(id => {
-    listed = @rooms.get(id) else panic("keys_where only returns keys that are in the table")
+    listed = @rooms.get(id) else listed_room_is_missing()
     "Room {id} is {listed.summary()}."
   })
 
@@ -198,11 +205,15 @@ fn Hall.list_rooms(self) -> Text {
   lines.join("\n")
 }
 
+fn listed_room_is_missing() -> never { panic("keys_where only returns keys that are in the table") }
+
+fn out_of_room_ids() -> never { panic("fewer than 2^63 rooms are ever opened") }
+
 fn Hall.open_room(edit self, edit tx: Tx, name: Name, size: QuiltSize) {
   proved require @players.has(name)
 
   @check_has_no_room(name)
-  @last_room_id += 1
+  @last_room_id = @last_room_id.checked_add(1) else out_of_room_ids()
   id = @last_room_id
   @rooms.put(id, Room(size, name, @rng.next()))
   @players.at_to_edit(name).room = id
