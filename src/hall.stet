@@ -61,6 +61,23 @@ spec fn Hall.holds_turn(self, earlier: Hall, name: Name) -> Bool {
   }
 }
 
+// Whether nothing has been undone on the quilt of any room that's still open.
+spec fn Hall.keeps_quilts(self, earlier: Hall) -> Bool {
+  every id: RoomId {
+    if earlier.rooms.get(id) is some(before) and @rooms.get(id) is some(after) {
+      after.builds_on(before)
+    }
+  }
+}
+
+// Whether this person's room, unless it has closed, has gone on from their making this move.
+spec fn Hall.has_made(self, earlier: Hall, name: Name, move: Move) -> Bool {
+  id = earlier.players.get(name)?.room else return false
+  before = earlier.rooms.get(id) else return false
+  after = @rooms.get(id) else return true
+  any played: Room { played.follows(before, move) and after.builds_on(played) }
+}
+
 spec fn Hall.waits_for_robot(self, id: RoomId) -> Bool {
   @rooms.get(id) is some(found) and found.waits_for_robot()
 }
@@ -96,6 +113,7 @@ pub fn Hall.exit(edit self, edit tx: Tx, name: Name) {
   claim never panics except [shared_state.Table.remove]
   claim terminates
   claim @spares_others(old self, name) and @keeps_robots_moving(old self)
+  claim @keeps_quilts(old self)
   claim every each: Name {
     @players.has(each) == (each != name and (old @players).has(each))
   }
@@ -113,12 +131,23 @@ pub fn Hall.run_line(edit self, edit tx: Tx, name: Name, line: Str) fails Compla
   // While it's my turn, nothing that anyone else types changes my game or takes my turn.
   claim @spares_others(old self, name)
 
+  // Nor does anything that I type myself, but for a move or leaving.
+  claim command.parse(line) is some(:play(_) | :leave) or @holds_turn(old self, name)
+
+  // No command moves a patch, or turns or unpicks one that's sewn.
+  claim @keeps_quilts(old self)
+
   // Robots make their moves before the command that gave them the turn is over.
   claim @keeps_robots_moving(old self)
 
   // A move is accepted exactly when it's legal in the sender's room, and it's their turn there.
   claim if not line.is_blank() and command.parse(line) is some(:play(move)) {
     succeeds == (old self).allows(name, move)
+  }
+
+  // A move that's accepted is really made.
+  claim if succeeds and not line.is_blank() and command.parse(line) is some(:play(move)) {
+    @has_made(old self, name, move)
   }
 
   // The room numbers could run out after 2^63 rooms, and a proof can't see that a Table counts and
@@ -239,6 +268,7 @@ fn Hall.leave_room(edit self, edit tx: Tx, name: Name, id: RoomId) {
   claim never panics except [shared_state.Table.remove]
   claim @has_same_players(old self) and @players.get(name)?.room is none
   claim @spares_others(old self, name) and @keeps_robots_moving(old self)
+  claim @keeps_quilts(old self)
 
   @players.at_to_edit(name).room = none
   news = @rooms.at_to_edit(id).remove_person(name)
@@ -258,6 +288,7 @@ fn Hall.carry_on(edit self, edit tx: Tx, id: RoomId, news: Str) {
 
   claim every name: Name { @holds_turn(old self, name) }
   claim not @waits_for_robot(id) and @keeps_robots_moving(old self)
+  claim @keeps_quilts(old self)
 
   @tell_room(edit tx, id, news)
   @let_robots_move(edit tx, id)
@@ -276,10 +307,12 @@ fn Hall.let_robots_move(edit self, edit tx: Tx, id: RoomId) {
   claim every name: Name { @players.get(name)?.room == (old @players).get(name)?.room }
   claim every name: Name { @holds_turn(old self, name) }
   claim not @waits_for_robot(id) and @keeps_robots_moving(old self)
+  claim @keeps_quilts(old self)
 
   while @rooms.at_to_edit(id).play_robot() is some(move) {
     invariant @rooms.has(id) and @has_same_players(old self)
     invariant every name: Name { @holds_turn(old self, name) }
+    invariant @keeps_quilts(old self)
     decreases @rooms.at(id).max_moves_left()
 
     @tell_room(edit tx, id, move)

@@ -8,6 +8,7 @@ import ./patch
 import ./picture
 import ./quilt
 import ./robot
+import ./rules { keeps_work }
 import ./story
 
 // Everyone in a room hears of each person who comes and goes. Without a limit, a stranger could
@@ -60,6 +61,12 @@ pub spec fn Room.holds_turn(self, earlier: Room, name: Name) -> Bool {
   } else {
     true
   }
+}
+
+// Whether a game that had begun in `earlier` is still here, with nothing on its quilt undone.
+pub spec fn Room.builds_on(self, earlier: Room) -> Bool {
+  previous = earlier.playing else return true
+  @playing is some(current) and keeps_work(previous.quilt.layout, current.quilt.layout)
 }
 
 pub fn Room.new(size: QuiltSize, host: Name, seed: u64) -> Room {
@@ -231,7 +238,7 @@ pub spec fn Room.allows(self, move: Move) -> Bool {
 }
 
 // Whether this room is what `earlier` becomes when the seat whose turn it is makes this move.
-spec fn Room.follows(self, earlier: Room, move: Move) -> Bool {
+pub spec fn Room.follows(self, earlier: Room, move: Move) -> Bool {
   @seats == earlier.seats
     and @playing is some(current)
     and earlier.playing is some(previous)

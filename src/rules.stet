@@ -97,6 +97,13 @@ pub spec fn keeps_sewn(before: Layout, after: Layout) -> Bool {
   }
 }
 
+// Whether every patch that was there `before` is still on its spot, and those that were sewn are as
+// they were.
+pub spec fn keeps_work(before: Layout, after: Layout) -> Bool {
+  keeps_sewn(before, after)
+    and every spot, patch in before.patches { after.patches.get(spot) == patch }
+}
+
 // Whether each loose patch of `proposed` is sewn in `after` exactly if all valid arrangements agree
 // on it, and then in this thread.
 pub spec fn sews_exactly(proposed: Layout, thread: Thread, after: Layout) -> Bool {
