@@ -8,6 +8,9 @@ SPEC.md is a brief, so these are decided here, and the owner may want them other
 - **Does a refusal cost the turn?** No. The player is told why, and tries again.
 - **When does a game end?** When no patch in the tray fits any empty spot. Most patches sewn wins, and loose ones count for nobody.
 - **Should the last tray be shown?** It isn't, so when a game ends early, players can't see for themselves that the patch just dealt doesn't fit.
+- **Should waiting for another player count as silence?** It does, and there's no clock on a turn. So when someone stalls, those who wait quietly can be disconnected first, and a staller who sends a blank line each hour holds the game for good. The alternative is a turn clock that hands the staller's seat to a robot.
+- **Who controls a room?** Nobody. A stranger can start its game, fill it with robots, or use up its 100 joins, and then the host has to open another. The alternative is that only the host may start or add robots, or that rooms are private.
+- **Are any names reserved?** No, so a player called `you` makes the others read "The winner is you."
 - **Do games outlast a connection or the server?** No. There are no accounts, and nothing is saved.
 
 ## Rules that must always hold

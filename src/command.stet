@@ -6,7 +6,7 @@ import ./picture { Style }
 const default_quilt_size = 6
 pub const max_name_size = 12
 
-// Others see a name, so it can't hold anything that would pass for the server's own words.
+// Others see a name, so it's a single word that can't forge a line or hold an escape code.
 pub type Name = Text where is_name(it)
 
 fn is_name(text: Str) -> Bool {
