@@ -1,5 +1,6 @@
 // These tests run the real main on a simulated network and clock, so a wait takes no time and a
 // race can be repeated.
+import shared_state
 import tasks
 import server/scenarios { checkpoint, close, send_sigterm, wait, write_bytes }
 import ./command
@@ -163,6 +164,44 @@ test "a player who stops reading is disconnected, and holds nobody up" {
     wait(1m)
     expect receive("bob") == "ann leaves.\n"
     expect write_bytes("ann", "", 10s).is_closed()
+  })
+}
+
+// No commands make a backlog this large, so this server adds one to ann's outbox after a minute.
+fn serve_and_flood_ann() -> u8 {
+  with Shared = hall.new(1) {
+    _ = listener.serve(
+      "127.0.0.1",
+      scenarios.port,
+      talk.options,
+      _ => {},
+      connection => talk.handle_connection(edit connection),
+      talk.send_goodbye,
+      background: () => {
+        _ = tasks.sleep(1m)
+        shared_state.change(Shared, (state, tx) => {
+          for _ in 0..300 { state.tell(edit tx, "ann", "x".repeat(1023)) }
+        })
+      },
+    )
+  }
+
+  0
+}
+
+test "a player who is over 256 KB behind reads up to that, and is then disconnected" {
+  scenarios.run(serve_and_flood_ann, () => {
+    for name in ["ann", "bob"] { enter(name) }
+    _ = send("bob", "new")
+    _ = send("ann", "join 1")
+    _ = receive("bob")
+
+    wait(1m)
+    last = write_bytes("ann", "", 10s)
+    expect last.is_closed()
+    expect last.bytes() == "{"x".repeat(1023)}\n".repeat(256) + "You fell too far behind.\n"
+    expect receive("bob") == "ann leaves.\n"
+    expect send("other", "ann").contains("Hello, ann.\n")
   })
 }
 
