@@ -477,3 +477,14 @@ test "a game that's stuck before the quilt is full ends for both players" {
     expect send("bob", "1 c4") == "You aren't in a room. Type new, or rooms.\n"
   })
 }
+
+test "a tie of three is told with a comma" {
+  with_seed(80, () => {
+    enter("ann")
+    _ = send("ann", "new 4\nrobot\nrobot\nrobot\nstart\n1 a1\n1 b1\n1 c1")
+    expect send("ann", "1 d1").lines().last_items(2) == [
+      "Game over. The quilt is full. It's a tie between robot 1, robot 2 and robot 3.",
+      "To play again, type new, or rooms.",
+    ]
+  })
+}
