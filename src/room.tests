@@ -46,7 +46,8 @@ test "those who share the highest score tie, and nobody else does" {
   ]
 }
 
-test "an ending agrees with the news of the moves" (size: QuiltSize, seats: SeatCount, seed: u64) {
+// Returns how many won.
+fn check_ending(size: QuiltSize, seats: SeatCount, seed: u64) -> Int {
   Outcome { last_lines, moves_made, scores } = play_out(size, seats, seed)
   var listed = List<Text>(), winners = List<Text>()
   for seat, score in scores {
@@ -56,7 +57,24 @@ test "an ending agrees with the news of the moves" (size: QuiltSize, seats: Seat
 
   is_full = moves_made == size * size
   cause = if is_full { "The quilt is full." } else { "Nothing in the tray fits anywhere." }
-  opening = if winners.size == 1 { "The winner is" } else { "It's a tie between" }
-  expect last_lines
-    == ["Sewn: {listed.join(", ")}", "Game over. {cause} {opening} {winners.join(" and ")}."]
+  outcome = match winners {
+    [a] => "The winner is {a}."
+    [a, b] => "It's a tie between {a} and {b}."
+    [a, b, c] => "It's a tie between {a}, {b} and {c}."
+    [a, b, c, d] => "It's a tie between {a}, {b}, {c} and {d}."
+    else => panic("one to four seats win")
+  }
+
+  expect last_lines == ["Sewn: {listed.join(", ")}", "Game over. {cause} {outcome}"]
+  winners.size
+}
+
+test "an ending agrees with the news of the moves" (size: QuiltSize, seats: SeatCount, seed: u64) {
+  _ = check_ending(size, seats, seed)
+}
+
+// Generated games seldom end in a large tie.
+test "an ending is worded rightly for any number of winners" {
+  winner_counts = List.filled_by(160, seed => check_ending(4, 4, u64(seed)))
+  expect Set.of(winner_counts) == Set.of([1, 2, 3, 4])
 }

@@ -16,6 +16,12 @@ SIZE = 8
 MARKS = "#%@="
 STEPS = [(0, -1), (1, 0), (0, 1), (-1, 0)]  # Like a patch's edges, clockwise from the top.
 LIES = ["upright", "turned"]
+OUTCOMES = [
+    "The winner is {}.",
+    "It's a tie between {} and {}.",
+    "It's a tie between {}, {} and {}.",
+    "It's a tie between {}, {}, {} and {}.",
+]
 
 
 def spot_of(word):
@@ -142,8 +148,8 @@ class Game:
         if self.is_over:
             winners = [p.name for p, score in zip(self.players, scores) if score == max(scores)]
             cause = "Nothing in the tray fits anywhere." if self.empty_spots() else "The quilt is full."
-            outcome = "The winner is" if len(winners) == 1 else "It's a tie between"
-            assert lines[-1] == f"Game over. {cause} {outcome} {' and '.join(winners)}.", lines[-1]
+            outcome = OUTCOMES[len(winners) - 1].format(*winners)
+            assert lines[-1] == f"Game over. {cause} {outcome}", lines[-1]
         else:
             tray = [edges for edges, _, _ in read_tiles(lines[-6:-3]).values()]
             assert len(tray) == 3 and all(kept in (None, shown) for kept, shown in zip(self.tray, tray))
