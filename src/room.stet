@@ -291,9 +291,12 @@ fn Room.scores(self, current: Game) -> Text {
 fn Room.verdict(self, current: Game) -> Text {
   is_full = current.quilt.layout.patches.size == current.size * current.size
   cause = if is_full { "The quilt is full." } else { "Nothing in the tray fits anywhere." }
-  outcome: Text = match current.leaders().map(thread => @seats[thread].label()) {
-    [winner] => "The winner is {winner}."
-    leaders => "It's a tie between {leaders.join(" and ")}."
+  var others = current.leaders().map(thread => @seats[thread].label())
+  last = others.pop() else panic("someone has sewn the most")
+  outcome: Text = if others.is_empty() {
+    "The winner is {last}."
+  } else {
+    "It's a tie between {others.join(", ")} and {last}."
   }
 
   "Game over. {cause} {outcome}"
