@@ -488,3 +488,17 @@ test "a tie of three is told with a comma" {
     ]
   })
 }
+
+// ## The clock
+
+test "a player who only sends blank lines can't hold a game" {
+  with_server(() => {
+    start_game()
+    for _ in 0..3 {
+      wait(4m)
+      _ = send("ann", "")
+    }
+
+    expect receive("bob").contains("Your move, bob.")
+  })
+}
