@@ -2,7 +2,7 @@
 // race can be repeated.
 import shared_state
 import tasks
-import server/scenarios { checkpoint, close, send_sigterm, wait, write_bytes }
+import server/scenarios { Checkpoint, checkpoint, close, send_sigterm, wait, write_bytes }
 import ./command
 import ./game
 
@@ -491,6 +491,13 @@ test "a tie of three is told with a comma" {
 
 // ## The clock
 
+// Lets time pass until it's this long after `since`. A longer wait would make the timers late.
+fn wait_until(since: Checkpoint, elapsed: Duration) {
+  while time_since(since) < elapsed { wait(min(elapsed - time_since(since), 10m)) }
+}
+
+fn time_since(since: Checkpoint) -> Duration { Duration.from_ms(checkpoint().at - since.at) }
+
 test "a player who only sends blank lines can't hold a game" {
   with_server(() => {
     start_game()
@@ -500,5 +507,136 @@ test "a player who only sends blank lines can't hold a game" {
     }
 
     expect receive("bob").contains("Your move, bob.")
+  })
+}
+
+// ## Generated games, against a model of the time limits
+
+const people: [Str; 4] = ["ann", "bob", "cy", "di"]
+
+// Players act on the beat, and no limit falls within 20 seconds of one.
+const beat = 260s
+
+type Seat = Int where 0 <= it < 4
+type Beats = Int where 1 <= it <= 4
+
+// Things to type that aren't a move.
+table Noise | bytes: Str {
+  blank     | "\n"
+  look      | "look\n"
+  off_quilt | "1 h8\n"
+  start     | "start\n"
+  nonsense  | "hurry up\n"
+  half_line | " "
+}
+
+type Act = nothing | noise(Seat, Noise) | move | leave(Seat)
+type Script = List<(Act, Beats)> where it.size <= 12
+
+// `heard` and `due` are what they've read, and should have read, since the last beat.
+data Sitter { name: Text, is_seated: Bool = true, heard: Text = "", due: List<Text> = [] }
+
+type Sitting {
+  since: Checkpoint,
+  sitters: List<Sitter>,
+  now: Duration = 0s,
+  mover: Int = 0,
+  turn_began: Duration = 0s,
+}
+
+fn Sitting.has_clock(self) -> Bool { @sitters.count(each => each.is_seated) >= 2 }
+
+fn Sitting.write(edit self, seat: Int, bytes: Str) {
+  edit sitter = @sitters[seat]
+  sitter.heard.add(write_bytes(sitter.name, bytes, 100ms).bytes().utf8_lossy())
+}
+
+fn Sitting.listen(edit self) {
+  for seat in 0..@sitters.size { @write(seat, "") }
+}
+
+// Robots move at once, so the turn comes straight to the next person, unless the game ends.
+fn Sitting.pass_turn(edit self, at: Duration) {
+  @listen()
+  if @sitters.any(each => each.heard.contains("Game over.")) {
+    for edit each in @sitters { each.is_seated = false }
+  }
+
+  @turn_began = at
+  for _ in 0..@sitters.size {
+    @mover = (@mover + 1) % @sitters.size
+    if @sitters[@mover].is_seated { return }
+  }
+}
+
+fn Sitting.act(edit self, act: Act) {
+  match act {
+    :nothing => {}
+    :noise(seat, noise) => @write(seat % @sitters.size, noise.bytes)
+    :move => {
+      // The first of these that fits is made, and the rest are out of turn.
+      @write(@mover, game.moves_on(4).map(move => "{move.slot + 1} {move.spot}\n").join(""))
+      @pass_turn(@now)
+    }
+    :leave(drawn) => {
+      seat = drawn % @sitters.size
+      @write(seat, "leave\n")
+      @sitters[seat].is_seated = false
+      if seat == @mover { @pass_turn(@now) }
+    }
+  }
+}
+
+fn Sitting.pass_beat(edit self) {
+  before = @now
+  @now += beat
+  wait_until(@since, @now)
+
+  if @has_clock() and before < @turn_began + 540s <= @now {
+    @sitters[@mover].due.push("One minute left.")
+  }
+
+  if @has_clock() and @turn_began + 600s <= @now {
+    loser = copy @sitters[@mover].name
+    @sitters[@mover].due.push("You ran out of time, and a robot carries on in your thread.")
+    @sitters[@mover].is_seated = false
+    for edit each in @sitters {
+      if each.is_seated {
+        each.due.push("{loser} ran out of time, and a robot carries on in their thread.")
+      }
+    }
+
+    @pass_turn(@turn_began + 600s)
+  }
+
+  @listen()
+  for edit each in @sitters {
+    expect each.heard.lines().filter(is_about_time).join("\n") == each.due.join("\n")
+    each.heard.clear()
+    each.due.clear()
+  }
+}
+
+fn is_about_time(line: Str) -> Bool { line.contains("minute") or line.contains("time") }
+
+test "a seat is lost exactly when its turn has lasted too long, whatever anyone types" (
+  seats: game.SeatCount,
+  script: Script,
+) {
+  with_server(() => {
+    for name in people[..seats] { enter(name) }
+    _ = send("ann", "new 4")
+    for name in people[1..seats] { _ = send(name, "join 1") }
+
+    var sitting = Sitting {
+      since: checkpoint(),
+      sitters: people[..seats].map(name => Sitter { name }),
+    }
+
+    sitting.write(0, "start\n")
+    for (act, beats) in script {
+      sitting.act(act)
+      for _ in 0..beats { sitting.pass_beat() }
+    }
   })
 }
