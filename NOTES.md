@@ -8,7 +8,7 @@ SPEC.md is a brief, so these are decided here, and the owner may want them other
 - **Does a refusal cost the turn?** No. The player is told why, and tries again.
 - **When does a game end?** When no patch in the tray fits any empty spot. Most patches sewn wins, and loose ones count for nobody.
 - **Should the last tray be shown?** It isn't, so when a game ends early, players can't see for themselves that the patch just dealt doesn't fit.
-- **Should waiting for another player count as silence?** It does, and there's no clock on a turn. So when someone stalls, those who wait quietly can be disconnected first, and a staller who sends a blank line each hour holds the game for good. The alternative is a turn clock that hands the staller's seat to a robot.
+- **Should waiting for another player count as silence?** It does, so those who wait quietly can be disconnected.
 - **Who controls a room?** Nobody. A stranger can start its game, fill it with robots, or use up its 100 joins, and then the host has to open another. The alternative is that only the host may start or add robots, or that rooms are private.
 - **Are any names reserved?** No, so a player called `you` makes the others read "The winner is you."
 - **Do games outlast a connection or the server?** No. There are no accounts, and nothing is saved.
@@ -24,6 +24,8 @@ SPEC.md is a brief, so these are decided here, and the owner may want them other
 8. My move changes no other patch's place or colors, on the quilt or in the tray.
 9. A legal move never ends in a panic, and I'm never left waiting for a robot.
 10. Nobody can get me disconnected by making more news than I can read.
+11. Nobody can keep me waiting for their move beyond the limit.
+12. The clock takes my seat only when I've had my whole time for this very turn, and it changes no patch or score.
 
 ## Other rules that a player would notice
 - A dealt patch has different colors on opposite edges, so nothing is sewn until patches close a loop.
@@ -37,4 +39,6 @@ SPEC.md is a brief, so these are decided here, and the owner may want them other
 - A room can be joined 100 times in all. Then its people are told that nobody else can join, and they can still add robots and play.
 - `rooms` shows the 50 newest that can be joined.
 - A name is 1 to 12 letters or digits, is shown in lower case, and is held until its connection ends. Anything else in place of a name ends the connection, but a mistyped command doesn't.
-- There's no clock on a turn. A connection ends after an hour of silence (five minutes before it has a name), a line over 256 bytes, a minute in which it takes none of the output that's being sent, or 256 KB of output that's waiting to be sent.
+- Nothing that anyone types restarts a turn's clock, not even a refused move. It stops if the mover becomes the only person in the game.
+- Running out of time is like `leave` but for the words, so the player stays connected, in no room. A move that arrives just then is either made, and the seat kept, or not made at all.
+- A connection ends after an hour of silence (five minutes before it has a name), a line over 256 bytes, a minute in which it takes none of the output that's being sent, or 256 KB of output that's waiting to be sent.

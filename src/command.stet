@@ -87,6 +87,9 @@ pub const rules = """
      y ^ b  is loose.   Y ^ B  is sewn in the thread #.
      '-b-'              ##B##
 
+  While two or more people are playing, each turn has a time limit, which you're
+  told at the start. If your time runs out, a robot carries on in your thread.
+
   The game ends when nothing in the tray fits anywhere. Whoever sewed most wins.
 
   A tip: nothing is forced until four or more patches close a loop. After that,

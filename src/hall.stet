@@ -6,7 +6,8 @@ import tasks
 import ./command { Name, RoomId }
 import ./game { Move, QuiltSize }
 import ./picture { Style }
-import ./room { Complaint, Room }
+import ./room { Complaint, Departure, Room }
+import ./turn_clock { TurnClock }
 
 // A player who falls further behind than this is disconnected.
 pub const max_outbox_size = 256 << 10
@@ -26,6 +27,7 @@ pub type Hall {
   players: Table<Name, Player> = Table(),
   rooms: Table<RoomId, Room> = Table(),
   last_room_id: RoomId = 0,
+  turn_limit: Duration,
   rng: random.Rng,  // This seeds each room.
 }
   // A player is in a room exactly if they have a seat there, so nobody is in two.
@@ -87,8 +89,8 @@ spec fn Hall.keeps_robots_moving(self, earlier: Hall) -> Bool {
   every id: RoomId { earlier.waits_for_robot(id) or not @waits_for_robot(id) }
 }
 
-pub fn new(seed: Int) -> SharedState<Hall> {
-  shared_state.new(Hall { rng: random.new(seed) }, Hall.visit_tables)
+pub fn new(seed: Int, turn_limit: Duration) -> SharedState<Hall> {
+  shared_state.new(Hall { turn_limit, rng: random.new(seed) }, Hall.visit_tables)
 }
 
 // ## Coming and going
@@ -108,7 +110,7 @@ pub fn Hall.enter(edit self, edit tx: Tx, name: Name) -> Bool {
   true
 }
 
-pub fn Hall.exit(edit self, edit tx: Tx, name: Name) {
+pub fn Hall.exit(edit self, edit tx: Tx, name: Name, now: MonotonicTime) {
   require @players.has(name)
   claim never panics except [shared_state.Table.remove]
   claim terminates
@@ -118,13 +120,14 @@ pub fn Hall.exit(edit self, edit tx: Tx, name: Name) {
     @players.has(each) == (each != name and (old @players).has(each))
   }
 
-  if @players.at(name).room is some(id) { @leave_room(edit tx, name, id) }
+  if @players.at(name).room is some(id) { @leave_room(edit tx, name, id, :by_choice, now) }
   @players.remove(name)
 }
 
 // ## Commands
 
-pub fn Hall.run_line(edit self, edit tx: Tx, name: Name, line: Str) fails Complaint {
+pub fn Hall.run_line(edit self, edit tx: Tx, name: Name, line: Str, now: MonotonicTime)
+    fails Complaint {
   require @players.has(name)
   claim terminates
 
@@ -181,17 +184,17 @@ pub fn Hall.run_line(edit self, edit tx: Tx, name: Name, line: Str) fails Compla
       @tell_room(edit tx, id, @rooms.at_to_edit(id).add_robot())
     }
     :leave => {
-      @leave_room(edit tx, name, @room_of(name))
+      @leave_room(edit tx, name, @room_of(name), :by_choice, now)
       @tell(edit tx, name, "You've left the room.")
     }
     :start => {
       id = @room_of(name)
-      @carry_on(edit tx, id, @rooms.at_to_edit(id).start())
+      @carry_on(edit tx, id, @rooms.at_to_edit(id).start(now), now)
     }
     :look => @tell(edit tx, name, @view(name, @room_of(name)) else fail room.not_started())
     :play(move) => {
       id = @room_of(name)
-      @carry_on(edit tx, id, @rooms.at_to_edit(id).play(name, move))
+      @carry_on(edit tx, id, @rooms.at_to_edit(id).play(name, move, now), now)
     }
   }
 }
@@ -244,7 +247,7 @@ fn Hall.open_room(edit self, edit tx: Tx, name: Name, size: QuiltSize) {
   @check_has_no_room(name)
   @last_room_id = @last_room_id.checked_add(1) else out_of_room_ids()
   id = @last_room_id
-  @rooms.put(id, Room(size, name, @rng.next()))
+  @rooms.put(id, Room(size, name, @turn_limit, @rng.next()))
   @players.at_to_edit(name).room = id
   @tell(
     edit tx,
@@ -263,7 +266,14 @@ fn Hall.join_room(edit self, edit tx: Tx, name: Name, id: RoomId) {
   @tell_room(edit tx, id, news)
 }
 
-fn Hall.leave_room(edit self, edit tx: Tx, name: Name, id: RoomId) {
+fn Hall.leave_room(
+  edit self,
+  edit tx: Tx,
+  name: Name,
+  id: RoomId,
+  why: Departure,
+  now: MonotonicTime,
+) {
   proved require @players.get(name)?.room == id
   claim never panics except [shared_state.Table.remove]
   claim @has_same_players(old self) and @players.get(name)?.room is none
@@ -271,14 +281,14 @@ fn Hall.leave_room(edit self, edit tx: Tx, name: Name, id: RoomId) {
   claim @keeps_quilts(old self)
 
   @players.at_to_edit(name).room = none
-  news = @rooms.at_to_edit(id).remove_person(name)
+  news = @rooms.at_to_edit(id).remove_person(name, why)
   if @rooms.at(id).people().is_empty() { return @rooms.remove(id) }
-  @carry_on(edit tx, id, news)
+  @carry_on(edit tx, id, news, now)
 }
 
 // Tells a room its news, lets any robots move, and shows everyone where the game stands. The room
 // closes when its game ends.
-fn Hall.carry_on(edit self, edit tx: Tx, id: RoomId, news: Str) {
+fn Hall.carry_on(edit self, edit tx: Tx, id: RoomId, news: Str, now: MonotonicTime) {
   proved require @rooms.has(id)
   claim never panics except [shared_state.Table.remove]
   claim @has_same_players(old self)
@@ -291,7 +301,7 @@ fn Hall.carry_on(edit self, edit tx: Tx, id: RoomId, news: Str) {
   claim @keeps_quilts(old self)
 
   @tell_room(edit tx, id, news)
-  @let_robots_move(edit tx, id)
+  @let_robots_move(edit tx, id, now)
   @show_game(edit tx, id)
   if @rooms.at(id).is_finished() {
     @tell_room(edit tx, id, "To play again, type new, or rooms.")
@@ -299,7 +309,7 @@ fn Hall.carry_on(edit self, edit tx: Tx, id: RoomId, news: Str) {
   }
 }
 
-fn Hall.let_robots_move(edit self, edit tx: Tx, id: RoomId) {
+fn Hall.let_robots_move(edit self, edit tx: Tx, id: RoomId, now: MonotonicTime) {
   proved require @rooms.has(id)
   claim never panics
   claim terminates
@@ -309,7 +319,7 @@ fn Hall.let_robots_move(edit self, edit tx: Tx, id: RoomId) {
   claim not @waits_for_robot(id) and @keeps_robots_moving(old self)
   claim @keeps_quilts(old self)
 
-  while @rooms.at_to_edit(id).play_robot() is some(move) {
+  while @rooms.at_to_edit(id).play_robot(now) is some(move) {
     invariant @rooms.has(id) and @has_same_players(old self)
     invariant every name: Name { @holds_turn(old self, name) }
     invariant @keeps_quilts(old self)
@@ -360,6 +370,32 @@ fn Hall.view(self, name: Name, id: RoomId) -> Text? {
   proved require @players.get(name)?.room == id
 
   @rooms.at(id).view(name, @players.at(name).style)
+}
+
+// ## The clocks
+
+// Warns this room's mover or takes their seat, if it's time to. The room may have closed or moved
+// on since its alarm was due.
+pub fn Hall.check_clock(edit self, edit tx: Tx, id: RoomId, now: MonotonicTime) {
+  if not @rooms.has(id) { return }
+  if @rooms.at(id).overdue_mover(now) is some(name) {
+    @leave_room(edit tx, name, id, :out_of_time, now)
+    @tell(edit tx, name, "You ran out of time, and a robot carries on in your thread.")
+  } else if @rooms.at_to_edit(id).take_warning(now) is some(name) {
+    @tell(edit tx, name, "One minute left.")
+  }
+}
+
+pub fn Hall.rooms_with_alarm_due(self, now: MonotonicTime) -> List<RoomId> {
+  @rooms.keys_where((_, each) => each.next_alarm() <= now)
+}
+
+// No alarm comes before this, even for a turn that has yet to begin. So nothing has to wake the
+// timer.
+pub fn Hall.next_alarm(self, now: MonotonicTime) -> MonotonicTime {
+  var earliest = TurnClock(@turn_limit, now).next_alarm()
+  @rooms.each((_, each) => { earliest = min(earliest, each.next_alarm()) })
+  earliest
 }
 
 // ## Output

@@ -1,6 +1,8 @@
 // Runs generated commands on a hall and on a plain model of who sits where.
 import sim
 
+const turn_limit = 10m
+
 type Person = ann | bob | cy
 
 type Step =
@@ -27,14 +29,14 @@ fn name_of(person: Person) -> Name { Name.of(person.name) else panic("not a name
 // Returns whether the line was accepted. Like the server, it drops the changes of one that wasn't.
 fn Trial.send(edit self, person: Person, line: Str) -> Bool {
   var draft = copy @hall, tx = Tx.for_test()
-  draft.run_line(edit tx, name_of(person), line) catch _ { return false }
+  draft.run_line(edit tx, name_of(person), line, Clock.monotonic()) catch _ { return false }
   @hall = draft
   true
 }
 
 fn Trial.reconnect(edit self, person: Person) {
   var tx = Tx.for_test()
-  @hall.exit(edit tx, name_of(person))
+  @hall.exit(edit tx, name_of(person), Clock.monotonic())
   expect @hall.enter(edit tx, name_of(person))
 }
 
@@ -164,7 +166,7 @@ const openings: List<List<Step>> = [
 ]
 
 test "a hall agrees with a plain list of rooms" (steps: Steps, seed: u64) {
-  var trial = Trial { hall: Hall { rng: random.new(seed) } }, tx = Tx.for_test()
+  var trial = Trial { hall: Hall { turn_limit, rng: random.new(seed) } }, tx = Tx.for_test()
   for person in Person.all { expect trial.hall.enter(edit tx, name_of(person)) }
   for step in sim.one_of(openings) + steps { trial.take_step(step) }
 }
@@ -207,7 +209,7 @@ const hostings: List<List<Step>> = [
 ]
 
 test "nothing that one player keeps doing can fill another's outbox" {
-  var trial = Trial { hall: Hall { rng: random.new(1) } }, tx = Tx.for_test()
+  var trial = Trial { hall: Hall { turn_limit, rng: random.new(1) } }, tx = Tx.for_test()
   for person in Person.all { expect trial.hall.enter(edit tx, name_of(person)) }
   for step in each(hostings) { trial.take_step(step) }
 
@@ -224,7 +226,7 @@ test "nothing that one player keeps doing can fill another's outbox" {
 }
 
 test "a player who is over 256 KB behind is told so, and then hears no more" {
-  var hall = Hall { rng: random.new(1) }, tx = Tx.for_test()
+  var hall = Hall { turn_limit, rng: random.new(1) }, tx = Tx.for_test()
   expect hall.enter(edit tx, "ann")
   _ = hall.take_outbox("ann")
 

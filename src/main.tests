@@ -2,7 +2,9 @@
 // race can be repeated.
 import shared_state
 import tasks
-import server/scenarios { Checkpoint, checkpoint, close, send_sigterm, wait, write_bytes }
+import server/scenarios {
+  Checkpoint, checkpoint, close, run_command, send_sigterm, wait, write_bytes,
+}
 import ./command
 import ./game
 
@@ -12,6 +14,11 @@ fn with_server(scenario: fn()) { with_seed(1, scenario) }
 
 fn with_seed(seed: Int, scenario: fn()) {
   scenarios.run(main, settings: ["--listen", "127.0.0.1:8090", "--seed", "{seed}"], scenario)
+}
+
+fn with_turn_seconds(limit: Int, scenario: fn()) {
+  settings = ["--listen", "127.0.0.1:8090", "--seed", "1", "--turn-seconds", "{limit}"]
+  scenarios.run(main, settings: settings, scenario)
 }
 
 // Sends a line on the named connection, which stays open, and returns what arrives within a second.
@@ -169,7 +176,7 @@ test "a player who stops reading is disconnected, and holds nobody up" {
 
 // No commands make a backlog this large, so this server adds one to ann's outbox after a minute.
 fn serve_and_flood_ann() -> u8 {
-  with Shared = hall.new(1) {
+  with Shared = hall.new(1, 10m) {
     _ = listener.serve(
       "127.0.0.1",
       scenarios.port,
@@ -401,21 +408,6 @@ test "when one player leaves as another starts the game, the first who stayed ha
   })
 }
 
-test "a player who stalls is replaced after an hour, and the others' game goes on" {
-  with_server(() => {
-    start_game()
-    for _ in 0..2 {
-      wait(29m)
-      expect send("bob", "look").ends_with("Waiting for ann.\n")
-    }
-
-    wait(5m)
-    expect receive("ann") == "You've been silent for too long. Goodbye.\n"
-    news = receive("bob")
-    expect movers_in(news) == ["ann's robot"] and news.contains("Your move, bob.")
-  })
-}
-
 test "color is each player's own choice" {
   with_server(() => {
     start_game()
@@ -507,6 +499,70 @@ test "a player who only sends blank lines can't hold a game" {
     }
 
     expect receive("bob").contains("Your move, bob.")
+  })
+}
+
+// Ann opens a room, the others join, and she starts. Returns when she did.
+fn start_timed_game(others: [Str], limit: Int) -> Checkpoint {
+  enter("ann")
+  _ = send("ann", "new 4")
+  for name in others { _ = send(name, "{name}\njoin 1") }
+
+  began = checkpoint()
+  opening = "The game begins.\nEach turn has a limit of {limit} seconds.\n\n"
+  expect send("ann", "start").contains(opening)
+  for name in others { expect receive(name).contains(opening) }
+  began
+}
+
+// Expects nothing until just before that time, and returns what comes then.
+fn receive_at(connection: Str, since: Checkpoint, elapsed: Duration) -> Text {
+  wait_until(since, elapsed - 1.1s)
+  expect receive(connection) == ""
+  receive(connection)
+}
+
+const out_of_time = "You ran out of time, and a robot carries on in your thread.\n"
+
+test "a player who stalls is warned, and then a robot takes their seat" {
+  with_server(() => {
+    began = start_timed_game(["bob"], 600)
+    wait_until(began, 300s)
+    expect send("ann", "look").contains("Your move, ann.")
+    wait_until(began, 500s)
+    expect send("ann", "1 h8") == "H8 is off the quilt.\n"
+
+    expect receive_at("ann", began, 540s) == "One minute left.\n"
+    expect receive("bob") == ""
+
+    expect receive_at("ann", began, 600s) == out_of_time
+    news = receive("bob")
+    expect news.starts_with("ann ran out of time, and a robot carries on in their thread.\n")
+    expect movers_in(news) == ["ann's robot"] and news.contains("Your move, bob.")
+    expect send("ann", "1 a1") == "You aren't in a room. Type new, or rooms.\n"
+  })
+}
+
+test "each turn has its own time, and the last person has no clock" {
+  with_turn_seconds(5, () => {
+    began = start_timed_game(["bob"], 5)
+    for turn, name in ["ann", "bob", "ann"] {
+      wait_until(began, 4s * (turn + 1))
+      news = send(name, "1 a{turn + 1}")
+      expect movers_in(news).last() == name and not news.contains("One minute")
+    }
+
+    _ = send("ann", "leave")
+    wait(20s)
+    expect not receive("bob").contains("One minute")
+    expect send("bob", "1 d4").starts_with("bob puts patch 1 at D4")
+  })
+}
+
+test "a turn's limit is 1 to 3600 seconds" {
+  scenarios.run(main, autostart: false, () => {
+    limit = each("0", "3601", "-5", "1.5", "5s", "ten", "''")
+    expect run_command("--listen 127.0.0.1:8090 --turn-seconds {limit}").exit_code == 2
   })
 }
 

@@ -10,6 +10,7 @@ import ./quilt
 import ./robot
 import ./rules { keeps_work }
 import ./story
+import ./turn_clock { TurnClock }
 
 // Everyone in a room hears of each person who comes and goes. Without a limit, a stranger could
 // make that news faster than they can read it, and so have them disconnected.
@@ -17,6 +18,12 @@ const max_joins = 100
 
 // Why a command did nothing, in words for the player who sent it.
 pub data Complaint { text: Text }
+
+// Why a person gives up their seat, and what the others are told that they did.
+pub table Departure | verb: Str {
+  by_choice         | "leaves"
+  out_of_time       | "ran out of time"
+}
 
 // A seat's position is its thread.
 type Seat = person(Name) | robot(label: Text)
@@ -33,6 +40,7 @@ pub type Room {
   seats: List<Seat>,
   joins_left: Size = max_joins,
   playing: Game? = none,
+  clock: TurnClock,  // Each turn starts it again, but it only counts while the game is timed.
   rng: random.Rng,
 } where seats.size <= game.max_seats
   claim if @playing is some(current) { current.size == @size and current.seats == @seats.size }
@@ -69,10 +77,11 @@ pub spec fn Room.builds_on(self, earlier: Room) -> Bool {
   @playing is some(current) and keeps_work(previous.quilt.layout, current.quilt.layout)
 }
 
-pub fn Room.new(size: QuiltSize, host: Name, seed: u64) -> Room {
+pub fn Room.new(size: QuiltSize, host: Name, turn_limit: Duration, seed: u64) -> Room {
   claim result.seats == [:person(host)] and result.size == size and result.playing is none
 
-  Room { size, seats: [:person(host)], rng: random.new(seed) }
+  clock = TurnClock(turn_limit, MonotonicTime.distant_past())
+  Room { size, seats: [:person(host)], clock, rng: random.new(seed) }
 }
 
 pub fn Room.people(self) -> List<Name> {
@@ -126,7 +135,7 @@ fn Room.add_seat(edit self, seat: Seat) -> Text {
 }
 
 // Once the game has begun, a robot takes the seat, so that the others can finish.
-pub fn Room.remove_person(edit self, name: Name) -> Text {
+pub fn Room.remove_person(edit self, name: Name, why: Departure) -> Text {
   proved require @has_person(name)
   claim never panics
   claim identical(@playing, old @playing)
@@ -149,7 +158,7 @@ pub fn Room.remove_person(edit self, name: Name) -> Text {
   }
 
   @seats[thread] = :robot("{name}'s robot")
-  "{name} leaves, and a robot carries on in their thread."
+  "{name} {why.verb}, and a robot carries on in their thread."
 }
 
 fn Room.thread_of(self, name: Name) -> Thread {
@@ -166,7 +175,7 @@ fn Room.check_not_started(self) {
 
 pub fn not_started() -> Complaint { Complaint { text: "The game hasn't started. Type start." } }
 
-pub fn Room.start(edit self) -> Text {
+pub fn Room.start(edit self, now: MonotonicTime) -> Text {
   claim succeeds == (old @playing is none and @seats.size >= 2)
   claim @seats == old @seats
   claim if succeeds { @seat_to_move() == @seats[0] } else { identical(self, old self) }
@@ -175,10 +184,12 @@ pub fn Room.start(edit self) -> Text {
   seats = SeatCount.of(@seats.size)
     else fail Complaint { text: "It takes two. Wait for someone to join, or type robot." }
   @playing = Game(@size, seats, @rng.next())
-  "The game begins."
+  @clock = TurnClock(@clock.limit, now)
+  if not @is_timed() { return "The game begins." }
+  "The game begins.\nEach turn has a limit of {@clock.limit.seconds()} seconds."
 }
 
-pub fn Room.play(edit self, name: Name, move: Move) -> Text {
+pub fn Room.play(edit self, name: Name, move: Move, now: MonotonicTime) -> Text {
   proved require @has_person(name)
   claim never panics
   claim terminates
@@ -187,11 +198,11 @@ pub fn Room.play(edit self, name: Name, move: Move) -> Text {
   claim succeeds == ((old self).waits_for(name) and (old self).allows(move))
   claim if succeeds { @follows(old self, move) } else { identical(self, old self) }
 
-  @play_as(@thread_of(name), move)
+  @play_as(@thread_of(name), move, now)
 }
 
 // Makes a robot's move if it's a robot's turn.
-pub fn Room.play_robot(edit self) -> Text? {
+pub fn Room.play_robot(edit self, now: MonotonicTime) -> Text? {
   claim never panics
   claim terminates
 
@@ -208,10 +219,10 @@ pub fn Room.play_robot(edit self) -> Text? {
   thread = try current.turn
   if @seats[thread] is :person(_) { return none }
   move = robot.choose_move(current, edit @rng) else panic("there's a move until the game is over")
-  @play_as(thread, move) catch _ { panic("a robot only chooses legal moves") }
+  @play_as(thread, move, now) catch _ { panic("a robot only chooses legal moves") }
 }
 
-fn Room.play_as(edit self, thread: Thread, move: Move) -> Text {
+fn Room.play_as(edit self, thread: Thread, move: Move, now: MonotonicTime) -> Text {
   claim never panics
   claim succeeds
     == (old @playing is some(current) and current.turn == thread and (old self).allows(move))
@@ -223,6 +234,7 @@ fn Room.play_as(edit self, thread: Thread, move: Move) -> Text {
     fail Complaint { text: describe_illegal_move(current, move, why) }
   }
 
+  @clock = TurnClock(@clock.limit, now)
   sewn = if reasons.is_empty() { "nothing" } else { reasons.size.with_noun("patch", "patches") }
   headline = "{@seats[thread].label()} puts patch {move.slot + 1} at {move.spot}, and sews {sewn}."
   ([headline] + story.tell_effects(before, current.quilt.layout, reasons)).join("\n")
@@ -258,6 +270,32 @@ fn describe_illegal_move(current: Game, move: Move, why: IllegalMove) -> Text {
       story.tell_refusal(tried, refusal)
     }
   }
+}
+
+// ## The clock
+
+// Whether a game is going on that has at least two people in it.
+pub fn Room.is_timed(self) -> Bool {
+  @playing?.turn is not none and @seats.count(seat => seat is :person(_)) >= 2
+}
+
+pub fn Room.next_alarm(self) -> MonotonicTime {
+  if @is_timed() { @clock.next_alarm() } else { MonotonicTime.distant_future() }
+}
+
+// The person whose clock is running.
+fn Room.timed_mover(self) -> Name? {
+  if @is_timed() and @seats[try @playing?.turn] is :person(name) { name } else { none }
+}
+
+pub fn Room.overdue_mover(self, now: MonotonicTime) -> Name? {
+  if @clock.has_run_out(now) { @timed_mover() } else { none }
+}
+
+// Returns the mover, just once, when it's time to warn them.
+pub fn Room.take_warning(edit self, now: MonotonicTime) -> Name? {
+  name = try @timed_mover()
+  if @clock.take_warning(now) { name } else { none }
 }
 
 // ## What a player sees

@@ -5,9 +5,9 @@ data Outcome { last_lines: List<Text>, moves_made: Int, scores: List<Int> }
 
 // Plays random moves until the game is over.
 fn play_out(size: QuiltSize, seats: SeatCount, seed: u64) -> Outcome {
-  var room = Room(size, names[0], seed), rng = random.new(seed)
+  var room = Room(size, names[0], 10m, seed), rng = random.new(seed)
   for name in names[1..seats] { _ = room.add_person(name) }
-  _ = room.start()
+  _ = room.start(Clock.monotonic())
 
   var moves = game.moves_on(size), moves_made = 0, scores = List.filled(seats, 0)
   while not room.is_finished() {
@@ -24,7 +24,7 @@ fn play_out(size: QuiltSize, seats: SeatCount, seed: u64) -> Outcome {
 
 fn play_first(edit room: Room, name: Name, moves: [Move]) -> Text {
   for move in moves {
-    return room.play(name, move) catch _ { continue }
+    return room.play(name, move, Clock.monotonic()) catch _ { continue }
   }
 
   panic("{name} has no move")

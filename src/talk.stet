@@ -20,7 +20,7 @@ pub const options: listener.Options = listener.Options {
 unique type Guest { name: Name } cleanup exit(name)
 
 fn exit(name: Name) {
-  shared_state.change(Shared, (state, tx) => state.exit(edit tx, name))
+  shared_state.change(Shared, (state, tx) => state.exit(edit tx, name, Clock.monotonic()))
 }
 
 pub fn handle_connection(edit connection: listener.Connection) {
@@ -43,7 +43,11 @@ pub fn handle_connection(edit connection: listener.Connection) {
 
 // A command that complains fails its change, so whatever it had done is dropped.
 fn run_line(name: Name, line: Str) {
-  shared_state.change(Shared, (state, tx) => state.run_line(edit tx, name, line)) catch complaint {
+  now = Clock.monotonic()
+  shared_state.change(
+    Shared,
+    (state, tx) => state.run_line(edit tx, name, line, now),
+  ) catch complaint {
     shared_state.change(Shared, (state, tx) => state.tell(edit tx, name, complaint.text))
   }
 }
