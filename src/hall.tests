@@ -13,30 +13,48 @@ type Step =
   | move(Person)
   | play_on(Person)  // Everyone in their room takes turns until the game ends.
   | leave(Person)
+  | stall(Stall)
   | reconnect(Person)
+
+// These add up to just short of a warning or the limit, and to exactly those.
+table Stall     | length: Duration {
+  instant       | 1us
+  nearly_minute | 1m - 1us
+  nearly_nine   | 9m - 1us
+  whole_turn    | turn_limit
+}
 
 type Steps = List<Step> where it.size <= 40
 
 // A seat that's none is a robot's. `moves_made` is none until the game starts.
-data ModelRoom { id: RoomId, seats: List<Person?>, moves_made: Int? = none }
+data ModelRoom {
+  id: RoomId,
+  seats: List<Person?>,
+  moves_made: Int? = none,
+  time_used: Duration = 0s,
+}
 
 fn ModelRoom.mover(self) -> Person? { @seats[(try @moves_made) % @seats.size] }
 
-type Trial { hall: Hall, rooms: List<ModelRoom> = [], rooms_opened: Int = 0 }
+type Trial { hall: Hall, rooms: List<ModelRoom> = [], rooms_opened: Int = 0, now: MonotonicTime }
+
+fn Trial.new(seed: u64) -> Trial {
+  Trial { hall: Hall { turn_limit, rng: random.new(seed) }, now: Clock.monotonic() }
+}
 
 fn name_of(person: Person) -> Name { Name.of(person.name) else panic("not a name") }
 
 // Returns whether the line was accepted. Like the server, it drops the changes of one that wasn't.
 fn Trial.send(edit self, person: Person, line: Str) -> Bool {
   var draft = copy @hall, tx = Tx.for_test()
-  draft.run_line(edit tx, name_of(person), line, Clock.monotonic()) catch _ { return false }
+  draft.run_line(edit tx, name_of(person), line, @now) catch _ { return false }
   @hall = draft
   true
 }
 
 fn Trial.reconnect(edit self, person: Person) {
   var tx = Tx.for_test()
-  @hall.exit(edit tx, name_of(person), Clock.monotonic())
+  @hall.exit(edit tx, name_of(person), @now)
   expect @hall.enter(edit tx, name_of(person))
 }
 
@@ -95,6 +113,7 @@ fn Trial.take_step(edit self, step: Step) {
       expect @send(person, "leave") == (@room_of(person) is not none)
       @vacate(person)
     }
+    :stall(stall) => @let_time_pass(stall.length)
     :reconnect(person) => {
       @reconnect(person)
       @vacate(person)
@@ -103,6 +122,37 @@ fn Trial.take_step(edit self, step: Step) {
 
   @read_news()
   @compare()
+}
+
+fn Trial.let_time_pass(edit self, length: Duration) {
+  var warned = List<Person>(), overdue = List<Person>()
+  for edit each in @rooms {
+    mover = each.mover() else continue
+    if each.seats.count(seat => seat is not none) < 2 { continue }
+    before = each.time_used
+    each.time_used += length
+    if each.time_used >= 10m {
+      overdue.push(mover)
+    } else if before < 9m <= each.time_used {
+      warned.push(mover)
+    }
+  }
+
+  // The timer has to be awake by the time that there's anything to do.
+  wake_time = @hall.next_alarm(@now)
+  @now += length
+  expect wake_time <= @now or (warned + overdue).is_empty()
+
+  var tx = Tx.for_test()
+  for id in @hall.rooms_with_alarm_due(@now) { @hall.check_clock(edit tx, id, @now) }
+  expect @hall.next_alarm(@now) > @now
+  for person in Person.all {
+    heard = @hall.players.at(name_of(person)).outbox.text
+    expect (heard == "One minute left.\n") == warned.has(person)
+    expect heard.starts_with("You ran out of time") == overdue.has(person)
+  }
+
+  for person in overdue { @vacate(person) }
 }
 
 fn Trial.try_every_move(edit self, person: Person) -> Bool {
@@ -134,6 +184,7 @@ fn Trial.read_news(edit self) {
       }
 
       each.moves_made = (each.moves_made else panic("a move before the start")) + 1
+      each.time_used = 0s
     }
 
     if people.all(person => news[Int(person)].contains("Game over.")) { ended.push(each.id) }
@@ -166,7 +217,7 @@ const openings: List<List<Step>> = [
 ]
 
 test "a hall agrees with a plain list of rooms" (steps: Steps, seed: u64) {
-  var trial = Trial { hall: Hall { turn_limit, rng: random.new(seed) } }, tx = Tx.for_test()
+  var trial = Trial.new(seed), tx = Tx.for_test()
   for person in Person.all { expect trial.hall.enter(edit tx, name_of(person)) }
   for step in sim.one_of(openings) + steps { trial.take_step(step) }
 }
@@ -209,7 +260,7 @@ const hostings: List<List<Step>> = [
 ]
 
 test "nothing that one player keeps doing can fill another's outbox" {
-  var trial = Trial { hall: Hall { turn_limit, rng: random.new(1) } }, tx = Tx.for_test()
+  var trial = Trial.new(1), tx = Tx.for_test()
   for person in Person.all { expect trial.hall.enter(edit tx, name_of(person)) }
   for step in each(hostings) { trial.take_step(step) }
 

@@ -3,7 +3,7 @@
 import shared_state
 import tasks
 import server/scenarios {
-  Checkpoint, checkpoint, close, run_command, send_sigterm, wait, write_bytes,
+  Checkpoint, checkpoint, close, move_clock, run_command, send_sigterm, wait, write_bytes,
 }
 import ./command
 import ./game
@@ -563,6 +563,75 @@ test "a turn's limit is 1 to 3600 seconds" {
   scenarios.run(main, autostart: false, () => {
     limit = each("0", "3601", "-5", "1.5", "5s", "ten", "''")
     expect run_command("--listen 127.0.0.1:8090 --turn-seconds {limit}").exit_code == 2
+  })
+}
+
+test "only a limit of over a minute has a warning" {
+  limit = each(1, 60, 61)
+  with_turn_seconds(limit, () => {
+    began = start_timed_game(["bob"], limit)
+    wait_until(began, Duration.from_seconds(limit) + 1s)
+    expect receive("ann") == (if limit > 60 { "One minute left.\n" } else { "" }) + out_of_time
+  })
+}
+
+test "someone's going doesn't restart my clock, and stops it if I'm the last person" {
+  with_turn_seconds(30, () => {
+    began = start_timed_game(["bob", "cy"], 30)
+    wait(10s)
+    close("cy")
+    is_alone = each(false, true)
+    if is_alone { _ = send("bob", "leave") }
+    _ = receive("ann")
+    expect receive_at("ann", began, 30s) == if is_alone { "" } else { out_of_time }
+  })
+}
+
+test "a mover who has stopped reading still runs out of time" {
+  with_turn_seconds(30, () => {
+    began = start_timed_game(["bob"], 30)
+    _ = write_bytes("ann", "rules\n".repeat(1000), 0s)
+    expect receive_at("bob", began, 30s).starts_with("ann ran out of time")
+  })
+}
+
+test "each game keeps its own time, whatever the date does" {
+  with_turn_seconds(30, () => {
+    first = start_timed_game(["bob"], 30)
+    wait(10s)
+    _ = send("cy", "cy\nnew")
+    _ = send("di", "di\njoin 2")
+    second = checkpoint()
+    _ = send("cy", "start")
+    expect receive_at("ann", first, 30s) == out_of_time
+
+    move_clock(1h)
+    expect receive_at("cy", second, 1h + 30s) == out_of_time
+  })
+}
+
+test "a move that arrives just as time runs out is either made or not made at all" {
+  with_turn_seconds(5, () => {
+    var outcomes = Set<Bool>()
+    for i, offset in [-50ms, -1ms, 0ms, 1ms, 50ms] {
+      (mover, other) = ("ann{i}", "bob{i}")
+      _ = send(mover, "{mover}\nnew 4")
+      _ = send(other, "{other}\njoin {i + 1}")
+      began = checkpoint()
+      _ = send(mover, "start")
+      wait_until(began, 5s + offset)
+      reply = simulate(only: [], () => send(mover, "1 a1"))
+
+      was_made = reply.starts_with("{mover} puts patch 1 at A1")
+      news = receive(other)
+      expect movers_in(news) == [if was_made { mover } else { "{mover}'s robot" }]
+      expect news.contains("ran out of time") == not was_made
+      expect was_made or reply == "{out_of_time}You aren't in a room. Type new, or rooms.\n"
+      expect send(mover, "look").ends_with("Waiting for {other}.\n") == was_made
+      outcomes.add(was_made)
+    }
+
+    expect outcomes.size == 2
   })
 }
 
