@@ -540,6 +540,9 @@ test "a player who stalls is warned, and then a robot takes their seat" {
     expect news.starts_with("ann ran out of time, and a robot carries on in their thread.\n")
     expect movers_in(news) == ["ann's robot"] and news.contains("Your move, bob.")
     expect send("ann", "1 a1") == "You aren't in a room. Type new, or rooms.\n"
+
+    wait_until(began, 600s + 50m)
+    expect send("bob", "1 a1").starts_with("bob puts patch 1 at A1")
   })
 }
 
@@ -567,7 +570,7 @@ test "a turn's limit is 1 to 3600 seconds" {
 }
 
 test "only a limit of over a minute has a warning" {
-  limit = each(1, 60, 61)
+  limit = each(1, 60, 61, 3600)
   with_turn_seconds(limit, () => {
     began = start_timed_game(["bob"], limit)
     wait_until(began, Duration.from_seconds(limit) + 1s)
@@ -632,6 +635,21 @@ test "a move that arrives just as time runs out is either made or not made at al
     }
 
     expect outcomes.size == 2
+  })
+}
+
+test "waiting for someone's move isn't silence" {
+  with_turn_seconds(3600, () => {
+    _ = send("ann", "ann\nnew 4")
+    _ = send("bob", "bob\njoin 1")
+    wait(30m)
+    began = checkpoint()
+    _ = send("ann", "start")
+    wait_until(began, 59m)
+    _ = send("ann", "1 a1")
+
+    news = write_bytes("bob", "", 1s)
+    expect news.bytes().contains("Your move, bob.") and not news.is_closed()
   })
 }
 
