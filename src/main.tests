@@ -662,6 +662,7 @@ const beat = 260s
 
 type Seat = Int where 0 <= it < 4
 type Beats = Int where 1 <= it <= 4
+type BeatsUnderAnHour = Int where 0 <= it <= 13
 
 // Things to type that aren't a move.
 table Noise | bytes: Str {
@@ -677,7 +678,14 @@ type Act = nothing | noise(Seat, Noise) | move | leave(Seat)
 type Script = List<(Act, Beats)> where it.size <= 12
 
 // `heard` and `due` are what they've read, and should have read, since the last beat.
-data Sitter { name: Text, is_seated: Bool = true, heard: Text = "", due: List<Text> = [] }
+data Sitter {
+  name: Text,
+  is_seated: Bool = true,
+  is_connected: Bool = true,
+  silent_since: Duration = 0s,
+  heard: Text = "",
+  due: List<Text> = [],
+}
 
 type Sitting {
   since: Checkpoint,
@@ -691,7 +699,19 @@ fn Sitting.has_clock(self) -> Bool { @sitters.count(each => each.is_seated) >= 2
 
 fn Sitting.write(edit self, seat: Int, bytes: Str) {
   edit sitter = @sitters[seat]
-  sitter.heard.add(write_bytes(sitter.name, bytes, 100ms).bytes().utf8_lossy())
+  if not sitter.is_connected { return }
+  reply = write_bytes(sitter.name, bytes, 100ms)
+  sitter.heard.add(reply.bytes().utf8_lossy())
+  if reply.is_closed() { sitter.heard.add("(closed)\n") }
+  if not bytes.is_empty() { sitter.silent_since = @now }
+}
+
+// Time in a game with another person doesn't count as silence.
+fn Sitting.excuse_silence(edit self, until: Duration) {
+  if not @has_clock() { return }
+  for edit each in @sitters {
+    if each.is_seated { each.silent_since = until }
+  }
 }
 
 fn Sitting.listen(edit self) {
@@ -740,6 +760,7 @@ fn Sitting.pass_beat(edit self) {
   }
 
   if @has_clock() and @turn_began + 600s <= @now {
+    @excuse_silence(@turn_began + 600s)
     loser = copy @sitters[@mover].name
     @sitters[@mover].due.push("You ran out of time, and a robot carries on in your thread.")
     @sitters[@mover].is_seated = false
@@ -752,18 +773,27 @@ fn Sitting.pass_beat(edit self) {
     @pass_turn(@turn_began + 600s)
   }
 
+  @excuse_silence(@now)
   @listen()
   for edit each in @sitters {
+    if each.is_connected and each.silent_since + 1h <= @now {
+      each.due.append(["You've been silent for too long. Goodbye.", "(closed)"])
+      each.is_connected = false
+    }
+
     expect each.heard.lines().filter(is_about_time).join("\n") == each.due.join("\n")
     each.heard.clear()
     each.due.clear()
   }
 }
 
-fn is_about_time(line: Str) -> Bool { line.contains("minute") or line.contains("time") }
+fn is_about_time(line: Str) -> Bool {
+  ["minute", "time", "silent", "closed"].any(word => line.contains(word))
+}
 
-test "a seat is lost exactly when its turn has lasted too long, whatever anyone types" (
+test "a seat or a connection is lost exactly when its time is up, whatever anyone types" (
   seats: game.SeatCount,
+  delay: BeatsUnderAnHour,
   script: Script,
 ) {
   with_server(() => {
@@ -776,10 +806,16 @@ test "a seat is lost exactly when its turn has lasted too long, whatever anyone 
       sitters: people[..seats].map(name => Sitter { name }),
     }
 
+    sitting.now = beat * delay
+    sitting.turn_began = sitting.now
+    wait_until(sitting.since, sitting.now)
     sitting.write(0, "start\n")
+    sitting.excuse_silence(sitting.now)
     for (act, beats) in script {
       sitting.act(act)
       for _ in 0..beats { sitting.pass_beat() }
     }
+
+    while sitting.sitters.any(each => each.is_connected) { sitting.pass_beat() }
   })
 }
