@@ -8,7 +8,6 @@ SPEC.md is a brief, so these are decided here, and the owner may want them other
 - **Does a refusal cost the turn?** No. The player is told why, and tries again.
 - **When does a game end?** When no patch in the tray fits any empty spot. Most patches sewn wins, and loose ones count for nobody.
 - **Should the last tray be shown?** It isn't, so when a game ends early, players can't see for themselves that the patch just dealt doesn't fit.
-- **Should waiting for another player count as silence?** It does, so those who wait quietly can be disconnected.
 - **Who controls a room?** Nobody. A stranger can start its game, fill it with robots, or use up its 100 joins, and then the host has to open another. The alternative is that only the host may start or add robots, or that rooms are private.
 - **Are any names reserved?** No, so a player called `you` makes the others read "The winner is you."
 - **Do games outlast a connection or the server?** No. There are no accounts, and nothing is saved.
@@ -24,7 +23,7 @@ SPEC.md is a brief, so these are decided here, and the owner may want them other
 8. My move changes no other patch's place or colors, on the quilt or in the tray.
 9. A legal move never ends in a panic, and I'm never left waiting for a robot.
 10. Nobody can get me disconnected by making more news than I can read.
-11. Nobody can keep me waiting for their move beyond the limit.
+11. Nobody can keep me waiting for their move beyond the limit, and waiting for it never gets me disconnected.
 12. The clock takes my seat only when I've had my whole time for this very turn, and it changes no patch or score.
 
 ## Other rules that a player would notice
@@ -42,3 +41,4 @@ SPEC.md is a brief, so these are decided here, and the owner may want them other
 - Nothing that anyone types restarts a turn's clock, not even a refused move. It stops if the mover becomes the only person in the game.
 - Running out of time is like `leave` but for the words, so the player stays connected, in no room. A move that arrives just then is either made, and the seat kept, or not made at all.
 - A connection ends after an hour of silence (five minutes before it has a name), a line over 256 bytes, a minute in which it takes none of the output that's being sent, or 256 KB of output that's waiting to be sent.
+- Silence doesn't count while you're in a game with another person, and your hour starts afresh when that stops being so.

@@ -18,7 +18,12 @@ const output_added = tasks.Notify.new()
 // What a player has yet to be sent. If `is_last` is set, their connection ends after that.
 pub data Outbox { text: Text = "", is_last: Bool = false }
 
-data Player { outbox: Outbox = Outbox {}, room: RoomId? = none, style: Style = :plain }
+data Player {
+  outbox: Outbox = Outbox {},
+  room: RoomId? = none,
+  style: Style = :plain,
+  excused_until: MonotonicTime = MonotonicTime.distant_past(),  // See excuse_silence.
+}
 
 pub shared port Shared = SharedState<Hall>
 
@@ -194,6 +199,7 @@ pub fn Hall.run_line(edit self, edit tx: Tx, name: Name, line: Str, now: Monoton
     :look => @tell(edit tx, name, @view(name, @room_of(name)) else fail room.not_started())
     :play(move) => {
       id = @room_of(name)
+      @excuse_silence(id, now)
       @carry_on(edit tx, id, @rooms.at_to_edit(id).play(name, move, now), now)
     }
   }
@@ -280,6 +286,7 @@ fn Hall.leave_room(
   claim @spares_others(old self, name) and @keeps_robots_moving(old self)
   claim @keeps_quilts(old self)
 
+  @excuse_silence(id, now)
   @players.at_to_edit(name).room = none
   news = @rooms.at_to_edit(id).remove_person(name, why)
   if @rooms.at(id).people().is_empty() { return @rooms.remove(id) }
@@ -396,6 +403,27 @@ pub fn Hall.next_alarm(self, now: MonotonicTime) -> MonotonicTime {
   var earliest = TurnClock(@turn_limit, now).next_alarm()
   @rooms.each((_, each) => { earliest = min(earliest, each.next_alarm()) })
   earliest
+}
+
+// ## Silence
+
+// Time in a game with another person isn't silence. This records that it lasted until now, so it's
+// called before whatever could end it, which is a move or a departure.
+fn Hall.excuse_silence(edit self, id: RoomId, now: MonotonicTime) {
+  proved require @rooms.has(id)
+  claim never panics
+  claim @has_same_seating(old self)
+
+  if not @rooms.at(id).is_timed() { return }
+  for name in @rooms.at(id).people() { @players.at_to_edit(name).excused_until = now }
+}
+
+// A player's silence only counts from this time on. If it comes nearer, they're sent some output.
+pub fn Hall.excused_until(self, name: Name) -> MonotonicTime {
+  player = @players.at(name)
+  if player.room is some(id) and @rooms.at(id).is_timed() { return MonotonicTime.distant_future() }
+
+  player.excused_until
 }
 
 // ## Output

@@ -653,6 +653,70 @@ test "waiting for someone's move isn't silence" {
   })
 }
 
+// Ann takes 59 minutes over her move, and then bob over his, while cy says nothing.
+fn keep_cy_waiting() {
+  began = start_timed_game(["bob", "cy"], 3600)
+  _ = write_bytes("cy", each("", "half a li"), 1s)
+  for turn, name in ["ann", "bob"] {
+    wait_until(began, 59m * (turn + 1))
+    _ = send(name, "1 a{turn + 1}")
+  }
+
+  expect receive("cy").contains("Your move, cy.")
+}
+
+test "my hour starts afresh when I'm no longer in a game with anyone, or type something later" {
+  with_turn_seconds(3600, () => {
+    keep_cy_waiting()
+    close("ann")
+    var since = checkpoint()
+    close("bob")
+    _ = receive("cy")
+    if each(false, true) {
+      wait(9m)
+      since = checkpoint()
+      _ = write_bytes("cy", " ", 1s)
+    }
+
+    expect receive_at("cy", since, 1h) == "You've been silent for too long. Goodbye.\n"
+  })
+}
+
+test "my hour starts afresh when someone else's move ends the game" {
+  with_seed(112, () => {
+    start_game()
+    for turn in 0..14 { _ = make_any_move(["ann", "bob"][turn % 2]) }
+    wait(8m)
+    expect make_any_move("ann").contains("Game over.")
+    _ = receive("bob")
+    wait(59m)
+    expect receive("bob") == ""
+    wait(1m)
+    expect receive("bob") == "You've been silent for too long. Goodbye.\n"
+  })
+}
+
+test "silence still counts in a waiting room, and in a game with only robots" {
+  with_server(() => {
+    _ = send("ann", "ann\nnew")
+    since = checkpoint()
+    _ = send("bob", each("bob\njoin 1", "bob\nnew\nrobot\nstart"))
+    wait(5m)
+    _ = send("ann", "")
+    expect receive_at("bob", since, 1h) == "You've been silent for too long. Goodbye.\n"
+  })
+}
+
+test "a shutdown says goodbye to someone who has been waiting for hours" {
+  with_turn_seconds(3600, () => {
+    keep_cy_waiting()
+    since = checkpoint()
+    send_sigterm()
+    expect since.exit_codes() == [0]
+    expect receive("cy") == "The server is shutting down. Goodbye.\n"
+  })
+}
+
 // ## Generated games, against a model of the time limits
 
 const people: [Str; 4] = ["ann", "bob", "cy", "di"]

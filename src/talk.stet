@@ -2,6 +2,7 @@
 // through their outbox, so replies and news stay in order and a slow reader delays nobody else.
 import net
 import shared_state
+import tasks
 import server/listener
 import ./command { Name }
 import ./hall { Shared }
@@ -25,20 +26,44 @@ fn exit(name: Name) {
 
 pub fn handle_connection(edit connection: listener.Connection) {
   guest = greet(edit connection) else return
-  connection.idle_timeout = idle_timeout_with_name
   loop {
     outbox = shared_state.change(Shared, (state, _) => state.take_outbox(guest.name))
     connection.send(outbox.text)
     if outbox.is_last { return }
 
     connection.mark_idle()  // A shutdown doesn't wait for a connection that is between commands.
-    line = connection.read_line_or(
-      max_line_size,
-      hall.output_signal(guest.name),
-      () => shared_state.read(Shared, state => state.has_output(guest.name)),
-    ) else continue
+    line = wait_for_line(edit connection, guest.name) else continue
     run_line(guest.name, line.utf8_lossy())
   }
+}
+
+// Returns none if there's output to send, or if it's time to look at the player's silence again.
+fn wait_for_line(edit connection: listener.Connection, name: Name) -> List<u8>? {
+  read_line_or_output(edit connection, name, idle_timeout_with_name) catch :idle {
+    // The listener counts from their last input, but some of the time since may be excused.
+    excused_until = shared_state.read(Shared, state => state.excused_until(name))
+    time_left = idle_timeout_with_name - (Clock.monotonic() - excused_until)
+    if time_left <= 0s { fail listener.EndReason.idle }
+    tasks.limit_waits(
+      time_left,
+      () => read_line_or_output(edit connection, name, forever),
+    ) catch :idle {
+      none
+    }
+  }
+}
+
+fn read_line_or_output(
+  edit connection: listener.Connection,
+  name: Name,
+  idle_timeout: Duration,
+) -> List<u8>? {
+  connection.idle_timeout = idle_timeout
+  connection.read_line_or(
+    max_line_size,
+    hall.output_signal(name),
+    () => shared_state.read(Shared, state => state.has_output(name)),
+  )
 }
 
 // A command that complains fails its change, so whatever it had done is dropped.
