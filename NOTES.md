@@ -1,16 +1,7 @@
 # Notes
 
 ## Open questions about the spec
-SPEC.md is a brief, so these are decided here, and the owner may want them otherwise.
-- **Does the new patch count?** Yes. If it has only one way to lie, it's sewn and won like any other.
-- **Must a patch touch the quilt?** No, any empty spot will do. When it had to touch, trial games were mostly one patch sewn a move, and favored one seat.
-- **Where do patches come from?** From a tray of three that everyone shares, refilled at random.
-- **Does a refusal cost the turn?** No. The player is told why, and tries again.
-- **When does a game end?** When no patch in the tray fits any empty spot. Most patches sewn wins, and loose ones count for nobody.
-- **Should the last tray be shown?** It isn't, so when a game ends early, players can't see for themselves that the patch just dealt doesn't fit.
-- **Who controls a room?** Nobody. A stranger can start its game, fill it with robots, or use up its 100 joins, and then the host has to open another. The alternative is that only the host may start or add robots, or that rooms are private.
-- **Are any names reserved?** No, so a player called `you` makes the others read "The winner is you."
-- **Do games outlast a connection or the server?** No. There are no accounts, and nothing is saved.
+None. The owner has decided everything below.
 
 ## Rules that must always hold
 1. No two touching edges match.
@@ -25,12 +16,20 @@ SPEC.md is a brief, so these are decided here, and the owner may want them other
 10. Nobody can get me disconnected by making more news than I can read.
 11. Nobody can keep me waiting for their move beyond the limit, and waiting for it never gets me disconnected.
 12. The clock takes my seat only when I've had my whole time for this very turn, and it changes no patch or score.
+13. Only the host starts a game or seats a robot.
 
 ## Other rules that a player would notice
+- The new patch counts. If it has only one way to lie, it's sewn and won like any other.
+- A patch needn't touch the quilt, so any empty spot will do.
+- Patches come from a tray of three that everyone shares, refilled at random.
+- A refusal doesn't cost the turn. The player is told why, and tries again.
+- A game ends when no patch in the tray fits any empty spot. Most patches sewn wins, and loose ones count for nobody.
+- The last tray is shown if the game ends with empty spots, and not if the quilt is full.
 - A dealt patch has different colors on opposite edges, so nothing is sewn until patches close a loop.
 - A new patch is drawn upright if it can be, even if other loose patches have to turn for that.
 - When a move sews several patches, the one with the shortest reason is told first.
-- Seats move in the order in which they sat down. Anyone in a room may add a robot or start the game.
+- Seats move in the order in which they sat down.
+- The host is the person who has sat in the room longest. Before the game, anyone else's `start` or `robot` is refused for that before any other reason, and the room is told when it has a new host.
 - Players who share the highest score tie.
 - The robot takes the most patches that it can at once, and doesn't look ahead.
 - A player who leaves or is disconnected can't come back to that game. Their patches stay in their thread.
@@ -38,6 +37,7 @@ SPEC.md is a brief, so these are decided here, and the owner may want them other
 - A room can be joined 100 times in all. Then its people are told that nobody else can join, and they can still add robots and play.
 - `rooms` shows the 50 newest that can be joined.
 - A name is 1 to 12 letters or digits, is shown in lower case, and is held until its connection ends. Anything else in place of a name ends the connection, but a mistyped command doesn't.
+- `you`, `robot` and `help`, in any case, aren't names, and get another try. `quit` in place of a name says goodbye.
 - Nothing that anyone types restarts a turn's clock, not even a refused move. It stops if the mover becomes the only person in the game.
 - Running out of time is like `leave` but for the words, so the player stays connected, in no room. A move that arrives just then is either made, and the seat kept, or not made at all.
 - A connection ends after an hour of silence (five minutes before it has a name), a line over 256 bytes, a minute in which it takes none of the output that's being sent, or 256 KB of output that's waiting to be sent.
