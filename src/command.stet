@@ -61,8 +61,8 @@ pub const help = """
     new [SIZE]   open a room, for a quilt 4 to 8 patches wide (6 if you don't say)
     rooms        list the rooms that you can join
     join ROOM    sit down in one of them
-    robot        seat a computer player in your room
-    start        begin the game, with 2 to 4 players
+    robot        seat a computer player, if you're the host
+    start        begin the game, with 2 to 4 players, if you're the host
     2 C3         on your turn, put patch 2 from the tray on the spot C3
     look         show the quilt again
     leave        leave your room, and let a robot finish your game
@@ -86,6 +86,9 @@ pub const rules = """
      .-r-.              ##R##
      y ^ b  is loose.   Y ^ B  is sewn in the thread #.
      '-b-'              ##B##
+
+  A room's host is the person who has sat there longest. Only the host can seat a
+  robot or start the game.
 
   While two or more people are playing, each turn has a time limit, which you're
   told at the start. If your time runs out, a robot carries on in your thread.

@@ -186,7 +186,7 @@ pub fn Hall.run_line(edit self, edit tx: Tx, name: Name, line: Str, now: Monoton
     :join(id) => @join_room(edit tx, name, id)
     :robot => {
       id = @room_of(name)
-      @tell_room(edit tx, id, @rooms.at_to_edit(id).add_robot())
+      @tell_room(edit tx, id, @rooms.at_to_edit(id).add_robot(name))
     }
     :leave => {
       @leave_room(edit tx, name, @room_of(name), :by_choice, now)
@@ -194,7 +194,7 @@ pub fn Hall.run_line(edit self, edit tx: Tx, name: Name, line: Str, now: Monoton
     }
     :start => {
       id = @room_of(name)
-      @carry_on(edit tx, id, @rooms.at_to_edit(id).start(now), now)
+      @carry_on(edit tx, id, @rooms.at_to_edit(id).start(name, now), now)
     }
     :look => @tell(edit tx, name, @view(name, @room_of(name)) else fail room.not_started())
     :play(move) => {

@@ -60,6 +60,10 @@ fn Trial.reconnect(edit self, person: Person) {
 
 fn Trial.room_of(self, person: Person) -> Int? { @rooms.find_where(each => each.seats.has(person)) }
 
+fn Trial.is_host(self, person: Person) -> Bool {
+  @room_of(person) is some(i) and @rooms[i].seats.filter_map(seat => seat)[0] == person
+}
+
 fn Trial.has_free_seat(self, at: Int?) -> Bool {
   at is some(i) and @rooms[i].moves_made is none and @rooms[i].seats.size < 4
 }
@@ -90,13 +94,16 @@ fn Trial.take_step(edit self, step: Step) {
     }
     :robot(person) => {
       at = @room_of(person)
-      can_add = @has_free_seat(at)
+      can_add = @is_host(person) and @has_free_seat(at)
       expect @send(person, "robot") == can_add
       if can_add and at is some(i) { @rooms[i].seats.push(none) }
     }
     :start(person) => {
       at = @room_of(person)
-      can_start = at is some(i) and @rooms[i].moves_made is none and @rooms[i].seats.size >= 2
+      can_start = @is_host(person)
+        and at is some(i)
+        and @rooms[i].moves_made is none
+        and @rooms[i].seats.size >= 2
       expect @send(person, "start") == can_start
       if can_start and at is some(i) { @rooms[i].moves_made = 0 }
     }
@@ -212,7 +219,7 @@ fn Trial.compare(self) {
 const openings: List<List<Step>> = [
   [],
   [:new(:ann), :robot(:ann), :join(:bob, :ann), :join(:cy, :ann)],
-  [:new(:ann), :join(:bob, :ann), :robot(:bob), :join(:cy, :ann), :start(:cy)],
+  [:new(:ann), :join(:bob, :ann), :robot(:ann), :join(:cy, :ann), :start(:ann)],
   [:new(:ann), :robot(:ann), :start(:ann), :new(:bob), :join(:cy, :bob), :start(:bob)],
 ]
 
@@ -252,10 +259,11 @@ fn Trial.act(edit self, person: Person, act: Act) {
   _ = @hall.take_outbox(name_of(person))
 }
 
-// Ann's room, with bob outside it, waiting in it, and about to move in its game.
+// Ann's room, with bob outside it, waiting in it, hosting it, and about to move in its game.
 const hostings: List<List<Step>> = [
   [:new(:ann)],
   [:new(:ann), :join(:bob, :ann)],
+  [:new(:bob), :join(:ann, :bob)],
   [:new(:bob), :robot(:bob), :join(:ann, :bob), :start(:bob)],
 ]
 

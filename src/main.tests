@@ -138,6 +138,38 @@ test "players find a room, fill it and leave it" {
   })
 }
 
+test "only the host seats a robot or starts, and the next person takes over from them" {
+  with_server(() => {
+    _ = send("ann", "ann\nnew\nrobot")
+    for name in ["bob", "cy"] { _ = send(name, "{name}\njoin 1") }
+    for name in ["ann", "bob"] { _ = receive(name) }
+
+    // The room is full, but that isn't what bob is told.
+    expect send("bob", "robot\nstart") == "Only ann, the host, can do that.\n".repeat(2)
+    expect receive("ann") == "" and receive("cy") == ""
+
+    how = each("leave", "quit")
+    _ = send("ann", how)
+    for name in ["bob", "cy"] {
+      expect receive(name) == "ann leaves.\nbob is now the host.\n"
+    }
+
+    if how == "quit" {
+      close("ann")
+      enter("ann")
+    }
+
+    _ = send("ann", "join 1")
+    expect send("ann", "start") == "Only bob, the host, can do that.\n"
+    expect movers_in(send("bob", "start")) == ["robot 1"]
+
+    _ = receive("cy")
+    expect send("cy", "robot\nstart") == "That room's game has already started.\n".repeat(2)
+    _ = send("bob", "leave")
+    expect not receive("cy").contains("host")
+  })
+}
+
 test "of those who join a room at once, only as many as fit get a seat" {
   with_server(() => {
     names = ["bob", "cy", "di"]
@@ -169,7 +201,7 @@ test "a player who stops reading is disconnected, and holds nobody up" {
     expect send("bob", "join 1") == "bob sits down. The room is 6 by 6, with ann, bob.\n"
 
     wait(1m)
-    expect receive("bob") == "ann leaves.\n"
+    expect receive("bob") == "ann leaves.\nbob is now the host.\n"
     expect write_bytes("ann", "", 10s).is_closed()
   })
 }
@@ -219,7 +251,8 @@ test "a room can be joined 100 times, and then its people are told that it's clo
     expect send("bob", "join 1\nleave\n".repeat(98)).count("bob sits down.") == 98
 
     // A join that's refused doesn't count, and nor does a robot.
-    _ = send("bob", "join 1\nrobot\nrobot")
+    _ = send("bob", "join 1")
+    _ = send("ann", "robot\nrobot")
     expect send("cy", "join 1") == "That room is full.\n"
     _ = send("bob", "leave")
     expect send("cy", "rooms").starts_with("Room 1 is")
@@ -257,8 +290,8 @@ fn start_game() {
   for name in ["ann", "bob"] { enter(name) }
   _ = send("ann", "new 4")
   _ = send("bob", "join 1")
-  expect send("bob", "start").ends_with("Sewn: ann (#) 0, bob (%) 0\nWaiting for ann.\n")
-  expect receive("ann").contains("\nYour move, ann.")
+  expect send("ann", "start").contains("\nYour move, ann.")
+  expect receive("bob").ends_with("Sewn: ann (#) 0, bob (%) 0\nWaiting for ann.\n")
 }
 
 test "a game needs two players, and starts once" {
@@ -332,7 +365,7 @@ test "when someone leaves before the start, the others close up and move in that
       order.push(leaver)
     }
 
-    expect send("cy", "start")
+    expect send(order[0], "start")
       .contains("Sewn: {order[0]} (#) 0, {order[1]} (%) 0, {order[2]} (@) 0")
     for turn in 0..=order.size {
       mover = order[turn % order.size]
@@ -387,24 +420,39 @@ test "a player who goes out of turn is played for only when their turn comes" {
   })
 }
 
-test "when one player leaves as another starts the game, the first who stayed has the move" {
+test "when one player leaves as the host starts the game, they're replaced only if it had begun" {
   with_server(() => {
     for name in ["ann", "bob", "cy"] { enter(name) }
     _ = send("ann", "new 4")
     for name in ["bob", "cy"] { _ = send(name, "join 1") }
-    lines = [("ann", "leave"), ("cy", "start")]
+    lines = [("bob", "leave"), ("ann", "start\n1 a1")]
     replies = simulate(only: [], () => tasks.map(lines, ((name, line)) => send(name, line)))
 
     had_started = replies[0].contains("The game begins.")
-    expect movers_in(receive("bob")).size == if had_started { 1 } else { 0 }
+    expect movers_in(receive("cy")).size == if had_started { 2 } else { 1 }
     seats = if had_started {
-      "ann's robot (#) 0, bob (%) 0, cy (@) 0"
+      "ann (#) 0, bob's robot (%) 0, cy (@) 0"
     } else {
-      "bob (#) 0, cy (%) 0"
+      "ann (#) 0, cy (%) 0"
     }
 
-    expect send("bob", "look").contains("Sewn: {seats}\nYour move, bob.")
-    expect send("cy", "1 a1").ends_with("It isn't your turn.\n")
+    expect send("cy", "look").contains("Sewn: {seats}\nYour move, cy.")
+    expect send("ann", "1 a1").ends_with("It isn't your turn.\n")
+  })
+}
+
+test "when the host leaves as the next person types start, it starts only if the host had gone" {
+  with_server(() => {
+    _ = send("ann", "ann\nnew 4")
+    for name in ["bob", "cy"] { _ = send(name, "{name}\njoin 1") }
+    _ = receive("bob")
+    lines = [("ann", "leave"), ("bob", "start")]
+    replies = simulate(only: [], () => tasks.map(lines, ((name, line)) => send(name, line)))
+
+    handover = "ann leaves.\nbob is now the host.\n"
+    expect not replies[0].contains("The game begins.")
+    expect replies[1] == "Only ann, the host, can do that.\n{handover}"
+      or replies[1].starts_with("{handover}The game begins.")
   })
 }
 

@@ -52,6 +52,13 @@ pub type Room {
 
 pub spec fn Room.has_person(self, name: Name) -> Bool { @seats.has(:person(name)) }
 
+// Whether this person has a seat, and only robots sit ahead of it.
+pub spec fn Room.has_host(self, name: Name) -> Bool {
+  any i, seat in @seats {
+    seat == :person(name) and every j in 0..i { @seats[j] is :robot(_) }
+  }
+}
+
 // The seat whose turn it is, while a game is going on.
 spec fn Room.seat_to_move(self) -> Seat? {
   current = try @playing
@@ -90,6 +97,9 @@ pub fn Room.people(self) -> List<Name> {
   @seats.filter_map(seat => if seat is :person(name) { name } else { none })
 }
 
+// Seats are in the order in which they were taken, so this is the person who has sat longest.
+fn Room.host(self) -> Name? { @people().first() }
+
 pub fn Room.is_open(self) -> Bool {
   @playing is none and @seats.size < game.max_seats and @joins_left > 0
 }
@@ -118,7 +128,12 @@ pub fn Room.add_person(edit self, name: Name) -> Text {
 }
 
 // A robot's label has a space, so no person can have it.
-pub fn Room.add_robot(edit self) -> Text {
+pub fn Room.add_robot(edit self, name: Name) -> Text {
+  proved require @has_person(name)
+  claim succeeds
+    == (old @playing is none and (old self).has_host(name) and old @seats.size < game.max_seats)
+
+  @check_may_set_up(name)
   @add_seat(:robot("robot {@seats.count(seat => seat is :robot(_)) + 1}"))
 }
 
@@ -153,7 +168,9 @@ pub fn Room.remove_person(edit self, name: Name, why: Departure) -> Text {
 
   thread = @thread_of(name)
   if @playing is none {
+    was_host = @host() == name
     _ = @seats.remove(thread)
+    if was_host and @host() is some(host) { return "{name} leaves.\n{host} is now the host." }
     return "{name} leaves."
   }
 
@@ -173,14 +190,25 @@ fn Room.check_not_started(self) {
   }
 }
 
+fn Room.check_may_set_up(self, name: Name) {
+  proved require @has_person(name)
+
+  @check_not_started()
+  host = @host() else panic("a room with a person in it has a host")
+  if name != host {
+    fail Complaint { text: "Only {host}, the host, can do that." }
+  }
+}
+
 pub fn not_started() -> Complaint { Complaint { text: "The game hasn't started. Type start." } }
 
-pub fn Room.start(edit self, now: MonotonicTime) -> Text {
-  claim succeeds == (old @playing is none and @seats.size >= 2)
+pub fn Room.start(edit self, name: Name, now: MonotonicTime) -> Text {
+  proved require @has_person(name)
+  claim succeeds == (old @playing is none and @has_host(name) and @seats.size >= 2)
   claim @seats == old @seats
   claim if succeeds { @seat_to_move() == @seats[0] } else { identical(self, old self) }
 
-  @check_not_started()
+  @check_may_set_up(name)
   seats = SeatCount.of(@seats.size)
     else fail Complaint { text: "It takes two. Wait for someone to join, or type robot." }
   @playing = Game(@size, seats, @rng.next())
