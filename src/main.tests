@@ -506,9 +506,14 @@ test "a game that's stuck before the quilt is full ends for both players" {
     for turn in 0..14 { _ = make_any_move(["ann", "bob"][turn % 2]) }
     ending = make_any_move("ann")
     expect receive("bob") == ending
-    expect ending.lines().last_items(6) == [
+    expect ending.lines().last_items(11) == [
       " 4 r ^ y  B v R    .    Y ^ R",
       "   '-b-'  %%R%%         ##Y##",
+      "",
+      "Tray 1      2      3",
+      "   .-r-.  .-r-.  .-r-.",
+      "   b ^ r  y ^ r  b ^ r",
+      "   '-y-'  '-b-'  '-y-'",
       "",
       "Sewn: ann (#) 9, bob (%) 5",
       "Game over. Nothing in the tray fits anywhere. The winner is ann.",
@@ -518,11 +523,37 @@ test "a game that's stuck before the quilt is full ends for both players" {
   })
 }
 
-test "a tie of three is told with a comma" {
+test "a game against robots has no limit, and its last tray is shown if a spot is empty" {
+  with_seed(2, () => {
+    enter("ann")
+    opening = send("ann", "new 4\nrobot\nrobot\nstart\n1 a1\n1 b1\n1 c1\n1 d1")
+    expect opening.contains("The game begins.\n\n") and not opening.contains("limit")
+
+    // B4 has red on both sides of it, and each patch in the tray has a red side.
+    expect send("ann", "1 a2").lines().last_items(12) == [
+      "   ##B##         %%Y%%  %%B%%",
+      " 4 Y ^ R    .    R ^ Y  R ^ Y",
+      "   ##R##         %%B%%  %%Y%%",
+      "",
+      "Tray 1      2      3",
+      "   .-b-.  .-r-.  .-r-.",
+      "   b ^ r  b ^ r  y ^ r",
+      "   '-r-'  '-b-'  '-b-'",
+      "",
+      "Sewn: ann (#) 3, robot 1 (%) 5, robot 2 (@) 6",
+      "Game over. Nothing in the tray fits anywhere. The winner is robot 2.",
+      "To play again, type new, or rooms.",
+    ]
+  })
+}
+
+test "a full quilt shows no tray, and a tie of three is told with a comma" {
   with_seed(80, () => {
     enter("ann")
     _ = send("ann", "new 4\nrobot\nrobot\nrobot\nstart\n1 a1\n1 b1\n1 c1")
-    expect send("ann", "1 d1").lines().last_items(2) == [
+    ending = send("ann", "1 d1")
+    expect not ending.contains("Tray")
+    expect ending.lines().last_items(2) == [
       "Game over. The quilt is full. It's a tie between robot 1, robot 2 and robot 3.",
       "To play again, type new, or rooms.",
     ]

@@ -335,7 +335,8 @@ pub fn Room.view(self, name: Name, style: picture.Style) -> Text? {
   claim terminates
 
   current = try @playing
-  drawn = picture.draw_quilt(current.quilt.layout, current.size, style)
+  var drawn = picture.draw_quilt(current.quilt.layout, current.size, style)
+  if not is_full(current) { drawn.add("\n\n{picture.draw_tray(current.tray, style)}") }
   thread = current.turn else return "\n{drawn}\n\n{@scores(current)}\n{@verdict(current)}"
   prompt: Text = if thread == @thread_of(name) {
     "Your move, {name}. Type a tray number and a spot, such as 2 C3."
@@ -343,7 +344,11 @@ pub fn Room.view(self, name: Name, style: picture.Style) -> Text? {
     "Waiting for {@seats[thread].label()}."
   }
 
-  "\n{drawn}\n\n{picture.draw_tray(current.tray, style)}\n\n{@scores(current)}\n{prompt}"
+  "\n{drawn}\n\n{@scores(current)}\n{prompt}"
+}
+
+fn is_full(current: Game) -> Bool {
+  current.quilt.layout.patches.size == current.size * current.size
 }
 
 fn Room.scores(self, current: Game) -> Text {
@@ -355,8 +360,7 @@ fn Room.scores(self, current: Game) -> Text {
 }
 
 fn Room.verdict(self, current: Game) -> Text {
-  is_full = current.quilt.layout.patches.size == current.size * current.size
-  cause = if is_full { "The quilt is full." } else { "Nothing in the tray fits anywhere." }
+  cause = if is_full(current) { "The quilt is full." } else { "Nothing in the tray fits anywhere." }
   var others = current.leaders().map(thread => @seats[thread].label())
   last = others.pop() else panic("someone has sewn the most")
   outcome: Text = if others.is_empty() {

@@ -3,7 +3,7 @@
 
 It knows only what a player is shown. It works out each refusal and stitch by its own method, the
 transitive closure of the implications, and checks every printed reason against the picture.
-When a game ends early, it checks that nothing fitted.
+When a game ends early, it checks that nothing in the last tray fits.
 """
 import contextlib
 import os
@@ -112,7 +112,7 @@ class Game:
         for player in self.players[1:]:
             player.ask(f"join {self.room}", f"{player.name} sits down")
         self.patches, self.sewn, self.owners = {}, {}, {}
-        self.tray, self.dealt = [None] * 3, []  # A slot is None until its new patch is shown.
+        self.tray = [None] * 3  # A slot is None until its new patch is shown.
         self.refusals = self.longest_string = 0
         print("start", file=self.players[0].file, flush=True)
         views = [player.read(*self.ENDINGS) for player in self.players]
@@ -150,18 +150,19 @@ class Game:
             cause = "Nothing in the tray fits anywhere." if self.empty_spots() else "The quilt is full."
             outcome = OUTCOMES[len(winners) - 1].format(*winners)
             assert lines[-1] == f"Game over. {cause} {outcome}", lines[-1]
-        else:
+        if self.empty_spots():
+            assert lines[top + 3 * SIZE:-6] == ["", "Tray 1      2      3"], lines
             tray = [edges for edges, _, _ in read_tiles(lines[-6:-3]).values()]
             assert len(tray) == 3 and all(kept in (None, shown) for kept, shown in zip(self.tray, tray))
-            self.dealt += [shown for kept, shown in zip(self.tray, tray) if kept is None]
             self.tray = tray
+        else:
+            assert lines[top + 3 * SIZE:-2] == [""], lines
 
     def empty_spots(self):
         return [(x, y) for x in range(SIZE) for y in range(SIZE) if (x, y) not in self.patches]
 
     def check_nothing_fitted(self):
         for patch in self.tray:
-            patch = patch or find_next_deal(self)
             for spot in self.empty_spots():
                 assert forced_lies({**self.patches, spot: patch}) is None, f"{patch} fits at {spot}"
 
@@ -226,27 +227,6 @@ def running_server():
     finally:
         server.terminate()
         server.wait()
-
-
-def find_next_deal(game):
-    """Returns the patch that was dealt as a game ended, which its players weren't shown.
-
-    With the same seed, the same room is dealt the same patches whatever the moves are. So this
-    plays that room again on a new server, in other ways, until a game gets one move further.
-    """
-    for attempt in range(20):
-        with running_server():
-            opener = Player("opener")
-            for _ in range(1, game.room):
-                opener.ask("new\nleave", "You've left")
-            replay, rng = Game(["ann", "bob"]), random.Random(attempt)
-            while not replay.is_over:
-                replay.take_turn(rng, is_stingy=False)
-
-        if len(replay.dealt) > len(game.dealt):
-            assert replay.dealt[:len(game.dealt)] == game.dealt
-            return replay.dealt[len(game.dealt)]
-    raise AssertionError(f"no game in room {game.room} got further")
 
 
 def main():
