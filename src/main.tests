@@ -56,6 +56,27 @@ test "a first line that isn't a name closes the connection" {
   })
 }
 
+test "you, robot and help aren't names" {
+  with_server(() => {
+    _ = receive("newcomer")
+    for word in ["You", "help", "robot", " ROBOT\r"] {
+      expect send("newcomer", word) == "That word can't be a name. What else can I call you?\n"
+    }
+
+    expect send("newcomer", "robot2").starts_with("Hello, robot2.\n")
+  })
+}
+
+test "quit in place of a name ends the connection" {
+  with_server(() => {
+    _ = receive("newcomer")
+    if each(false, true) { _ = send("newcomer", "help") }
+    reply = write_bytes("newcomer", "{each("quit", "Quit")}\nann\n", 1s)
+    expect reply.bytes() == "Goodbye.\n"
+    expect reply.is_closed()
+  })
+}
+
 test "a name is taken until its connection ends" {
   with_server(() => {
     enter("ann")

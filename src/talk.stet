@@ -9,6 +9,7 @@ import ./hall { Shared }
 
 const max_line_size = 256
 const idle_timeout_with_name = 1h
+const reserved_words: List<Text> = ["you", "robot", "help"]
 
 pub const options: listener.Options = listener.Options {
   idle_timeout: 5m,
@@ -88,11 +89,16 @@ fn greet(edit connection: listener.Connection) -> Guest? {
       return none
     }
 
-    if shared_state.change(Shared, (state, tx) => state.enter(edit tx, name)) {
+    if name == "quit" {
+      connection.send("Goodbye.\n")
+      return none
+    } else if reserved_words.has(name) {
+      connection.send("That word can't be a name. What else can I call you?\n")
+    } else if shared_state.change(Shared, (state, tx) => state.enter(edit tx, name)) {
       return Guest { name }
+    } else {
+      connection.send("Someone here has that name. What else can I call you?\n")
     }
-
-    connection.send("Someone here has that name. What else can I call you?\n")
   }
 }
 
