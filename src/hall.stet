@@ -45,6 +45,10 @@ pub type Hall {
     if @rooms.has(id) { id <= @last_room_id }
   }
 
+  claim every id: RoomId {
+    if @rooms.get(id) is some(found) { found.clock.limit == @turn_limit }
+  }
+
 fn Hall.visit_tables(edit self, edit visitor: Visitor) {
   @players.visit(edit visitor)
   @rooms.visit(edit visitor)
@@ -66,6 +70,12 @@ spec fn Hall.holds_turn(self, earlier: Hall, name: Name) -> Bool {
       @rooms.get(id) is some(after) and after.holds_turn(before, name)
     }
   }
+}
+
+// Whether this person still sits where they did, unless that room has closed.
+spec fn Hall.keeps_seat(self, earlier: Hall, name: Name) -> Bool {
+  id = earlier.players.get(name)?.room else return true
+  not @rooms.has(id) or @players.get(name)?.room == id
 }
 
 // Whether nothing has been undone on the quilt of any room that's still open.
@@ -94,6 +104,30 @@ spec fn Hall.keeps_robots_moving(self, earlier: Hall) -> Bool {
   every id: RoomId { earlier.waits_for_robot(id) or not @waits_for_robot(id) }
 }
 
+// Whether each game is either on the same turn as it was, or on one whose time begins now.
+spec fn Hall.gives_whole_turns(self, earlier: Hall, now: MonotonicTime) -> Bool {
+  every id: RoomId {
+    if @rooms.get(id) is some(after) and after.playing is not none and after.clock.began != now {
+      earlier.rooms.get(id) is some(before) and after.has_same_turn(before)
+    }
+  }
+}
+
+spec fn Hall.is_overdue(self, id: RoomId, name: Name, now: MonotonicTime) -> Bool {
+  @rooms.get(id) is some(found) and found.is_overdue(name, now)
+}
+
+// Whether every room that wasn't `actor`'s to set up is still waiting, with no more robots.
+spec fn Hall.respects_hosts(self, earlier: Hall, actor: Name) -> Bool {
+  every id: RoomId {
+    if earlier.rooms.get(id) is some(before) and @rooms.get(id) is some(after) {
+      before.playing is not none
+        or before.has_host(actor)
+        or (after.playing is none and after.robot_count() == before.robot_count())
+    }
+  }
+}
+
 pub fn new(seed: Int, turn_limit: Duration) -> SharedState<Hall> {
   shared_state.new(Hall { turn_limit, rng: random.new(seed) }, Hall.visit_tables)
 }
@@ -120,7 +154,8 @@ pub fn Hall.exit(edit self, edit tx: Tx, name: Name, now: MonotonicTime) {
   claim never panics except [shared_state.Table.remove]
   claim terminates
   claim @spares_others(old self, name) and @keeps_robots_moving(old self)
-  claim @keeps_quilts(old self)
+  claim @keeps_quilts(old self) and @gives_whole_turns(old self, now)
+  claim @respects_hosts(old self, name)
   claim every each: Name {
     @players.has(each) == (each != name and (old @players).has(each))
   }
@@ -136,11 +171,17 @@ pub fn Hall.run_line(edit self, edit tx: Tx, name: Name, line: Str, now: Monoton
   require @players.has(name)
   claim terminates
 
-  // While it's my turn, nothing that anyone else types changes my game or takes my turn.
+  // While it's my turn, nothing that anyone else types changes my game, my turn or my clock.
   claim @spares_others(old self, name)
 
   // Nor does anything that I type myself, but for a move or leaving.
   claim command.parse(line) is some(:play(_) | :leave) or @holds_turn(old self, name)
+  claim if fails { @holds_turn(old self, name) }
+
+  claim @gives_whole_turns(old self, now)
+
+  // Only the host starts a game or seats a robot.
+  claim @respects_hosts(old self, name)
 
   // No command moves a patch, or turns or unpicks one that's sewn.
   claim @keeps_quilts(old self)
@@ -184,25 +225,49 @@ pub fn Hall.run_line(edit self, edit tx: Tx, name: Name, line: Str, now: Monoton
     :rooms => @tell(edit tx, name, @list_rooms())
     :new(size) => @open_room(edit tx, name, size)
     :join(id) => @join_room(edit tx, name, id)
-    :robot => {
-      id = @room_of(name)
-      @tell_room(edit tx, id, @rooms.at_to_edit(id).add_robot(name))
-    }
+    :robot => @seat_robot(edit tx, name)
     :leave => {
       @leave_room(edit tx, name, @room_of(name), :by_choice, now)
       @tell(edit tx, name, "You've left the room.")
     }
-    :start => {
-      id = @room_of(name)
-      @carry_on(edit tx, id, @rooms.at_to_edit(id).start(name, now), now)
-    }
+    :start => @start_game(edit tx, name, now)
     :look => @tell(edit tx, name, @view(name, @room_of(name)) else fail room.not_started())
-    :play(move) => {
-      id = @room_of(name)
-      @excuse_silence(id, now)
-      @carry_on(edit tx, id, @rooms.at_to_edit(id).play(name, move, now), now)
-    }
+    :play(move) => @make_move(edit tx, name, move, now)
   }
+}
+
+fn Hall.seat_robot(edit self, edit tx: Tx, name: Name) {
+  proved require @players.has(name)
+  claim every each: Name { @holds_turn(old self, each) }
+  claim @keeps_robots_moving(old self) and @keeps_quilts(old self)
+  claim every now: MonotonicTime { @gives_whole_turns(old self, now) }
+  claim @respects_hosts(old self, name)
+
+  id = @room_of(name)
+  @tell_room(edit tx, id, @rooms.at_to_edit(id).add_robot(name))
+}
+
+fn Hall.start_game(edit self, edit tx: Tx, name: Name, now: MonotonicTime) {
+  proved require @players.has(name)
+  claim every each: Name { @holds_turn(old self, each) }
+  claim @keeps_robots_moving(old self) and @keeps_quilts(old self)
+  claim @gives_whole_turns(old self, now) and @respects_hosts(old self, name)
+
+  id = @room_of(name)
+  @carry_on(edit tx, id, @rooms.at_to_edit(id).start(name, now), now)
+}
+
+fn Hall.make_move(edit self, edit tx: Tx, name: Name, move: Move, now: MonotonicTime) {
+  proved require @players.has(name)
+  claim succeeds == (old self).allows(name, move)
+  claim if succeeds { @has_made(old self, name, move) } else { @holds_turn(old self, name) }
+  claim @spares_others(old self, name)
+  claim @keeps_robots_moving(old self) and @keeps_quilts(old self)
+  claim @gives_whole_turns(old self, now) and @respects_hosts(old self, name)
+
+  id = @room_of(name)
+  @excuse_silence(id, now)
+  @carry_on(edit tx, id, @rooms.at_to_edit(id).play(name, move, now), now)
 }
 
 // ## Rooms
@@ -247,8 +312,25 @@ fn listed_room_is_missing() -> never { panic("keys_where only returns keys that 
 
 fn out_of_room_ids() -> never { panic("fewer than 2^63 rooms are ever opened") }
 
+// Whether every game is just as it was, and no other room has started or gained a robot.
+spec fn Hall.only_seats_people(self, earlier: Hall) -> Bool {
+  every id: RoomId {
+    if earlier.rooms.get(id) is some(before) {
+      @rooms.get(id) is some(after)
+        and if before.playing is none {
+          after.playing is none and after.robot_count() == before.robot_count()
+        } else {
+          identical(after, before)
+        }
+    } else {
+      @rooms.get(id)?.playing is none
+    }
+  }
+}
+
 fn Hall.open_room(edit self, edit tx: Tx, name: Name, size: QuiltSize) {
   proved require @players.has(name)
+  claim @only_seats_people(old self)
 
   @check_has_no_room(name)
   @last_room_id = @last_room_id.checked_add(1) else out_of_room_ids()
@@ -264,6 +346,7 @@ fn Hall.open_room(edit self, edit tx: Tx, name: Name, size: QuiltSize) {
 
 fn Hall.join_room(edit self, edit tx: Tx, name: Name, id: RoomId) {
   proved require @players.has(name)
+  claim @only_seats_people(old self)
 
   @check_has_no_room(name)
   edit joined = @rooms.get_to_edit(id) else fail Complaint { text: "There's no room {id}." }
@@ -284,13 +367,29 @@ fn Hall.leave_room(
   claim never panics except [shared_state.Table.remove]
   claim @has_same_players(old self) and @players.get(name)?.room is none
   claim @spares_others(old self, name) and @keeps_robots_moving(old self)
-  claim @keeps_quilts(old self)
+  claim @keeps_quilts(old self) and @gives_whole_turns(old self, now)
+  claim @respects_hosts(old self, name)
+  claim every other: Name { other == name or @keeps_seat(old self, other) }
 
   @excuse_silence(id, now)
   @players.at_to_edit(name).room = none
   news = @rooms.at_to_edit(id).remove_person(name, why)
   if @rooms.at(id).people().is_empty() { return @rooms.remove(id) }
   @carry_on(edit tx, id, news, now)
+}
+
+// Whether the rooms that are still open have the same people, and the only one that has changed at
+// all is this one, if its game had begun.
+spec fn Hall.only_plays_on(self, earlier: Hall, id: RoomId) -> Bool {
+  every each: RoomId {
+    if each == id and earlier.rooms.get(id) is some(before) and before.playing is not none {
+      if @rooms.get(id) is some(after) {
+        every name: Name { after.has_person(name) == before.has_person(name) }
+      }
+    } else {
+      identical(@rooms.get(each), earlier.rooms.get(each))
+    }
+  }
 }
 
 // Tells a room its news, lets any robots move, and shows everyone where the game stands. The room
@@ -305,7 +404,8 @@ fn Hall.carry_on(edit self, edit tx: Tx, id: RoomId, news: Str, now: MonotonicTi
 
   claim every name: Name { @holds_turn(old self, name) }
   claim not @waits_for_robot(id) and @keeps_robots_moving(old self)
-  claim @keeps_quilts(old self)
+  claim @keeps_quilts(old self) and @gives_whole_turns(old self, now)
+  claim @only_plays_on(old self, id)
 
   @tell_room(edit tx, id, news)
   @let_robots_move(edit tx, id, now)
@@ -324,12 +424,14 @@ fn Hall.let_robots_move(edit self, edit tx: Tx, id: RoomId, now: MonotonicTime) 
   claim every name: Name { @players.get(name)?.room == (old @players).get(name)?.room }
   claim every name: Name { @holds_turn(old self, name) }
   claim not @waits_for_robot(id) and @keeps_robots_moving(old self)
-  claim @keeps_quilts(old self)
+  claim @keeps_quilts(old self) and @gives_whole_turns(old self, now)
+  claim @only_plays_on(old self, id)
 
   while @rooms.at_to_edit(id).play_robot(now) is some(move) {
     invariant @rooms.has(id) and @has_same_players(old self)
     invariant every name: Name { @holds_turn(old self, name) }
-    invariant @keeps_quilts(old self)
+    invariant @keeps_quilts(old self) and @gives_whole_turns(old self, now)
+    invariant @only_plays_on(old self, id)
     decreases @rooms.at(id).max_moves_left()
 
     @tell_room(edit tx, id, move)
@@ -384,6 +486,23 @@ fn Hall.view(self, name: Name, id: RoomId) -> Text? {
 // Warns this room's mover or takes their seat, if it's time to. The room may have closed or moved
 // on since its alarm was due.
 pub fn Hall.check_clock(edit self, edit tx: Tx, id: RoomId, now: MonotonicTime) {
+  claim never panics except [shared_state.Table.remove]
+  claim terminates
+
+  // Whoever has kept another person waiting for the whole limit loses their seat.
+  claim every name: Name {
+    if (old self).is_overdue(id, name, now) { @players.get(name)?.room is none }
+  }
+
+  // Nobody else loses their seat, their turn or any of their time.
+  claim every name: Name {
+    (old self).is_overdue(id, name, now)
+      or (@keeps_seat(old self, name) and @holds_turn(old self, name))
+  }
+
+  claim @has_same_players(old self) and @keeps_quilts(old self)
+  claim @keeps_robots_moving(old self) and @gives_whole_turns(old self, now)
+
   if not @rooms.has(id) { return }
   if @rooms.at(id).overdue_mover(now) is some(name) {
     @leave_room(edit tx, name, id, :out_of_time, now)
@@ -420,6 +539,12 @@ fn Hall.excuse_silence(edit self, id: RoomId, now: MonotonicTime) {
 
 // A player's silence only counts from this time on. If it comes nearer, they're sent some output.
 pub fn Hall.excused_until(self, name: Name) -> MonotonicTime {
+  claim every id: RoomId {
+    if @rooms.get(id) is some(found) and found.has_company(name) {
+      result == MonotonicTime.distant_future()
+    }
+  }
+
   player = @players.at(name)
   if player.room is some(id) and @rooms.at(id).is_timed() { return MonotonicTime.distant_future() }
 
@@ -435,6 +560,7 @@ pub fn output_signal(name: Name) -> tasks.Notify { output_added.derive_from_text
 spec fn Hall.has_same_seating(self, earlier: Hall) -> Bool {
   identical(@rooms, earlier.rooms)
     and @last_room_id == earlier.last_room_id
+    and @turn_limit == earlier.turn_limit
     and @has_same_players(earlier)
     and every name: Name { @players.get(name)?.room == earlier.players.get(name)?.room }
 }

@@ -39,8 +39,8 @@ pub type Room {
   size: QuiltSize,
   seats: List<Seat>,
   joins_left: Size = max_joins,
-  playing: Game? = none,
-  clock: TurnClock,  // Each turn starts it again, but it only counts while the game is timed.
+  pub readonly playing: Game? = none,
+  pub readonly clock: TurnClock,  // Each turn restarts it, but it only counts in a timed game.
   rng: random.Rng,
 } where seats.size <= game.max_seats
   claim if @playing is some(current) { current.size == @size and current.seats == @seats.size }
@@ -69,14 +69,29 @@ pub spec fn Room.waits_for(self, name: Name) -> Bool { @seat_to_move() == :perso
 
 pub spec fn Room.waits_for_robot(self) -> Bool { @seat_to_move() is some(:robot(_)) }
 
-// Whether a person whose turn it was in `earlier` still has that turn, in just the same game.
-pub spec fn Room.holds_turn(self, earlier: Room, name: Name) -> Bool {
-  if earlier.waits_for(name) {
-    @waits_for(name) and identical(@playing, earlier.playing)
-  } else {
-    true
-  }
+// Whether this person is in a game that's going on, and so is another person.
+pub spec fn Room.has_company(self, name: Name) -> Bool {
+  @seat_to_move() is not none
+    and @has_person(name)
+    and any other: Name { other != name and @has_person(other) }
 }
+
+// Whether this person has kept another waiting for the whole of the limit.
+pub spec fn Room.is_overdue(self, name: Name, now: MonotonicTime) -> Bool {
+  @waits_for(name) and @has_company(name) and now - @clock.began >= @clock.limit
+}
+
+// Whether this is still the turn that it was in `earlier`, in the same game and on the same clock.
+pub spec fn Room.has_same_turn(self, earlier: Room) -> Bool {
+  identical(@playing, earlier.playing) and @clock.began == earlier.clock.began
+}
+
+// Whether a person whose turn it was in `earlier` still has that turn.
+pub spec fn Room.holds_turn(self, earlier: Room, name: Name) -> Bool {
+  if earlier.waits_for(name) { @waits_for(name) and @has_same_turn(earlier) } else { true }
+}
+
+pub spec fn Room.robot_count(self) -> Int { @seats.count(seat => seat is :robot(_)) }
 
 // Whether a game that had begun in `earlier` is still here, with nothing on its quilt undone.
 pub spec fn Room.builds_on(self, earlier: Room) -> Bool {
@@ -86,6 +101,7 @@ pub spec fn Room.builds_on(self, earlier: Room) -> Bool {
 
 pub fn Room.new(size: QuiltSize, host: Name, turn_limit: Duration, seed: u64) -> Room {
   claim result.seats == [:person(host)] and result.size == size and result.playing is none
+  claim result.clock.limit == turn_limit
 
   clock = TurnClock(turn_limit, MonotonicTime.distant_past())
   Room { size, seats: [:person(host)], clock, rng: random.new(seed) }
@@ -98,7 +114,16 @@ pub fn Room.people(self) -> List<Name> {
 }
 
 // Seats are in the order in which they were taken, so this is the person who has sat longest.
-fn Room.host(self) -> Name? { @people().first() }
+fn Room.host(self) -> Name? {
+  claim every name: Name { (result == name) == @has_host(name) }
+  claim (result is none) == @seats.all(seat => seat is :robot(_))
+
+  for seat in @seats {
+    if seat is :person(name) { return name }
+  }
+
+  none
+}
 
 pub fn Room.is_open(self) -> Bool {
   @playing is none and @seats.size < game.max_seats and @joins_left > 0
@@ -153,7 +178,8 @@ fn Room.add_seat(edit self, seat: Seat) -> Text {
 pub fn Room.remove_person(edit self, name: Name, why: Departure) -> Text {
   proved require @has_person(name)
   claim never panics
-  claim identical(@playing, old @playing)
+  claim @has_same_turn(old self)
+  claim if @playing is none { @robot_count() == (old self).robot_count() }
   claim every each: Name {
     @has_person(each) == (each != name and (old self).has_person(each))
   }
@@ -206,6 +232,7 @@ pub fn Room.start(edit self, name: Name, now: MonotonicTime) -> Text {
   proved require @has_person(name)
   claim succeeds == (old @playing is none and @has_host(name) and @seats.size >= 2)
   claim @seats == old @seats
+  claim if succeeds { @clock.began == now }
   claim if succeeds { @seat_to_move() == @seats[0] } else { identical(self, old self) }
 
   @check_may_set_up(name)
@@ -225,6 +252,7 @@ pub fn Room.play(edit self, name: Name, move: Move, now: MonotonicTime) -> Text 
   // Only the person whose turn it is can move, and they can make any legal move.
   claim succeeds == ((old self).waits_for(name) and (old self).allows(move))
   claim if succeeds { @follows(old self, move) } else { identical(self, old self) }
+  claim if succeeds { @clock.began == now }
 
   @play_as(@thread_of(name), move, now)
 }
@@ -241,6 +269,7 @@ pub fn Room.play_robot(edit self, now: MonotonicTime) -> Text? {
     any move: Move { @follows(old self, move) }
   }
 
+  claim if result is not none { @clock.began == now }
   claim if result is not none { 0 <= @max_moves_left() < (old self).max_moves_left() }
 
   current = try @playing
@@ -255,6 +284,7 @@ fn Room.play_as(edit self, thread: Thread, move: Move, now: MonotonicTime) -> Te
   claim succeeds
     == (old @playing is some(current) and current.turn == thread and (old self).allows(move))
   claim if succeeds { @follows(old self, move) } else { identical(self, old self) }
+  claim if succeeds { @clock.began == now }
 
   edit current = @playing else fail not_started()
   before = copy current.quilt.layout
@@ -280,6 +310,7 @@ pub spec fn Room.allows(self, move: Move) -> Bool {
 // Whether this room is what `earlier` becomes when the seat whose turn it is makes this move.
 pub spec fn Room.follows(self, earlier: Room, move: Move) -> Bool {
   @seats == earlier.seats
+    and @clock.limit == earlier.clock.limit
     and @playing is some(current)
     and earlier.playing is some(previous)
     and current.follows(previous, move)
@@ -304,6 +335,10 @@ fn describe_illegal_move(current: Game, move: Move, why: IllegalMove) -> Text {
 
 // Whether a game is going on that has at least two people in it.
 pub fn Room.is_timed(self) -> Bool {
+  claim every name: Name {
+    if @has_person(name) { result == @has_company(name) }
+  }
+
   @playing?.turn is not none and @seats.count(seat => seat is :person(_)) >= 2
 }
 
@@ -317,6 +352,8 @@ fn Room.timed_mover(self) -> Name? {
 }
 
 pub fn Room.overdue_mover(self, now: MonotonicTime) -> Name? {
+  claim every name: Name { (result == name) == @is_overdue(name, now) }
+
   if @clock.has_run_out(now) { @timed_mover() } else { none }
 }
 
