@@ -218,9 +218,10 @@ class Game:
 
 
 @contextlib.contextmanager
-def running_server():
+def running_server(*options):
     address = f"127.0.0.1:{os.environ['PORT']}"
-    server = subprocess.Popen([os.environ["PROGRAM"], "--listen", address, "--seed", "1"], stdout=subprocess.PIPE)
+    command = [os.environ["PROGRAM"], "--listen", address, "--seed", "1", *options]
+    server = subprocess.Popen(command, stdout=subprocess.PIPE)
     try:
         server.stdout.readline()
         yield
