@@ -1,7 +1,9 @@
 # Notes
 
 ## Open questions about the spec
-None. The owner has decided everything below.
+The owner has decided every rule below, including the limit of 100 joins. Two points of wording are open.
+- **Should a limit of 1 read "1 second"?** It reads "Each turn has a limit of 1 seconds.", as the ticket words that line.
+- **Should a guest be told to type start?** Before the game, `look` or a move still gets "The game hasn't started. Type start." from a guest too, though only the host can.
 
 ## Rules that must always hold
 1. No two touching edges match.
@@ -35,6 +37,7 @@ None. The owner has decided everything below.
 - A player who leaves or is disconnected can't come back to that game. Their patches stay in their thread.
 - A room closes when its game ends, or when its last person leaves.
 - A room can be joined 100 times in all. Then its people are told that nobody else can join, and they can still add robots and play.
+- Games don't outlast a connection or the server. There are no accounts, and nothing is saved.
 - `rooms` shows the 50 newest that can be joined.
 - A name is 1 to 12 letters or digits, is shown in lower case, and is held until its connection ends. Anything else in place of a name ends the connection, but a mistyped command doesn't.
 - `you`, `robot` and `help`, in any case, aren't names, and get another try. `quit` in place of a name says goodbye.

@@ -57,7 +57,7 @@ fn parse_slot(word: Str) -> Slot? { Slot.of((try word.parse_digits(10)) - 1) }
 
 pub const help = """
   Commands:
-    rules        explain the game
+    rules        explain the game, and the time limit on turns
     new [SIZE]   open a room, for a quilt 4 to 8 patches wide (6 if you don't say)
     rooms        list the rooms that you can join
     join ROOM    sit down in one of them
