@@ -802,7 +802,8 @@ test "silence still counts in a waiting room, and in a game with only robots" {
     since = checkpoint()
     _ = send("bob", each("bob\njoin 1", "bob\nnew\nrobot\nstart"))
     wait(5m)
-    _ = send("ann", "")
+    _ = send("ann", each("", "leave"))
+    _ = receive("bob")
     expect receive_at("bob", since, 1h) == "You've been silent for too long. Goodbye.\n"
   })
 }
