@@ -1,9 +1,7 @@
 # Notes
 
 ## Open questions about the spec
-The owner has decided every rule below, including the limit of 100 joins. Two points of wording are open.
-- **Should a limit of 1 read "1 second"?** It reads "Each turn has a limit of 1 seconds.", as the ticket words that line.
-- **Should a guest be told to type start?** Before the game, `look` or a move still gets "The game hasn't started. Type start." from a guest too, though only the host can.
+- **Should a player be told when their key is used up?** The 20th `back` reads like any other, as the ticket words it, so only `key` shows that the next lost connection will cost the seat.
 
 ## Rules that must always hold
 1. No two touching edges match.
@@ -17,8 +15,10 @@ The owner has decided every rule below, including the limit of 100 joins. Two po
 9. A legal move never ends in a panic, and I'm never left waiting for a robot.
 10. Nobody can get me disconnected by making more news than I can read.
 11. Nobody can keep me waiting for their move beyond the limit, and waiting for it never gets me disconnected.
-12. The clock takes my seat only when I've had my whole time for this very turn, and it changes no patch or score.
+12. The clock takes my seat only when I've had my whole time for this very turn, or have been away for 120 unbroken seconds of it, and it changes no patch or score.
 13. Only the host starts a game or seats a robot.
+14. Another person can get my seat only by giving its key, and the server shows that key only to whoever holds the seat.
+15. Going away and coming back change no patch, tray, score or turn, and never add to a turn's time.
 
 ## Other rules that a player would notice
 - The new patch counts. If it has only one way to lie, it's sewn and won like any other.
@@ -34,14 +34,24 @@ The owner has decided every rule below, including the limit of 100 joins. Two po
 - The host is the person who has sat in the room longest. Before the game, anyone else's `start` or `robot` is refused for that before any other reason, and the room is told when it has a new host.
 - Players who share the highest score tie.
 - The robot takes the most patches that it can at once, and doesn't look ahead.
-- A player who leaves or is disconnected can't come back to that game. Their patches stay in their thread.
-- A room closes when its game ends, or when its last person leaves.
+- Before the game, a guest's `look` or move is told which host they're waiting for.
+- Each person is told a key just before a game's first picture, so after the moves of any robots that sit first. It's 12 letters and digits that don't depend on `--seed`, and `key` repeats it.
+- A key dies when its seat goes to a robot, when its room closes, or after its 20th successful use.
+- If you have a living key and your connection ends in any way but `quit`, even for silence or a long line, you're away. Your seat is kept, no robot moves for you, and your name is free for anyone.
+- After `leave` or `quit`, or a lost connection with no living key, you can't come back to that game. Your patches stay in your thread.
+- `back KEY` gives you the seat under your present name, with each seat's latest move, the picture, and your seconds left if your clock is running. A connection that still had the seat is told, and is then in no room. The others hear that you're back either way.
+- `back` is refused if you're in a room, then if the key is wrong or dead, and then if another of that game's people is away under your name. A refusal isn't a use of the key.
+- A key is refused from the moment that its seat's or its game's time is up, even if the server has yet to act on that.
+- A room closes when its game ends, when its last person leaves, or 24 hours after its only person was cut off.
+- At most 5,000 games are kept with nobody connected. One more closes the one that has been so for longest.
 - A room can be joined 100 times in all. Then its people are told that nobody else can join, and they can still add robots and play.
-- Games don't outlast a connection or the server. There are no accounts, and nothing is saved.
+- Games and keys don't outlast the server. There are no accounts, and nothing is saved.
 - `rooms` shows the 50 newest that can be joined.
 - A name is 1 to 12 letters or digits, is shown in lower case, and is held until its connection ends. Anything else in place of a name ends the connection, but a mistyped command doesn't.
 - `you`, `robot` and `help`, in any case, aren't names, and get another try. `quit` in place of a name says goodbye.
-- Nothing that anyone types restarts a turn's clock, not even a refused move. It stops if the mover becomes the only person in the game.
+- Nothing that anyone types restarts a turn's clock, not even a refused move. It stops if the mover becomes the only person in the game. Someone who is away still counts as a person, for clocks and for silence.
+- A running clock also runs out after 120 unbroken seconds away during that turn. Coming back ends those, and restarts nobody's clock.
+- If you're away when "One minute left." is due, you miss it.
 - Running out of time is like `leave` but for the words, so the player stays connected, in no room. A move that arrives just then is either made, and the seat kept, or not made at all.
 - A connection ends after an hour of silence (five minutes before it has a name), a line over 256 bytes, a minute in which it takes none of the output that's being sent, or 256 KB of output that's waiting to be sent.
 - Silence doesn't count while you're in a game with another person, and your hour starts afresh when that stops being so.
