@@ -231,7 +231,10 @@ pub fn Hall.run_line(edit self, edit tx: Tx, name: Name, line: Str, now: Monoton
       @tell(edit tx, name, "You've left the room.")
     }
     :start => @start_game(edit tx, name, now)
-    :look => @tell(edit tx, name, @view(name, @room_of(name)) else fail room.not_started())
+    :look => {
+      id = @room_of(name)
+      @tell(edit tx, name, @view(name, id) else fail @rooms.at(id).not_started(name))
+    }
     :play(move) => @make_move(edit tx, name, move, now)
   }
 }

@@ -329,6 +329,24 @@ test "a game needs two players, and starts once" {
   })
 }
 
+test "before the game a guest waits for the host, and a limit of 1 is a second" {
+  with_turn_seconds(1, () => {
+    _ = send("ann", "ann\nnew 4")
+    for name in ["bob", "cy"] { _ = send(name, "{name}\njoin 1") }
+    for name in ["ann", "bob"] { _ = receive(name) }
+    for line in ["look", "1 a1"] {
+      expect send("bob", line) == "The game hasn't started. Waiting for ann, the host.\n"
+    }
+
+    expect send("ann", "look") == "The game hasn't started. Type start.\n"
+
+    close("cy")
+    for name in ["ann", "bob"] { expect receive(name) == "cy leaves.\n" }
+    expect send("ann", "start")
+      .starts_with("The game begins.\nEach turn has a limit of 1 second.\n")
+  })
+}
+
 test "everyone sees a move, but a rejected one changes nothing and only its player hears of it" {
   with_server(() => {
     start_game()
@@ -609,7 +627,8 @@ fn start_timed_game(others: [Str], limit: Int) -> Checkpoint {
   for name in others { _ = send(name, "{name}\njoin 1") }
 
   began = checkpoint()
-  opening = "The game begins.\nEach turn has a limit of {limit} seconds.\n\n"
+  unit = if limit == 1 { "second" } else { "seconds" }
+  opening = "The game begins.\nEach turn has a limit of {limit} {unit}.\n\n"
   expect send("ann", "start").contains(opening)
   for name in others { expect receive(name).contains(opening) }
   began

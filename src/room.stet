@@ -226,7 +226,13 @@ fn Room.check_may_set_up(self, name: Name) {
   }
 }
 
-pub fn not_started() -> Complaint { Complaint { text: "The game hasn't started. Type start." } }
+pub fn Room.not_started(self, name: Name) -> Complaint {
+  if @host() is some(host) and host != name {
+    return Complaint { text: "The game hasn't started. Waiting for {host}, the host." }
+  }
+
+  Complaint { text: "The game hasn't started. Type start." }
+}
 
 pub fn Room.start(edit self, name: Name, now: MonotonicTime) -> Text {
   proved require @has_person(name)
@@ -241,7 +247,8 @@ pub fn Room.start(edit self, name: Name, now: MonotonicTime) -> Text {
   @playing = Game(@size, seats, @rng.next())
   @clock = TurnClock(@clock.limit, now)
   if not @is_timed() { return "The game begins." }
-  "The game begins.\nEach turn has a limit of {@clock.limit.seconds()} seconds."
+  limit = @clock.limit.seconds()
+  "The game begins.\nEach turn has a limit of {limit} {if limit == 1 { "second" } else { "seconds" }}."
 }
 
 pub fn Room.play(edit self, name: Name, move: Move, now: MonotonicTime) -> Text {
@@ -254,6 +261,7 @@ pub fn Room.play(edit self, name: Name, move: Move, now: MonotonicTime) -> Text 
   claim if succeeds { @follows(old self, move) } else { identical(self, old self) }
   claim if succeeds { @clock.began == now }
 
+  if @playing is none { fail @not_started(name) }
   @play_as(@thread_of(name), move, now)
 }
 
@@ -280,13 +288,14 @@ pub fn Room.play_robot(edit self, now: MonotonicTime) -> Text? {
 }
 
 fn Room.play_as(edit self, thread: Thread, move: Move, now: MonotonicTime) -> Text {
+  proved require @playing is not none
   claim never panics
   claim succeeds
     == (old @playing is some(current) and current.turn == thread and (old self).allows(move))
   claim if succeeds { @follows(old self, move) } else { identical(self, old self) }
   claim if succeeds { @clock.began == now }
 
-  edit current = @playing else fail not_started()
+  edit current = @playing else panic("the game has started")
   before = copy current.quilt.layout
   reasons = current.play(thread, move) catch why {
     fail Complaint { text: describe_illegal_move(current, move, why) }
