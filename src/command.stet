@@ -29,6 +29,7 @@ pub type Command =
   | leave
   | start
   | look
+  | key
   | play(Move)
 
 pub fn parse(line: Str) -> Command? {
@@ -47,6 +48,7 @@ pub fn parse(line: Str) -> Command? {
     ["leave"] => :leave
     ["start"] => :start
     ["look"] => :look
+    ["key"] => :key
     [number, spot] => :play(Move { slot: try parse_slot(number), spot: try patch.parse_spot(spot) })
     else => none
   }
@@ -65,6 +67,7 @@ pub const help = """
     start        begin the game, with 2 to 4 players, if you're the host
     2 C3         on your turn, put patch 2 from the tray on the spot C3
     look         show the quilt again
+    key          show the key to your seat again
     leave        leave your room, and let a robot finish your game
     color on     draw the edges in color, or stop with color off
     help         show this list

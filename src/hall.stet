@@ -235,6 +235,7 @@ pub fn Hall.run_line(edit self, edit tx: Tx, name: Name, line: Str, now: Monoton
       id = @room_of(name)
       @tell(edit tx, name, @view(name, id) else fail @rooms.at(id).not_started(name))
     }
+    :key => @tell_key(edit tx, name)
     :play(move) => @make_move(edit tx, name, move, now)
   }
 }
@@ -257,7 +258,23 @@ fn Hall.start_game(edit self, edit tx: Tx, name: Name, now: MonotonicTime) {
   claim @gives_whole_turns(old self, now) and @respects_hosts(old self, name)
 
   id = @room_of(name)
-  @carry_on(edit tx, id, @rooms.at_to_edit(id).start(name, now), now)
+  @tell_room(edit tx, id, @rooms.at_to_edit(id).start(name, now))
+  @let_robots_move(edit tx, id, now)
+  for each in @rooms.at(id).people() { @tell_key(edit tx, each) }
+  @conclude(edit tx, id)
+}
+
+// Nothing else shows a key to anyone.
+fn Hall.tell_key(edit self, edit tx: Tx, name: Name) {
+  proved require @players.has(name)
+  claim never panics
+  claim @has_same_seating(old self)
+
+  if @players.at(name).room is some(id) and @rooms.at(id).key_of(name) is some(key) {
+    @tell(edit tx, name, key.notice())
+  } else {
+    @tell(edit tx, name, "You have no key.")
+  }
 }
 
 fn Hall.make_move(edit self, edit tx: Tx, name: Name, move: Move, now: MonotonicTime) {
@@ -395,8 +412,7 @@ spec fn Hall.only_plays_on(self, earlier: Hall, id: RoomId) -> Bool {
   }
 }
 
-// Tells a room its news, lets any robots move, and shows everyone where the game stands. The room
-// closes when its game ends.
+// Tells a room its news, lets any robots move, and shows everyone where the game stands.
 fn Hall.carry_on(edit self, edit tx: Tx, id: RoomId, news: Str, now: MonotonicTime) {
   proved require @rooms.has(id)
   claim never panics except [shared_state.Table.remove]
@@ -412,6 +428,13 @@ fn Hall.carry_on(edit self, edit tx: Tx, id: RoomId, news: Str, now: MonotonicTi
 
   @tell_room(edit tx, id, news)
   @let_robots_move(edit tx, id, now)
+  @conclude(edit tx, id)
+}
+
+// Shows everyone where the game stands, and closes the room if it's over.
+fn Hall.conclude(edit self, edit tx: Tx, id: RoomId) {
+  proved require @rooms.has(id)
+
   @show_game(edit tx, id)
   if @rooms.at(id).is_finished() {
     @tell_room(edit tx, id, "To play again, type new, or rooms.")

@@ -244,6 +244,7 @@ type Act =
   | leave
   | start
   | look
+  | key
   | move
   | reconnect
 

@@ -566,7 +566,7 @@ test "a game against robots has no limit, and its last tray is shown if a spot i
   with_seed(2, () => {
     enter("ann")
     opening = send("ann", "new 4\nrobot\nrobot\nstart\n1 a1\n1 b1\n1 c1\n1 d1")
-    expect opening.contains("The game begins.\n\n") and not opening.contains("limit")
+    expect opening.contains("The game begins.\nYour key is ") and not opening.contains("limit")
 
     // B4 has red on both sides of it, and each patch in the tray has a red side.
     expect send("ann", "1 a2").lines().last_items(12) == [
@@ -628,7 +628,7 @@ fn start_timed_game(others: [Str], limit: Int) -> Checkpoint {
 
   began = checkpoint()
   unit = if limit == 1 { "second" } else { "seconds" }
-  opening = "The game begins.\nEach turn has a limit of {limit} {unit}.\n\n"
+  opening = "The game begins.\nEach turn has a limit of {limit} {unit}.\nYour key is "
   expect send("ann", "start").contains(opening)
   for name in others { expect receive(name).contains(opening) }
   began
@@ -834,6 +834,67 @@ test "a shutdown says goodbye to someone who has been waiting for hours" {
     send_sigterm()
     expect since.exit_codes() == [0]
     expect receive("cy") == "The server is shutting down. Goodbye.\n"
+  })
+}
+
+// ## Keys
+
+fn key_line(key: Str) -> Text {
+  "Your key is {key}. If you're cut off, connect again and type back {key}.\n"
+}
+
+// The one key that this news tells of, just before its first picture.
+fn key_in(news: Str) -> Text {
+  expect news.count("Your key is ") == 1
+  key = (news.cut_text("Your key is ").1 else panic("no key")).cut('.').0
+  expect key.size == 12 and key.bytes.all(byte => byte is 'a'..='z' | '0'..='9')
+  expect news.cut_text("\n     A ").0.ends_with(key_line(key))
+  key
+}
+
+data Duel { began: Checkpoint, anns_key: Text, bobs_key: Text, empty_quilt: Text }
+
+// Ann starts a game with bob. `empty_quilt` is her first picture.
+fn start_duel() -> Duel {
+  _ = send("ann", "ann\nnew 4")
+  _ = send("bob", "bob\njoin 1")
+  began = checkpoint()
+  anns_news = send("ann", "start")
+  bobs_news = receive("bob")
+  (anns_key, bobs_key) = (key_in(anns_news), key_in(bobs_news))
+  expect not anns_news.contains(bobs_key) and not bobs_news.contains(anns_key)
+  Duel { began, anns_key, bobs_key, empty_quilt: picture_in(anns_news) }
+}
+
+// From the last picture in this news to its end.
+fn picture_in(news: Str) -> Text {
+  "\n     A {news.split_text("\n     A ").last() else panic("no picture")}"
+}
+
+const no_key = "You have no key.\n"
+
+test "each person has a key of their own for as long as they're in the game" {
+  with_server(() => {
+    enter("cy")
+    expect send("cy", "key") == no_key
+    duel = start_duel()
+    expect send("ann", "key") == key_line(duel.anns_key)
+    expect send("bob", "KEY") == key_line(duel.bobs_key)
+    expect receive("ann") == "" and receive("cy") == ""
+
+    expect send("bob", "leave\nkey").ends_with(no_key)
+    expect send("bob", "new\nrobot\nkey").ends_with(no_key)
+    expect not [duel.anns_key, duel.bobs_key].has(key_in(send("bob", "start")))
+  })
+}
+
+test "a key comes after the moves of robots that sit first" {
+  with_server(() => {
+    _ = send("ann", "ann\nnew 4\nrobot")
+    _ = send("bob", "bob\njoin 1")
+    _ = send("ann", "leave")
+    opening = send("bob", "start")
+    expect movers_in(opening.cut_text(key_line(key_in(opening))).0) == ["robot 1"]
   })
 }
 

@@ -9,6 +9,7 @@ import ./picture
 import ./quilt
 import ./robot
 import ./rules { keeps_work }
+import ./seat_key { SeatKey }
 import ./story
 import ./turn_clock { TurnClock }
 
@@ -38,6 +39,7 @@ fn Seat.label(self) -> Text {
 pub type Room {
   size: QuiltSize,
   seats: List<Seat>,
+  keys: [SeatKey?; game.max_seats] = [none; game.max_seats],  // Each thread's, while it lives.
   joins_left: Size = max_joins,
   pub readonly playing: Game? = none,
   pub readonly clock: TurnClock,  // Each turn restarts it, but it only counts in a timed game.
@@ -201,11 +203,20 @@ pub fn Room.remove_person(edit self, name: Name, why: Departure) -> Text {
   }
 
   @seats[thread] = :robot("{name}'s robot")
+  @keys[thread] = none
   "{name} {why.verb}, and a robot carries on in their thread."
 }
 
 fn Room.thread_of(self, name: Name) -> Thread {
   @seats.find(:person(name)) else panic("a player has a seat in their room")
+}
+
+// ## Keys
+
+pub fn Room.key_of(self, name: Name) -> SeatKey? {
+  proved require @has_person(name)
+
+  @keys[@thread_of(name)]
 }
 
 // ## Playing
@@ -246,6 +257,10 @@ pub fn Room.start(edit self, name: Name, now: MonotonicTime) -> Text {
     else fail Complaint { text: "It takes two. Wait for someone to join, or type robot." }
   @playing = Game(@size, seats, @rng.next())
   @clock = TurnClock(@clock.limit, now)
+  for thread, seat in @seats {
+    if seat is :person(_) { @keys[thread] = SeatKey() }
+  }
+
   if not @is_timed() { return "The game begins." }
   limit = @clock.limit.seconds()
   "The game begins.\nEach turn has a limit of {limit} {if limit == 1 { "second" } else { "seconds" }}."
