@@ -2,6 +2,7 @@
 import ./game { Move, QuiltSize, Slot }
 import ./patch
 import ./picture { Style }
+import ./seat_key { SeatKey }
 
 const default_quilt_size = 6
 pub const max_name_size = 12
@@ -30,6 +31,7 @@ pub type Command =
   | start
   | look
   | key
+  | back(SeatKey?)  // This is none if the word couldn't be a key.
   | play(Move)
 
 pub fn parse(line: Str) -> Command? {
@@ -49,6 +51,7 @@ pub fn parse(line: Str) -> Command? {
     ["start"] => :start
     ["look"] => :look
     ["key"] => :key
+    ["back", word] => :back(seat_key.parse(word))
     [number, spot] => :play(Move { slot: try parse_slot(number), spot: try patch.parse_spot(spot) })
     else => none
   }
@@ -68,6 +71,7 @@ pub const help = """
     2 C3         on your turn, put patch 2 from the tray on the spot C3
     look         show the quilt again
     key          show the key to your seat again
+    back KEY     take up the seat that has this key
     leave        leave your room, and let a robot finish your game
     color on     draw the edges in color, or stop with color off
     help         show this list
@@ -107,6 +111,7 @@ expect parse_name(each("", "ann lee", "änn", "a\rb", "thirteenchars")) is none
 expect parse("  QUIT ") == :quit
 expect parse("new") == :new(6) and parse("new 4") == :new(4) and parse("new  8") == :new(8)
 expect parse(each("", "quit now", "sew", "new 3", "new 9", "join", "join -1")) is none
+expect parse(each("back", "back a b")) is none and parse("back a1") == :back(none)
 expect parse("join 99999999999999999999") is none
 expect parse("3 B4") == :play(Move { slot: 2, spot: patch.Spot { column: 1, row: 3 } })
 expect parse(each("0 a1", "4 a1", "1 a9", "1", "a1 1", "1 a1 a2")) is none

@@ -7,6 +7,7 @@ import ./command { Name, RoomId }
 import ./game { Move, QuiltSize }
 import ./picture { Style }
 import ./room { Complaint, Departure, Room }
+import ./seat_key { SeatKey }
 import ./turn_clock { TurnClock }
 
 // A player who falls further behind than this is disconnected.
@@ -236,6 +237,7 @@ pub fn Hall.run_line(edit self, edit tx: Tx, name: Name, line: Str, now: Monoton
       @tell(edit tx, name, @view(name, id) else fail @rooms.at(id).not_started(name))
     }
     :key => @tell_key(edit tx, name)
+    :back(key) => @come_back(edit tx, name, key, now)
     :play(move) => @make_move(edit tx, name, move, now)
   }
 }
@@ -262,19 +264,6 @@ fn Hall.start_game(edit self, edit tx: Tx, name: Name, now: MonotonicTime) {
   @let_robots_move(edit tx, id, now)
   for each in @rooms.at(id).people() { @tell_key(edit tx, each) }
   @conclude(edit tx, id)
-}
-
-// Nothing else shows a key to anyone.
-fn Hall.tell_key(edit self, edit tx: Tx, name: Name) {
-  proved require @players.has(name)
-  claim never panics
-  claim @has_same_seating(old self)
-
-  if @players.at(name).room is some(id) and @rooms.at(id).key_of(name) is some(key) {
-    @tell(edit tx, name, key.notice())
-  } else {
-    @tell(edit tx, name, "You have no key.")
-  }
 }
 
 fn Hall.make_move(edit self, edit tx: Tx, name: Name, move: Move, now: MonotonicTime) {
@@ -507,6 +496,45 @@ fn Hall.view(self, name: Name, id: RoomId) -> Text? {
   @rooms.at(id).view(name, @players.at(name).style)
 }
 
+// ## Keys
+
+// Nothing else shows a key to anyone.
+fn Hall.tell_key(edit self, edit tx: Tx, name: Name) {
+  proved require @players.has(name)
+  claim never panics
+  claim @has_same_seating(old self)
+
+  if @players.at(name).room is some(id) and @rooms.at(id).key_of(name) is some(key) {
+    @tell(edit tx, name, key.notice())
+  } else {
+    @tell(edit tx, name, "You have no key.")
+  }
+}
+
+fn Hall.come_back(edit self, edit tx: Tx, name: Name, given: SeatKey?, now: MonotonicTime) {
+  proved require @players.has(name)
+
+  @check_has_no_room(name)
+  key = given else fail room.no_such_key()
+  [id, ..] = @rooms.keys_where((_, each) => each.accepts(key, now)) else fail room.no_such_key()
+
+  @excuse_silence(id, now)
+  holder = @rooms.at(id).holder_of(key)
+  news = @rooms.at_to_edit(id).take_up_seat(key, name)
+  @players.at_to_edit(name).room = id
+  if holder is some(displaced) {
+    @players.at_to_edit(displaced).room = none
+    @tell(edit tx, displaced, "Your seat has been taken up on another connection.")
+  }
+
+  for other in @rooms.at(id).people() {
+    if other != name { @tell(edit tx, other, news) }
+  }
+
+  recap = @rooms.at(id).recap(name, @players.at(name).style, now)
+  @tell(edit tx, name, "Welcome back to room {id}.\n{recap}")
+}
+
 // ## The clocks
 
 // Warns this room's mover or takes their seat, if it's time to. The room may have closed or moved
@@ -553,7 +581,7 @@ pub fn Hall.next_alarm(self, now: MonotonicTime) -> MonotonicTime {
 // ## Silence
 
 // Time in a game with another person isn't silence. This records that it lasted until now, so it's
-// called before whatever could end it, which is a move or a departure.
+// called before whatever could end it, which is a move, a departure or a seat's changing hands.
 fn Hall.excuse_silence(edit self, id: RoomId, now: MonotonicTime) {
   proved require @rooms.has(id)
   claim never panics

@@ -898,6 +898,104 @@ test "a key comes after the moves of robots that sit first" {
   })
 }
 
+const no_such_key = "No seat has that key.\n"
+const no_room = "You aren't in a room. Type new, or rooms.\n"
+const taken_up = "Your seat has been taken up on another connection.\n"
+
+test "a key takes a seat from a connection that's still open, and its clock runs on" {
+  with_server(() => {
+    duel = start_duel()
+    enter("ann2")
+    wait_until(duel.began, 200.5s)
+    quilt = duel.empty_quilt.replace("ann", "ann2")
+    expect send("ann2", "back {duel.anns_key}")
+      == "Welcome back to room 1.\n{quilt}Seconds left: 399.\n"
+    expect receive("bob") == "ann is back, as ann2.\n"
+    expect receive("ann") == taken_up
+    expect send("ann", "1 a1\nkey") == no_room + no_key
+    expect send("ann2", "key") == key_line(duel.anns_key)
+
+    close("ann")
+    expect receive("bob") == ""
+    expect receive_at("ann2", duel.began, 540s) == "One minute left.\n"
+    expect receive_at("ann2", duel.began, 600s) == out_of_time
+    expect send("ann2", "back {duel.anns_key}") == no_such_key
+  })
+}
+
+test "a key is no use in a room, or once its holder has gone for good" {
+  with_server(() => {
+    duel = start_duel()
+    expect send("bob", "key") == key_line(duel.bobs_key)
+    for key in [duel.anns_key[..], duel.bobs_key, "wrong"] {
+      expect send("bob", "back {key}") == "You're already in room 1. Type leave first.\n"
+    }
+
+    _ = send("bob", each("quit", "leave"))
+    expect receive("ann").starts_with("bob leaves, and a robot carries on in their thread.\n")
+    enter("cy")
+    for key in [duel.bobs_key[..], duel.anns_key[1..], "0{duel.anns_key}", "000000000000", "?"] {
+      expect send("cy", "back {key}") == no_such_key
+    }
+
+    expect receive("ann") == ""
+  })
+}
+
+test "whoever comes back reads each seat's latest move, and a key dies with its game" {
+  with_server(() => {
+    duel = start_duel()
+    var holders: List<Text> = ["ann", "bob"], stories = List<Text>()
+    for turn in 0..16 {
+      news = make_any_move(holders[turn % 2])
+      if turn == 15 { expect news.contains("Game over.") }
+      stories.push(news.cut_text("\n     A ").0)
+
+      name = "p{turn}"
+      enter(name)
+      reply = send(name, "back {duel.anns_key}")
+      holders[0] = name
+      if turn == 15 {
+        expect reply == no_such_key
+      } else {
+        recap = "Welcome back to room 1.\n{stories.last_items(2).join("")}{send(name, "look")}"
+        expect reply == recap + if turn % 2 == 1 { "Seconds left: 599.\n" } else { "" }
+      }
+    }
+  })
+}
+
+test "of those who give a key at once, the last to be heard has the seat" {
+  with_server(() => {
+    duel = start_duel()
+    names = ["cy", "di", "ed"]
+    for name in names { enter(name) }
+    replies = simulate(only: [], () => tasks.map(names, name => send(name, "back {duel.anns_key}")))
+    expect replies.all(reply => reply.starts_with("Welcome back to room 1.\n"))
+    expect receive("ann") == taken_up
+
+    heard = receive("bob")
+    expect heard.lines().size == 3
+    for i, name in names {
+      has_seat = heard.ends_with("as {name}.\n")
+      expect (replies[i] + receive(name)).ends_with(taken_up) == not has_seat
+      expect send(name, "1 h8") == if has_seat { "H8 is off the quilt.\n" } else { no_room }
+    }
+  })
+}
+
+test "my hour starts afresh when another connection takes up my seat" {
+  with_turn_seconds(3600, () => {
+    duel = start_duel()
+    wait_until(duel.began, 50m)
+    enter("bob2")
+    since = checkpoint()
+    _ = send("bob2", "back {duel.bobs_key}")
+    expect receive("bob") == taken_up
+    expect receive_at("bob", since, 1h) == "You've been silent for too long. Goodbye.\n"
+  })
+}
+
 // ## Generated games, against a model of the time limits
 
 const people: [Str; 4] = ["ann", "bob", "cy", "di"]

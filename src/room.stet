@@ -16,6 +16,7 @@ import ./turn_clock { TurnClock }
 // Everyone in a room hears of each person who comes and goes. Without a limit, a stranger could
 // make that news faster than they can read it, and so have them disconnected.
 const max_joins = 100
+const max_key_uses = 20
 
 // Why a command did nothing, in words for the player who sent it.
 pub data Complaint { text: Text }
@@ -36,13 +37,17 @@ fn Seat.label(self) -> Text {
   }
 }
 
+type KeyUses = Int where 1 <= it <= max_key_uses
+data LivingKey { key: SeatKey, uses_left: KeyUses = max_key_uses }
+
 pub type Room {
   size: QuiltSize,
   seats: List<Seat>,
-  keys: [SeatKey?; game.max_seats] = [none; game.max_seats],  // Each thread's, while it lives.
+  keys: [LivingKey?; game.max_seats] = [none; game.max_seats],  // These go by thread too.
   joins_left: Size = max_joins,
   pub readonly playing: Game? = none,
   pub readonly clock: TurnClock,  // Each turn restarts it, but it only counts in a timed game.
+  latest_moves: List<Frozen<Text>> = [],  // Each seat's as it was told, oldest first.
   rng: random.Rng,
 } where seats.size <= game.max_seats
   claim if @playing is some(current) { current.size == @size and current.seats == @seats.size }
@@ -216,8 +221,36 @@ fn Room.thread_of(self, name: Name) -> Thread {
 pub fn Room.key_of(self, name: Name) -> SeatKey? {
   proved require @has_person(name)
 
-  @keys[@thread_of(name)]
+  @keys[@thread_of(name)]?.key
 }
+
+fn Room.thread_with_key(self, key: SeatKey) -> Thread? {
+  @keys.find_where(living => living?.key == key)
+}
+
+// A seat whose time is up is as good as gone, even if the timer has yet to get to it.
+pub fn Room.accepts(self, key: SeatKey, now: MonotonicTime) -> Bool {
+  thread = @thread_with_key(key) else return false
+  not (@timed_thread() == thread and @clock.has_run_out(now))
+}
+
+// The person who now sits in the seat that has this key.
+pub fn Room.holder_of(self, key: SeatKey) -> Name? {
+  if @seats[try @thread_with_key(key)] is :person(name) { name } else { none }
+}
+
+// Gives a person the seat that has this key. Returns the news for the others.
+pub fn Room.take_up_seat(edit self, key: SeatKey, name: Name) -> Text {
+  proved require not @has_person(name)
+
+  thread = @thread_with_key(key) else fail no_such_key()
+  living = @keys[thread] else panic("that thread has the key")
+  @keys[thread] = KeyUses.of(living.uses_left - 1).map(uses_left => LivingKey { key, uses_left })
+  former = replace(edit @seats[thread], :person(name)).label()
+  if former == name { "{name} is back." } else { "{former} is back, as {name}." }
+}
+
+pub fn no_such_key() -> Complaint { Complaint { text: "No seat has that key." } }
 
 // ## Playing
 
@@ -258,7 +291,7 @@ pub fn Room.start(edit self, name: Name, now: MonotonicTime) -> Text {
   @playing = Game(@size, seats, @rng.next())
   @clock = TurnClock(@clock.limit, now)
   for thread, seat in @seats {
-    if seat is :person(_) { @keys[thread] = SeatKey() }
+    if seat is :person(_) { @keys[thread] = LivingKey { key: SeatKey() } }
   }
 
   if not @is_timed() { return "The game begins." }
@@ -319,7 +352,12 @@ fn Room.play_as(edit self, thread: Thread, move: Move, now: MonotonicTime) -> Te
   @clock = TurnClock(@clock.limit, now)
   sewn = if reasons.is_empty() { "nothing" } else { reasons.size.with_noun("patch", "patches") }
   headline = "{@seats[thread].label()} puts patch {move.slot + 1} at {move.spot}, and sews {sewn}."
-  ([headline] + story.tell_effects(before, current.quilt.layout, reasons)).join("\n")
+  news = ([headline] + story.tell_effects(before, current.quilt.layout, reasons)).join("\n")
+
+  // Seats move in turn, so the oldest of a full list is this seat's.
+  if @latest_moves.size == @seats.size { _ = @latest_moves.remove(0) }
+  @latest_moves.push(Frozen.of(news))
+  news
 }
 
 pub spec fn Room.max_moves_left(self) -> Int {
@@ -370,9 +408,13 @@ pub fn Room.next_alarm(self) -> MonotonicTime {
   if @is_timed() { @clock.next_alarm() } else { MonotonicTime.distant_future() }
 }
 
-// The person whose clock is running.
+// The thread whose clock is running.
+fn Room.timed_thread(self) -> Thread? {
+  if @is_timed() { @playing?.turn } else { none }
+}
+
 fn Room.timed_mover(self) -> Name? {
-  if @is_timed() and @seats[try @playing?.turn] is :person(name) { name } else { none }
+  if @seats[try @timed_thread()] is :person(name) { name } else { none }
 }
 
 pub fn Room.overdue_mover(self, now: MonotonicTime) -> Name? {
@@ -406,6 +448,20 @@ pub fn Room.view(self, name: Name, style: picture.Style) -> Text? {
   }
 
   "\n{drawn}\n\n{@scores(current)}\n{prompt}"
+}
+
+// What someone who has just come back needs in order to play on.
+pub fn Room.recap(self, name: Name, style: picture.Style, now: MonotonicTime) -> Text {
+  proved require @has_person(name) and @playing is not none
+
+  var text = ""
+  for news in @latest_moves { text.add("{news.value}\n") }
+  text.add(@view(name, style) else panic("the game has started"))
+  if @timed_mover() == name {
+    text.add("\nSeconds left: {@clock.time_left(now).seconds()}.")
+  }
+
+  text
 }
 
 fn is_full(current: Game) -> Bool {

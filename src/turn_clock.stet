@@ -16,6 +16,8 @@ pub fn TurnClock.new(limit: Duration, began: MonotonicTime) -> TurnClock {
 
 pub fn TurnClock.has_run_out(self, now: MonotonicTime) -> Bool { now - @began >= @limit }
 
+pub fn TurnClock.time_left(self, now: MonotonicTime) -> Duration { @limit - (now - @began) }
+
 // When the mover is next to be warned, or else to lose their seat.
 pub fn TurnClock.next_alarm(self) -> MonotonicTime {
   @began + if @owes_warning { @limit - warning_lead } else { @limit }
