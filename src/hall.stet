@@ -150,6 +150,7 @@ pub fn Hall.enter(edit self, edit tx: Tx, name: Name) -> Bool {
   true
 }
 
+// Someone who has a living key keeps their seat. Anyone who typed quit has already left theirs.
 pub fn Hall.exit(edit self, edit tx: Tx, name: Name, now: MonotonicTime) {
   require @players.has(name)
   claim never panics except [shared_state.Table.remove]
@@ -161,7 +162,14 @@ pub fn Hall.exit(edit self, edit tx: Tx, name: Name, now: MonotonicTime) {
     @players.has(each) == (each != name and (old @players).has(each))
   }
 
-  if @players.at(name).room is some(id) { @leave_room(edit tx, name, id, :by_choice, now) }
+  if @players.at(name).room is some(id) {
+    if @rooms.at(id).key_of(name) is none {
+      @leave_room(edit tx, name, id, :by_choice, now)
+    } else {
+      @go_away(edit tx, name, id, now)
+    }
+  }
+
   @players.remove(name)
 }
 
@@ -220,6 +228,7 @@ pub fn Hall.run_line(edit self, edit tx: Tx, name: Name, line: Str, now: Monoton
       @tell(edit tx, name, "Color is {if style is :color { "on" } else { "off" }}.")
     }
     :quit => {
+      if @players.at(name).room is some(id) { @leave_room(edit tx, name, id, :by_choice, now) }
       @tell(edit tx, name, "Goodbye.")
       @players.at_to_edit(name).outbox.is_last = true
     }
@@ -383,7 +392,7 @@ fn Hall.leave_room(
   @excuse_silence(id, now)
   @players.at_to_edit(name).room = none
   news = @rooms.at_to_edit(id).remove_person(name, why)
-  if @rooms.at(id).people().is_empty() { return @rooms.remove(id) }
+  if @rooms.at(id).person_count() == 0 { return @rooms.remove(id) }
   @carry_on(edit tx, id, news, now)
 }
 
@@ -496,7 +505,7 @@ fn Hall.view(self, name: Name, id: RoomId) -> Text? {
   @rooms.at(id).view(name, @players.at(name).style)
 }
 
-// ## Keys
+// ## Keys, and being away
 
 // Nothing else shows a key to anyone.
 fn Hall.tell_key(edit self, edit tx: Tx, name: Name) {
@@ -509,6 +518,13 @@ fn Hall.tell_key(edit self, edit tx: Tx, name: Name) {
   } else {
     @tell(edit tx, name, "You have no key.")
   }
+}
+
+fn Hall.go_away(edit self, edit tx: Tx, name: Name, id: RoomId, now: MonotonicTime) {
+  proved require @players.get(name)?.room == id and @rooms.at(id).key_of(name) is not none
+
+  @players.at_to_edit(name).room = none
+  @tell_room(edit tx, id, @rooms.at_to_edit(id).keep_seat(name, now))
 }
 
 fn Hall.come_back(edit self, edit tx: Tx, name: Name, given: SeatKey?, now: MonotonicTime) {
@@ -561,6 +577,9 @@ pub fn Hall.check_clock(edit self, edit tx: Tx, id: RoomId, now: MonotonicTime) 
   if @rooms.at(id).overdue_mover(now) is some(name) {
     @leave_room(edit tx, name, id, :out_of_time, now)
     @tell(edit tx, name, "You ran out of time, and a robot carries on in your thread.")
+  } else if @rooms.at(id).has_overdue_absentee(now) {
+    @excuse_silence(id, now)
+    @carry_on(edit tx, id, @rooms.at_to_edit(id).remove_overdue_absentee(now), now)
   } else if @rooms.at_to_edit(id).take_warning(now) is some(name) {
     @tell(edit tx, name, "One minute left.")
   }

@@ -122,6 +122,7 @@ fn Trial.take_step(edit self, step: Step) {
     }
     :stall(stall) => @let_time_pass(stall.length)
     :reconnect(person) => {
+      expect @send(person, "quit")
       @reconnect(person)
       @vacate(person)
     }

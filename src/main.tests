@@ -377,7 +377,7 @@ test "a robot takes over from a player who goes, and the room closes with the la
   with_server(() => {
     start_game()
     _ = send("ann", "1 a1")
-    if each(true, false) { close("bob") } else { _ = send("bob", each("leave", "quit")) }
+    _ = send("bob", each("leave", "quit"))
 
     news = receive("ann")
     expect news.starts_with("bob leaves, and a robot carries on in their thread.\nbob's robot puts")
@@ -446,7 +446,7 @@ test "robots in the first seats move as the game starts, and then wait for the p
 test "a player who goes out of turn is played for only when their turn comes" {
   with_server(() => {
     start_game()
-    close("bob")
+    _ = send("bob", "quit")
     news = receive("ann")
     expect movers_in(news) == [] and news.contains("Your move, ann.")
 
@@ -701,9 +701,11 @@ test "someone's going doesn't restart my clock, and stops it if I'm the last per
   with_turn_seconds(30, () => {
     began = start_timed_game(["bob", "cy"], 30)
     wait(10s)
-    close("cy")
-    is_alone = each(false, true)
-    if is_alone { _ = send("bob", "leave") }
+    is_cy_away = each(false, true)
+    if is_cy_away { close("cy") } else { _ = send("cy", "quit") }
+    has_bob_left = each(false, true)
+    if has_bob_left { _ = send("bob", "leave") }
+    is_alone = has_bob_left and not is_cy_away
     _ = receive("ann")
     expect receive_at("ann", began, 30s) == if is_alone { "" } else { out_of_time }
   })
@@ -787,9 +789,9 @@ fn keep_cy_waiting() {
 test "my hour starts afresh when I'm no longer in a game with anyone, or type something later" {
   with_turn_seconds(3600, () => {
     keep_cy_waiting()
-    close("ann")
+    _ = send("ann", "quit")
     var since = checkpoint()
-    close("bob")
+    _ = send("bob", "quit")
     _ = receive("cy")
     if each(false, true) {
       wait(9m)
@@ -993,6 +995,147 @@ test "my hour starts afresh when another connection takes up my seat" {
     _ = send("bob2", "back {duel.bobs_key}")
     expect receive("bob") == taken_up
     expect receive_at("bob", since, 1h) == "You've been silent for too long. Goodbye.\n"
+  })
+}
+
+// ## Being away
+
+const ann_is_away = "ann is away, and their seat is kept.\n"
+
+// Returns once the server has noticed.
+fn cut_off(connection: Str) {
+  close(connection)
+  wait(1s)
+}
+
+// Connects afresh under this name, and returns the reply to the key.
+fn come_back(name: Str, key: Str) -> Text {
+  enter(name)
+  send(name, "back {key}")
+}
+
+test "a seat is kept for its key, and not for whoever takes its name" {
+  with_server(() => {
+    duel = start_duel()
+    var anns_news = send("ann", "1 a1"), bobs_news = receive("bob")
+    close("ann")
+    expect receive("bob") == ann_is_away
+    expect send("stranger", "ann").contains("Hello, ann.\n")
+
+    wait_until(duel.began, 300s)
+    bobs_news.add(send("bob", "1 c3"))
+    expect bobs_news.ends_with("Waiting for ann.\n")
+    expect receive("stranger") == ""
+    expect send("stranger", "key\n1 a4") == no_key + no_room
+
+    enter("ann2")
+    wait_until(duel.began, 400.5s)
+    recap = send("ann2", "back {duel.anns_key}")
+    expect receive("bob") == "ann is back, as ann2.\n"
+    expect recap.starts_with("Welcome back to room 1.\nann puts patch 1 at A1, and sews nothing.\n")
+    expect movers_in(recap) == ["ann", "bob"] and recap.contains("Sewn: ann2 (#) 0, bob (%) 0\n")
+    expect recap.ends_with("Seconds left: 499.\n")
+
+    wait_until(duel.began, 800s)
+    anns_news.add(recap + send("ann2", "1 a4"))
+    bobs_news.add(receive("bob"))
+    expect movers_in(bobs_news) == ["ann", "bob", "ann2"]
+    expect not anns_news.contains(duel.bobs_key) and not bobs_news.contains(duel.anns_key)
+    expect receive("stranger") == ""
+  })
+}
+
+test "a mover who is away runs out of time as usual, and their namesake hears nothing of it" {
+  with_server(() => {
+    duel = start_duel()
+    wait_until(duel.began, each(550s, 500s))
+    cut_off("ann")
+    expect receive("bob") == ann_is_away
+    enter("ann")
+    _ = send("ann", "new")
+
+    news = receive_at("bob", duel.began, 600s)
+    expect news.starts_with("ann ran out of time, and a robot carries on in their thread.\n")
+    expect movers_in(news) == ["ann's robot"] and receive("ann") == ""
+    expect send("ann", "leave") == "You've left the room.\n"
+    expect send("ann", "back {duel.anns_key}") == no_such_key
+  })
+}
+
+test "a warning that's missed doesn't come late" {
+  with_server(() => {
+    duel = start_duel()
+    wait_until(duel.began, 500s)
+    cut_off("ann")
+    enter("ann")
+    wait_until(duel.began, 569.5s)
+    expect send("ann", "back {duel.anns_key}").ends_with("Seconds left: 30.\n")
+    expect receive("bob") == "{ann_is_away}ann is back.\n"
+    expect receive_at("ann", duel.began, 600s) == out_of_time
+  })
+}
+
+// Starts a game against a robot, and returns the key.
+fn start_solo(name: Str) -> Text { key_in(send(name, "{name}\nnew 4\nrobot\nstart")) }
+
+test "a connection that the server ends leaves its player away" {
+  with_server(() => {
+    key = start_solo("ann")
+    match each("long line", "silence", "no reading") {
+      "long line" => _ = write_bytes("ann", "{"x".repeat(257)}\n", 0s)
+      "silence" => wait(1h)
+      else => _ = write_bytes("ann", "rules\n".repeat(1000), 0s)
+    }
+
+    wait(2m)
+    expect write_bytes("ann", "", 10s).is_closed()
+    expect come_back("ann2", key).starts_with("Welcome back to room 1.\n")
+  })
+}
+
+test "a key works 20 times, and a refusal isn't one of them" {
+  with_server(() => {
+    key = start_solo("ann")
+    for _ in 0..20 {
+      expect send("ann", "key") == key_line(key)
+      expect send("ann", "back {key}").starts_with("You're already in room 1.")
+      cut_off("ann")
+      expect come_back("ann", key).starts_with("Welcome back to room 1.\n")
+    }
+
+    expect send("ann", "key") == no_key
+    expect come_back("bob", key) == no_such_key
+    expect movers_in(send("ann", "1 b2")) == ["ann", "robot 1"]
+    cut_off("ann")
+    expect come_back("ann", key) == no_such_key
+    expect send("ann", "join 1") == "There's no room 1.\n"
+  })
+}
+
+test "being cut off with a spent key is like leaving" {
+  with_server(() => {
+    duel = start_duel()
+    for _ in 0..20 {
+      cut_off("ann")
+      _ = come_back("ann", duel.anns_key)
+    }
+
+    expect receive("bob") == "{ann_is_away}ann is back.\n".repeat(20)
+    close("ann")
+    expect receive("bob").starts_with("ann leaves, and a robot carries on in their thread.\n")
+  })
+}
+
+test "when I'm cut off just as I come back on another connection, the new one has the seat" {
+  with_server(() => {
+    duel = start_duel()
+    enter("ann2")
+    _ = simulate(only: [], () => tasks.map_index(2, i => {
+      if i == 0 { close("ann") } else { _ = send("ann2", "back {duel.anns_key}") }
+    }))
+
+    expect receive("bob").trim_prefix(ann_is_away) == "ann is back, as ann2.\n"
+    expect movers_in(send("ann2", "1 a1")) == ["ann2"]
   })
 }
 

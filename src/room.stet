@@ -27,12 +27,13 @@ pub table Departure | verb: Str {
   out_of_time       | "ran out of time"
 }
 
-// A seat's position is its thread.
-type Seat = person(Name) | robot(label: Text)
+// A seat's position is its thread. Someone who is away has given up their name, so a player who
+// has that name now is no more than a stranger.
+type Seat = person(Name) | away(Name, since: MonotonicTime) | robot(label: Text)
 
 fn Seat.label(self) -> Text {
   match self {
-    :person(name) => name
+    :person(name) | :away(name, _) => name
     :robot(label) => label
   }
 }
@@ -57,6 +58,7 @@ pub type Room {
     every j in 0..i { seat is :robot(_) or @seats[j] != seat }
   }
 
+// Whether this person has a seat, and isn't away.
 pub spec fn Room.has_person(self, name: Name) -> Bool { @seats.has(:person(name)) }
 
 // Whether this person has a seat, and only robots sit ahead of it.
@@ -114,11 +116,15 @@ pub fn Room.new(size: QuiltSize, host: Name, turn_limit: Duration, seed: u64) ->
   Room { size, seats: [:person(host)], clock, rng: random.new(seed) }
 }
 
+// Those who are connected.
 pub fn Room.people(self) -> List<Name> {
   claim every name: Name { result.has(name) == @has_person(name) }
 
   @seats.filter_map(seat => if seat is :person(name) { name } else { none })
 }
+
+// This counts those who are away too.
+pub fn Room.person_count(self) -> Int { @seats.count(seat => seat is not :robot(_)) }
 
 // Seats are in the order in which they were taken, so this is the person who has sat longest.
 fn Room.host(self) -> Name? {
@@ -207,9 +213,21 @@ pub fn Room.remove_person(edit self, name: Name, why: Departure) -> Text {
     return "{name} leaves."
   }
 
+  @give_to_robot(thread, why)
+}
+
+fn Room.give_to_robot(edit self, thread: Thread, why: Departure) -> Text {
+  name = @seats[thread].label()
   @seats[thread] = :robot("{name}'s robot")
   @keys[thread] = none
   "{name} {why.verb}, and a robot carries on in their thread."
+}
+
+pub fn Room.keep_seat(edit self, name: Name, now: MonotonicTime) -> Text {
+  proved require @has_person(name) and @key_of(name) is not none
+
+  @seats[@thread_of(name)] = :away(name, now)
+  "{name} is away, and their seat is kept."
 }
 
 fn Room.thread_of(self, name: Name) -> Thread {
@@ -244,6 +262,12 @@ pub fn Room.take_up_seat(edit self, key: SeatKey, name: Name) -> Text {
   proved require not @has_person(name)
 
   thread = @thread_with_key(key) else fail no_such_key()
+  for other, seat in @seats {
+    if other != thread and seat is :away(absent, _) and absent == name {
+      fail Complaint { text: "Someone else in that game has your name." }
+    }
+  }
+
   living = @keys[thread] else panic("that thread has the key")
   @keys[thread] = KeyUses.of(living.uses_left - 1).map(uses_left => LivingKey { key, uses_left })
   former = replace(edit @seats[thread], :person(name)).label()
@@ -330,7 +354,7 @@ pub fn Room.play_robot(edit self, now: MonotonicTime) -> Text? {
 
   current = try @playing
   thread = try current.turn
-  if @seats[thread] is :person(_) { return none }
+  if @seats[thread] is not :robot(_) { return none }
   move = robot.choose_move(current, edit @rng) else panic("there's a move until the game is over")
   @play_as(thread, move, now) catch _ { panic("a robot only chooses legal moves") }
 }
@@ -401,7 +425,7 @@ pub fn Room.is_timed(self) -> Bool {
     if @has_person(name) { result == @has_company(name) }
   }
 
-  @playing?.turn is not none and @seats.count(seat => seat is :person(_)) >= 2
+  @playing?.turn is not none and @person_count() >= 2
 }
 
 pub fn Room.next_alarm(self) -> MonotonicTime {
@@ -423,10 +447,19 @@ pub fn Room.overdue_mover(self, now: MonotonicTime) -> Name? {
   if @clock.has_run_out(now) { @timed_mover() } else { none }
 }
 
-// Returns the mover, just once, when it's time to warn them.
+pub fn Room.has_overdue_absentee(self, now: MonotonicTime) -> Bool {
+  @timed_thread() is some(thread) and @seats[thread] is :away(_, _) and @clock.has_run_out(now)
+}
+
+pub fn Room.remove_overdue_absentee(edit self, now: MonotonicTime) -> Text {
+  proved require @has_overdue_absentee(now)
+
+  @give_to_robot(@timed_thread() else panic("their clock is running"), :out_of_time)
+}
+
+// Returns the mover, just once, when it's time to warn them. One who is away misses the warning.
 pub fn Room.take_warning(edit self, now: MonotonicTime) -> Name? {
-  name = try @timed_mover()
-  if @clock.take_warning(now) { name } else { none }
+  if @is_timed() and @clock.take_warning(now) { @timed_mover() } else { none }
 }
 
 // ## What a player sees
