@@ -589,10 +589,10 @@ pub fn Hall.rooms_with_alarm_due(self, now: MonotonicTime) -> List<RoomId> {
   @rooms.keys_where((_, each) => each.next_alarm() <= now)
 }
 
-// No alarm comes before this, even for a turn that has yet to begin. So nothing has to wake the
-// timer.
+// No alarm comes before this, even for a turn that has yet to begin, or a mover who has yet to be
+// cut off. So nothing has to wake the timer.
 pub fn Hall.next_alarm(self, now: MonotonicTime) -> MonotonicTime {
-  var earliest = TurnClock(@turn_limit, now).next_alarm()
+  var earliest = TurnClock(@turn_limit, now).next_alarm(away_since: now)
   @rooms.each((_, each) => { earliest = min(earliest, each.next_alarm()) })
   earliest
 }

@@ -1055,10 +1055,96 @@ test "a mover who is away runs out of time as usual, and their namesake hears no
     _ = send("ann", "new")
 
     news = receive_at("bob", duel.began, 600s)
-    expect news.starts_with("ann ran out of time, and a robot carries on in their thread.\n")
+    expect news.starts_with(ann_ran_out)
     expect movers_in(news) == ["ann's robot"] and receive("ann") == ""
     expect send("ann", "leave") == "You've left the room.\n"
     expect send("ann", "back {duel.anns_key}") == no_such_key
+  })
+}
+
+const ann_ran_out = "ann ran out of time, and a robot carries on in their thread.\n"
+
+test "a mover who is away runs out of time after 120 seconds" {
+  with_server(() => {
+    duel = start_duel()
+    wait_until(duel.began, 30s)
+    close("ann")
+    expect receive("bob") == ann_is_away
+    expect receive_at("bob", duel.began, 150s).starts_with(ann_ran_out)
+    expect come_back("ann", duel.anns_key) == no_such_key
+  })
+}
+
+test "the 120 seconds are unbroken ones, and of that very turn" {
+  with_server(() => {
+    duel = start_duel()
+    _ = send("ann", "1 a1")
+    cut_off("ann")
+    wait_until(duel.began, 300s)
+    turn = checkpoint()
+    _ = send("bob", "1 c3")
+
+    comes_back = each(false, true)
+    if comes_back {
+      wait_until(turn, 119s)
+      expect come_back("ann", duel.anns_key).ends_with("Seconds left: 480.\n")
+      wait_until(turn, 130s)
+      close("ann")
+      expect receive("bob") == "ann is back.\n{ann_is_away}"
+    }
+
+    expect receive_at("bob", turn, if comes_back { 250s } else { 120s }).starts_with(ann_ran_out)
+  })
+}
+
+test "when both are cut off, the mover loses their seat and the other's is kept" {
+  with_server(() => {
+    duel = start_duel()
+    wait_until(duel.began, 10s)
+    for name in ["ann", "bob"] { close(name) }
+    wait_until(duel.began, 20s)
+    expect come_back("ann", duel.bobs_key) == "Someone else in that game has your name.\n"
+
+    wait_until(duel.began, 130s)
+    expect send("ann", "back {duel.anns_key}") == no_such_key
+
+    wait_until(duel.began, 130s + 5h)
+    recap = come_back("bob", duel.bobs_key)
+    expect movers_in(recap) == ["ann's robot"]
+    expect recap.ends_with("Your move, bob. Type a tray number and a spot, such as 2 C3.\n")
+  })
+}
+
+test "a key that arrives just as the 120 seconds end either saves the seat or is dead" {
+  with_server(() => {
+    duel = start_duel()
+    since = checkpoint()
+    cut_off("ann")
+    enter("ann")
+    offset = each(-50ms, -1ms, 0ms, 1ms, 50ms)
+    wait_until(since, 120s + offset)
+    reply = simulate(only: [], () => send("ann", "back {duel.anns_key}"))
+
+    is_back = reply.starts_with("Welcome back")
+    expect is_back or reply == no_such_key
+    expect is_back == (offset < 0ms) or -1ms <= offset <= 1ms
+    news = receive("bob").trim_prefix(ann_is_away)
+    expect if is_back { news == "ann is back.\n" } else { news.starts_with(ann_ran_out) }
+  })
+}
+
+test "someone who is away still excuses my silence, until their seat goes" {
+  with_turn_seconds(3600, () => {
+    _ = start_timed_game(["bob", "cy"], 3600)
+    _ = send("ann", "1 a1")
+    cut_off("ann")
+    _ = send("bob", "1 a2")
+    _ = send("bob", "leave")
+    wait(59m)
+    turn = checkpoint()
+    _ = send("cy", "1 a3")
+    expect receive_at("cy", turn, 120s).starts_with(ann_ran_out)
+    expect receive_at("cy", turn, 120s + 1h) == "You've been silent for too long. Goodbye.\n"
   })
 }
 

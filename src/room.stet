@@ -38,6 +38,10 @@ fn Seat.label(self) -> Text {
   }
 }
 
+fn Seat.away_since(self) -> MonotonicTime? {
+  if self is :away(_, since) { since } else { none }
+}
+
 type KeyUses = Int where 1 <= it <= max_key_uses
 data LivingKey { key: SeatKey, uses_left: KeyUses = max_key_uses }
 
@@ -249,7 +253,7 @@ fn Room.thread_with_key(self, key: SeatKey) -> Thread? {
 // A seat whose time is up is as good as gone, even if the timer has yet to get to it.
 pub fn Room.accepts(self, key: SeatKey, now: MonotonicTime) -> Bool {
   thread = @thread_with_key(key) else return false
-  not (@timed_thread() == thread and @clock.has_run_out(now))
+  @overdue_thread(now) != thread
 }
 
 // The person who now sits in the seat that has this key.
@@ -429,7 +433,8 @@ pub fn Room.is_timed(self) -> Bool {
 }
 
 pub fn Room.next_alarm(self) -> MonotonicTime {
-  if @is_timed() { @clock.next_alarm() } else { MonotonicTime.distant_future() }
+  thread = @timed_thread() else return MonotonicTime.distant_future()
+  @clock.next_alarm(@seats[thread].away_since())
 }
 
 // The thread whose clock is running.
@@ -441,20 +446,25 @@ fn Room.timed_mover(self) -> Name? {
   if @seats[try @timed_thread()] is :person(name) { name } else { none }
 }
 
+fn Room.overdue_thread(self, now: MonotonicTime) -> Thread? {
+  thread = try @timed_thread()
+  if @clock.has_run_out(@seats[thread].away_since(), now) { thread } else { none }
+}
+
 pub fn Room.overdue_mover(self, now: MonotonicTime) -> Name? {
   claim every name: Name { (result == name) == @is_overdue(name, now) }
 
-  if @clock.has_run_out(now) { @timed_mover() } else { none }
+  if @seats[try @overdue_thread(now)] is :person(name) { name } else { none }
 }
 
 pub fn Room.has_overdue_absentee(self, now: MonotonicTime) -> Bool {
-  @timed_thread() is some(thread) and @seats[thread] is :away(_, _) and @clock.has_run_out(now)
+  @overdue_thread(now) is some(thread) and @seats[thread] is :away(_, _)
 }
 
 pub fn Room.remove_overdue_absentee(edit self, now: MonotonicTime) -> Text {
   proved require @has_overdue_absentee(now)
 
-  @give_to_robot(@timed_thread() else panic("their clock is running"), :out_of_time)
+  @give_to_robot(@overdue_thread(now) else panic("someone is overdue"), :out_of_time)
 }
 
 // Returns the mover, just once, when it's time to warn them. One who is away misses the warning.
