@@ -553,8 +553,8 @@ fn Hall.come_back(edit self, edit tx: Tx, name: Name, given: SeatKey?, now: Mono
 
 // ## The clocks
 
-// Warns this room's mover or takes their seat, if it's time to. The room may have closed or moved
-// on since its alarm was due.
+// Warns this room's mover, takes their seat or closes the room, if it's time to. The room may have
+// closed or moved on since its alarm was due.
 pub fn Hall.check_clock(edit self, edit tx: Tx, id: RoomId, now: MonotonicTime) {
   claim never panics except [shared_state.Table.remove]
   claim terminates
@@ -574,6 +574,7 @@ pub fn Hall.check_clock(edit self, edit tx: Tx, id: RoomId, now: MonotonicTime) 
   claim @keeps_robots_moving(old self) and @gives_whole_turns(old self, now)
 
   if not @rooms.has(id) { return }
+  if @rooms.at(id).has_expired(now) { return @close_room(id) }
   if @rooms.at(id).overdue_mover(now) is some(name) {
     @leave_room(edit tx, name, id, :out_of_time, now)
     @tell(edit tx, name, "You ran out of time, and a robot carries on in your thread.")

@@ -1164,6 +1164,57 @@ test "a warning that's missed doesn't come late" {
 // Starts a game against a robot, and returns the key.
 fn start_solo(name: Str) -> Text { key_in(send(name, "{name}\nnew 4\nrobot\nstart")) }
 
+test "a game against a robot is kept for a day after each cut" {
+  with_server(() => {
+    key = start_solo("ann")
+    _ = send("ann", "1 b2")
+    last_seen = picture_in(send("ann", "1 b3"))
+    var cut = checkpoint()
+    close("ann")
+
+    wait_until(cut, 23h)
+    enter("ann")
+    expect send("ann", "look") == no_room
+    expect send("ann", "BACK {key.upper_ascii()}") == """
+      Welcome back to room 1.
+      ann puts patch 1 at B3, and sews nothing.
+      robot 1 puts patch 1 at D1, and sews nothing.
+      {last_seen}
+      """
+
+    news = send("ann", "1 c2")
+    expect news.contains("robot 1 puts patch 2 at B1, and sews 4 patches.\n")
+    expect news.contains("Turned around to make room: C1, D1.\n") and news.count(" is sewn ") == 4
+    cut = checkpoint()
+    close("ann")
+
+    wait_until(cut, 2h)
+    expect come_back("ann", key) == "Welcome back to room 1.\n{news}"
+    cut = checkpoint()
+    close("ann")
+
+    wait_until(cut, 24h + 1s)
+    expect come_back("ann", key) == no_such_key
+    expect send("ann", "join 1") == "There's no room 1.\n"
+  })
+}
+
+test "the day counts from the cut, even if someone else stayed on after it" {
+  with_server(() => {
+    duel = start_duel()
+    cut = checkpoint()
+    close("bob")
+    wait(5m)
+    _ = send("ann", each("leave", "quit", ""))
+
+    is_in_time = each(true, false)
+    wait_until(cut, if is_in_time { 24h - 1s } else { 24h + 1s })
+    expect come_back("bob", duel.bobs_key).starts_with("Welcome back") == is_in_time
+    enter("cy")
+    expect (send("cy", "join 1") == "There's no room 1.\n") == not is_in_time
+  })
+}
+
 test "a connection that the server ends leaves its player away" {
   with_server(() => {
     key = start_solo("ann")

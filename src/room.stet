@@ -17,6 +17,7 @@ import ./turn_clock { TurnClock }
 // make that news faster than they can read it, and so have them disconnected.
 const max_joins = 100
 const max_key_uses = 20
+const time_kept = 24h
 
 // Why a command did nothing, in words for the player who sent it.
 pub data Complaint { text: Text }
@@ -253,7 +254,7 @@ fn Room.thread_with_key(self, key: SeatKey) -> Thread? {
 // A seat whose time is up is as good as gone, even if the timer has yet to get to it.
 pub fn Room.accepts(self, key: SeatKey, now: MonotonicTime) -> Bool {
   thread = @thread_with_key(key) else return false
-  @overdue_thread(now) != thread
+  @overdue_thread(now) != thread and not @has_expired(now)
 }
 
 // The person who now sits in the seat that has this key.
@@ -433,8 +434,18 @@ pub fn Room.is_timed(self) -> Bool {
 }
 
 pub fn Room.next_alarm(self) -> MonotonicTime {
-  thread = @timed_thread() else return MonotonicTime.distant_future()
-  @clock.next_alarm(@seats[thread].away_since())
+  if @timed_thread() is some(thread) { return @clock.next_alarm(@seats[thread].away_since()) }
+  if @deserted_since() is some(since) { since + time_kept } else { MonotonicTime.distant_future() }
+}
+
+// When the game's only person was cut off, if it has just one and they're away.
+fn Room.deserted_since(self) -> MonotonicTime? {
+  if @person_count() != 1 { return none }
+  (try @seats.first_where(seat => seat is not :robot(_))).away_since()
+}
+
+pub fn Room.has_expired(self, now: MonotonicTime) -> Bool {
+  @deserted_since() is some(since) and now - since >= time_kept
 }
 
 // The thread whose clock is running.
