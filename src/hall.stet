@@ -13,6 +13,7 @@ import ./turn_clock { TurnClock }
 // A player who falls further behind than this is disconnected.
 pub const max_outbox_size = 256 << 10
 const max_rooms_listed = 50
+const max_unattended = 5000
 
 const output_added = tasks.Notify.new()
 
@@ -28,11 +29,16 @@ data Player {
 
 pub shared port Shared = SharedState<Hall>
 
-// A room lasts only while a person is in it, so the limit on connections also limits the rooms.
+// A room has someone connected or is unattended, so those two limits also limit the rooms.
 pub type Hall {
   players: Table<Name, Player> = Table(),
   rooms: Table<RoomId, Room> = Table(),
   last_room_id: RoomId = 0,
+
+  // The rooms with nobody connected, in the order in which they became so. It's frozen so that only
+  // the changes that edit it have to copy it.
+  unattended: Frozen<List<RoomId>> = Frozen.of([]),
+
   turn_limit: Duration,
   rng: random.Rng,  // This seeds each room.
 }
@@ -394,6 +400,7 @@ fn Hall.leave_room(
   news = @rooms.at_to_edit(id).remove_person(name, why)
   if @rooms.at(id).person_count() == 0 { return @rooms.remove(id) }
   @carry_on(edit tx, id, news, now)
+  @note_if_unattended(id)
 }
 
 // Whether the rooms that are still open have the same people, and the only one that has changed at
@@ -496,6 +503,7 @@ fn Hall.close_room(edit self, id: RoomId) {
     @players.at_to_edit(name).room = none
   }
 
+  @strike_from_unattended(id)
   @rooms.remove(id)
 }
 
@@ -525,6 +533,20 @@ fn Hall.go_away(edit self, edit tx: Tx, name: Name, id: RoomId, now: MonotonicTi
 
   @players.at_to_edit(name).room = none
   @tell_room(edit tx, id, @rooms.at_to_edit(id).keep_seat(name, now))
+  @note_if_unattended(id)
+}
+
+// This is called when someone has gone from a room, which may have closed as a result.
+fn Hall.note_if_unattended(edit self, id: RoomId) {
+  if not (@rooms.get(id) is some(found) and found.people().is_empty()) { return }
+  if @unattended.size == max_unattended { @close_room(@unattended.value[0]) }
+  @unattended.edit_value(ids => ids.push(id))
+}
+
+fn Hall.strike_from_unattended(edit self, id: RoomId) {
+  if @unattended.value.has(id) {
+    @unattended.edit_value(ids => ids.retain(each => each != id))
+  }
 }
 
 fn Hall.come_back(edit self, edit tx: Tx, name: Name, given: SeatKey?, now: MonotonicTime) {
@@ -538,6 +560,7 @@ fn Hall.come_back(edit self, edit tx: Tx, name: Name, given: SeatKey?, now: Mono
   holder = @rooms.at(id).holder_of(key)
   news = @rooms.at_to_edit(id).take_up_seat(key, name)
   @players.at_to_edit(name).room = id
+  @strike_from_unattended(id)
   if holder is some(displaced) {
     @players.at_to_edit(displaced).room = none
     @tell(edit tx, displaced, "Your seat has been taken up on another connection.")

@@ -296,3 +296,64 @@ test "a player who is over 256 KB behind is told so, and then hears no more" {
   expect hall.take_outbox("ann")
     == Outbox { text: "{backlog}\nYou fell too far behind.\n", is_last: true }
 }
+
+// ## Games with nobody connected
+
+fn Trial.key_of(self, name: Name) -> SeatKey {
+  id = @hall.players.at(name).room else panic("{name} is in no room")
+  @hall.rooms.at(id).key_of(name) else panic("{name} has no key")
+}
+
+fn Trial.run(edit self, name: Name, lines: [Str]) {
+  var tx = Tx.for_test()
+  for line in lines { @hall.run_line(edit tx, name, line, @now) }
+  _ = @hall.take_outbox(name)
+}
+
+// Starts a game against a robot, and returns its key.
+fn Trial.start_solo(edit self, person: Person) -> SeatKey {
+  @run(name_of(person), ["new 4", "robot", "start"])
+  @key_of(name_of(person))
+}
+
+fn back_line(key: SeatKey) -> Text { "back {key.notice().trim_suffix(".").last_bytes(12)}" }
+
+test "the 5,001st game with nobody connected closes the one that has been so for longest" {
+  var trial = Trial.new(1), tx = Tx.for_test()
+  for person in Person.all { expect trial.hall.enter(edit tx, name_of(person)) }
+
+  // Bob is cut off from room 1 before anyone, but ann stays. Cy stays in room 2 throughout.
+  trial.run("ann", ["new 4"])
+  trial.run("bob", ["join 1"])
+  trial.run("ann", ["start"])
+  trial.reconnect(:bob)
+  _ = trial.start_solo(:cy)
+
+  var keys = List<SeatKey>()
+  for _ in 3..5003 {
+    keys.push(trial.start_solo(:bob))
+    trial.reconnect(:bob)
+  }
+
+  expect trial.hall.rooms.size() == 5002
+
+  // Room 3 goes to the end of the line, so room 4 is the first to close.
+  trial.run("bob", [back_line(keys[0])])
+  trial.reconnect(:bob)
+  expect trial.hall.rooms.size() == 5002
+  match each("leave", "cut off", "out of time") {
+    "leave" => trial.run("ann", ["leave"])
+    "cut off" => trial.reconnect(:ann)
+    else => trial.hall.check_clock(edit tx, 1, trial.now + turn_limit)
+  }
+
+  expect trial.hall.rooms.size() == 5001 and not trial.hall.rooms.has(4)
+  _ = trial.start_solo(:bob)
+  trial.reconnect(:bob)
+  expect trial.hall.rooms.size() == 5001 and not trial.hall.rooms.has(5)
+
+  // A game that closes by itself makes room for another.
+  trial.hall.check_clock(edit tx, 100, trial.now + 24h)
+  trial.reconnect(:cy)
+  expect trial.hall.rooms.size() == 5000 and trial.hall.rooms.has(6)
+}
