@@ -14,29 +14,76 @@ type Step =
   | play_on(Person)  // Everyone in their room takes turns until the game ends.
   | leave(Person)
   | stall(Stall)
-  | reconnect(Person)
+  | quit(Person)
+  | cut_off(Person)  // Someone takes the name straight away, and may be a stranger.
+  | back(Person, key: KeyNumber)
+  | wear_out(Person)  // They use their key until it has one use left.
 
-// These add up to just short of a warning or the limit, and to exactly those.
+// This counts back among all the keys that were ever given out.
+type KeyNumber = Int where 0 <= it < 4
+
+// These add up to just short of a warning or a limit, and to exactly those.
 table Stall     | length: Duration {
   instant       | 1us
   nearly_minute | 1m - 1us
+  nearly_two    | 2m - 1us
   nearly_nine   | 9m - 1us
   whole_turn    | turn_limit
+  nearly_day    | 24h - 1us
 }
 
 type Steps = List<Step> where it.size <= 40
 
-// A seat that's none is a robot's. `moves_made` is none until the game starts.
-data ModelRoom {
-  id: RoomId,
-  seats: List<Person?>,
-  moves_made: Int? = none,
-  time_used: Duration = 0s,
+// A seat with no person is a robot's.
+data ModelSeat {
+  person: Person? = none,
+  time_away: Duration? = none,
+  key: Text? = none,
+  uses: Int = 0,
 }
 
-fn ModelRoom.mover(self) -> Person? { @seats[(try @moves_made) % @seats.size] }
+fn ModelSeat.present(self) -> Person? {
+  if @time_away is none { @person } else { none }
+}
 
-type Trial { hall: Hall, rooms: List<ModelRoom> = [], rooms_opened: Int = 0, now: MonotonicTime }
+// `moves_made` is none until the game starts.
+data ModelRoom {
+  id: RoomId,
+  seats: List<ModelSeat>,
+  moves_made: Int? = none,
+  time_used: Duration = 0s,
+  headlines: List<Text?> = [],  // A move's is none if nobody was there to hear it.
+}
+
+fn ModelRoom.turn(self) -> Int? { (try @moves_made) % @seats.size }
+
+fn ModelRoom.mover(self) -> Person? { @seats[try @turn()].present() }
+
+fn ModelRoom.waits_for_robot(self) -> Bool { @turn() is some(turn) and @seats[turn].person is none }
+
+fn ModelRoom.present(self) -> List<Person> { @seats.filter_map(seat => seat.present()) }
+
+fn ModelRoom.has_clock(self) -> Bool {
+  @moves_made is not none and @seats.count(seat => seat.person is not none) >= 2
+}
+
+fn ModelRoom.has_expired(self) -> Bool {
+  @seats.filter(seat => seat.person is not none) is [only] and (only.time_away else 0s) >= 24h
+}
+
+fn ModelRoom.count_move(edit self, headline: Text?) {
+  @moves_made = (@moves_made else panic("a move before the start")) + 1
+  @time_used = 0s
+  @headlines.push(headline)
+}
+
+type Trial {
+  hall: Hall,
+  rooms: List<ModelRoom> = [],
+  rooms_opened: Int = 0,
+  keys: List<Text> = [],
+  now: MonotonicTime,
+}
 
 fn Trial.new(seed: u64) -> Trial {
   Trial { hall: Hall { turn_limit, rng: random.new(seed) }, now: Clock.monotonic() }
@@ -58,10 +105,30 @@ fn Trial.reconnect(edit self, person: Person) {
   expect @hall.enter(edit tx, name_of(person))
 }
 
-fn Trial.room_of(self, person: Person) -> Int? { @rooms.find_where(each => each.seats.has(person)) }
+fn Trial.room_of(self, person: Person) -> Int? {
+  @rooms.find_where(each => each.present().has(person))
+}
+
+// The positions of a room and of a seat in it.
+fn Trial.find_seat(self, matches: fn(ModelSeat) -> Bool) -> (Int, Int)? {
+  for at, each in @rooms {
+    if each.seats.find_where(matches) is some(seat) { return (at, seat) }
+  }
+
+  none
+}
+
+fn Trial.seat_of(self, person: Person) -> (Int, Int)? {
+  @find_seat(seat => seat.present() == person)
+}
+
+fn Trial.model_key(self, person: Person) -> Text? {
+  (at, seat) = try @seat_of(person)
+  @rooms[at].seats[seat].key
+}
 
 fn Trial.is_host(self, person: Person) -> Bool {
-  @room_of(person) is some(i) and @rooms[i].seats.filter_map(seat => seat)[0] == person
+  @room_of(person) is some(i) and @rooms[i].present()[0] == person
 }
 
 fn Trial.has_free_seat(self, at: Int?) -> Bool {
@@ -69,11 +136,58 @@ fn Trial.has_free_seat(self, at: Int?) -> Bool {
 }
 
 fn Trial.vacate(edit self, person: Person) {
-  at = @room_of(person) else return
+  (at, seat) = @seat_of(person) else return
   edit left = @rooms[at]
-  seat = left.seats.find(person) else panic("no seat")
-  if left.moves_made is none { _ = left.seats.remove(seat) } else { left.seats[seat] = none }
-  if left.seats.all(each => each is none) { _ = @rooms.remove(at) }
+  if left.moves_made is none {
+    _ = left.seats.remove(seat)
+  } else {
+    left.seats[seat] = ModelSeat {}
+  }
+
+  if left.seats.all(each => each.person is none) { _ = @rooms.remove(at) }
+}
+
+fn Trial.cut_off(edit self, person: Person) {
+  @reconnect(person)
+  if @model_key(person) is not none and @seat_of(person) is some((at, seat)) {
+    @rooms[at].seats[seat].time_away = 0s
+  } else {
+    @vacate(person)
+  }
+}
+
+fn Trial.give_key(edit self, person: Person, key: Str) {
+  is_accepted = @send(person, "back {key}")
+  (at, seat) = @find_seat(each => each.key == key) else {
+    expect not is_accepted
+    return
+  }
+
+  has_namesake = @rooms[at].seats.any(each => each.person == person and each.key != key)
+  expect is_accepted == (@room_of(person) is none and not has_namesake)
+  if not is_accepted { return }
+
+  edit joined = @rooms[at]
+  uses = joined.seats[seat].uses + 1
+  joined.seats[seat] = ModelSeat { person, key: if uses < 20 { key } else { none }, uses }
+
+  recap = @hall.take_outbox(name_of(person)).text
+  told = joined.headlines.last_items(joined.seats.size)
+  expect headlines_in(recap).size == told.size
+  for i, line in headlines_in(recap) { expect told[i] is none or told[i] == line }
+
+  time_left = if joined.has_clock() and joined.mover() == person {
+    "{(10m - joined.time_used).micros() / 1_000_000}.\n"
+  } else {
+    none
+  }
+
+  expect recap.cut_text("Seconds left: ").1 == time_left
+  expect @keys.all(other => not recap.contains(other))
+}
+
+fn headlines_in(news: Str) -> List<Text> {
+  news.lines().filter(line => line.contains(" puts ")).map(line => Text(line))
 }
 
 fn Trial.take_step(edit self, step: Step) {
@@ -83,20 +197,20 @@ fn Trial.take_step(edit self, step: Step) {
       expect @send(person, "new 4") == is_free
       if is_free {
         @rooms_opened += 1
-        @rooms.push(ModelRoom { id: @rooms_opened, seats: [person] })
+        @rooms.push(ModelRoom { id: @rooms_opened, seats: [ModelSeat { person }] })
       }
     }
     :join(person, host) => {
       at = @room_of(host)
       can_join = @room_of(person) is none and @has_free_seat(at)
       expect @send(person, "join {at.map(i => @rooms[i].id) else @rooms_opened + 1}") == can_join
-      if can_join and at is some(i) { @rooms[i].seats.push(person) }
+      if can_join and at is some(i) { @rooms[i].seats.push(ModelSeat { person }) }
     }
     :robot(person) => {
       at = @room_of(person)
       can_add = @is_host(person) and @has_free_seat(at)
       expect @send(person, "robot") == can_add
-      if can_add and at is some(i) { @rooms[i].seats.push(none) }
+      if can_add and at is some(i) { @rooms[i].seats.push(ModelSeat {}) }
     }
     :start(person) => {
       at = @room_of(person)
@@ -105,7 +219,10 @@ fn Trial.take_step(edit self, step: Step) {
         and @rooms[i].moves_made is none
         and @rooms[i].seats.size >= 2
       expect @send(person, "start") == can_start
-      if can_start and at is some(i) { @rooms[i].moves_made = 0 }
+      if can_start and at is some(i) {
+        @rooms[i].moves_made = 0
+        @learn_keys(i)
+      }
     }
     :move(person) => {
       is_mover = @room_of(person) is some(i) and @rooms[i].mover() == person
@@ -121,10 +238,21 @@ fn Trial.take_step(edit self, step: Step) {
       @vacate(person)
     }
     :stall(stall) => @let_time_pass(stall.length)
-    :reconnect(person) => {
+    :quit(person) => {
       expect @send(person, "quit")
       @reconnect(person)
       @vacate(person)
+    }
+    :cut_off(person) => @cut_off(person)
+    :back(person, number) => {
+      @give_key(person, copy @keys.reversed().get(number) else "000000000000")
+    }
+    :wear_out(person) => {
+      key = @model_key(person) else return
+      while @seat_of(person) is some((at, seat)) and @rooms[at].seats[seat].uses < 19 {
+        @cut_off(person)
+        @give_key(person, key)
+      }
     }
   }
 
@@ -132,35 +260,58 @@ fn Trial.take_step(edit self, step: Step) {
   @compare()
 }
 
+fn Trial.learn_keys(edit self, at: Int) {
+  for edit seat in @rooms[at].seats {
+    person = seat.person else continue
+    news = @hall.players.at(name_of(person)).outbox.text
+    key = Text((news.cut_text("Your key is ").1 else panic("no key")).cut('.').0)
+    expect not @keys.has(key)
+    @keys.push(key)
+    seat.key = key
+  }
+}
+
 fn Trial.let_time_pass(edit self, length: Duration) {
-  var warned = List<Person>(), overdue = List<Person>()
+  var warned = List<Person>(), overdue = List<Person>(), is_due = false
   for edit each in @rooms {
-    mover = each.mover() else continue
-    if each.seats.count(seat => seat is not none) < 2 { continue }
+    for edit seat in each.seats { seat.time_away = seat.time_away.map(time => time + length) }
     before = each.time_used
     each.time_used += length
-    if each.time_used >= 10m {
-      overdue.push(mover)
-    } else if before < 9m <= each.time_used {
-      warned.push(mover)
+    if each.has_clock() and each.turn() is some(turn) {
+      away_this_turn = min(each.seats[turn].time_away else 0s, each.time_used)
+      if each.time_used >= 10m or away_this_turn >= 120s {
+        if each.mover() is some(mover) { overdue.push(mover) }
+        each.seats[turn] = ModelSeat {}
+        is_due = true
+      } else if before < 9m <= each.time_used {
+        if each.mover() is some(mover) { warned.push(mover) }
+        is_due = true
+      }
     }
+
+    if each.has_expired() { is_due = true }
   }
+
+  @rooms.retain(each => not each.has_expired())
 
   // The timer has to be awake by the time that there's anything to do.
   wake_time = @hall.next_alarm(@now)
   @now += length
-  expect wake_time <= @now or (warned + overdue).is_empty()
+  expect wake_time <= @now or not is_due
 
   var tx = Tx.for_test()
-  for id in @hall.rooms_with_alarm_due(@now) { @hall.check_clock(edit tx, id, @now) }
+
+  // After a stall of a day, a room may lose its mover and then be due to close.
+  for _ in 0..2 {
+    for id in @hall.rooms_with_alarm_due(@now) { @hall.check_clock(edit tx, id, @now) }
+  }
+
   expect @hall.next_alarm(@now) > @now
   for person in Person.all {
     heard = @hall.players.at(name_of(person)).outbox.text
     expect (heard == "One minute left.\n") == warned.has(person)
     expect heard.starts_with("You ran out of time") == overdue.has(person)
   }
-
-  for person in overdue { @vacate(person) }
 }
 
 fn Trial.try_every_move(edit self, person: Person) -> Bool {
@@ -174,25 +325,34 @@ fn Trial.try_every_move(edit self, person: Person) -> Bool {
 // The model follows a game by its news, which has to reach just the people in its room.
 fn Trial.read_news(edit self) {
   news = Person.all.map(person => @hall.take_outbox(name_of(person)).text)
-  moves = news.map(text => text.lines().filter(line => line.contains(" puts ")).join("\n"))
+  moves = news.map(text => headlines_in(text))
   for person in Person.all {
-    expect @room_of(person) is not none or moves[Int(person)] == ""
+    expect @room_of(person) is not none or moves[Int(person)].is_empty()
+    for key in @keys {
+      expect not news[Int(person)].contains(key) or @model_key(person) == key
+    }
   }
 
   var ended = List<RoomId>()
   for edit each in @rooms {
-    people = each.seats.filter_map(seat => seat)
+    people = each.present()
+    if people.is_empty() {
+      // Nobody would hear of it if a robot's move ended this game.
+      if each.waits_for_robot() and not @hall.rooms.has(each.id) { ended.push(each.id) }
+      while each.waits_for_robot() { each.count_move(none) }
+      continue
+    }
+
     heard = moves[Int(people[0])]
     expect people.all(person => moves[Int(person)] == heard)
-    for line in heard.lines() {
+    for line in heard {
       if each.mover() is some(mover) {
         expect line.starts_with("{mover.name} puts ")
       } else {
-        expect line.contains("robot")
+        expect line.contains("robot") and each.waits_for_robot()
       }
 
-      each.moves_made = (each.moves_made else panic("a move before the start")) + 1
-      each.time_used = 0s
+      each.count_move(line)
     }
 
     if people.all(person => news[Int(person)].contains("Game over.")) { ended.push(each.id) }
@@ -201,18 +361,20 @@ fn Trial.read_news(edit self) {
   @rooms.retain(each => not ended.has(each.id))
 }
 
-fn Trial.compare(self) {
+fn Trial.compare(edit self) {
   expect @hall.rooms.keys().sorted() == @rooms.map(each => each.id)
+  expect @hall.unattended.value.sorted()
+    == @rooms.filter(each => each.present().is_empty()).map(each => each.id)
   for person in Person.all {
     expect @hall.players.at(name_of(person)).room == @room_of(person).map(i => @rooms[i].id)
+    expect @send(person, "key")
+    reply = @hall.take_outbox(name_of(person)).text
+    expect reply.starts_with(@model_key(person).map(key => "Your key is {key}.") else "You have no")
   }
 
   for each in @rooms {
-    people = each.seats.filter_map(seat => seat)
-    expect @hall.rooms.at(each.id).people() == people.map(name_of)
-
-    // Nobody is left waiting for a robot.
-    expect (each.mover() is none) == (each.moves_made is none)
+    expect @hall.rooms.at(each.id).people() == each.present().map(name_of)
+    expect not each.waits_for_robot()
   }
 }
 
@@ -222,6 +384,8 @@ const openings: List<List<Step>> = [
   [:new(:ann), :robot(:ann), :join(:bob, :ann), :join(:cy, :ann)],
   [:new(:ann), :join(:bob, :ann), :robot(:ann), :join(:cy, :ann), :start(:ann)],
   [:new(:ann), :robot(:ann), :start(:ann), :new(:bob), :join(:cy, :bob), :start(:bob)],
+  [:new(:ann), :join(:bob, :ann), :start(:ann), :cut_off(:ann), :cut_off(:bob)],
+  [:new(:ann), :join(:bob, :ann), :join(:cy, :ann), :start(:ann), :cut_off(:bob), :move(:ann)],
 ]
 
 test "a hall agrees with a plain list of rooms" (steps: Steps, seed: u64) {
@@ -246,6 +410,7 @@ type Act =
   | start
   | look
   | key
+  | back
   | move
   | reconnect
 
@@ -253,6 +418,7 @@ fn Trial.act(edit self, person: Person, act: Act) {
   match act {
     :color => _ = @send(person, "color on")
     :join => _ = @send(person, "join 1")
+    :back => _ = @send(person, "back {@keys.first() else "000000000000"}")
     :move => _ = @try_every_move(person)
     :reconnect => @reconnect(person)
     else => _ = @send(person, act.name)
