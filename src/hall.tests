@@ -221,6 +221,7 @@ fn Trial.take_step(edit self, step: Step) {
       expect @send(person, "start") == can_start
       if can_start and at is some(i) {
         @rooms[i].moves_made = 0
+        @rooms[i].time_used = 0s
         @learn_keys(i)
       }
     }
