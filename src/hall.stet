@@ -49,6 +49,10 @@ pub type Hall {
   }
 
   claim every id: RoomId {
+    @unattended.value.has(id) == (@rooms.get(id) is some(found) and found.is_unattended())
+  }
+
+  claim every id: RoomId {
     if @rooms.has(id) { id <= @last_room_id }
   }
 
@@ -399,8 +403,9 @@ fn Hall.leave_room(
   @players.at_to_edit(name).room = none
   news = @rooms.at_to_edit(id).remove_person(name, why)
   if @rooms.at(id).person_count() == 0 { return @rooms.remove(id) }
+  set_unattended(edit @unattended, id, @rooms.at(id).is_unattended())
   @carry_on(edit tx, id, news, now)
-  @note_if_unattended(id)
+  @limit_unattended()  // This comes last, since the robots may have finished the game.
 }
 
 // Whether the rooms that are still open have the same people, and the only one that has changed at
@@ -503,7 +508,7 @@ fn Hall.close_room(edit self, id: RoomId) {
     @players.at_to_edit(name).room = none
   }
 
-  @strike_from_unattended(id)
+  set_unattended(edit @unattended, id, false)
   @rooms.remove(id)
 }
 
@@ -532,21 +537,21 @@ fn Hall.go_away(edit self, edit tx: Tx, name: Name, id: RoomId, now: MonotonicTi
   proved require @players.get(name)?.room == id and @rooms.at(id).key_of(name) is not none
 
   @players.at_to_edit(name).room = none
-  @tell_room(edit tx, id, @rooms.at_to_edit(id).keep_seat(name, now))
-  @note_if_unattended(id)
+  news = @rooms.at_to_edit(id).keep_seat(name, now)
+  set_unattended(edit @unattended, id, @rooms.at(id).is_unattended())
+  @tell_room(edit tx, id, news)
+  @limit_unattended()
 }
 
-// This is called when someone has gone from a room, which may have closed as a result.
-fn Hall.note_if_unattended(edit self, id: RoomId) {
-  if not (@rooms.get(id) is some(found) and found.people().is_empty()) { return }
-  if @unattended.size == max_unattended { @close_room(@unattended.value[0]) }
-  @unattended.edit_value(ids => ids.push(id))
+fn set_unattended(edit unattended: Frozen<List<RoomId>>, id: RoomId, is_unattended: Bool) {
+  if unattended.value.has(id) == is_unattended { return }
+  unattended.edit_value(ids => {
+    if is_unattended { ids.push(id) } else { ids.retain(each => each != id) }
+  })
 }
 
-fn Hall.strike_from_unattended(edit self, id: RoomId) {
-  if @unattended.value.has(id) {
-    @unattended.edit_value(ids => ids.retain(each => each != id))
-  }
+fn Hall.limit_unattended(edit self) {
+  if @unattended.size > max_unattended { @close_room(@unattended.value[0]) }
 }
 
 fn Hall.come_back(edit self, edit tx: Tx, name: Name, given: SeatKey?, now: MonotonicTime) {
@@ -560,7 +565,7 @@ fn Hall.come_back(edit self, edit tx: Tx, name: Name, given: SeatKey?, now: Mono
   holder = @rooms.at(id).holder_of(key)
   news = @rooms.at_to_edit(id).take_up_seat(key, name)
   @players.at_to_edit(name).room = id
-  @strike_from_unattended(id)
+  set_unattended(edit @unattended, id, false)
   if holder is some(displaced) {
     @players.at_to_edit(displaced).room = none
     @tell(edit tx, displaced, "Your seat has been taken up on another connection.")

@@ -128,6 +128,8 @@ pub fn Room.people(self) -> List<Name> {
   @seats.filter_map(seat => if seat is :person(name) { name } else { none })
 }
 
+pub fn Room.is_unattended(self) -> Bool { @seats.all(seat => seat is not :person(_)) }
+
 // This counts those who are away too.
 pub fn Room.person_count(self) -> Int { @seats.count(seat => seat is not :robot(_)) }
 
