@@ -1,5 +1,6 @@
 // The state that all connections share, and what each command does to it. A change runs on a draft,
 // so if it fails or panics, the state stays as it was and the other connections carry on.
+import cost
 import random
 import shared_state { SharedState, Table, Tx, Visitor }
 import tasks
@@ -50,6 +51,10 @@ pub type Hall {
 
   claim every id: RoomId {
     @unattended.value.has(id) == (@rooms.get(id) is some(found) and found.is_unattended())
+  }
+
+  claim every id: RoomId {
+    if @unattended.value.has(id) { @rooms.get(id)?.playing is not none }
   }
 
   claim every id: RoomId {
@@ -139,6 +144,100 @@ spec fn Hall.respects_hosts(self, earlier: Hall, actor: Name) -> Bool {
   }
 }
 
+// Whether every room that's still open is on the same turn of the same game, with the same clock.
+spec fn Hall.keeps_turns(self, earlier: Hall) -> Bool {
+  every id: RoomId {
+    if earlier.rooms.get(id) is some(before) and @rooms.get(id) is some(after) {
+      after.has_same_turn(before)
+    }
+  }
+}
+
+// Whether each game that had begun, and is still open, has the same seats and keys.
+spec fn Hall.keeps_all_seats(self, earlier: Hall) -> Bool {
+  every id: RoomId {
+    if earlier.game_room(id) is some(before) and @rooms.get(id) is some(after) {
+      after.has_same_seats(before)
+    }
+  }
+}
+
+// The same, but that a robot may have taken over from `actor`.
+spec fn Hall.only_unseats(self, earlier: Hall, actor: Name) -> Bool {
+  every id: RoomId {
+    if earlier.game_room(id) is some(before) and @rooms.get(id) is some(after) {
+      after.only_unseats(before, actor)
+    }
+  }
+}
+
+// Whether every room is still open, and only the seat with this key has changed, by going to
+// `actor`.
+spec fn Hall.only_admits(self, earlier: Hall, actor: Name, key: SeatKey?) -> Bool {
+  every id: RoomId {
+    if earlier.rooms.get(id) is some(before) {
+      @rooms.get(id) is some(after) and after.only_admits(before, actor, key)
+    }
+  }
+}
+
+// Whether each seat and key that's left is as it was, but that this person is away from theirs.
+spec fn Hall.keeps_seat_for(self, earlier: Hall, name: Name, now: MonotonicTime) -> Bool {
+  every id: RoomId {
+    if earlier.rooms.get(id) is some(before) {
+      if @rooms.get(id) is some(after) {
+        after.keeps_seat_for(before, name, now)
+      } else {
+        not before.has_person(name)
+      }
+    }
+  }
+}
+
+spec fn Hall.game_room(self, id: RoomId) -> Room? {
+  if @rooms.get(id) is some(found) and found.playing is not none { found } else { none }
+}
+
+spec fn Hall.has_living_key(self, name: Name) -> Bool {
+  id = @players.get(name)?.room else return false
+  @rooms.get(id) is some(found) and found.has_person(name) and found.key_of(name) is not none
+}
+
+// Whether every game that was waiting for someone who is away still has that turn.
+spec fn Hall.holds_absent_turns(self, earlier: Hall) -> Bool {
+  every id: RoomId { @holds_absent_turn(earlier, id) }
+}
+
+spec fn Hall.holds_absent_turn(self, earlier: Hall, id: RoomId) -> Bool {
+  before = earlier.rooms.get(id) else return true
+  not before.waits_for_absentee() or (@rooms.get(id) is some(after) and after.has_same_turn(before))
+}
+
+// Whether this room has closed to make way, being the first in a full list of unattended ones. The
+// list is never over its limit, by stays_within_limit, so it doesn't matter which would close then.
+spec fn Hall.has_pushed_out(self, earlier: Hall, id: RoomId) -> Bool {
+  not @rooms.has(id)
+    and earlier.unattended.size >= 5000
+    and (earlier.unattended.value[0] == id or earlier.unattended.size > 5000)
+}
+
+spec fn Hall.spares_absentees(self, earlier: Hall) -> Bool {
+  every id: RoomId {
+    @holds_absent_turn(earlier, id) or @has_pushed_out(earlier, id)
+  }
+}
+
+// This is what the commands that aren't about coming or going have in common.
+spec fn Hall.disturbs_nobody(self, earlier: Hall) -> Bool {
+  @keeps_all_seats(earlier)
+    and @holds_absent_turns(earlier)
+    and @unattended.size <= earlier.unattended.size
+}
+
+spec fn Hall.stays_within_limit(self, earlier: Hall) -> Bool {
+  @unattended.size <= max(earlier.unattended.size, 5000)
+}
+
 pub fn new(seed: Int, turn_limit: Duration) -> SharedState<Hall> {
   shared_state.new(Hall { turn_limit, rng: random.new(seed) }, Hall.visit_tables)
 }
@@ -149,7 +248,7 @@ pub fn new(seed: Int, turn_limit: Duration) -> SharedState<Hall> {
 pub fn Hall.enter(edit self, edit tx: Tx, name: Name) -> Bool {
   claim never panics except [shared_state.Table.put]
   claim result == not (old @players).has(name)
-  claim identical(@rooms, old @rooms)
+  claim identical(@rooms, old @rooms) and identical(@unattended, old @unattended)
   claim every each: Name {
     @players.has(each) == (each == name or (old @players).has(each))
   }
@@ -168,8 +267,16 @@ pub fn Hall.exit(edit self, edit tx: Tx, name: Name, now: MonotonicTime) {
   claim @spares_others(old self, name) and @keeps_robots_moving(old self)
   claim @keeps_quilts(old self) and @gives_whole_turns(old self, now)
   claim @respects_hosts(old self, name)
+  claim @spares_absentees(old self) and @stays_within_limit(old self)
   claim every each: Name {
     @players.has(each) == (each != name and (old @players).has(each))
+  }
+
+  // Going away keeps my seat and its key, and changes no game, turn or clock.
+  claim if (old self).has_living_key(name) {
+    @keeps_seat_for(old self, name, now) and @keeps_turns(old self)
+  } else {
+    @only_unseats(old self, name)
   }
 
   if @players.at(name).room is some(id) {
@@ -189,15 +296,24 @@ pub fn Hall.run_line(edit self, edit tx: Tx, name: Name, line: Str, now: Monoton
     fails Complaint {
   require @players.has(name)
   claim terminates
+  claim cost.wait_time() <= 0s  // Drawing a key calls the system, which answers at once.
 
-  // While it's my turn, nothing that anyone else types changes my game, my turn or my clock.
-  claim @spares_others(old self, name)
+  // Only a seat's key gets anyone that seat, and coming back changes no game, turn or clock. While
+  // it's my turn, nothing else that anyone else types changes my game, my turn or my clock.
+  claim if not line.is_blank() and command.parse(line) is some(:back(key)) {
+    @only_admits(old self, name, key) and @keeps_turns(old self)
+  } else {
+    @only_unseats(old self, name) and @spares_others(old self, name)
+  }
 
-  // Nor does anything that I type myself, but for a move or leaving.
-  claim command.parse(line) is some(:play(_) | :leave) or @holds_turn(old self, name)
+  // Nor does anything that I type myself change my turn, but for a move or leaving.
+  claim command.parse(line) is some(:play(_) | :leave | :quit) or @holds_turn(old self, name)
   claim if fails { @holds_turn(old self, name) }
 
-  claim @gives_whole_turns(old self, now)
+  // My turn waits for me while I'm away, too.
+  claim @spares_absentees(old self)
+
+  claim @gives_whole_turns(old self, now) and @stays_within_limit(old self)
 
   // Only the host starts a game or seats a robot.
   claim @respects_hosts(old self, name)
@@ -266,6 +382,7 @@ fn Hall.seat_robot(edit self, edit tx: Tx, name: Name) {
   claim every each: Name { @holds_turn(old self, each) }
   claim @keeps_robots_moving(old self) and @keeps_quilts(old self)
   claim every now: MonotonicTime { @gives_whole_turns(old self, now) }
+  claim @disturbs_nobody(old self)
   claim @respects_hosts(old self, name)
 
   id = @room_of(name)
@@ -277,6 +394,7 @@ fn Hall.start_game(edit self, edit tx: Tx, name: Name, now: MonotonicTime) {
   claim every each: Name { @holds_turn(old self, each) }
   claim @keeps_robots_moving(old self) and @keeps_quilts(old self)
   claim @gives_whole_turns(old self, now) and @respects_hosts(old self, name)
+  claim @disturbs_nobody(old self)
 
   id = @room_of(name)
   @tell_room(edit tx, id, @rooms.at_to_edit(id).start(name, now))
@@ -292,6 +410,7 @@ fn Hall.make_move(edit self, edit tx: Tx, name: Name, move: Move, now: Monotonic
   claim @spares_others(old self, name)
   claim @keeps_robots_moving(old self) and @keeps_quilts(old self)
   claim @gives_whole_turns(old self, now) and @respects_hosts(old self, name)
+  claim @disturbs_nobody(old self)
 
   id = @room_of(name)
   @excuse_silence(id, now)
@@ -358,7 +477,7 @@ spec fn Hall.only_seats_people(self, earlier: Hall) -> Bool {
 
 fn Hall.open_room(edit self, edit tx: Tx, name: Name, size: QuiltSize) {
   proved require @players.has(name)
-  claim @only_seats_people(old self)
+  claim @only_seats_people(old self) and identical(@unattended, old @unattended)
 
   @check_has_no_room(name)
   @last_room_id = @last_room_id.checked_add(1) else out_of_room_ids()
@@ -374,7 +493,7 @@ fn Hall.open_room(edit self, edit tx: Tx, name: Name, size: QuiltSize) {
 
 fn Hall.join_room(edit self, edit tx: Tx, name: Name, id: RoomId) {
   proved require @players.has(name)
-  claim @only_seats_people(old self)
+  claim @only_seats_people(old self) and identical(@unattended, old @unattended)
 
   @check_has_no_room(name)
   edit joined = @rooms.get_to_edit(id) else fail Complaint { text: "There's no room {id}." }
@@ -398,6 +517,8 @@ fn Hall.leave_room(
   claim @keeps_quilts(old self) and @gives_whole_turns(old self, now)
   claim @respects_hosts(old self, name)
   claim every other: Name { other == name or @keeps_seat(old self, other) }
+  claim @only_unseats(old self, name)
+  claim @spares_absentees(old self) and @stays_within_limit(old self)
 
   @excuse_silence(id, now)
   @players.at_to_edit(name).room = none
@@ -408,18 +529,22 @@ fn Hall.leave_room(
   @limit_unattended()  // This comes last, since the robots may have finished the game.
 }
 
-// Whether the rooms that are still open have the same people, and the only one that has changed at
+// Whether the rooms that are still open have the same seats, and the only one that has changed at
 // all is this one, if its game had begun.
 spec fn Hall.only_plays_on(self, earlier: Hall, id: RoomId) -> Bool {
   every each: RoomId {
     if each == id and earlier.rooms.get(id) is some(before) and before.playing is not none {
-      if @rooms.get(id) is some(after) {
-        every name: Name { after.has_person(name) == before.has_person(name) }
-      }
+      if @rooms.get(id) is some(after) { after.has_same_seats(before) }
     } else {
       identical(@rooms.get(each), earlier.rooms.get(each))
     }
   }
+}
+
+// Whether the list of unattended rooms is as it was, unless this room has closed and left it.
+spec fn Hall.keeps_unattended(self, earlier: Hall, id: RoomId) -> Bool {
+  identical(@unattended, earlier.unattended)
+    or (not @rooms.has(id) and @unattended.size < earlier.unattended.size)
 }
 
 // Tells a room its news, lets any robots move, and shows everyone where the game stands.
@@ -431,10 +556,11 @@ fn Hall.carry_on(edit self, edit tx: Tx, id: RoomId, news: Str, now: MonotonicTi
     if (old @players).get(name)?.room is none { @players.get(name)?.room is none }
   }
 
-  claim every name: Name { @holds_turn(old self, name) }
+  claim every name: Name { @holds_turn(old self, name) and @keeps_seat(old self, name) }
   claim not @waits_for_robot(id) and @keeps_robots_moving(old self)
   claim @keeps_quilts(old self) and @gives_whole_turns(old self, now)
   claim @only_plays_on(old self, id)
+  claim @holds_absent_turns(old self) and @keeps_unattended(old self, id)
 
   @tell_room(edit tx, id, news)
   @let_robots_move(edit tx, id, now)
@@ -444,6 +570,12 @@ fn Hall.carry_on(edit self, edit tx: Tx, id: RoomId, news: Str, now: MonotonicTi
 // Shows everyone where the game stands, and closes the room if it's over.
 fn Hall.conclude(edit self, edit tx: Tx, id: RoomId) {
   proved require @rooms.has(id)
+  claim never panics except [shared_state.Table.remove]
+  claim if (old @rooms).at(id).is_finished() {
+    @has_closed(old self, id)
+  } else {
+    @has_same_seating(old self)
+  }
 
   @show_game(edit tx, id)
   if @rooms.at(id).is_finished() {
@@ -462,12 +594,14 @@ fn Hall.let_robots_move(edit self, edit tx: Tx, id: RoomId, now: MonotonicTime) 
   claim not @waits_for_robot(id) and @keeps_robots_moving(old self)
   claim @keeps_quilts(old self) and @gives_whole_turns(old self, now)
   claim @only_plays_on(old self, id)
+  claim @holds_absent_turns(old self) and identical(@unattended, old @unattended)
 
   while @rooms.at_to_edit(id).play_robot(now) is some(move) {
     invariant @rooms.has(id) and @has_same_players(old self)
     invariant every name: Name { @holds_turn(old self, name) }
     invariant @keeps_quilts(old self) and @gives_whole_turns(old self, now)
     invariant @only_plays_on(old self, id)
+    invariant @holds_absent_turns(old self) and identical(@unattended, old @unattended)
     decreases @rooms.at(id).max_moves_left()
 
     @tell_room(edit tx, id, move)
@@ -484,18 +618,27 @@ fn Hall.show_game(edit self, edit tx: Tx, id: RoomId) {
   }
 }
 
+// Whether this room has closed, and all else is as it was.
+spec fn Hall.has_closed(self, earlier: Hall, id: RoomId) -> Bool {
+  keeps_players = every name: Name {
+    if earlier.players.get(name)?.room is none { @players.get(name)?.room is none }
+  }
+
+  keeps_rooms = every other: RoomId {
+    other == id or identical(@rooms.get(other), earlier.rooms.get(other))
+  }
+
+  not @rooms.has(id)
+    and @has_same_players(earlier)
+    and keeps_players
+    and keeps_rooms
+    and @keeps_unattended(earlier, id)
+}
+
 fn Hall.close_room(edit self, id: RoomId) {
   proved require @rooms.has(id)
   claim never panics except [shared_state.Table.remove]
-  claim @has_same_players(old self)
-  claim every name: Name {
-    if (old @players).get(name)?.room is none { @players.get(name)?.room is none }
-  }
-
-  claim not @rooms.has(id)
-  claim every other: RoomId {
-    other == id or identical(@rooms.get(other), (old @rooms).get(other))
-  }
+  claim @has_closed(old self, id)
 
   people = @rooms.at(id).people()
   for at, name in people {
@@ -535,6 +678,13 @@ fn Hall.tell_key(edit self, edit tx: Tx, name: Name) {
 
 fn Hall.go_away(edit self, edit tx: Tx, name: Name, id: RoomId, now: MonotonicTime) {
   proved require @players.get(name)?.room == id and @rooms.at(id).key_of(name) is not none
+  claim never panics except [shared_state.Table.remove]
+  claim @has_same_players(old self) and @players.get(name)?.room is none
+  claim @keeps_seat_for(old self, name, now) and @keeps_turns(old self)
+  claim @spares_others(old self, name) and @keeps_robots_moving(old self)
+  claim @keeps_quilts(old self) and @gives_whole_turns(old self, now)
+  claim @respects_hosts(old self, name)
+  claim @spares_absentees(old self) and @stays_within_limit(old self)
 
   @players.at_to_edit(name).room = none
   news = @rooms.at_to_edit(id).keep_seat(name, now)
@@ -544,6 +694,20 @@ fn Hall.go_away(edit self, edit tx: Tx, name: Name, id: RoomId, now: MonotonicTi
 }
 
 fn set_unattended(edit unattended: Frozen<List<RoomId>>, id: RoomId, is_unattended: Bool) {
+  spec before = old unattended.value
+  claim never panics
+  claim every each: RoomId {
+    unattended.value.has(each) == if each == id { is_unattended } else { before.has(each) }
+  }
+
+  claim if before.has(id) == is_unattended {
+    identical(unattended, old unattended)
+  } else if is_unattended {
+    unattended.value == before + [id]
+  } else {
+    unattended.size < before.size
+  }
+
   if unattended.value.has(id) == is_unattended { return }
   unattended.edit_value(ids => {
     if is_unattended { ids.push(id) } else { ids.retain(each => each != id) }
@@ -551,11 +715,26 @@ fn set_unattended(edit unattended: Frozen<List<RoomId>>, id: RoomId, is_unattend
 }
 
 fn Hall.limit_unattended(edit self) {
+  claim never panics except [shared_state.Table.remove]
+  claim every name: Name { @players.get(name)?.room == (old @players).get(name)?.room }
+  claim every name: Name { @holds_turn(old self, name) }
+  claim if old @unattended.size > 5000 {
+    @has_closed(old self, old @unattended.value[0]) and @unattended.size < old @unattended.size
+  } else {
+    identical(self, old self)
+  }
+
   if @unattended.size > max_unattended { @close_room(@unattended.value[0]) }
 }
 
 fn Hall.come_back(edit self, edit tx: Tx, name: Name, given: SeatKey?, now: MonotonicTime) {
   proved require @players.has(name)
+  claim never panics
+  claim @only_admits(old self, name, given) and @keeps_turns(old self)
+  claim @holds_turn(old self, name) and @keeps_robots_moving(old self)
+  claim @keeps_quilts(old self) and @gives_whole_turns(old self, now)
+  claim @respects_hosts(old self, name)
+  claim @unattended.size <= old @unattended.size
 
   @check_has_no_room(name)
   key = given else fail room.no_such_key()
@@ -598,6 +777,29 @@ pub fn Hall.check_clock(edit self, edit tx: Tx, id: RoomId, now: MonotonicTime) 
       or (@keeps_seat(old self, name) and @holds_turn(old self, name))
   }
 
+  // Someone who is away loses their seat exactly when they're overdue, and their game after a day.
+  claim every each: RoomId {
+    if (old @rooms).get(each) is some(before) {
+      if each == id and before.is_forsaken(now) {
+        not @rooms.has(id)
+      } else if each == id and before.is_absentee_overdue(now) {
+        if @rooms.get(id) is some(after) { after.unseats_mover(before) }
+      } else {
+        @holds_absent_turn(old self, each) or @has_pushed_out(old self, each)
+      }
+    }
+  }
+
+  // The clock gives no seat to a person, and takes none but the mover's.
+  claim every each: RoomId {
+    if (old self).game_room(each) is some(before) and @rooms.get(each) is some(after) {
+      every thread in 0..game.max_seats {
+        after.has_same_seat(before, thread) or (each == id and after.unseats_mover(before))
+      }
+    }
+  }
+
+  claim @stays_within_limit(old self)
   claim @has_same_players(old self) and @keeps_quilts(old self)
   claim @keeps_robots_moving(old self) and @gives_whole_turns(old self, now)
 
@@ -661,6 +863,7 @@ pub fn output_signal(name: Name) -> tasks.Notify { output_added.derive_from_text
 // Whether the rooms are as they were in `earlier`, and so is where each player sits.
 spec fn Hall.has_same_seating(self, earlier: Hall) -> Bool {
   identical(@rooms, earlier.rooms)
+    and identical(@unattended, earlier.unattended)
     and @last_room_id == earlier.last_room_id
     and @turn_limit == earlier.turn_limit
     and @has_same_players(earlier)

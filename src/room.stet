@@ -39,6 +39,13 @@ fn Seat.label(self) -> Text {
   }
 }
 
+spec fn Seat.belongs_to(self, name: Name) -> Bool {
+  match self {
+    :person(owner) | :away(owner, _) => owner == name
+    :robot(_) => false
+  }
+}
+
 fn Seat.away_since(self) -> MonotonicTime? {
   if self is :away(_, since) { since } else { none }
 }
@@ -58,9 +65,20 @@ pub type Room {
 } where seats.size <= game.max_seats
   claim if @playing is some(current) { current.size == @size and current.seats == @seats.size }
 
-  // Nobody has two seats.
+  // Nobody has two seats, and no two people in a room go by one name, even if they're away.
   claim every i, seat in @seats {
-    every j in 0..i { seat is :robot(_) or @seats[j] != seat }
+    every j in 0..i {
+      every name: Name { not (seat.belongs_to(name) and @seats[j].belongs_to(name)) }
+    }
+  }
+
+  // Only a person in a game has a living key, and someone who is away always has one.
+  claim every thread in 0..game.max_seats {
+    if @keys[thread] is none {
+      @seats.get(thread) is not some(:away(_, _))
+    } else {
+      @playing is not none and @seats.get(thread) is some(:person(_) | :away(_, _))
+    }
   }
 
 // Whether this person has a seat, and isn't away.
@@ -83,16 +101,37 @@ pub spec fn Room.waits_for(self, name: Name) -> Bool { @seat_to_move() == :perso
 
 pub spec fn Room.waits_for_robot(self) -> Bool { @seat_to_move() is some(:robot(_)) }
 
-// Whether this person is in a game that's going on, and so is another person.
+pub spec fn Room.waits_for_absentee(self) -> Bool { @seat_to_move() is some(:away(_, _)) }
+
+// Whether this person is in a game that's going on, and so is another person, who may be away.
 pub spec fn Room.has_company(self, name: Name) -> Bool {
   @seat_to_move() is not none
     and @has_person(name)
-    and any other: Name { other != name and @has_person(other) }
+    and any seat in @seats { seat != :person(name) and seat is not :robot(_) }
 }
 
 // Whether this person has kept another waiting for the whole of the limit.
 pub spec fn Room.is_overdue(self, name: Name, now: MonotonicTime) -> Bool {
   @waits_for(name) and @has_company(name) and now - @clock.began >= @clock.limit
+}
+
+// Whether someone who is away has kept another waiting for the whole of the limit, or for 120
+// seconds of this turn in which they were away throughout.
+pub spec fn Room.is_absentee_overdue(self, now: MonotonicTime) -> Bool {
+  mover = @seat_to_move() else return false
+  :away(_, since) = mover else return false
+  time_used = now - @clock.began
+  has_company = any seat in @seats { seat != mover and seat is not :robot(_) }
+  has_company and (time_used >= @clock.limit or (time_used >= 120s and now - since >= 120s))
+}
+
+// Whether the game's only person was cut off a day ago or more.
+pub spec fn Room.is_forsaken(self, now: MonotonicTime) -> Bool {
+  any seat in @seats {
+    seat is :away(_, since)
+      and now - since >= 24h
+      and every other in @seats { other == seat or other is :robot(_) }
+  }
 }
 
 // Whether this is still the turn that it was in `earlier`, in the same game and on the same clock.
@@ -103,6 +142,53 @@ pub spec fn Room.has_same_turn(self, earlier: Room) -> Bool {
 // Whether a person whose turn it was in `earlier` still has that turn.
 pub spec fn Room.holds_turn(self, earlier: Room, name: Name) -> Bool {
   if earlier.waits_for(name) { @waits_for(name) and @has_same_turn(earlier) } else { true }
+}
+
+pub spec fn Room.has_same_seats(self, earlier: Room) -> Bool {
+  @seats == earlier.seats and @keys == earlier.keys
+}
+
+pub spec fn Room.has_same_seat(self, earlier: Room, thread: Thread) -> Bool {
+  @seats.get(thread) == earlier.seats.get(thread) and @keys[thread] == earlier.keys[thread]
+}
+
+// Whether each seat and key is as it was, but that this person's may have gone to a robot.
+pub spec fn Room.only_unseats(self, earlier: Room, name: Name) -> Bool {
+  every thread in 0..game.max_seats {
+    @has_same_seat(earlier, thread)
+      or (earlier.seats.get(thread) == :person(name) and @seats.get(thread) is some(:robot(_)))
+  }
+}
+
+// Whether each seat and key is as it was, but that the mover's has gone to a robot.
+pub spec fn Room.unseats_mover(self, earlier: Room) -> Bool {
+  every thread in 0..game.max_seats {
+    if earlier.playing?.turn == thread {
+      @seats.get(thread) is some(:robot(_))
+    } else {
+      @has_same_seat(earlier, thread)
+    }
+  }
+}
+
+// Whether each seat and key is as it was, but that this person has been away since `now`.
+pub spec fn Room.keeps_seat_for(self, earlier: Room, name: Name, now: MonotonicTime) -> Bool {
+  @keys == earlier.keys
+    and @seats.size == earlier.seats.size
+    and every thread, seat in earlier.seats {
+      @seats[thread] == if seat == :person(name) { :away(name, now) } else { seat }
+    }
+}
+
+// Whether each seat and key is as it was, but that this person may have the seat that had this key.
+pub spec fn Room.only_admits(self, earlier: Room, name: Name, given: SeatKey?) -> Bool {
+  every thread in 0..game.max_seats {
+    @has_same_seat(earlier, thread)
+      or (earlier.keys[thread] is some(living)
+        and living.key == given
+        and @seats.get(thread) == :person(name)
+        and (@keys[thread]?.uses_left else 0) == living.uses_left - 1)
+  }
 }
 
 pub spec fn Room.robot_count(self) -> Int { @seats.count(seat => seat is :robot(_)) }
@@ -128,13 +214,18 @@ pub fn Room.people(self) -> List<Name> {
   @seats.filter_map(seat => if seat is :person(name) { name } else { none })
 }
 
-pub fn Room.is_unattended(self) -> Bool { @seats.all(seat => seat is not :person(_)) }
+pub fn Room.is_unattended(self) -> Bool {
+  claim result == every name: Name { not @has_person(name) }
+
+  @seats.all(seat => seat is not :person(_))
+}
 
 // This counts those who are away too.
 pub fn Room.person_count(self) -> Int { @seats.count(seat => seat is not :robot(_)) }
 
 // Seats are in the order in which they were taken, so this is the person who has sat longest.
 fn Room.host(self) -> Name? {
+  proved require @playing is none
   claim every name: Name { (result == name) == @has_host(name) }
   claim (result is none) == @seats.all(seat => seat is :robot(_))
 
@@ -160,7 +251,7 @@ pub fn Room.summary(self) -> Text {
 pub fn Room.add_person(edit self, name: Name) -> Text {
   proved require not @has_person(name)
   claim succeeds == (old self).is_open()
-  claim if succeeds { @seats == old @seats + [:person(name)] }
+  claim if succeeds { @seats == old @seats + [:person(name)] } else { identical(self, old self) }
 
   if @joins_left == 0 {
     fail Complaint { text: "Too many people have been in and out of that room." }
@@ -183,7 +274,7 @@ pub fn Room.add_robot(edit self, name: Name) -> Text {
 }
 
 fn Room.add_seat(edit self, seat: Seat) -> Text {
-  proved require seat is :robot(_) or not @seats.has(seat)
+  proved require seat is :robot(_) or (seat is :person(_) and not @seats.has(seat))
   claim succeeds == (old @playing is none and old @seats.size < game.max_seats)
   claim @seats == if succeeds { old @seats + [seat] } else { old @seats }
   claim identical(@playing, old @playing)
@@ -208,9 +299,7 @@ pub fn Room.remove_person(edit self, name: Name, why: Departure) -> Text {
 
   // Before a game the others close up in order, and during one they keep their threads.
   claim if @playing is none { @seats == (old @seats).filter(seat => seat != :person(name)) }
-  claim if @playing is not none {
-    every thread, seat in old @seats { seat == :person(name) or @seats.get(thread) == seat }
-  }
+  claim if @playing is not none { @only_unseats(old self, name) }
 
   thread = @thread_of(name)
   if @playing is none {
@@ -224,6 +313,8 @@ pub fn Room.remove_person(edit self, name: Name, why: Departure) -> Text {
 }
 
 fn Room.give_to_robot(edit self, thread: Thread, why: Departure) -> Text {
+  proved require @playing is not none and thread < @seats.size
+
   name = @seats[thread].label()
   @seats[thread] = :robot("{name}'s robot")
   @keys[thread] = none
@@ -232,6 +323,11 @@ fn Room.give_to_robot(edit self, thread: Thread, why: Departure) -> Text {
 
 pub fn Room.keep_seat(edit self, name: Name, now: MonotonicTime) -> Text {
   proved require @has_person(name) and @key_of(name) is not none
+  claim never panics
+  claim @has_same_turn(old self) and @keeps_seat_for(old self, name, now)
+  claim every each: Name {
+    @has_person(each) == (each != name and (old self).has_person(each))
+  }
 
   @seats[@thread_of(name)] = :away(name, now)
   "{name} is away, and their seat is kept."
@@ -245,6 +341,10 @@ fn Room.thread_of(self, name: Name) -> Thread {
 
 pub fn Room.key_of(self, name: Name) -> SeatKey? {
   proved require @has_person(name)
+  claim never panics
+  claim every thread, seat in @seats {
+    if seat == :person(name) { result == @keys[thread]?.key }
+  }
 
   @keys[@thread_of(name)]?.key
 }
@@ -261,12 +361,24 @@ pub fn Room.accepts(self, key: SeatKey, now: MonotonicTime) -> Bool {
 
 // The person who now sits in the seat that has this key.
 pub fn Room.holder_of(self, key: SeatKey) -> Name? {
+  claim never panics
+  claim if result is some(name) { @has_person(name) }
+
   if @seats[try @thread_with_key(key)] is :person(name) { name } else { none }
 }
 
 // Gives a person the seat that has this key. Returns the news for the others.
 pub fn Room.take_up_seat(edit self, key: SeatKey, name: Name) -> Text {
   proved require not @has_person(name)
+  claim never panics
+  claim @has_same_turn(old self) and @only_admits(old self, name, key)
+  claim if fails { identical(self, old self) } else { @playing is not none }
+  claim if succeeds {
+    every each: Name {
+      @has_person(each)
+        == (each == name or ((old self).has_person(each) and (old self).holder_of(key) != each))
+    }
+  }
 
   thread = @thread_with_key(key) else fail no_such_key()
   for other, seat in @seats {
@@ -302,6 +414,8 @@ fn Room.check_may_set_up(self, name: Name) {
 }
 
 pub fn Room.not_started(self, name: Name) -> Complaint {
+  proved require @playing is none
+
   if @host() is some(host) and host != name {
     return Complaint { text: "The game hasn't started. Waiting for {host}, the host." }
   }
@@ -402,7 +516,7 @@ pub spec fn Room.allows(self, move: Move) -> Bool {
 
 // Whether this room is what `earlier` becomes when the seat whose turn it is makes this move.
 pub spec fn Room.follows(self, earlier: Room, move: Move) -> Bool {
-  @seats == earlier.seats
+  @has_same_seats(earlier)
     and @clock.limit == earlier.clock.limit
     and @playing is some(current)
     and earlier.playing is some(previous)
@@ -447,6 +561,8 @@ fn Room.deserted_since(self) -> MonotonicTime? {
 }
 
 pub fn Room.has_expired(self, now: MonotonicTime) -> Bool {
+  claim result == @is_forsaken(now)
+
   @deserted_since() is some(since) and now - since >= time_kept
 }
 
@@ -471,11 +587,16 @@ pub fn Room.overdue_mover(self, now: MonotonicTime) -> Name? {
 }
 
 pub fn Room.has_overdue_absentee(self, now: MonotonicTime) -> Bool {
+  claim result == @is_absentee_overdue(now)
+
   @overdue_thread(now) is some(thread) and @seats[thread] is :away(_, _)
 }
 
 pub fn Room.remove_overdue_absentee(edit self, now: MonotonicTime) -> Text {
   proved require @has_overdue_absentee(now)
+  claim never panics
+  claim @has_same_turn(old self) and @unseats_mover(old self)
+  claim every name: Name { @has_person(name) == (old self).has_person(name) }
 
   @give_to_robot(@overdue_thread(now) else panic("someone is overdue"), :out_of_time)
 }
@@ -492,6 +613,7 @@ pub fn Room.view(self, name: Name, style: picture.Style) -> Text? {
   proved require @has_person(name)
   claim never panics
   claim terminates
+  claim (result is none) == (@playing is none)
 
   current = try @playing
   var drawn = picture.draw_quilt(current.quilt.layout, current.size, style)
@@ -509,6 +631,8 @@ pub fn Room.view(self, name: Name, style: picture.Style) -> Text? {
 // What someone who has just come back needs in order to play on.
 pub fn Room.recap(self, name: Name, style: picture.Style, now: MonotonicTime) -> Text {
   proved require @has_person(name) and @playing is not none
+  claim never panics
+  claim terminates
 
   var text = ""
   for news in @latest_moves { text.add("{news.value}\n") }
