@@ -62,7 +62,7 @@ fn parse_slot(word: Str) -> Slot? { Slot.of((try word.parse_digits(10)) - 1) }
 
 pub const help = """
   Commands:
-    rules        explain the game, and the time limit on turns
+    rules        explain the game, the time limit on turns, and keys
     new [SIZE]   open a room, for a quilt 4 to 8 patches wide (6 if you don't say)
     rooms        list the rooms that you can join
     join ROOM    sit down in one of them
@@ -70,12 +70,12 @@ pub const help = """
     start        begin the game, with 2 to 4 players, if you're the host
     2 C3         on your turn, put patch 2 from the tray on the spot C3
     look         show the quilt again
-    key          show the key to your seat again
-    back KEY     take up the seat that has this key
+    key          show your seat's key again (anyone who has it can take the seat)
+    back KEY     come back to your game (keys don't outlast the server)
     leave        leave your room, and let a robot finish your game
     color on     draw the edges in color, or stop with color off
     help         show this list
-    quit         disconnect
+    quit         disconnect, and give up your seat
   """
 
 pub const rules = """
@@ -99,6 +99,12 @@ pub const rules = """
 
   While two or more people are playing, each turn has a time limit, which you're
   told at the start. If your time runs out, a robot carries on in your thread.
+
+  As a game starts, you're given a key. If you're cut off, your seat is kept:
+  connect again, give any name, and type back and the key. If your clock is
+  running, 120 seconds away uses up your time. A game with no other person in it
+  is kept for up to 24 hours. A key works 20 times, and not after leave or quit.
+  Anyone with the key can take the seat, and keys don't outlast the server.
 
   The game ends when nothing in the tray fits anywhere. Whoever sewed most wins.
 
