@@ -1,6 +1,5 @@
 // The state that all connections share, and what each command does to it. A change runs on a draft,
 // so if it fails or panics, the state stays as it was and the other connections carry on.
-import cost
 import random
 import shared_state { SharedState, Table, Tx, Visitor }
 import tasks
@@ -8,7 +7,7 @@ import ./command { Name, RoomId }
 import ./game { Move, QuiltSize }
 import ./picture { Style }
 import ./room { Complaint, Departure, Room }
-import ./seat_key { SeatKey }
+import ./seat_key { KeyMaker, SeatKey }
 import ./turn_clock { TurnClock }
 
 // A player who falls further behind than this is disconnected.
@@ -42,6 +41,7 @@ pub type Hall {
 
   turn_limit: Duration,
   rng: random.Rng,  // This seeds each room.
+  key_maker: KeyMaker,
 }
   // A player is in a room exactly if they have a seat there, so nobody is in two.
   claim every name: Name, id: RoomId {
@@ -239,7 +239,8 @@ spec fn Hall.stays_within_limit(self, earlier: Hall) -> Bool {
 }
 
 pub fn new(seed: Int, turn_limit: Duration) -> SharedState<Hall> {
-  shared_state.new(Hall { turn_limit, rng: random.new(seed) }, Hall.visit_tables)
+  hall = Hall { turn_limit, rng: random.new(seed), key_maker: KeyMaker() }
+  shared_state.new(hall, Hall.visit_tables)
 }
 
 // ## Coming and going
@@ -296,7 +297,6 @@ pub fn Hall.run_line(edit self, edit tx: Tx, name: Name, line: Str, now: Monoton
     fails Complaint {
   require @players.has(name)
   claim terminates
-  claim cost.wait_time() <= 0s  // Drawing a key calls the system, which answers at once.
 
   // Only a seat's key gets anyone that seat, and coming back changes no game, turn or clock. While
   // it's my turn, nothing else that anyone else types changes my game, my turn or my clock.
@@ -397,7 +397,8 @@ fn Hall.start_game(edit self, edit tx: Tx, name: Name, now: MonotonicTime) {
   claim @disturbs_nobody(old self)
 
   id = @room_of(name)
-  @tell_room(edit tx, id, @rooms.at_to_edit(id).start(name, now))
+  keys = List.filled_by(game.max_seats, thread => @key_maker.key_for(id, thread))
+  @tell_room(edit tx, id, @rooms.at_to_edit(id).start(name, keys, now))
   @let_robots_move(edit tx, id, now)
   for each in @rooms.at(id).people() { @tell_key(edit tx, each) }
   @conclude(edit tx, id)

@@ -86,7 +86,10 @@ type Trial {
 }
 
 fn Trial.new(seed: u64) -> Trial {
-  Trial { hall: Hall { turn_limit, rng: random.new(seed) }, now: Clock.monotonic() }
+  Trial {
+    hall: Hall { turn_limit, rng: random.new(seed), key_maker: KeyMaker() },
+    now: Clock.monotonic(),
+  }
 }
 
 fn name_of(person: Person) -> Name { Name.of(person.name) else panic("not a name") }
@@ -454,7 +457,7 @@ test "nothing that one player keeps doing can fill another's outbox" {
 }
 
 test "a player who is over 256 KB behind is told so, and then hears no more" {
-  var hall = Hall { turn_limit, rng: random.new(1) }, tx = Tx.for_test()
+  var hall = Hall { turn_limit, rng: random.new(1), key_maker: KeyMaker() }, tx = Tx.for_test()
   expect hall.enter(edit tx, "ann")
   _ = hall.take_outbox("ann")
 

@@ -423,8 +423,9 @@ pub fn Room.not_started(self, name: Name) -> Complaint {
   Complaint { text: "The game hasn't started. Type start." }
 }
 
-pub fn Room.start(edit self, name: Name, now: MonotonicTime) -> Text {
-  proved require @has_person(name)
+// Each person is given the key for their thread.
+pub fn Room.start(edit self, name: Name, keys: [SeatKey], now: MonotonicTime) -> Text {
+  proved require @has_person(name) and keys.size == game.max_seats
   claim succeeds == (old @playing is none and @has_host(name) and @seats.size >= 2)
   claim @seats == old @seats
   claim if succeeds { @clock.began == now }
@@ -436,7 +437,7 @@ pub fn Room.start(edit self, name: Name, now: MonotonicTime) -> Text {
   @playing = Game(@size, seats, @rng.next())
   @clock = TurnClock(@clock.limit, now)
   for thread, seat in @seats {
-    if seat is :person(_) { @keys[thread] = LivingKey { key: SeatKey() } }
+    if seat is :person(_) { @keys[thread] = LivingKey { key: keys[thread] } }
   }
 
   if not @is_timed() { return "The game begins." }

@@ -7,7 +7,7 @@ data Outcome { last_lines: List<Text>, moves_made: Int, scores: List<Int> }
 fn play_out(size: QuiltSize, seats: SeatCount, seed: u64) -> Outcome {
   var room = Room(size, names[0], 10m, seed), rng = random.new(seed)
   for name in names[1..seats] { _ = room.add_person(name) }
-  _ = room.start(names[0], Clock.monotonic())
+  _ = room.start(names[0], [seat_key.KeyMaker().key_for(1, 0); 4], Clock.monotonic())
 
   var moves = game.moves_on(size), moves_made = 0, scores = List.filled(seats, 0)
   while not room.is_finished() {
