@@ -167,7 +167,10 @@ fn Trial.give_key(edit self, person: Person, key: Str) {
   }
 
   has_namesake = @rooms[at].seats.any(each => each.person == person and each.key != key)
-  expect is_accepted == (@room_of(person) is none and not has_namesake)
+
+  // After a stall of a day, someone's leaving can put a room past its time before its next check.
+  is_alive = not @rooms[at].has_expired()
+  expect is_accepted == (@room_of(person) is none and is_alive and not has_namesake)
   if not is_accepted { return }
 
   edit joined = @rooms[at]
