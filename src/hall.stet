@@ -415,7 +415,9 @@ fn Hall.make_move(edit self, edit tx: Tx, name: Name, move: Move, now: Monotonic
 
   id = @room_of(name)
   @excuse_silence(id, now)
-  @carry_on(edit tx, id, @rooms.at_to_edit(id).play(name, move, now), now)
+  news = @rooms.at_to_edit(id).play(name, move, now)
+  prove @keeps_quilts(old self)  // Without this, the proof needs the longer search.
+  @carry_on(edit tx, id, news, now)
 }
 
 // ## Rooms
