@@ -1,7 +1,8 @@
 # Notes
 
 ## Open questions about the spec
-- **Should a player be told when their key is used up?** The 20th `back` reads like any other, as the ticket words it, so only `key` shows that the next lost connection will cost the seat.
+- **Is it right that someone who is far behind misses talk, without being told?** The ticket has everyone in the room read every `say`, and sets no limit on how many there are. Rule 10 outranks that, so talk is left out for just the person whom it would have disconnected. Limiting the speaker would be the other way to keep the rule.
+- **Should `say` refuse a message that holds a key?** It's passed on like any other. Rule 14 is taken to be about what the server tells of its own accord, so a player who says their key has given it away.
 
 ## Rules that must always hold
 1. No two touching edges match.
@@ -19,6 +20,8 @@
 13. Only the host starts a game or seats a robot.
 14. Another person can get my seat only by giving its key, and the server shows that key only to whoever holds the seat.
 15. Going away and coming back change no patch, tray, score or turn, and never add to a turn's time.
+16. What I say is read only by the people in my room, on one line that begins with my own name.
+17. Talking changes no patch, tray, score, seat, turn or clock.
 
 ## Other rules that a player would notice
 - The new patch counts. If it has only one way to lie, it's sewn and won like any other.
@@ -36,7 +39,7 @@
 - The robot takes the most patches that it can at once, and doesn't look ahead.
 - Before the game, a guest's `look` or move is told which host they're waiting for.
 - Each person is told a key just before a game's first picture, so after the moves of any robots that sit first. It's 12 letters and digits that don't depend on `--seed`, and `key` repeats it.
-- A key dies when its seat goes to a robot, when its room closes, or after its 20th successful use.
+- A key dies when its seat goes to a robot, when its room closes, or after its 20th successful use. The reply to that use ends by saying so, and the others aren't told.
 - If you have a living key and your connection ends in any way but `quit`, even for silence or a long line, you're away. Your seat is kept, no robot moves for you, and your name is free for anyone.
 - After `leave` or `quit`, or a lost connection with no living key, you can't come back to that game. Your patches stay in your thread.
 - `back KEY` gives you the seat under your present name, with each seat's latest move, the picture, and your seconds left if your clock is running. A connection that still had the seat is told, and is then in no room. The others hear that you're back either way.
@@ -46,6 +49,7 @@
 - At most 5,000 games are kept with nobody connected. One more closes the one that has been so for longest.
 - A room can be joined 100 times in all. Then its people are told that nobody else can join, and they can still add robots and play.
 - Games and keys don't outlast the server. There are no accounts, and nothing is saved.
+- `say` needs a space or a tab after it, or the end of the line. It's refused if you're in no room, then if the message is empty, and then if it's anything but 1 to 200 printable ASCII characters. Only the speaker reads a refusal.
 - `rooms` shows the 50 newest that can be joined.
 - A name is 1 to 12 letters or digits, is shown in lower case, and is held until its connection ends. Anything else in place of a name ends the connection, but a mistyped command doesn't.
 - `you`, `robot` and `help`, in any case, aren't names, and get another try. `quit` in place of a name says goodbye.
@@ -54,4 +58,6 @@
 - If you're away when "One minute left." is due, you miss it.
 - Running out of time is like `leave` but for the words, so the player stays connected, in no room. A move that arrives just then is either made, and the seat kept, or not made at all.
 - A connection ends after an hour of silence (five minutes before it has a name), a line over 256 bytes, a minute in which it takes none of the output that's being sent, or 256 KB of output that's waiting to be sent.
+- Other people's talk doesn't count toward those 256 KB, and you miss any line of it that would put more than that in wait for you. While some of their talk is still on its way to you, that minute is an hour.
+- Hearing talk doesn't end your silence.
 - Silence doesn't count while you're in a game with another person, and your hour starts afresh when that stops being so.
