@@ -759,6 +759,13 @@ fn Hall.come_back(edit self, edit tx: Tx, name: Name, given: SeatKey?, now: Mono
 
   recap = @rooms.at(id).recap(name, @players.at(name).style, now)
   @tell(edit tx, name, "Welcome back to room {id}.\n{recap}")
+  if @rooms.at(id).key_of(name) is none {
+    @tell(
+      edit tx,
+      name,
+      "That was your key's last use. If you're cut off again, you can't come back.",
+    )
+  }
 }
 
 // ## The clocks

@@ -177,7 +177,11 @@ fn Trial.give_key(edit self, person: Person, key: Str) {
   uses = joined.seats[seat].uses + 1
   joined.seats[seat] = ModelSeat { person, key: if uses < 20 { key } else { none }, uses }
 
-  recap = @hall.take_outbox(name_of(person)).text
+  reply = @hall.take_outbox(name_of(person)).text
+  (recap, warning) = reply.cut_text("That was your key's last use. ")
+  expect warning
+    == if uses == 20 { "If you're cut off again, you can't come back.\n" } else { none }
+
   told = joined.headlines.last_items(joined.seats.size)
   expect headlines_in(recap).size == told.size
   for i, line in headlines_in(recap) { expect told[i] is none or told[i] == line }
@@ -189,7 +193,7 @@ fn Trial.give_key(edit self, person: Person, key: Str) {
   }
 
   expect recap.cut_text("Seconds left: ").1 == time_left
-  expect @keys.all(other => not recap.contains(other))
+  expect @keys.all(other => not reply.contains(other))
 }
 
 fn headlines_in(news: Str) -> List<Text> {

@@ -1233,11 +1233,13 @@ test "a connection that the server ends leaves its player away" {
 test "a key works 20 times, and a refusal isn't one of them" {
   with_server(() => {
     key = start_solo("ann")
-    for _ in 0..20 {
+    for uses in 1..=20 {
       expect send("ann", "key") == key_line(key)
       expect send("ann", "back {key}").starts_with("You're already in room 1.")
       cut_off("ann")
-      expect come_back("ann", key).starts_with("Welcome back to room 1.\n")
+      reply = come_back("ann", key)
+      expect reply.starts_with("Welcome back to room 1.\n")
+      expect reply.ends_with("such as 2 C3.\n{last_use}\n") == (uses == 20)
     }
 
     expect send("ann", "key") == no_key
@@ -1246,6 +1248,24 @@ test "a key works 20 times, and a refusal isn't one of them" {
     cut_off("ann")
     expect come_back("ann", key) == no_such_key
     expect send("ann", "join 1") == "There's no room 1.\n"
+  })
+}
+
+const last_use = "That was your key's last use. If you're cut off again, you can't come back."
+
+test "a key's 20th use ends by saying that it was the last, and nobody else is told" {
+  with_server(() => {
+    duel = start_duel()
+    for uses in 1..=20 {
+      close("ann")
+      expect receive("bob") == ann_is_away
+      reply = come_back("ann", duel.anns_key)
+      ending = (reply.cut_text("\nSeconds left: ").1 else panic("no clock")).cut('.').1
+      expect ending == if uses < 20 { "\n" } else { "\n{last_use}\n" }
+      expect receive("bob") == "ann is back.\n"
+    }
+
+    expect time_since(duel.began) < 1m
   })
 }
 
