@@ -1,4 +1,4 @@
-// Parses the lines that players type. Case and extra spaces don't matter.
+// Parses the lines that players type. Case and extra spaces don't matter, except in a message.
 import ./game { Move, QuiltSize, Slot }
 import ./patch
 import ./picture { Style }
@@ -6,6 +6,8 @@ import ./seat_key { SeatKey }
 
 const default_quilt_size = 6
 pub const max_name_size = 12
+pub const max_message_size = 200
+const spaces = ascii_set(" \t")
 
 // Others see a name, so it's a single word that can't forge a line or hold an escape code.
 pub type Name = Text where is_name(it)
@@ -15,6 +17,13 @@ fn is_name(text: Str) -> Bool {
 }
 
 pub fn parse_name(line: Str) -> Name? { Name.of(line.trim().lower_ascii()) }
+
+// Others see a message too, so it can't hold a line's end or an escape code.
+pub type Message = Text where is_message(it)
+
+fn is_message(text: Str) -> Bool {
+  1 <= text.size <= max_message_size and text.bytes.all(byte => byte is ' '..='~')
+}
 
 pub type RoomId = Int
 
@@ -32,9 +41,13 @@ pub type Command =
   | look
   | key
   | back(SeatKey?)  // This is none if the word couldn't be a key.
+  | say(Text)       // This has yet to be checked as a Message.
   | play(Move)
 
 pub fn parse(line: Str) -> Command? {
+  (verb, rest) = line.trim_start().cut_in(spaces)
+  if verb.equals_no_case_ascii("say") { return :say((rest else "").trim_chars(spaces)) }
+
   lowered = line.lower_ascii()
   match lowered.words().list() {
     ["help"] => :help
@@ -70,6 +83,7 @@ pub const help = """
     start        begin the game, with 2 to 4 players, if you're the host
     2 C3         on your turn, put patch 2 from the tray on the spot C3
     look         show the quilt again
+    say TEXT     talk to the people in your room
     key          show your seat's key again (anyone who has it can take the seat)
     back KEY     come back to your game (keys don't outlast the server)
     leave        leave your room, and let a robot finish your game
@@ -121,3 +135,8 @@ expect parse(each("back", "back a b")) is none and parse("back a1") == :back(non
 expect parse("join 99999999999999999999") is none
 expect parse("3 B4") == :play(Move { slot: 2, spot: patch.Spot { column: 1, row: 3 } })
 expect parse(each("0 a1", "4 a1", "1 a9", "1", "a1 1", "1 a1 a2")) is none
+expect parse(each("say Hi,  Bo", " \tSaY\t Hi,  Bo \t")) == :say("Hi,  Bo")
+expect parse(each("say", "say \t ")) == :say("") and parse("say \ra\r") == :say("\ra\r")
+expect parse(each("sayhello", "say\rhello", "say: hello", "1 say")) is none
+expect Message.of(each("a", "! ~", "x".repeat(200))) is not none
+expect Message.of(each("", "x".repeat(201), "é", "a\nb", "\u{0}", "\u{1f}", "\u{7f}")) is none

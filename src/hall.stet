@@ -3,7 +3,7 @@
 import random
 import shared_state { SharedState, Table, Tx, Visitor }
 import tasks
-import ./command { Name, RoomId }
+import ./command { Message, Name, RoomId }
 import ./game { Move, QuiltSize }
 import ./picture { Style }
 import ./room { Complaint, Departure, Room }
@@ -373,6 +373,7 @@ pub fn Hall.run_line(edit self, edit tx: Tx, name: Name, line: Str, now: Monoton
     }
     :key => @tell_key(edit tx, name)
     :back(key) => @come_back(edit tx, name, key, now)
+    :say(text) => @say(edit tx, name, text)
     :play(move) => @make_move(edit tx, name, move, now)
   }
 }
@@ -766,6 +767,20 @@ fn Hall.come_back(edit self, edit tx: Tx, name: Name, given: SeatKey?, now: Mono
       "That was your key's last use. If you're cut off again, you can't come back.",
     )
   }
+}
+
+// ## Talk
+
+fn Hall.say(edit self, edit tx: Tx, name: Name, text: Str) {
+  proved require @players.has(name)
+
+  id = @room_of(name)
+  if text.is_empty() { fail Complaint { text: "Type say and then your message." } }
+  message = Message.of(text) else fail Complaint {
+    text: "A message is at most {command.max_message_size} plain letters, digits, spaces and punctuation marks.",
+  }
+
+  @tell_room(edit tx, id, "{name} says: {message}")
 }
 
 // ## The clocks

@@ -1296,6 +1296,143 @@ test "when I'm cut off just as I come back on another connection, the new one ha
   })
 }
 
+// ## Talk
+
+// Ann opens a room, and bob joins it.
+fn open_room() {
+  _ = send("ann", "ann\nnew 4")
+  _ = send("bob", "bob\njoin 1")
+  _ = receive("ann")
+}
+
+test "what I say is read by those in my room, and isn't kept for anyone who joins later" {
+  with_server(() => {
+    open_room()
+    enter("cy")
+    _ = send("di", "di\nnew")
+    expect send("ann", "say Shall we wait for a third?") == "ann says: Shall we wait for a third?\n"
+    expect receive("bob") == "ann says: Shall we wait for a third?\n"
+    expect receive("cy") == "" and receive("di") == ""
+    expect send("cy", "join 1") == "cy sits down. The room is 4 by 4, with ann, bob, cy.\n"
+  })
+}
+
+test "a message keeps its capitals and inner spaces, and is never taken for a command" {
+  with_server(() => {
+    open_room()
+    expect send("bob", "  SAY   No,  let's GO  \r") == "bob says: No,  let's GO\n"
+    expect receive("ann") == "bob says: No,  let's GO\n"
+    expect send("bob", "say quit") == "bob says: quit\n"
+    expect send("bob", "sayhello") == "I don't understand that. Type help for the commands.\n"
+    expect receive("ann") == "bob says: quit\n"
+    expect send("bob", "new") == "You're already in room 1. Type leave first.\n"
+  })
+}
+
+const bad_message =
+  "A message is at most 200 plain letters, digits, spaces and punctuation marks.\n"
+
+test "a message is 1 to 200 plain characters, and only its speaker reads a refusal" {
+  with_server(() => {
+    open_room()
+    for line in ["say", "say   "] {
+      expect send("bob", line) == "Type say and then your message.\n"
+    }
+
+    for text in ["x".repeat(201), "café", "a\tb", "a\rb", "a\u{1b}b", "a\r\r"] {
+      expect send("bob", "say {text}") == bad_message
+    }
+
+    expect write_bytes("bob", concat(["say a", [0xff], "\n"]), 1s).bytes() == bad_message
+    expect receive("ann") == ""
+
+    longest = "x".repeat(200)
+    expect send("bob", "say {longest}") == "bob says: {longest}\n"
+    expect receive("ann") == "bob says: {longest}\n"
+
+    _ = send("bob", "leave")
+    for line in ["say", "say hi", "say café"] { expect send("bob", line) == no_room }
+    expect send("bob", "say {"x".repeat(253)}") == "That line is too long. Goodbye.\n"
+    expect receive("ann") == "bob leaves.\n"
+  })
+}
+
+test "talk changes neither the game nor its clock" {
+  with_server(() => {
+    duel = start_duel()
+    views = ["ann", "bob"].map(name => send(name, "look"))
+    wait_until(duel.began, 100s)
+    expect send("bob", "say Your move!") == "bob says: Your move!\n"
+    expect receive("ann") == "bob says: Your move!\n"
+    wait_until(duel.began, 500s)
+    expect send("ann", "say 1 a1") == "ann says: 1 a1\n"
+    expect receive("bob") == "ann says: 1 a1\n"
+    expect ["ann", "bob"].map(name => send(name, "look")) == views and views[0] == duel.empty_quilt
+
+    expect receive_at("ann", duel.began, 540s) == "One minute left.\n"
+    expect receive_at("bob", duel.began, 600s).starts_with(ann_ran_out)
+    expect send("bob", "say Bad luck") == "bob says: Bad luck\n"
+    expect receive("ann") == out_of_time
+  })
+}
+
+test "talk reaches neither someone who is away nor their namesake, and uses my present name" {
+  with_server(() => {
+    duel = start_duel()
+    _ = send("ann", "1 a1")
+    cut_off("ann")
+    expect send("stranger", "ann").contains("Hello, ann.\n")
+    _ = receive("bob")
+    expect send("bob", "say Are you there?") == "bob says: Are you there?\n"
+
+    recap = come_back("ann2", duel.anns_key)
+    expect recap.starts_with("Welcome back") and not recap.contains("says:")
+    expect send("ann2", "say Sorry") == "ann2 says: Sorry\n"
+    expect receive("bob") == "ann is back, as ann2.\nann2 says: Sorry\n"
+    expect receive("stranger") == ""
+  })
+}
+
+test "talking to a robot changes none of its moves" {
+  with_server(() => {
+    _ = start_solo("ann")
+    expect send("ann", "say Good luck") == "ann says: Good luck\n"
+    expect send("ann", "1 b2\n1 b3\n1 c2")
+      .contains("\nrobot 1 puts patch 2 at B1, and sews 4 patches.\n")
+  })
+}
+
+test "when several talk at once, everyone reads the same whole lines in the same order" {
+  with_server(() => {
+    open_room()
+    _ = send("cy", "cy\njoin 1")
+    names = ["ann", "bob", "cy"]
+    for name in names { _ = receive(name) }
+    replies = simulate(only: [], () => tasks.map(names, name => send(name, "say 1\nsay 2")))
+
+    heard = replies[0] + receive("ann")
+    expect replies[1] + receive("bob") == heard and replies[2] + receive("cy") == heard
+    expect heard.lines().size == 6
+    for name in names {
+      expect heard.lines().filter(line => line.starts_with(name)).join(", ")
+        == "{name} says: 1, {name} says: 2"
+    }
+  })
+}
+
+test "hearing talk doesn't end my silence, but talking does" {
+  with_server(() => {
+    _ = send("ann", "ann\nnew 4")
+    since = checkpoint()
+    _ = send("bob", "bob\njoin 1")
+    wait_until(since, 30m)
+    _ = send("ann", "say Still there?")
+    expect receive("bob") == "ann says: Still there?\n"
+    expect receive_at("bob", since, 1h) == "You've been silent for too long. Goodbye.\n"
+    expect send("ann", "say No") == "bob leaves.\nann says: No\n"
+  })
+}
+
 // ## Generated games, against a model of the time limits
 
 const people: [Str; 4] = ["ann", "bob", "cy", "di"]
