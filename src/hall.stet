@@ -10,7 +10,8 @@ import ./room { Complaint, Departure, Room }
 import ./seat_key { KeyMaker, SeatKey }
 import ./turn_clock { TurnClock }
 
-// A player who falls further behind than this is disconnected.
+// A player who falls further behind than this misses other people's talk. If they're that far
+// behind without counting it, they're disconnected.
 pub const max_outbox_size = 256 << 10
 const max_rooms_listed = 50
 const max_unattended = 5000
@@ -18,7 +19,9 @@ const max_unattended = 5000
 const output_added = tasks.Notify.new()
 
 // What a player has yet to be sent. If `is_last` is set, their connection ends after that.
-pub data Outbox { text: Text = "", is_last: Bool = false }
+// `talk_size` is how much of the text is other people's talk.
+pub data Outbox { text: Text = "", talk_size: Size = 0, is_last: Bool = false }
+  where talk_size <= text.size
 
 data Player {
   outbox: Outbox = Outbox {},
@@ -780,7 +783,23 @@ fn Hall.say(edit self, edit tx: Tx, name: Name, text: Str) {
     text: "A message is at most {command.max_message_size} plain letters, digits, spaces and punctuation marks.",
   }
 
-  @tell_room(edit tx, id, "{name} says: {message}")
+  line = "{name} says: {message}"
+  for each in @rooms.at(id).people() {
+    if each == name { @tell(edit tx, name, line) } else { @pass_on_talk(edit tx, each, line) }
+  }
+}
+
+// There's no limit to how much others can say, so a line that doesn't fit is left out. It mustn't
+// end this player's connection, or use up the room that the rest of their news has.
+fn Hall.pass_on_talk(edit self, edit tx: Tx, name: Name, line: Str) {
+  proved require @players.has(name)
+
+  waiting = @players.at(name).outbox
+  if waiting.is_last or waiting.text.size + line.size > max_outbox_size { return }
+  edit outbox = @players.at_to_edit(name).outbox
+  outbox.text.add("{line}\n")
+  outbox.talk_size += line.size + 1
+  tx.wake_all(output_signal(name))
 }
 
 // ## The clocks
@@ -906,7 +925,7 @@ pub fn Hall.tell(edit self, edit tx: Tx, name: Name, message: Str) {
 
   edit outbox = @players.at_to_edit(name).outbox
   if outbox.is_last { return }
-  outbox.is_last = outbox.text.size + message.size > max_outbox_size
+  outbox.is_last = outbox.text.size - outbox.talk_size + message.size > max_outbox_size
   outbox.text.add(if outbox.is_last { "You fell too far behind." } else { message })
   outbox.text.push('\n')
   tx.wake_all(output_signal(name))

@@ -422,6 +422,7 @@ type Act =
   | look
   | key
   | back
+  | say
   | move
   | reconnect
 
@@ -430,6 +431,7 @@ fn Trial.act(edit self, person: Person, act: Act) {
     :color => _ = @send(person, "color on")
     :join => _ = @send(person, "join 1")
     :back => _ = @send(person, "back {@keys.first() else "000000000000"}")
+    :say => _ = @send(person, "say hello")
     :move => _ = @try_every_move(person)
     :reconnect => @reconnect(person)
     else => _ = @send(person, act.name)
@@ -446,21 +448,43 @@ const hostings: List<List<Step>> = [
   [:new(:bob), :robot(:bob), :join(:ann, :bob), :start(:bob)],
 ]
 
+fn Outbox.size_without_talk(self) -> Int { @text.size - @text.count("bob says: hello\n") * 16 }
+
 test "nothing that one player keeps doing can fill another's outbox" {
   var trial = Trial.new(1), tx = Tx.for_test()
   for person in Person.all { expect trial.hall.enter(edit tx, name_of(person)) }
   for step in each(hostings) { trial.take_step(step) }
 
-  // Bob repeats his routine for as long as ann still hears of it.
+  // Bob repeats his routine for as long as ann still hears of it, other than by his talk. He can
+  // keep that up forever, which is the next test.
   routine = [each(Act.all), each(Act.all), each(Act.all)]
   var quiet_rounds = 0
   while quiet_rounds < 3 {
-    size_before = trial.hall.players.at("ann").outbox.text.size
+    size_before = trial.hall.players.at("ann").outbox.size_without_talk()
     for act in routine { trial.act(:bob, act) }
     outbox = trial.hall.players.at("ann").outbox
     expect not outbox.is_last
-    quiet_rounds = if outbox.text.size == size_before { quiet_rounds + 1 } else { 0 }
+    quiet_rounds = if outbox.size_without_talk() == size_before { quiet_rounds + 1 } else { 0 }
   }
+}
+
+test "talk stops at 256 KB, and leaves the rest of the news as much room as it had" {
+  var trial = Trial.new(1), tx = Tx.for_test()
+  for person in Person.all { expect trial.hall.enter(edit tx, name_of(person)) }
+  for step in [Step.new(:ann), :join(:bob, :ann), :join(:cy, :ann)] { trial.take_step(step) }
+
+  // Each line has 128 bytes. Cy keeps up, and ann reads nothing.
+  line = "bob says: {"x".repeat(117)}\n"
+  for _ in 0..2100 {
+    trial.run("bob", ["say {"x".repeat(117)}"])
+    expect trial.hall.take_outbox("cy").text == line
+  }
+
+  trial.hall.run_line(edit tx, "ann", "say Stop", trial.now)
+  backlog = "y".repeat((256 << 10) - "ann says: Stop\n".size)
+  trial.hall.tell(edit tx, "ann", backlog)
+  expect trial.hall.take_outbox("ann")
+    == Outbox { text: "{line.repeat(2048)}ann says: Stop\n{backlog}\n", talk_size: 256 << 10 }
 }
 
 test "a player who is over 256 KB behind is told so, and then hears no more" {

@@ -1433,6 +1433,43 @@ test "hearing talk doesn't end my silence, but talking does" {
   })
 }
 
+const long_line = "bob says: {"x".repeat(200)}\n"
+
+// Bob says 200 x's this many times, and reads each.
+fn flood(count: Int) {
+  for _ in 0..count / 100 {
+    expect send("bob", "say {"x".repeat(200)}\n".repeat(100)) == long_line.repeat(100)
+  }
+}
+
+test "someone who falls far behind misses some talk, but keeps their connection and their news" {
+  with_server(() => {
+    _ = start_duel()
+    _ = send("ann", "1 a1")
+    _ = receive("bob")
+    flood(3000)
+    _ = send("bob", "1 c3")
+
+    (talk, news) = receive("ann").cut_text("bob puts patch 1 at C3")
+    expect talk == long_line.repeat(talk.lines().size) and 256 << 10 <= talk.size < 512 << 10
+    expect (news else "").ends_with(
+      "Your move, ann. Type a tray number and a spot, such as 2 C3.\n"
+    )
+    _ = send("bob", "say Sorry")
+    expect receive("ann") == "bob says: Sorry\n"
+  })
+}
+
+test "someone who keeps up misses no talk, however much there is" {
+  with_server(() => {
+    open_room()
+    for _ in 0..3 {
+      flood(1200)
+      expect receive("ann") == long_line.repeat(1200)
+    }
+  })
+}
+
 // ## Generated games, against a model of the time limits
 
 const people: [Str; 4] = ["ann", "bob", "cy", "di"]
