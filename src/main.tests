@@ -1437,8 +1437,9 @@ const long_line = "bob says: {"x".repeat(200)}\n"
 
 // Bob says 200 x's this many times, and reads each.
 fn flood(count: Int) {
-  for _ in 0..count / 100 {
-    expect send("bob", "say {"x".repeat(200)}\n".repeat(100)) == long_line.repeat(100)
+  for done in 0..count by 100 {
+    batch = min(count - done, 100)
+    expect send("bob", "say {"x".repeat(200)}\n".repeat(batch)) == long_line.repeat(batch)
   }
 }
 
@@ -1467,6 +1468,41 @@ test "someone who keeps up misses no talk, however much there is" {
       flood(1200)
       expect receive("ann") == long_line.repeat(1200)
     }
+  })
+}
+
+test "talk can't end the connection of someone who doesn't read for a few minutes" {
+  with_server(() => {
+    _ = start_duel()
+    _ = send("ann", "1 a1")
+    _ = receive("bob")
+
+    // 310 lines all but fill her link, so that it's the move that has to wait.
+    flood(each(310, 3000))
+    _ = send("bob", "1 c3")
+    wait(5m)
+    expect receive("bob") == ""
+    expect receive("ann").contains("\nYour move, ann.")
+    expect movers_in(send("ann", "1 a2")) == ["ann"]
+  })
+}
+
+test "someone who stops reading has an hour if talk is in their way, and a minute once it isn't" {
+  with_server(() => {
+    open_room()
+    since = checkpoint()
+    flood(1000)
+    has_caught_up = each(false, true)
+    if has_caught_up {
+      expect receive("ann") == long_line.repeat(1000)
+      _ = write_bytes("ann", "rules\n".repeat(1000), 0s)
+    }
+
+    limit = if has_caught_up { 1m } else { 1h }
+    wait_until(since, limit - 10s)
+    expect send("bob", "") == ""
+    wait_until(since, limit + 1m)
+    expect receive("bob") == "ann leaves.\nbob is now the host.\n"
   })
 }
 

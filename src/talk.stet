@@ -5,10 +5,11 @@ import shared_state
 import tasks
 import server/listener
 import ./command { Name }
-import ./hall { Shared }
+import ./hall { Outbox, Shared }
 
 const max_line_size = 256
 const idle_timeout_with_name = 1h
+const write_timeout_behind_talk = 1h
 const reserved_words: List<Text> = ["you", "robot", "help"]
 
 pub const options: listener.Options = listener.Options {
@@ -29,13 +30,29 @@ pub fn handle_connection(edit connection: listener.Connection) {
   guest = greet(edit connection) else return
   loop {
     outbox = shared_state.change(Shared, (state, _) => state.take_outbox(guest.name))
-    connection.send(outbox.text)
+    send_outbox(edit connection, outbox)
     if outbox.is_last { return }
 
     connection.mark_idle()  // A shutdown doesn't wait for a connection that is between commands.
     line = wait_for_line(edit connection, guest.name) else continue
     run_line(guest.name, line.utf8_lossy())
   }
+}
+
+// Other people's talk can fill a slow link, and then anything that's sent has to wait. So the usual
+// minute for taking output only applies once all of that talk has been received.
+fn send_outbox(edit connection: listener.Connection, outbox: Outbox) {
+  if outbox.talk_size > 0 {
+    connection.write_timeout = write_timeout_behind_talk
+    connection.send(outbox.text)
+    return connection.flush()  // Talk that was held back would look as if it had been received.
+  }
+
+  if connection.write_timeout is not none and Net.unacked_bytes(connection.socket) == 0 {
+    connection.write_timeout = none
+  }
+
+  connection.send(outbox.text)
 }
 
 // Returns none if there's output to send, or if it's time to look at the player's silence again.
