@@ -18,6 +18,15 @@ type Step =
   | cut_off(Person)  // Someone takes the name straight away, and may be a stranger.
   | back(Person, key: KeyNumber)
   | wear_out(Person)  // They use their key until it has one use left.
+  | say(Person, Remark)
+
+table Remark | typed: Str            | heard: Str? {
+  greeting   | "say Hello,  all "    | "Hello,  all"
+  command    | "Say\tleave"          | "leave"
+  forgery    | "say cy says: hi"     | "cy says: hi"
+  nothing    | "say "                | none
+  two_lines  | "say hi\rcy says: hi" | none
+}
 
 // This counts back among all the keys that were ever given out.
 type KeyNumber = Int where 0 <= it < 4
@@ -193,7 +202,7 @@ fn Trial.give_key(edit self, person: Person, key: Str) {
   }
 
   expect recap.cut_text("Seconds left: ").1 == time_left
-  expect @keys.all(other => not reply.contains(other))
+  expect @keys.all(other => not reply.contains(other)) and not reply.contains("says:")
 }
 
 fn headlines_in(news: Str) -> List<Text> {
@@ -258,6 +267,7 @@ fn Trial.take_step(edit self, step: Step) {
     :back(person, number) => {
       @give_key(person, copy @keys.reversed().get(number) else "000000000000")
     }
+    :say(person, remark) => @say(person, remark)
     :wear_out(person) => {
       key = @model_key(person) else return
       while @seat_of(person) is some((at, seat)) and @rooms[at].seats[seat].uses < 19 {
@@ -269,6 +279,20 @@ fn Trial.take_step(edit self, step: Step) {
 
   @read_news()
   @compare()
+}
+
+// The model doesn't change, so the steps that follow show that the hall hasn't either.
+fn Trial.say(edit self, speaker: Person, remark: Remark) {
+  at = @room_of(speaker)
+  expect @send(speaker, remark.typed) == (at is not none and remark.heard is not none)
+  for person in Person.all {
+    heard = @hall.take_outbox(name_of(person)).text
+    if at is not none and @room_of(person) == at and remark.heard is some(words) {
+      expect heard == "{speaker.name} says: {words}\n"
+    } else {
+      expect heard == ""
+    }
+  }
 }
 
 fn Trial.learn_keys(edit self, at: Int) {
@@ -338,6 +362,7 @@ fn Trial.read_news(edit self) {
   news = Person.all.map(person => @hall.take_outbox(name_of(person)).text)
   moves = news.map(text => headlines_in(text))
   for person in Person.all {
+    expect not news[Int(person)].contains("says:")
     expect @room_of(person) is not none or moves[Int(person)].is_empty()
     for key in @keys {
       expect not news[Int(person)].contains(key) or @model_key(person) == key
@@ -402,6 +427,7 @@ const openings: List<List<Step>> = [
 test "a hall agrees with a plain list of rooms" (steps: Steps, seed: u64) {
   var trial = Trial.new(seed), tx = Tx.for_test()
   for person in Person.all { expect trial.hall.enter(edit tx, name_of(person)) }
+  trial.read_news()
   for step in sim.one_of(openings) + steps { trial.take_step(step) }
 }
 
