@@ -337,6 +337,15 @@ pub fn Hall.run_line(edit self, edit tx: Tx, name: Name, line: Str, now: Monoton
     @has_made(old self, name, move)
   }
 
+  // Talking changes no room, and so no patch, tray, score, seat, turn or clock. It's accepted
+  // exactly when the speaker is in a room and the message is fit to show, and then their room reads
+  // it.
+  claim if not line.is_blank() and command.parse(line) is some(:say(text)) {
+    @has_same_seating(old self)
+      and succeeds == (old self).may_say(name, text)
+      and if succeeds { @has_said(old self, name, text) } else { identical(@players, old @players) }
+  }
+
   // The room numbers could run out after 2^63 rooms, and a proof can't see that a Table counts and
   // lists its own rows correctly.
   claim never panics except [
@@ -752,6 +761,7 @@ fn Hall.come_back(edit self, edit tx: Tx, name: Name, given: SeatKey?, now: Mono
   news = @rooms.at_to_edit(id).take_up_seat(key, name)
   @players.at_to_edit(name).room = id
   set_unattended(edit @unattended, id, false)
+  prove @keeps_quilts(old self)  // Without this, the proof needs the longer search.
   if holder is some(displaced) {
     @players.at_to_edit(displaced).room = none
     @tell(edit tx, displaced, "Your seat has been taken up on another connection.")
@@ -774,8 +784,57 @@ fn Hall.come_back(edit self, edit tx: Tx, name: Name, given: SeatKey?, now: Mono
 
 // ## Talk
 
+spec fn Hall.may_say(self, name: Name, text: Str) -> Bool {
+  @players.get(name)?.room is not none
+    and 1 <= text.size <= 200
+    and every byte in text.bytes { ' ' <= byte <= '~' }
+}
+
+// Whether the others in the speaker's room were passed this one line, and no stranger anything.
+spec fn Hall.has_said(self, earlier: Hall, speaker: Name, text: Str) -> Bool {
+  every name: Name {
+    if name != speaker and earlier.players.get(name) is some(before) {
+      @players.get(name) is some(after)
+        and if before.room == earlier.players.get(speaker)?.room {
+          after.has_heard(before, talk_line(speaker, text))
+        } else {
+          identical(after, before)
+        }
+    }
+  }
+}
+
+// Whether this line has been added as talk, unless it doesn't fit, and nothing else has changed.
+spec fn Player.has_heard(self, earlier: Player, line: Str) -> Bool {
+  before = earlier.outbox
+  if before.is_last or before.text.size + line.size > 256 * 1024 { return identical(self, earlier) }
+  @outbox.text.bytes == before.text.bytes + line.bytes + ['\n']
+    and @outbox.talk_size == before.talk_size + line.size + 1
+    and not @outbox.is_last
+    and @excused_until == earlier.excused_until
+}
+
+fn talk_line(speaker: Name, text: Str) -> Text {
+  claim result.bytes == speaker.bytes + " says: ".bytes + text.bytes
+
+  "{speaker} says: {text}"
+}
+
 fn Hall.say(edit self, edit tx: Tx, name: Name, text: Str) {
   proved require @players.has(name)
+  claim never panics
+  claim @has_same_seating(old self)
+  claim succeeds == (old self).may_say(name, text)
+  claim if succeeds { @has_said(old self, name, text) } else { identical(@players, old @players) }
+
+  // Nothing that I say ends anyone else's connection, or brings that any nearer.
+  claim every other: Name {
+    if other != name and (old @players).get(other)?.outbox is some(before) {
+      @players.get(other)?.outbox is some(after)
+        and after.is_last == before.is_last
+        and after.text.size - after.talk_size == before.text.size - before.talk_size
+    }
+  }
 
   id = @room_of(name)
   if text.is_empty() { fail Complaint { text: "Type say and then your message." } }
@@ -783,8 +842,21 @@ fn Hall.say(edit self, edit tx: Tx, name: Name, text: Str) {
     text: "A message is at most {command.max_message_size} plain letters, digits, spaces and punctuation marks.",
   }
 
-  line = "{name} says: {message}"
-  for each in @rooms.at(id).people() {
+  line = talk_line(name, message)
+  people = @rooms.at(id).people()
+  for at, each in people {
+    invariant @has_same_seating(old self)
+    invariant every other: Name {
+      if other != name and (old @players).get(other) is some(before) {
+        @players.get(other) is some(after)
+          and if people[..at].has(other) {
+            after.has_heard(before, line)
+          } else {
+            identical(after, before)
+          }
+      }
+    }
+
     if each == name { @tell(edit tx, name, line) } else { @pass_on_talk(edit tx, each, line) }
   }
 }
@@ -793,6 +865,9 @@ fn Hall.say(edit self, edit tx: Tx, name: Name, text: Str) {
 // end this player's connection, or use up the room that the rest of their news has.
 fn Hall.pass_on_talk(edit self, edit tx: Tx, name: Name, line: Str) {
   proved require @players.has(name)
+  claim never panics
+  claim @has_same_seating(old self) and @only_tells(old self, name)
+  claim @players.at(name).has_heard((old @players).at(name), line)
 
   waiting = @players.at(name).outbox
   if waiting.is_last or waiting.text.size + line.size > max_outbox_size { return }
@@ -918,10 +993,21 @@ spec fn Hall.has_same_players(self, earlier: Hall) -> Bool {
   every name: Name { @players.has(name) == earlier.players.has(name) }
 }
 
+spec fn Hall.only_tells(self, earlier: Hall, name: Name) -> Bool {
+  every other: Name {
+    other == name or identical(@players.get(other), earlier.players.get(other))
+  }
+}
+
 pub fn Hall.tell(edit self, edit tx: Tx, name: Name, message: Str) {
   require @players.has(name)
   claim never panics
-  claim @has_same_seating(old self)
+  claim @has_same_seating(old self) and @only_tells(old self, name)
+
+  // Other people's talk doesn't count toward the limit.
+  spec waiting = (old @players).at(name).outbox
+  claim @players.at(name).outbox.is_last
+    == (waiting.is_last or waiting.text.size - waiting.talk_size + message.size > 256 * 1024)
 
   edit outbox = @players.at_to_edit(name).outbox
   if outbox.is_last { return }

@@ -210,6 +210,7 @@ pub fn Room.new(size: QuiltSize, host: Name, turn_limit: Duration, seed: u64) ->
 // Those who are connected.
 pub fn Room.people(self) -> List<Name> {
   claim every name: Name { result.has(name) == @has_person(name) }
+  claim every at, name in result { not result[..at].has(name) }
 
   @seats.filter_map(seat => if seat is :person(name) { name } else { none })
 }
