@@ -1,7 +1,8 @@
 # Notes
 
 ## Open questions about the spec
-- **Is it right that someone who is far behind misses talk, without being told?** The ticket has everyone in the room read every `say`, and sets no limit on how many there are. Rule 10 outranks that, so talk is left out for just the person whom it would have disconnected. Limiting the speaker would be the other way to keep the rule.
+- **Is it right that someone who is far behind misses talk, without being told?** The ticket has everyone in the room read every `say`, and sets no limit on how many there are. Rule 10 outranks that, so talk is left out for just the person whom it would have disconnected.
+- **Should there be a limit on how much one person can say?** With none, a flood holds up someone who reads slowly. Their news comes after it, and their commands aren't read while their link is full, though their clock runs on. If they take none of it for an hour, their connection ends.
 - **Should `say` refuse a message that holds a key?** It's passed on like any other. Rule 14 is taken to be about what the server tells of its own accord, so a player who says their key has given it away.
 
 ## Rules that must always hold
