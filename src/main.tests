@@ -1506,6 +1506,45 @@ test "someone who stops reading has an hour if talk is in their way, and a minut
   })
 }
 
+const talkers: [Str; 3] = ["bob", "cy", "di"]
+const say_most = "say {"x".repeat(200)}\n"
+
+// Every 30 seconds, bob, cy and di each say 200 x's 10 times. Returns all that was said.
+fn talk_for(length: Duration) -> Text {
+  since = checkpoint()
+  var said = ""
+  while time_since(since) < length {
+    round = checkpoint()
+    for name in talkers {
+      lines = "{name} says: {"x".repeat(200)}\n".repeat(10)
+      expect write_bytes(name, say_most.repeat(10), 1s).bytes().ends_with(lines)
+      said.add(lines)
+    }
+
+    for name in talkers[..2] { _ = receive(name) }
+    wait_until(round, 30s)
+  }
+
+  said
+}
+
+test "my move and my quit are carried out at once, though I've read none of 50 minutes' talk" {
+  with_turn_seconds(3600, () => {
+    _ = start_timed_game(talkers, 3600)
+    _ = talk_for(50m)
+
+    _ = write_bytes("ann", "1 a1\n", 0s)
+    for name in talkers {
+      expect receive(name).starts_with("ann puts patch 1 at A1, and sews nothing.\n")
+    }
+
+    _ = write_bytes("ann", "quit\n", 0s)
+    for name in talkers {
+      expect receive(name).starts_with("ann leaves, and a robot carries on in their thread.\n")
+    }
+  })
+}
+
 // ## Generated games, against a model of the time limits
 
 const people: [Str; 4] = ["ann", "bob", "cy", "di"]
