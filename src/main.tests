@@ -1545,6 +1545,77 @@ test "my move and my quit are carried out at once, though I've read none of 50 m
   })
 }
 
+// What ann types, as she reads next to nothing.
+table Deed  | typed: Text {
+  move      | game.moves_on(4).map(move => "{move.slot + 1} {move.spot}\n").join("")
+  say       | "say Hush\n"
+  ask_a_lot | "rules\n".repeat(5)
+  leave     | "leave\n"
+  quit      | "quit\n"
+  long_line | "{"x".repeat(257)}\n"
+}
+
+type TalkMinutes = Int where 1 <= it <= 20
+type Happening = talk(TalkMinutes) | ann_types(Deed) | ann_hangs_up | others_move | most_of_an_hour
+type Happenings = List<Happening> where it.size <= 6
+
+// Returns what bob reads after each of these, other than the talk. Ann is the last to move.
+fn news_for_bob(happenings: [Happening], has_talk: Bool) -> List<Text> {
+  var news = List<Text>()
+  with_turn_seconds(3600, () => {
+    _ = send("bob", "bob\nnew 4")
+    for name in ["cy", "di", "ann"] { _ = send(name, "{name}\njoin 1") }
+    _ = send("bob", "start")
+    for happening in happenings {
+      since = checkpoint()
+      var heard = "", length = 37s
+      match happening {
+        :talk(minutes) => {
+          length += 1m * minutes
+          for round in 0..2 * minutes {
+            wait_until(since, 30s * round)
+            for name in talkers {
+              reply = write_bytes(name, if has_talk { say_most.repeat(10) } else { "\n" }, 100ms)
+              if name == "bob" { heard.add(reply.bytes().utf8_lossy()) }
+            }
+          }
+        }
+        :ann_types(deed) => _ = write_bytes("ann", deed.typed, 0s)
+        :ann_hangs_up => close("ann")
+        :others_move => {
+          heard.add(send("bob", Deed.move.typed))
+          for name in talkers[1..] { _ = send(name, Deed.move.typed) }
+        }
+        :most_of_an_hour => length = 55m
+      }
+
+      heard.add(receive("bob"))
+      news.push(heard.lines().filter(is_news).join("\n"))
+      if happening is :ann_hangs_up or heard.contains("out of time") { return }
+      wait_until(since, length)
+    }
+  })
+
+  news
+}
+
+// This leaves out talk, and its refusal once bob is out of the game.
+fn is_news(line: Str) -> Bool { not line.contains("xxx") and "{line}\n" != no_room }
+
+fn expect_talk_changes_nothing(happenings: [Happening]) {
+  expect news_for_bob(happenings, has_talk: true) == news_for_bob(happenings, has_talk: false)
+}
+
+test "a game goes just as it would have without the talk that I've yet to read" (
+  happenings: Happenings,
+) {
+  expect_talk_changes_nothing([Happening.talk(20)] + happenings)
+}
+
+test "talk that I've yet to read can't end my connection while I wait for my turn" {
+  expect_talk_changes_nothing([:talk(20), :others_move, :most_of_an_hour, :ann_types(:move)])
+}
+
 // ## Generated games, against a model of the time limits
 
 const people: [Str; 4] = ["ann", "bob", "cy", "di"]
