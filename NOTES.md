@@ -1,9 +1,7 @@
 # Notes
 
 ## Open questions about the spec
-- **Is it right that someone who is far behind misses talk, without being told?** The ticket has everyone in the room read every `say`, and sets no limit on how many there are. Rule 10 outranks that, so talk is left out for just the person whom it would have disconnected.
-- **Should there be a limit on how much one person can say?** With none, a flood holds up someone who reads slowly. Their news comes after it, and their commands aren't read while their link is full, though their clock runs on. If they take none of it for an hour, their connection ends.
-- **Should `say` refuse a message that holds a key?** It's passed on like any other. Rule 14 is taken to be about what the server tells of its own accord, so a player who says their key has given it away.
+- **Is it right that my commands wait while I have over 128 KB of my own replies and news to read?** Talk doesn't count toward that, but it can fill my link, and then the rest backs up sooner. It takes about 75 `rules`, all unread. Without the wait, asking for a lot at once would get me disconnected for falling behind.
 
 ## Rules that must always hold
 1. No two touching edges match.
@@ -23,6 +21,7 @@
 15. Going away and coming back change no patch, tray, score or turn, and never add to a turn's time.
 16. What I say is read only by the people in my room, on one line that begins with my own name.
 17. Talking changes no patch, tray, score, seat, turn or clock.
+18. A move that I send in time is made, whatever anyone has said.
 
 ## Other rules that a player would notice
 - The new patch counts. If it has only one way to lie, it's sewn and won like any other.
@@ -51,6 +50,7 @@
 - A room can be joined 100 times in all. Then its people are told that nobody else can join, and they can still add robots and play.
 - Games and keys don't outlast the server. There are no accounts, and nothing is saved.
 - `say` needs a space or a tab after it, or the end of the line. It's refused if you're in no room, then if the message is empty, and then if it's anything but 1 to 200 printable ASCII characters. Only the speaker reads a refusal.
+- `say` passes on a key like anything else. Rule 14 covers only what the server tells of its own accord.
 - `rooms` shows the 50 newest that can be joined.
 - A name is 1 to 12 letters or digits, is shown in lower case, and is held until its connection ends. Anything else in place of a name ends the connection, but a mistyped command doesn't.
 - `you`, `robot` and `help`, in any case, aren't names, and get another try. `quit` in place of a name says goodbye.
@@ -59,6 +59,8 @@
 - If you're away when "One minute left." is due, you miss it.
 - Running out of time is like `leave` but for the words, so the player stays connected, in no room. A move that arrives just then is either made, and the seat kept, or not made at all.
 - A connection ends after an hour of silence (five minutes before it has a name), a line over 256 bytes, a minute in which it takes none of the output that's being sent, or 256 KB of output that's waiting to be sent.
-- Other people's talk doesn't count toward those 256 KB, and you miss any line of it that would put more than that in wait for you. While some of their talk is still on its way to you, that minute is an hour.
+- Other people's talk doesn't count toward those 256 KB, and you miss any line of it that would put more than that in wait for you, without being told.
+- Your commands are carried out at once, however much talk you have yet to read. They wait only while over 128 KB of other output is waiting for you.
+- While some of other people's talk is still on its way to you, that minute for taking output has no limit. It's an hour if your commands are waiting too, or your connection is ending.
 - Hearing talk doesn't end your silence.
 - Silence doesn't count while you're in a game with another person, and your hour starts afresh when that stops being so.

@@ -13,10 +13,15 @@ import ./turn_clock { TurnClock }
 // A player who falls further behind than this misses other people's talk. If they're that far
 // behind without counting it, they're disconnected.
 pub const max_outbox_size = 256 << 10
+
+// A player's commands wait while they're this far behind, not counting talk. That keeps their own
+// replies from using up the room that their news needs.
+const max_backlog = max_outbox_size / 2
+
 const max_rooms_listed = 50
 const max_unattended = 5000
 
-const output_added = tasks.Notify.new()
+const outbox_changed = tasks.Notify.new()
 
 // What a player has yet to be sent. If `is_last` is set, their connection ends after that.
 // `talk_size` is how much of the text is other people's talk.
@@ -874,7 +879,7 @@ fn Hall.pass_on_talk(edit self, edit tx: Tx, name: Name, line: Str) {
   edit outbox = @players.at_to_edit(name).outbox
   outbox.text.add("{line}\n")
   outbox.talk_size += line.size + 1
-  tx.wake_all(output_signal(name))
+  tx.wake_all(outbox_signal(name))
 }
 
 // ## The clocks
@@ -976,8 +981,8 @@ pub fn Hall.excused_until(self, name: Name) -> MonotonicTime {
 
 // ## Output
 
-// This is woken whenever something is added to the player's outbox.
-pub fn output_signal(name: Name) -> tasks.Notify { output_added.derive_from_text(name) }
+// This is woken when something is added to the player's outbox, and when it's emptied.
+pub fn outbox_signal(name: Name) -> tasks.Notify { outbox_changed.derive_from_text(name) }
 
 // Whether the rooms are as they were in `earlier`, and so is where each player sits.
 spec fn Hall.has_same_seating(self, earlier: Hall) -> Bool {
@@ -1014,7 +1019,7 @@ pub fn Hall.tell(edit self, edit tx: Tx, name: Name, message: Str) {
   outbox.is_last = outbox.text.size - outbox.talk_size + message.size > max_outbox_size
   outbox.text.add(if outbox.is_last { "You fell too far behind." } else { message })
   outbox.text.push('\n')
-  tx.wake_all(output_signal(name))
+  tx.wake_all(outbox_signal(name))
 }
 
 fn Hall.tell_room(edit self, edit tx: Tx, id: RoomId, message: Str) {
@@ -1027,6 +1032,14 @@ fn Hall.tell_room(edit self, edit tx: Tx, id: RoomId, message: Str) {
 
 pub fn Hall.has_output(self, name: Name) -> Bool { not @players.at(name).outbox.text.is_empty() }
 
+pub fn Hall.is_ending(self, name: Name) -> Bool { @players.at(name).outbox.is_last }
+
+pub fn Hall.is_backlogged(self, name: Name) -> Bool {
+  outbox = @players.at(name).outbox
+  outbox.text.size - outbox.talk_size > max_backlog
+}
+
 pub fn Hall.take_outbox(edit self, name: Name) -> Outbox {
-  replace(edit @players.at_to_edit(name).outbox, Outbox {})
+  is_last = @is_ending(name)
+  replace(edit @players.at_to_edit(name).outbox, Outbox { is_last })
 }

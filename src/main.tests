@@ -227,6 +227,16 @@ test "a player who stops reading is disconnected, and holds nobody up" {
   })
 }
 
+test "a player who asks for a lot at once, and reads it a little later, gets it all" {
+  with_server(() => {
+    enter("ann")
+    first = write_bytes("ann", "{"rules\n".repeat(1000)}quit\n", 0s)
+    wait(30s)
+    expect concat([first.bytes(), write_bytes("ann", "", 10s).bytes()])
+      == "{"{command.rules}\n".repeat(1000)}Goodbye.\n"
+  })
+}
+
 // No commands make a backlog this large, so this server adds one to ann's outbox after a minute.
 fn serve_and_flood_ann() -> u8 {
   with Shared = hall.new(1, 10m) {
@@ -1487,7 +1497,7 @@ test "talk can't end the connection of someone who doesn't read for a few minute
   })
 }
 
-test "someone who stops reading has an hour if talk is in their way, and a minute once it isn't" {
+test "someone who stops reading has their hour of silence behind talk, and otherwise a minute" {
   with_server(() => {
     open_room()
     since = checkpoint()
@@ -1542,6 +1552,23 @@ test "my move and my quit are carried out at once, though I've read none of 50 m
     for name in talkers {
       expect receive(name).starts_with("ann leaves, and a robot carries on in their thread.\n")
     }
+  })
+}
+
+test "replies that wait behind talk don't hold up my move, and none of them is lost" {
+  with_turn_seconds(3600, () => {
+    _ = start_timed_game(talkers, 3600)
+    _ = talk_for(30m)
+    _ = write_bytes("ann", "{"rules\n".repeat(70)}1 a1\n", 0s)
+    expect movers_in(receive("bob")) == ["ann"]
+
+    _ = write_bytes("ann", each("quit\n", "{"x".repeat(257)}\n"), 0s)
+    expect receive("bob").starts_with("ann ")
+    wait(5m)
+    last = write_bytes("ann", "", 10s)
+    news = last.bytes().utf8_lossy()
+    expect news.count(command.rules) == 70 and movers_in(news) == ["ann"]
+    expect news.ends_with("Goodbye.\n") and last.is_closed()
   })
 }
 

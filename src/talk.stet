@@ -1,19 +1,23 @@
-// Handles one connection. Only this task writes to its socket, and everything for a player goes
-// through their outbox, so replies and news stay in order and a slow reader delays nobody else.
+// Handles one connection. One task runs its commands while another sends its output, so a command
+// never waits for talk to be read. Everything for a player goes through their outbox, so replies
+// and news stay in order and a slow reader delays nobody else.
 import net
 import shared_state
 import tasks
 import server/listener
 import ./command { Name }
-import ./hall { Outbox, Shared }
+import ./hall { Hall, Shared }
 
 const max_line_size = 256
+const batch_size = 64 << 10
 const idle_timeout_with_name = 1h
+const write_timeout = 1m
 const write_timeout_behind_talk = 1h
 const reserved_words: List<Text> = ["you", "robot", "help"]
 
 pub const options: listener.Options = listener.Options {
   idle_timeout: 5m,
+  write_timeout,
   shutdown_timeout: 4s,
   files_per_connection: 0,
   memory_per_connection: 2 * hall.max_outbox_size,
@@ -23,64 +27,153 @@ pub const options: listener.Options = listener.Options {
 unique type Guest { name: Name } cleanup exit(name)
 
 fn exit(name: Name) {
+  // No seat outlasts a shutdown, so the others mustn't be told that this one is kept.
+  if listener.is_draining() { return }
   shared_state.change(Shared, (state, tx) => state.exit(edit tx, name, Clock.monotonic()))
 }
 
 pub fn handle_connection(edit connection: listener.Connection) {
-  guest = greet(edit connection) else return
-  loop {
-    outbox = shared_state.change(Shared, (state, _) => state.take_outbox(guest.name))
-    send_outbox(edit connection, outbox)
-    if outbox.is_last { return }
+  (failure, link) = play(edit connection) else return
+  if link.has_stalled or failure is some(:aborted) { fail listener.EndReason.aborted }
 
-    connection.mark_idle()  // A shutdown doesn't wait for a connection that is between commands.
-    line = wait_for_line(edit connection, guest.name) else continue
-    run_line(guest.name, line.utf8_lossy())
+  // The others have heard by now that this player has gone, however long the rest takes to send.
+  connection.write_timeout = link.timeout()
+  connection.send(link.unsent)
+  connection.flush()
+  connection.mark_idle()
+  if failure is some(reason) { fail reason }
+}
+
+// Returns none if the client never gave a name.
+fn play(edit connection: listener.Connection) -> (listener.EndReason?, Link)? {
+  guest = try greet(edit connection)
+  connection.flush()
+  socket = connection.socket
+  var (failure, link) = tasks.race(
+    () => run_commands(edit connection, guest.name),
+    () => send_output(socket, guest.name),
+  )
+
+  link.take_outbox(guest.name)
+  (failure, link)
+}
+
+// ## Output
+
+// What has left a player's outbox, but has yet to reach them.
+type Link {
+  socket: net.ConnId,
+  unsent: List<u8> = [],
+  is_behind_talk: Bool = false,
+  has_stalled: Bool = false,
+}
+
+fn Link.take_outbox(edit self, name: Name) {
+  if @is_behind_talk and @unsent.is_empty() and Net.unacked_bytes(@socket) == 0 {
+    @is_behind_talk = false
+  }
+
+  outbox = shared_state.change(Shared, (state, tx) => {
+    tx.wake_all(hall.outbox_signal(name))
+    state.take_outbox(name)
+  })
+
+  if outbox.talk_size > 0 { @is_behind_talk = true }
+  @unsent.extend(outbox.text)
+}
+
+// A burst of commands is run one at a time, and a write for each reply would be three times slower.
+fn Link.take_batch(edit self, name: Name) {
+  loop {
+    @take_outbox(name)
+    if @unsent.size >= batch_size or tasks.sleep(0s) is not :woke { return }
+    if not shared_state.read(Shared, state => state.has_output(name)) { return }
   }
 }
 
 // Other people's talk can fill a slow link, and then anything that's sent has to wait. So the usual
 // minute for taking output only applies once all of that talk has been received.
-fn send_outbox(edit connection: listener.Connection, outbox: Outbox) {
-  if outbox.talk_size > 0 {
-    connection.write_timeout = write_timeout_behind_talk
-    connection.send(outbox.text)
-    return connection.flush()  // Talk that was held back would look as if it had been received.
-  }
-
-  if connection.write_timeout is not none and Net.unacked_bytes(connection.socket) == 0 {
-    connection.write_timeout = none
-  }
-
-  connection.send(outbox.text)
+fn Link.timeout(self) -> Duration {
+  if @is_behind_talk { write_timeout_behind_talk } else { write_timeout }
 }
 
-// Returns none if there's output to send, or if it's time to look at the player's silence again.
+// Runs until it's canceled, or the player has stopped reading.
+fn send_output(socket: net.ConnId, name: Name) -> Link {
+  var link = Link { socket }
+  while not link.has_stalled and not tasks.is_canceled() {
+    if link.unsent.is_empty() {
+      if not wait_until(name, state => state.has_output(name)) { break }
+      link.take_batch(name)
+    }
+
+    (outcome, size_sent) = net.write_counted(socket, link.unsent, link.timeout())
+    match outcome {
+      // A connection that has closed may still have commands to read, such as quit.
+      :sent | :closed => link.unsent = []
+      :canceled => link.unsent.remove_range(0, size_sent)
+      :timed_out | :malformed => {
+        link.unsent.remove_range(0, size_sent)
+
+        // Talk alone never ends a connection whose commands are still being read.
+        link.has_stalled = outcome is :malformed
+          or not link.is_behind_talk
+          or shared_state.read(Shared, state => state.is_backlogged(name))
+      }
+    }
+  }
+
+  link
+}
+
+// Returns false if this task is canceled first.
+fn wait_until(name: Name, test: pure fn(Hall) -> Bool) -> Bool {
+  hall.outbox_signal(name).wait_until(forever, () => shared_state.read(Shared, test))
+}
+
+// ## Commands
+
+// Returns none once the player's last output is in their outbox.
+fn run_commands(edit connection: listener.Connection, name: Name) -> listener.EndReason? {
+  while wait_until(name, state => state.is_ending(name) or not state.is_backlogged(name)) {
+    if shared_state.read(Shared, state => state.is_ending(name)) { return none }
+
+    connection.mark_idle()  // A shutdown doesn't wait for a connection that is between commands.
+    line = wait_for_line(edit connection, name) catch reason { return reason }
+    if line is some(bytes) { run_line(name, bytes.utf8_lossy()) }
+  }
+
+  :aborted
+}
+
+// Returns none if the connection is ending, or if it's time to look at the player's silence again.
 fn wait_for_line(edit connection: listener.Connection, name: Name) -> List<u8>? {
-  read_line_or_output(edit connection, name, idle_timeout_with_name) catch :idle {
+  excused_until = shared_state.read(Shared, state => state.excused_until(name))
+  read_line(edit connection, name, excused_until, idle_timeout_with_name) catch :idle {
     // The listener counts from their last input, but some of the time since may be excused.
-    excused_until = shared_state.read(Shared, state => state.excused_until(name))
     time_left = idle_timeout_with_name - (Clock.monotonic() - excused_until)
     if time_left <= 0s { fail listener.EndReason.idle }
     tasks.limit_waits(
       time_left,
-      () => read_line_or_output(edit connection, name, forever),
+      () => read_line(edit connection, name, excused_until, forever),
     ) catch :idle {
       none
     }
   }
 }
 
-fn read_line_or_output(
+fn read_line(
   edit connection: listener.Connection,
   name: Name,
+  excused_until: MonotonicTime,
   idle_timeout: Duration,
 ) -> List<u8>? {
   connection.idle_timeout = idle_timeout
   connection.read_line_or(
     max_line_size,
-    hall.output_signal(name),
-    () => shared_state.read(Shared, state => state.has_output(name)),
+    hall.outbox_signal(name),
+    () => shared_state.read(Shared, state => {
+      state.is_ending(name) or state.excused_until(name) != excused_until
+    }),
   )
 }
 
@@ -94,6 +187,8 @@ fn run_line(name: Name, line: Str) {
     shared_state.change(Shared, (state, tx) => state.tell(edit tx, name, complaint.text))
   }
 }
+
+// ## Greeting and parting
 
 // Asks for a name until it gets a free one. A line that isn't a name ends the connection, since the
 // client may be speaking some other protocol. After this, a typing slip is forgiven.
