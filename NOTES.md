@@ -49,7 +49,8 @@
 - At most 5,000 games are kept with nobody connected. One more closes the one that has been so for longest.
 - A room can be joined 100 times in all. Then its people are told that nobody else can join, and they can still add robots and play.
 - Games and keys don't outlast the server. There are no accounts, and nothing is saved.
-- `say` needs a space or a tab after it, or the end of the line. It's refused if you're in no room, then if the message is empty, and then if it's anything but 1 to 200 printable ASCII characters. Only the speaker reads a refusal.
+- `say` needs a space or a tab after it, or the end of the line. It's refused if you're in no room, then if the message is empty, then if it's anything but 1 to 200 printable ASCII characters, and then if it's too much talk. Only the speaker reads a refusal.
+- The limit of 10 messages goes by name, so someone who comes back under another name has that name's count. Each room has counts of its own, and nothing resets them.
 - `say` passes on a key like anything else. Rule 14 covers only what the server tells of its own accord.
 - `rooms` shows the 50 newest that can be joined.
 - A name is 1 to 12 letters or digits, is shown in lower case, and is held until its connection ends. Anything else in place of a name ends the connection, but a mistyped command doesn't.

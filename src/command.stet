@@ -83,7 +83,7 @@ pub const help = """
     start        begin the game, with 2 to 4 players, if you're the host
     2 C3         on your turn, put patch 2 from the tray on the spot C3
     look         show the quilt again
-    say TEXT     talk to the people in your room
+    say TEXT     talk to the people in your room, up to 10 times in 30 seconds
     key          show your seat's key again (anyone who has it can take the seat)
     back KEY     come back to your game (keys don't outlast the server)
     leave        leave your room, and let a robot finish your game
@@ -119,6 +119,8 @@ pub const rules = """
   running, 120 seconds away uses up your time. A game with no other person in it
   is kept for up to 24 hours. A key works 20 times, and not after leave or quit.
   Anyone with the key can take the seat, and keys don't outlast the server.
+
+  In any 30 seconds, a room accepts 10 messages from one name, and 40 in all.
 
   The game ends when nothing in the tray fits anywhere. Whoever sewed most wins.
 

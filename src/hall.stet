@@ -342,12 +342,12 @@ pub fn Hall.run_line(edit self, edit tx: Tx, name: Name, line: Str, now: Monoton
     @has_made(old self, name, move)
   }
 
-  // Talking changes no room, and so no patch, tray, score, seat, turn or clock. It's accepted
-  // exactly when the speaker is in a room and the message is fit to show, and then their room reads
-  // it.
+  // Talking changes no patch, tray, score, seat, turn or clock. It's accepted exactly when the
+  // speaker is in a room that's within its limits and the message is fit to show, and then their
+  // room reads it.
   claim if not line.is_blank() and command.parse(line) is some(:say(text)) {
-    @has_same_seating(old self)
-      and succeeds == (old self).may_say(name, text)
+    @only_counts_talk(old self)
+      and succeeds == (old self).may_say(name, text, now)
       and if succeeds { @has_said(old self, name, text) } else { identical(@players, old @players) }
   }
 
@@ -390,7 +390,7 @@ pub fn Hall.run_line(edit self, edit tx: Tx, name: Name, line: Str, now: Monoton
     }
     :key => @tell_key(edit tx, name)
     :back(key) => @come_back(edit tx, name, key, now)
-    :say(text) => @say(edit tx, name, text)
+    :say(text) => @say(edit tx, name, text, now)
     :play(move) => @make_move(edit tx, name, move, now)
   }
 }
@@ -789,8 +789,23 @@ fn Hall.come_back(edit self, edit tx: Tx, name: Name, given: SeatKey?, now: Mono
 
 // ## Talk
 
-spec fn Hall.may_say(self, name: Name, text: Str) -> Bool {
-  @players.get(name)?.room is not none
+// Whether the same rooms are open, and each is as it was but for its count of talk.
+spec fn Hall.only_counts_talk(self, earlier: Hall) -> Bool {
+  keeps_rooms = every id: RoomId {
+    if earlier.rooms.get(id) is some(before) {
+      @rooms.get(id) is some(after) and after.only_counts_talk(before)
+    } else {
+      not @rooms.has(id)
+    }
+  }
+
+  keeps_rooms and identical(@unattended, earlier.unattended) and @has_same_players(earlier)
+}
+
+spec fn Hall.may_say(self, name: Name, text: Str, now: MonotonicTime) -> Bool {
+  id = @players.get(name)?.room else return false
+  @rooms.get(id) is some(found)
+    and found.talk_limit.allows(name, now)
     and 1 <= text.size <= 200
     and every byte in text.bytes { ' ' <= byte <= '~' }
 }
@@ -825,11 +840,11 @@ fn talk_line(speaker: Name, text: Str) -> Text {
   "{speaker} says: {text}"
 }
 
-fn Hall.say(edit self, edit tx: Tx, name: Name, text: Str) {
+fn Hall.say(edit self, edit tx: Tx, name: Name, text: Str, now: MonotonicTime) {
   proved require @players.has(name)
   claim never panics
-  claim @has_same_seating(old self)
-  claim succeeds == (old self).may_say(name, text)
+  claim @only_counts_talk(old self)
+  claim succeeds == (old self).may_say(name, text, now)
   claim if succeeds { @has_said(old self, name, text) } else { identical(@players, old @players) }
 
   // Nothing that I say ends anyone else's connection, or brings that any nearer.
@@ -847,10 +862,12 @@ fn Hall.say(edit self, edit tx: Tx, name: Name, text: Str) {
     text: "A message is at most {command.max_message_size} plain letters, digits, spaces and punctuation marks.",
   }
 
+  @rooms.at_to_edit(id).count_message(name, now)
+  spec counted = self
   line = talk_line(name, message)
   people = @rooms.at(id).people()
   for at, each in people {
-    invariant @has_same_seating(old self)
+    invariant @has_same_seating(counted)
     invariant every other: Name {
       if other != name and (old @players).get(other) is some(before) {
         @players.get(other) is some(after)
@@ -866,7 +883,7 @@ fn Hall.say(edit self, edit tx: Tx, name: Name, text: Str) {
   }
 }
 
-// There's no limit to how much others can say, so a line that doesn't fit is left out. It mustn't
+// Talk can go on for as long as others like, so a line that doesn't fit is left out. It mustn't
 // end this player's connection, or use up the room that the rest of their news has.
 fn Hall.pass_on_talk(edit self, edit tx: Tx, name: Name, line: Str) {
   proved require @players.has(name)

@@ -19,6 +19,7 @@ type Step =
   | back(Person, key: KeyNumber)
   | wear_out(Person)  // They use their key until it has one use left.
   | say(Person, Remark)
+  | chatter(Person)  // They say six things.
 
 table Remark | typed: Str            | heard: Str? {
   greeting   | "say Hello,  all "    | "Hello,  all"
@@ -34,6 +35,7 @@ type KeyNumber = Int where 0 <= it < 4
 // These add up to just short of a warning or a limit, and to exactly those.
 table Stall     | length: Duration {
   instant       | 1us
+  nearly_half   | 30s - 1us
   nearly_minute | 1m - 1us
   nearly_two    | 2m - 1us
   nearly_nine   | 9m - 1us
@@ -62,6 +64,7 @@ data ModelRoom {
   moves_made: Int? = none,
   time_used: Duration = 0s,
   headlines: List<Text?> = [],  // A move's is none if nobody was there to hear it.
+  talk: List<(Person, MonotonicTime)> = [],
 }
 
 fn ModelRoom.turn(self) -> Int? { (try @moves_made) % @seats.size }
@@ -268,6 +271,9 @@ fn Trial.take_step(edit self, step: Step) {
       @give_key(person, copy @keys.reversed().get(number) else "000000000000")
     }
     :say(person, remark) => @say(person, remark)
+    :chatter(person) => {
+      for _ in 0..6 { @say(person, :greeting) }
+    }
     :wear_out(person) => {
       key = @model_key(person) else return
       while @seat_of(person) is some((at, seat)) and @rooms[at].seats[seat].uses < 19 {
@@ -281,13 +287,18 @@ fn Trial.take_step(edit self, step: Step) {
   @compare()
 }
 
-// The model doesn't change, so the steps that follow show that the hall hasn't either.
+// The model's games don't change, so the steps that follow show that the hall's haven't either.
+// Three people can't say 40 things in time, so talk_limit.tests tries that limit.
 fn Trial.say(edit self, speaker: Person, remark: Remark) {
   at = @room_of(speaker)
-  expect @send(speaker, remark.typed) == (at is not none and remark.heard is not none)
+  is_accepted = remark.heard is not none
+    and at is some(i)
+    and @rooms[i].talk.count(((person, time)) => person == speaker and @now < time + 30s) < 10
+  expect @send(speaker, remark.typed) == is_accepted
+  if is_accepted and at is some(i) { @rooms[i].talk.push((speaker, @now)) }
   for person in Person.all {
     heard = @hall.take_outbox(name_of(person)).text
-    if at is not none and @room_of(person) == at and remark.heard is some(words) {
+    if is_accepted and @room_of(person) == at and remark.heard is some(words) {
       expect heard == "{speaker.name} says: {words}\n"
     } else {
       expect heard == ""
@@ -481,8 +492,8 @@ test "nothing that one player keeps doing can fill another's outbox" {
   for person in Person.all { expect trial.hall.enter(edit tx, name_of(person)) }
   for step in each(hostings) { trial.take_step(step) }
 
-  // Bob repeats his routine for as long as ann still hears of it, other than by his talk. He can
-  // keep that up forever, which is the next test.
+  // Bob repeats his routine for as long as ann still hears of it, other than by his talk. Given
+  // time, he can keep that up forever, which is the next test.
   routine = [each(Act.all), each(Act.all), each(Act.all)]
   var quiet_rounds = 0
   while quiet_rounds < 3 {
@@ -504,6 +515,7 @@ test "talk stops at 256 KB, and leaves the rest of the news as much room as it h
   for _ in 0..2100 {
     trial.run("bob", ["say {"x".repeat(117)}"])
     expect trial.hall.take_outbox("cy").text == line
+    trial.now += 3s
   }
 
   trial.hall.run_line(edit tx, "ann", "say Stop", trial.now)

@@ -1443,76 +1443,81 @@ test "hearing talk doesn't end my silence, but talking does" {
   })
 }
 
+// A line's time in transit varies by a millisecond or so. talk_limit.tests tries the exact moment.
+const talk_window = 30s + 10ms
+
+const too_much_talk = "Too much talk. Wait a little.\n"
 const long_line = "bob says: {"x".repeat(200)}\n"
 
-// Bob says 200 x's this many times, and reads each.
-fn flood(count: Int) {
-  for done in 0..count by 100 {
-    batch = min(count - done, 100)
-    expect send("bob", "say {"x".repeat(200)}\n".repeat(batch)) == long_line.repeat(batch)
-  }
-}
+test "a flood is refused after 10 messages, and the move that it would have buried is made" {
+  with_turn_seconds(5, () => {
+    began = start_timed_game(["bob"], 5)
+    var replies = ""
+    for _ in 0..4 { replies.add(send("bob", say_most.repeat(5000))) }
+    expect replies == long_line.repeat(10) + too_much_talk.repeat(19_990)
+    expect time_since(began) < 3s
 
-test "someone who falls far behind misses some talk, but keeps their connection and their news" {
-  with_server(() => {
-    _ = start_duel()
-    _ = send("ann", "1 a1")
-    _ = receive("bob")
-    flood(3000)
-    _ = send("bob", "1 c3")
-
-    (talk, news) = receive("ann").cut_text("bob puts patch 1 at C3")
-    expect talk == long_line.repeat(talk.lines().size) and 256 << 10 <= talk.size < 512 << 10
-    expect (news else "").ends_with(
-      "Your move, ann. Type a tray number and a spot, such as 2 C3.\n"
-    )
-    _ = send("bob", "say Sorry")
-    expect receive("ann") == "bob says: Sorry\n"
+    headline = "ann puts patch 1 at A1, and sews nothing.\n"
+    expect send("ann", "1 a1").starts_with(long_line.repeat(10) + headline)
+    expect receive("bob").starts_with(headline)
   })
 }
 
-test "someone who keeps up misses no talk, however much there is" {
+test "a room takes 10 messages from a name, and 40 in all, in 30 seconds" {
   with_server(() => {
     open_room()
-    for _ in 0..3 {
-      flood(1200)
-      expect receive("ann") == long_line.repeat(1200)
+    first = checkpoint()
+    expect send("bob", "say hi\n".repeat(10)) == "bob says: hi\n".repeat(10)
+    expect receive("ann") == "bob says: hi\n".repeat(10)
+    cut_off("bob")
+    _ = send("bob", "bob\njoin 1")
+    _ = receive("ann")
+
+    wait_until(first, 29s)
+    expect send("bob", "say hi\nsay\nsay é")
+      == "{too_much_talk}Type say and then your message.\n{bad_message}"
+    expect send("ann", "say hello") == "ann says: hello\n"
+    expect receive("bob") == "ann says: hello\n"
+    wait_until(first, talk_window)
+    expect send("bob", "say hi") == "bob says: hi\n"
+
+    wait_until(first, 100s)
+    for name in ["cy", "di", "ed", "flo"] {
+      expect send(name, "{name}\njoin 1\n{"say hi\n".repeat(10)}leave").count(" says: hi") == 10
     }
+
+    _ = receive("ann")
+    expect send("ann", "say hello") == too_much_talk
+    expect send("gus", "gus\nnew\nsay hello").ends_with("gus says: hello\n")
+    wait_until(first, 100s + talk_window)
+    expect send("ann", "say hello") == "ann says: hello\n"
   })
 }
 
-test "talk can't end the connection of someone who doesn't read for a few minutes" {
-  with_server(() => {
-    _ = start_duel()
-    _ = send("ann", "1 a1")
-    _ = receive("bob")
-
-    // 310 lines all but fill her link, so that it's the move that has to wait.
-    flood(each(310, 3000))
-    _ = send("bob", "1 c3")
-    wait(5m)
-    expect receive("bob") == ""
-    expect receive("ann").contains("\nYour move, ann.")
-    expect movers_in(send("ann", "1 a2")) == ["ann"]
-  })
-}
-
-test "someone who stops reading has their hour of silence behind talk, and otherwise a minute" {
+test "neither start nor back lets me say more" {
   with_server(() => {
     open_room()
-    since = checkpoint()
-    flood(1000)
-    has_caught_up = each(false, true)
-    if has_caught_up {
-      expect receive("ann") == long_line.repeat(1000)
-      _ = write_bytes("ann", "rules\n".repeat(1000), 0s)
+    _ = send("ann", "say hi\n".repeat(10))
+    key = key_in(send("ann", "start"))
+    expect send("ann", "say hi") == too_much_talk
+    cut_off("ann")
+    _ = come_back("ann", key)
+    expect send("ann", "say hi") == too_much_talk
+  })
+}
+
+test "when several flood a room at once, just 40 of their messages are accepted" {
+  with_server(() => {
+    _ = send("ann", "ann\nnew")
+    names = ["bob", "cy", "di"]
+    for name in ["ed", "flo"] {
+      _ = send(name, "{name}\njoin 1\n{"say hi\n".repeat(10)}leave")
     }
 
-    limit = if has_caught_up { 1m } else { 1h }
-    wait_until(since, limit - 10s)
-    expect send("bob", "") == ""
-    wait_until(since, limit + 1m)
-    expect receive("bob") == "ann leaves.\nbob is now the host.\n"
+    for name in names { _ = send(name, "{name}\njoin 1") }
+    replies = simulate(only: [], () => tasks.map(names, name => send(name, "say hi\n".repeat(10))))
+    expect replies.sum(reply => reply.count(too_much_talk)) == 10
+    expect receive("ann").count(" says: hi") == 40
   })
 }
 
@@ -1532,10 +1537,95 @@ fn talk_for(length: Duration) -> Text {
     }
 
     for name in talkers[..2] { _ = receive(name) }
-    wait_until(round, 30s)
+    wait_until(round, talk_window)
   }
 
   said
+}
+
+// Ann opens a room, and the talkers join it.
+fn open_full_room() {
+  _ = send("ann", "ann\nnew 4")
+  for name in talkers { _ = send(name, "{name}\njoin 1") }
+  _ = receive("ann")
+}
+
+// Ann makes the first move, and reads it.
+fn start_game_with_talkers() {
+  _ = start_timed_game(talkers, 3600)
+  _ = send("ann", "1 a1")
+}
+
+fn make_talkers_moves() {
+  for (name, spot) in [("bob", "c3"), ("cy", "a4"), ("di", "d1")] { _ = send(name, "1 {spot}") }
+}
+
+test "someone who falls far behind misses some talk, but keeps their connection and their news" {
+  with_turn_seconds(3600, () => {
+    start_game_with_talkers()
+    said = talk_for(50m)
+    make_talkers_moves()
+
+    (talk, news) = receive("ann").cut_text("bob puts patch 1 at C3")
+    expect said.starts_with(talk) and talk.ends_with("\n") and 256 << 10 <= talk.size < 512 << 10
+    expect (news else "").ends_with(
+      "Your move, ann. Type a tray number and a spot, such as 2 C3.\n"
+    )
+    _ = send("bob", "say Sorry")
+    expect receive("ann") == "bob says: Sorry\n"
+  })
+}
+
+test "someone who keeps up misses no talk, however much there is" {
+  with_server(() => {
+    open_full_room()
+    for _ in 0..3 {
+      said = talk_for(20m)
+      expect said.lines().size == 1200 and send("ann", "") == said
+    }
+  })
+}
+
+test "talk can't end the connection of someone who doesn't read for a few minutes" {
+  with_turn_seconds(3600, () => {
+    start_game_with_talkers()
+
+    // 310 lines all but fill her link, so that it's the move that has to wait.
+    _ = talk_for(each(5m, 50m))
+    _ = send("bob", say_most.repeat(10))
+    make_talkers_moves()
+    _ = receive("bob")
+    wait(5m)
+    expect receive("bob") == ""
+    expect receive("ann").contains("\nYour move, ann.")
+    expect movers_in(send("ann", "1 a2")) == ["ann"]
+  })
+}
+
+test "someone who stops reading behind talk is only timed out if they're silent or ask for a lot" {
+  with_server(() => {
+    open_full_room()
+    var since = checkpoint()
+    said = talk_for(17m)
+    for name in talkers[1..] { _ = send(name, "quit") }
+    _ = receive("bob")
+
+    how = each("silent", "asks for a lot", "catches up, and asks for a lot")
+    if how.starts_with("catches up") { expect receive("ann").starts_with(said) }
+    if how != "silent" {
+      since = checkpoint()
+      _ = write_bytes("ann", "rules\n".repeat(1000), 0s)
+    }
+
+    limit = if how.starts_with("catches up") { 1m } else { 1h }
+    for elapsed in [limit / 2, limit - 10s] {
+      wait_until(since, elapsed)
+      expect send("bob", "") == ""
+    }
+
+    wait_until(since, limit + 1m)
+    expect receive("bob") == "ann leaves.\nbob is now the host.\n"
+  })
 }
 
 test "my move and my quit are carried out at once, though I've read none of 50 minutes' talk" {
@@ -1600,7 +1690,7 @@ fn news_for_bob(happenings: [Happening], has_talk: Bool) -> List<Text> {
         :talk(minutes) => {
           length += 1m * minutes
           for round in 0..2 * minutes {
-            wait_until(since, 30s * round)
+            wait_until(since, talk_window * round)
             for name in talkers {
               reply = write_bytes(name, if has_talk { say_most.repeat(10) } else { "\n" }, 100ms)
               if name == "bob" { heard.add(reply.bytes().utf8_lossy()) }

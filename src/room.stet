@@ -11,6 +11,7 @@ import ./robot
 import ./rules { keeps_work }
 import ./seat_key { SeatKey }
 import ./story
+import ./talk_limit { TalkLimit }
 import ./turn_clock { TurnClock }
 
 // Everyone in a room hears of each person who comes and goes. Without a limit, a stranger could
@@ -61,6 +62,7 @@ pub type Room {
   pub readonly playing: Game? = none,
   pub readonly clock: TurnClock,  // Each turn restarts it, but it only counts in a timed game.
   latest_moves: List<Frozen<Text>> = [],  // Each seat's as it was told, oldest first.
+  pub readonly talk_limit: TalkLimit = TalkLimit(),
   rng: random.Rng,
 } where seats.size <= game.max_seats
   claim if @playing is some(current) { current.size == @size and current.seats == @seats.size }
@@ -537,6 +539,23 @@ fn describe_illegal_move(current: Game, move: Move, why: IllegalMove) -> Text {
       tried = quilt.with_patch(current.quilt.layout, move.spot, current.tray[move.slot])
       story.tell_refusal(tried, refusal)
     }
+  }
+}
+
+// ## Talk
+
+// Whether nothing has changed but what counts toward the limit on talk.
+pub spec fn Room.only_counts_talk(self, earlier: Room) -> Bool {
+  identical(self, Room { ..earlier, talk_limit: @talk_limit })
+}
+
+pub fn Room.count_message(edit self, speaker: Name, now: MonotonicTime) {
+  claim never panics
+  claim succeeds == (old @talk_limit).allows(speaker, now)
+  claim @only_counts_talk(old self)
+
+  if not @talk_limit.admit(speaker, now) {
+    fail Complaint { text: "Too much talk. Wait a little." }
   }
 }
 

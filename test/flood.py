@@ -8,22 +8,29 @@ import time
 sys.dont_write_bytecode = True
 from referee import running_server
 
-BATCH = 1000
-BATCH_COUNT = 100  # That's 22 MB in all.
-SPEAKER = "thelongest12"
-MESSAGE = "x" * 200
-LINE = f"{SPEAKER} says: {MESSAGE}\n"
+ROOM_COUNT = 800  # That's 5 MB of talk, which is more than a socket holds.
+SPEAKERS = ["thelongest10", "thelongest11", "thelongest12"]
+SAY = f"say {'x' * 200}\n"
+
+
+def line_from(name):
+    return f"{name} says: {'x' * 200}\n"
 
 
 class Client:
     def __init__(self, lines):
         self.socket = socket.create_connection(("127.0.0.1", os.environ["PORT"]), timeout=30)
+        self.socket.setsockopt(socket.SOL_SOCKET, socket.SO_RCVBUF, 128 << 10)  # So it can't grow.
+        self.socket.setsockopt(socket.IPPROTO_TCP, socket.TCP_NODELAY, 1)
         self.lines = self.socket.makefile()
         self.ask(lines)
 
+    def send(self, lines):
+        self.socket.sendall(f"{lines}\n".encode())
+
     def ask(self, lines):
         """The reply to one more line marks the end of the others'."""
-        self.socket.sendall(f"{lines}\ncolor off\n".encode())
+        self.send(f"{lines}\ncolor off")
         reply = []
         while (line := self.lines.readline()) != "Color is off.\n":
             assert line, "the server hung up"
@@ -31,25 +38,51 @@ class Client:
         return "".join(reply)
 
 
-with running_server():
-    speaker = Client(f"{SPEAKER}\nnew 8")
-    ann, bob, cy = [Client(f"{name}\njoin 1") for name in ("ann", "bob", "cy")]
-    speaker.ask("start")
-    for listener in ann, bob, cy:
-        listener.ask("")
+with running_server("--turn-seconds", "5"):
+    ann, bob = Client("ann\nnew 4"), Client("bob\njoin 1")
+    ann.ask("start")
+    bob.ask("")
 
-    # Cy keeps up, while ann and bob read nothing.
+    # Bob floods the room on ann's turn, and she moves before she has read any of it.
     began = time.monotonic()
-    for _ in range(BATCH_COUNT):
-        assert speaker.ask(f"say {MESSAGE}\n" * BATCH) == LINE * BATCH
-        assert cy.ask("") == LINE * BATCH
-    print(f"{BATCH * BATCH_COUNT} messages took {time.monotonic() - began:.1f} s")
+    replies = "".join(bob.ask(SAY * 1000) for _ in range(100))
+    print(f"100,000 messages took {time.monotonic() - began:.1f} s")
+    assert replies == line_from("bob") * 10 + "Too much talk. Wait a little.\n" * 99_990
+    ann.send("1 a1")
+    assert bob.lines.readline() == "ann puts patch 1 at A1, and sews nothing.\n"
+    assert ann.ask("").startswith(line_from("bob") * 10 + "ann puts patch 1 at A1")
 
-    speaker.ask("1 a1")
-    for listener, prompt in (ann, "Your move, ann."), (bob, "Waiting for ann."):
-        talk, news = listener.ask("").split(f"{SPEAKER} puts patch 1 at A1")
-        assert talk == LINE * talk.count("\n") and len(talk) >= 256 << 10
-        assert prompt in news
+with running_server():
+    ann = Client("ann")
+    host, *guests = speakers = [Client(name) for name in SPEAKERS]
 
-    assert ann.ask("say Enough") == bob.ask("") == "ann says: Enough\n"
-    assert ann.ask("1 a2").startswith("ann puts patch 1 at A2")
+    # Each room has a limit of its own, so ann follows the others from one to the next, unread.
+    # She goes first and comes last, which keeps her other news under 128 KB.
+    for room in range(1, ROOM_COUNT + 1):
+        if room > 1:
+            host.ask("")
+            ann.send("leave")
+            assert host.lines.readline() == "ann leaves.\n"
+        host.ask("leave\nnew 8")
+        for guest in guests:
+            guest.ask(f"leave\njoin {room}")
+        host.ask("")
+        ann.send(f"join {room}")
+        assert host.lines.readline().startswith("ann sits down.")
+        for name, speaker in zip(SPEAKERS, speakers):
+            assert speaker.ask(SAY * 10).endswith(line_from(name) * 10)
+
+    host.ask("start")
+    for speaker, spot in zip(speakers, ("a1", "a3", "a5")):
+        speaker.ask(f"1 {spot}")
+    host.ask("")
+    ann.send("1 a7")
+    assert host.lines.readline().startswith("ann puts patch 1 at A7")
+
+    # Her link did fill up, since she has missed some of the talk, but she has all of her news.
+    news = ann.ask("")
+    assert 256 << 10 <= news.count(" says: ") * len(line_from(SPEAKERS[0]))
+    assert news.count(" says: ") < 30 * ROOM_COUNT
+    assert news.count("ann sits down.") == ROOM_COUNT and "Your move, ann." in news
+    host.ask("")
+    assert ann.ask("say Enough") == host.ask("") == "ann says: Enough\n"
