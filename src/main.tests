@@ -1107,21 +1107,65 @@ test "the 120 seconds are unbroken ones, and of that very turn" {
   })
 }
 
-test "when both are cut off, the mover loses their seat and the other's is kept" {
+test "when both are cut off together, neither loses their seat" {
   with_server(() => {
     duel = start_duel()
-    wait_until(duel.began, 10s)
+    wait_until(duel.began, 10.5s)
     for name in ["ann", "bob"] { close(name) }
     wait_until(duel.began, 20s)
     expect come_back("ann", duel.bobs_key) == "Someone else in that game has your name.\n"
 
-    wait_until(duel.began, 130s)
-    expect send("ann", "back {duel.anns_key}") == no_such_key
+    wait_until(duel.began, 133s)
+    expect send("ann", "back {duel.anns_key}").ends_with("Seconds left: 589.\n")
+    expect come_back("bob", duel.bobs_key).ends_with("Waiting for ann.\n")
+  })
+}
 
-    wait_until(duel.began, 130s + 5h)
-    recap = come_back("bob", duel.bobs_key)
-    expect movers_in(recap) == ["ann's robot"]
-    expect recap.ends_with("Your move, bob. Type a tray number and a spot, such as 2 C3.\n")
+// Ann is cut off 10 seconds into her turn, and bob just short of 40.
+fn desert_duel() -> Duel {
+  duel = start_duel()
+  wait_until(duel.began, 10s)
+  close("ann")
+  wait_until(duel.began, 39.99s)
+  close("bob")
+  duel
+}
+
+test "a clock that has stood still goes on from where it was" {
+  with_server(() => {
+    duel = desert_duel()
+    enter("ann2")
+    wait_until(duel.began, 1000s)
+    expect send("ann2", "back {duel.anns_key}").ends_with("Seconds left: 560.\n")
+    expect receive_at("ann2", duel.began, 1500s) == "One minute left.\n"
+    expect receive_at("ann2", duel.began, 1560s) == out_of_time
+  })
+}
+
+test "my 120 seconds away go on from where they were when someone else comes back" {
+  with_server(() => {
+    duel = desert_duel()
+    enter("bob2")
+
+    // The timer sleeps for two minutes at a time, so these come at different points of that.
+    since_start = each(1000s, 1040s, 1080s)
+    wait_until(duel.began, since_start)
+    _ = send("bob2", "back {duel.bobs_key}")
+    expect receive_at("bob2", duel.began, since_start + 90s).starts_with(ann_ran_out)
+  })
+}
+
+test "a game of two closes after 24 hours with nobody connected" {
+  with_server(() => {
+    duel = desert_duel()
+    is_in_time = each(true, false)
+    wait_until(duel.began, 40s + 24h - 10s)
+    enter("cy")
+    wait_until(duel.began, 40s + if is_in_time { 24h - 1s } else { 24h })
+    reply = send("cy", "back {each(duel.anns_key, duel.bobs_key)}")
+    expect if is_in_time { reply.starts_with("Welcome back") } else { reply == no_such_key }
+    enter("di")
+    expect (send("di", "join 1") == "There's no room 1.\n") == not is_in_time
   })
 }
 
