@@ -49,6 +49,7 @@ type Steps = List<Step> where it.size <= 40
 data ModelSeat {
   person: Person? = none,
   time_away: Duration? = none,
+  turn_time_away: Duration = 0s,  // How much of that counts toward their 120 seconds.
   key: Text? = none,
   uses: Int = 0,
 }
@@ -63,6 +64,7 @@ data ModelRoom {
   seats: List<ModelSeat>,
   moves_made: Int? = none,
   time_used: Duration = 0s,
+  time_unattended: Duration = 0s,
   headlines: List<Text?> = [],  // A move's is none if nobody was there to hear it.
   talk: List<(Person, MonotonicTime)> = [],
 }
@@ -80,12 +82,16 @@ fn ModelRoom.has_clock(self) -> Bool {
 }
 
 fn ModelRoom.has_expired(self) -> Bool {
-  @seats.filter(seat => seat.person is not none) is [only] and (only.time_away else 0s) >= 24h
+  match @seats.filter(seat => seat.person is not none) {
+    [only] => (only.time_away else 0s) >= 24h
+    else => @time_unattended >= 24h
+  }
 }
 
 fn ModelRoom.count_move(edit self, headline: Text?) {
   @moves_made = (@moves_made else panic("a move before the start")) + 1
   @time_used = 0s
+  for edit seat in @seats { seat.turn_time_away = 0s }
   @headlines.push(headline)
 }
 
@@ -186,6 +192,7 @@ fn Trial.give_key(edit self, person: Person, key: Str) {
   if not is_accepted { return }
 
   edit joined = @rooms[at]
+  joined.time_unattended = 0s
   uses = joined.seats[seat].uses + 1
   joined.seats[seat] = ModelSeat { person, key: if uses < 20 { key } else { none }, uses }
 
@@ -321,11 +328,13 @@ fn Trial.let_time_pass(edit self, length: Duration) {
   var warned = List<Person>(), overdue = List<Person>(), is_due = false
   for edit each in @rooms {
     for edit seat in each.seats { seat.time_away = seat.time_away.map(time => time + length) }
-    before = each.time_used
-    each.time_used += length
-    if each.has_clock() and each.turn() is some(turn) {
-      away_this_turn = min(each.seats[turn].time_away else 0s, each.time_used)
-      if each.time_used >= 10m or away_this_turn >= 120s {
+    if each.present().is_empty() {
+      each.time_unattended += length
+    } else if each.has_clock() and each.turn() is some(turn) {
+      before = each.time_used
+      each.time_used += length
+      if each.mover() is none { each.seats[turn].turn_time_away += length }
+      if each.time_used >= 10m or each.seats[turn].turn_time_away >= 120s {
         if each.mover() is some(mover) { overdue.push(mover) }
         each.seats[turn] = ModelSeat {}
         is_due = true
@@ -433,6 +442,17 @@ const openings: List<List<Step>> = [
   [:new(:ann), :robot(:ann), :start(:ann), :new(:bob), :join(:cy, :bob), :start(:bob)],
   [:new(:ann), :join(:bob, :ann), :start(:ann), :cut_off(:ann), :cut_off(:bob)],
   [:new(:ann), :join(:bob, :ann), :join(:cy, :ann), :start(:ann), :cut_off(:bob), :move(:ann)],
+  [
+    :new(:ann),
+    :join(:bob, :ann),
+    :join(:cy, :ann),
+    :start(:ann),
+    :cut_off(:bob),
+    :stall(:nearly_minute),
+    :cut_off(:ann),
+    :stall(:nearly_minute),
+    :cut_off(:cy),
+  ],
 ]
 
 test "a hall agrees with a plain list of rooms" (steps: Steps, seed: u64) {
