@@ -18,10 +18,11 @@
 12. The clock takes my seat only when I've had my whole time for this very turn, or have been away for 120 unbroken seconds of it, and it changes no patch or score.
 13. Only the host starts a game or seats a robot.
 14. Another person can get my seat only by giving its key, and the server shows that key only to whoever holds the seat.
-15. Going away and coming back change no patch, tray, score or turn, and never add to a turn's time.
+15. Going away and coming back change no patch, tray, score or turn, and never add to a turn's time, but that rule 19 stops its clock.
 16. What I say is read only by the people in my room, on one line that begins with my own name.
 17. Talking changes no patch, tray, score, seat, turn or clock.
 18. A move that I send in time is made, whatever anyone has said.
+19. Time when nobody is connected to my game never counts against my turn, and all other time does.
 
 ## Other rules that a player would notice
 - The new patch counts. If it has only one way to lie, it's sewn and won like any other.
@@ -45,7 +46,7 @@
 - `back KEY` gives you the seat under your present name, with each seat's latest move, the picture, and your seconds left if your clock is running. A connection that still had the seat is told, and is then in no room. The others hear that you're back either way.
 - `back` is refused if you're in a room, then if the key is wrong or dead, and then if another of that game's people is away under your name. A refusal isn't a use of the key.
 - A key is refused from the moment that its seat's or its game's time is up, even if the server has yet to act on that.
-- A room closes when its game ends, when its last person leaves, or 24 hours after its only person was cut off.
+- A room closes when its game ends, when its last person leaves, 24 hours after its only person was cut off, or with several people after 24 unbroken hours with nobody connected. The first of those days isn't paused, and counts time before the others left.
 - At most 5,000 games are kept with nobody connected. One more closes the one that has been so for longest.
 - A room can be joined 100 times in all. Then its people are told that nobody else can join, and they can still add robots and play.
 - Games and keys don't outlast the server. There are no accounts, and nothing is saved.
@@ -56,7 +57,7 @@
 - A name is 1 to 12 letters or digits, is shown in lower case, and is held until its connection ends. Anything else in place of a name ends the connection, but a mistyped command doesn't.
 - `you`, `robot` and `help`, in any case, aren't names, and get another try. `quit` in place of a name says goodbye.
 - Nothing that anyone types restarts a turn's clock, not even a refused move. It stops if the mover becomes the only person in the game. Someone who is away still counts as a person, for clocks and for silence.
-- A running clock also runs out after 120 unbroken seconds away during that turn. Coming back ends those, and restarts nobody's clock.
+- A running clock also runs out after 120 unbroken seconds away during that turn. Coming back ends those, and restarts nobody's clock. Time with nobody connected neither counts toward them nor breaks them.
 - If you're away when "One minute left." is due, you miss it.
 - Running out of time is like `leave` but for the words, so the player stays connected, in no room. A move that arrives just then is either made, and the seat kept, or not made at all.
 - A connection ends after an hour of silence (five minutes before it has a name), a line over 256 bytes, a minute in which it takes none of the output that's being sent, or 256 KB of output that's waiting to be sent.

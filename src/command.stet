@@ -116,8 +116,9 @@ pub const rules = """
 
   As a game starts, you're given a key. If you're cut off, your seat is kept:
   connect again, give any name, and type back and the key. If your clock is
-  running, 120 seconds away uses up your time. A game with no other person in it
-  is kept for up to 24 hours. A key works 20 times, and not after leave or quit.
+  running, 120 seconds away uses up your time. While nobody is connected to a
+  game its clock stands still, and it's kept for up to 24 hours. A key works 20
+  times, and not after leave or quit.
   Anyone with the key can take the seat, and keys don't outlast the server.
 
   In any 30 seconds, a room accepts 10 messages from one name, and 40 in all.

@@ -23,6 +23,9 @@ const max_unattended = 5000
 
 const outbox_changed = tasks.Notify.new()
 
+// This is woken when a room's alarm may have come nearer than next_alarm allowed for.
+pub const alarm_moved = tasks.Notify.new()
+
 // What a player has yet to be sent. If `is_last` is set, their connection ends after that.
 // `talk_size` is how much of the text is other people's talk.
 pub data Outbox { text: Text = "", talk_size: Size = 0, is_last: Bool = false }
@@ -84,14 +87,14 @@ spec fn Hall.allows(self, name: Name, move: Move) -> Bool {
 }
 
 // Whether every game that was waiting for someone other than `actor` is just as it was.
-spec fn Hall.spares_others(self, earlier: Hall, actor: Name) -> Bool {
-  every name: Name { name == actor or @holds_turn(earlier, name) }
+spec fn Hall.spares_others(self, earlier: Hall, actor: Name, now: MonotonicTime) -> Bool {
+  every name: Name { name == actor or @holds_turn(earlier, name, now) }
 }
 
-spec fn Hall.holds_turn(self, earlier: Hall, name: Name) -> Bool {
+spec fn Hall.holds_turn(self, earlier: Hall, name: Name, now: MonotonicTime) -> Bool {
   every id: RoomId {
     if earlier.rooms.get(id) is some(before) and before.waits_for(name) {
-      @rooms.get(id) is some(after) and after.holds_turn(before, name)
+      @rooms.get(id) is some(after) and after.holds_turn(before, name, now)
     }
   }
 }
@@ -131,8 +134,8 @@ spec fn Hall.keeps_robots_moving(self, earlier: Hall) -> Bool {
 // Whether each game is either on the same turn as it was, or on one whose time begins now.
 spec fn Hall.gives_whole_turns(self, earlier: Hall, now: MonotonicTime) -> Bool {
   every id: RoomId {
-    if @rooms.get(id) is some(after) and after.playing is not none and after.clock.began != now {
-      earlier.rooms.get(id) is some(before) and after.has_same_turn(before)
+    if @game_room(id) is some(after) and not after.has_fresh_turn(now) {
+      earlier.rooms.get(id) is some(before) and after.has_same_turn(before, now)
     }
   }
 }
@@ -153,10 +156,10 @@ spec fn Hall.respects_hosts(self, earlier: Hall, actor: Name) -> Bool {
 }
 
 // Whether every room that's still open is on the same turn of the same game, with the same clock.
-spec fn Hall.keeps_turns(self, earlier: Hall) -> Bool {
+spec fn Hall.keeps_turns(self, earlier: Hall, now: MonotonicTime) -> Bool {
   every id: RoomId {
     if earlier.rooms.get(id) is some(before) and @rooms.get(id) is some(after) {
-      after.has_same_turn(before)
+      after.has_same_turn(before, now)
     }
   }
 }
@@ -212,13 +215,14 @@ spec fn Hall.has_living_key(self, name: Name) -> Bool {
 }
 
 // Whether every game that was waiting for someone who is away still has that turn.
-spec fn Hall.holds_absent_turns(self, earlier: Hall) -> Bool {
-  every id: RoomId { @holds_absent_turn(earlier, id) }
+spec fn Hall.holds_absent_turns(self, earlier: Hall, now: MonotonicTime) -> Bool {
+  every id: RoomId { @holds_absent_turn(earlier, id, now) }
 }
 
-spec fn Hall.holds_absent_turn(self, earlier: Hall, id: RoomId) -> Bool {
+spec fn Hall.holds_absent_turn(self, earlier: Hall, id: RoomId, now: MonotonicTime) -> Bool {
   before = earlier.rooms.get(id) else return true
-  not before.waits_for_absentee() or (@rooms.get(id) is some(after) and after.has_same_turn(before))
+  not before.waits_for_absentee()
+    or (@rooms.get(id) is some(after) and after.holds_absent_turn(before, now))
 }
 
 // Whether this room has closed to make way, being the first in a full list of unattended ones. The
@@ -229,16 +233,16 @@ spec fn Hall.has_pushed_out(self, earlier: Hall, id: RoomId) -> Bool {
     and (earlier.unattended.value[0] == id or earlier.unattended.size > 5000)
 }
 
-spec fn Hall.spares_absentees(self, earlier: Hall) -> Bool {
+spec fn Hall.spares_absentees(self, earlier: Hall, now: MonotonicTime) -> Bool {
   every id: RoomId {
-    @holds_absent_turn(earlier, id) or @has_pushed_out(earlier, id)
+    @holds_absent_turn(earlier, id, now) or @has_pushed_out(earlier, id)
   }
 }
 
 // This is what the commands that aren't about coming or going have in common.
-spec fn Hall.disturbs_nobody(self, earlier: Hall) -> Bool {
+spec fn Hall.disturbs_nobody(self, earlier: Hall, now: MonotonicTime) -> Bool {
   @keeps_all_seats(earlier)
-    and @holds_absent_turns(earlier)
+    and @holds_absent_turns(earlier, now)
     and @unattended.size <= earlier.unattended.size
 }
 
@@ -273,17 +277,17 @@ pub fn Hall.exit(edit self, edit tx: Tx, name: Name, now: MonotonicTime) {
   require @players.has(name)
   claim never panics except [shared_state.Table.remove]
   claim terminates
-  claim @spares_others(old self, name) and @keeps_robots_moving(old self)
+  claim @spares_others(old self, name, now) and @keeps_robots_moving(old self)
   claim @keeps_quilts(old self) and @gives_whole_turns(old self, now)
   claim @respects_hosts(old self, name)
-  claim @spares_absentees(old self) and @stays_within_limit(old self)
+  claim @spares_absentees(old self, now) and @stays_within_limit(old self)
   claim every each: Name {
     @players.has(each) == (each != name and (old @players).has(each))
   }
 
   // Going away keeps my seat and its key, and changes no game, turn or clock.
   claim if (old self).has_living_key(name) {
-    @keeps_seat_for(old self, name, now) and @keeps_turns(old self)
+    @keeps_seat_for(old self, name, now) and @keeps_turns(old self, now)
   } else {
     @only_unseats(old self, name)
   }
@@ -309,17 +313,17 @@ pub fn Hall.run_line(edit self, edit tx: Tx, name: Name, line: Str, now: Monoton
   // Only a seat's key gets anyone that seat, and coming back changes no game, turn or clock. While
   // it's my turn, nothing else that anyone else types changes my game, my turn or my clock.
   claim if not line.is_blank() and command.parse(line) is some(:back(key)) {
-    @only_admits(old self, name, key) and @keeps_turns(old self)
+    @only_admits(old self, name, key) and @keeps_turns(old self, now)
   } else {
-    @only_unseats(old self, name) and @spares_others(old self, name)
+    @only_unseats(old self, name) and @spares_others(old self, name, now)
   }
 
   // Nor does anything that I type myself change my turn, but for a move or leaving.
-  claim command.parse(line) is some(:play(_) | :leave | :quit) or @holds_turn(old self, name)
-  claim if fails { @holds_turn(old self, name) }
+  claim command.parse(line) is some(:play(_) | :leave | :quit) or @holds_turn(old self, name, now)
+  claim if fails { @holds_turn(old self, name, now) }
 
   // My turn waits for me while I'm away, too.
-  claim @spares_absentees(old self)
+  claim @spares_absentees(old self, now)
 
   claim @gives_whole_turns(old self, now) and @stays_within_limit(old self)
 
@@ -397,10 +401,12 @@ pub fn Hall.run_line(edit self, edit tx: Tx, name: Name, line: Str, now: Monoton
 
 fn Hall.seat_robot(edit self, edit tx: Tx, name: Name) {
   proved require @players.has(name)
-  claim every each: Name { @holds_turn(old self, each) }
+  claim every each: Name, now: MonotonicTime { @holds_turn(old self, each, now) }
   claim @keeps_robots_moving(old self) and @keeps_quilts(old self)
-  claim every now: MonotonicTime { @gives_whole_turns(old self, now) }
-  claim @disturbs_nobody(old self)
+  claim every now: MonotonicTime {
+    @gives_whole_turns(old self, now) and @disturbs_nobody(old self, now)
+  }
+
   claim @respects_hosts(old self, name)
 
   id = @room_of(name)
@@ -409,10 +415,10 @@ fn Hall.seat_robot(edit self, edit tx: Tx, name: Name) {
 
 fn Hall.start_game(edit self, edit tx: Tx, name: Name, now: MonotonicTime) {
   proved require @players.has(name)
-  claim every each: Name { @holds_turn(old self, each) }
+  claim every each: Name { @holds_turn(old self, each, now) }
   claim @keeps_robots_moving(old self) and @keeps_quilts(old self)
   claim @gives_whole_turns(old self, now) and @respects_hosts(old self, name)
-  claim @disturbs_nobody(old self)
+  claim @disturbs_nobody(old self, now)
 
   id = @room_of(name)
   keys = List.filled_by(game.max_seats, thread => @key_maker.key_for(id, thread))
@@ -425,11 +431,11 @@ fn Hall.start_game(edit self, edit tx: Tx, name: Name, now: MonotonicTime) {
 fn Hall.make_move(edit self, edit tx: Tx, name: Name, move: Move, now: MonotonicTime) {
   proved require @players.has(name)
   claim succeeds == (old self).allows(name, move)
-  claim if succeeds { @has_made(old self, name, move) } else { @holds_turn(old self, name) }
-  claim @spares_others(old self, name)
+  claim if succeeds { @has_made(old self, name, move) } else { @holds_turn(old self, name, now) }
+  claim @spares_others(old self, name, now)
   claim @keeps_robots_moving(old self) and @keeps_quilts(old self)
   claim @gives_whole_turns(old self, now) and @respects_hosts(old self, name)
-  claim @disturbs_nobody(old self)
+  claim @disturbs_nobody(old self, now)
 
   id = @room_of(name)
   @excuse_silence(id, now)
@@ -534,18 +540,21 @@ fn Hall.leave_room(
   proved require @players.get(name)?.room == id
   claim never panics except [shared_state.Table.remove]
   claim @has_same_players(old self) and @players.get(name)?.room is none
-  claim @spares_others(old self, name) and @keeps_robots_moving(old self)
+  claim @spares_others(old self, name, now) and @keeps_robots_moving(old self)
   claim @keeps_quilts(old self) and @gives_whole_turns(old self, now)
   claim @respects_hosts(old self, name)
   claim every other: Name { other == name or @keeps_seat(old self, other) }
   claim @only_unseats(old self, name)
-  claim @spares_absentees(old self) and @stays_within_limit(old self)
+  claim @spares_absentees(old self, now) and @stays_within_limit(old self)
 
   @excuse_silence(id, now)
   @players.at_to_edit(name).room = none
-  news = @rooms.at_to_edit(id).remove_person(name, why)
+  news = @rooms.at_to_edit(id).remove_person(name, why, now)
   if @rooms.at(id).person_count() == 0 { return @rooms.remove(id) }
   set_unattended(edit @unattended, id, @rooms.at(id).is_unattended())
+
+  // The person who is left may have been away for most of their day.
+  if @rooms.at(id).is_unattended() { tx.wake_all(alarm_moved) }
   @carry_on(edit tx, id, news, now)
   @limit_unattended()  // This comes last, since the robots may have finished the game.
 }
@@ -577,11 +586,14 @@ fn Hall.carry_on(edit self, edit tx: Tx, id: RoomId, news: Str, now: MonotonicTi
     if (old @players).get(name)?.room is none { @players.get(name)?.room is none }
   }
 
-  claim every name: Name { @holds_turn(old self, name) and @keeps_seat(old self, name) }
+  claim every name: Name {
+    @holds_turn(old self, name, now) and @keeps_seat(old self, name)
+  }
+
   claim not @waits_for_robot(id) and @keeps_robots_moving(old self)
   claim @keeps_quilts(old self) and @gives_whole_turns(old self, now)
   claim @only_plays_on(old self, id)
-  claim @holds_absent_turns(old self) and @keeps_unattended(old self, id)
+  claim @holds_absent_turns(old self, now) and @keeps_unattended(old self, id)
 
   @tell_room(edit tx, id, news)
   @let_robots_move(edit tx, id, now)
@@ -611,18 +623,18 @@ fn Hall.let_robots_move(edit self, edit tx: Tx, id: RoomId, now: MonotonicTime) 
   claim terminates
   claim @rooms.has(id) and @has_same_players(old self)
   claim every name: Name { @players.get(name)?.room == (old @players).get(name)?.room }
-  claim every name: Name { @holds_turn(old self, name) }
+  claim every name: Name { @holds_turn(old self, name, now) }
   claim not @waits_for_robot(id) and @keeps_robots_moving(old self)
   claim @keeps_quilts(old self) and @gives_whole_turns(old self, now)
   claim @only_plays_on(old self, id)
-  claim @holds_absent_turns(old self) and identical(@unattended, old @unattended)
+  claim @holds_absent_turns(old self, now) and identical(@unattended, old @unattended)
 
   while @rooms.at_to_edit(id).play_robot(now) is some(move) {
     invariant @rooms.has(id) and @has_same_players(old self)
-    invariant every name: Name { @holds_turn(old self, name) }
+    invariant every name: Name { @holds_turn(old self, name, now) }
     invariant @keeps_quilts(old self) and @gives_whole_turns(old self, now)
     invariant @only_plays_on(old self, id)
-    invariant @holds_absent_turns(old self) and identical(@unattended, old @unattended)
+    invariant @holds_absent_turns(old self, now) and identical(@unattended, old @unattended)
     decreases @rooms.at(id).max_moves_left()
 
     @tell_room(edit tx, id, move)
@@ -701,11 +713,11 @@ fn Hall.go_away(edit self, edit tx: Tx, name: Name, id: RoomId, now: MonotonicTi
   proved require @players.get(name)?.room == id and @rooms.at(id).key_of(name) is not none
   claim never panics except [shared_state.Table.remove]
   claim @has_same_players(old self) and @players.get(name)?.room is none
-  claim @keeps_seat_for(old self, name, now) and @keeps_turns(old self)
-  claim @spares_others(old self, name) and @keeps_robots_moving(old self)
+  claim @keeps_seat_for(old self, name, now) and @keeps_turns(old self, now)
+  claim @spares_others(old self, name, now) and @keeps_robots_moving(old self)
   claim @keeps_quilts(old self) and @gives_whole_turns(old self, now)
   claim @respects_hosts(old self, name)
-  claim @spares_absentees(old self) and @stays_within_limit(old self)
+  claim @spares_absentees(old self, now) and @stays_within_limit(old self)
 
   @players.at_to_edit(name).room = none
   news = @rooms.at_to_edit(id).keep_seat(name, now)
@@ -738,7 +750,7 @@ fn set_unattended(edit unattended: Frozen<List<RoomId>>, id: RoomId, is_unattend
 fn Hall.limit_unattended(edit self) {
   claim never panics except [shared_state.Table.remove]
   claim every name: Name { @players.get(name)?.room == (old @players).get(name)?.room }
-  claim every name: Name { @holds_turn(old self, name) }
+  claim every name: Name, now: MonotonicTime { @holds_turn(old self, name, now) }
   claim if old @unattended.size > 5000 {
     @has_closed(old self, old @unattended.value[0]) and @unattended.size < old @unattended.size
   } else {
@@ -751,8 +763,9 @@ fn Hall.limit_unattended(edit self) {
 fn Hall.come_back(edit self, edit tx: Tx, name: Name, given: SeatKey?, now: MonotonicTime) {
   proved require @players.has(name)
   claim never panics
-  claim @only_admits(old self, name, given) and @keeps_turns(old self)
-  claim @holds_turn(old self, name) and @keeps_robots_moving(old self)
+  claim @only_admits(old self, name, given) and @keeps_turns(old self, now)
+  claim @holds_turn(old self, name, now) and @holds_absent_turns(old self, now)
+  claim @keeps_robots_moving(old self)
   claim @keeps_quilts(old self) and @gives_whole_turns(old self, now)
   claim @respects_hosts(old self, name)
   claim @unattended.size <= old @unattended.size
@@ -763,7 +776,8 @@ fn Hall.come_back(edit self, edit tx: Tx, name: Name, given: SeatKey?, now: Mono
 
   @excuse_silence(id, now)
   holder = @rooms.at(id).holder_of(key)
-  news = @rooms.at_to_edit(id).take_up_seat(key, name)
+  if @rooms.at(id).is_timed() and @rooms.at(id).is_unattended() { tx.wake_all(alarm_moved) }
+  news = @rooms.at_to_edit(id).take_up_seat(key, name, now)
   @players.at_to_edit(name).room = id
   set_unattended(edit @unattended, id, false)
   prove @keeps_quilts(old self)  // Without this, the proof needs the longer search.
@@ -915,7 +929,7 @@ pub fn Hall.check_clock(edit self, edit tx: Tx, id: RoomId, now: MonotonicTime) 
   // Nobody else loses their seat, their turn or any of their time.
   claim every name: Name {
     (old self).is_overdue(id, name, now)
-      or (@keeps_seat(old self, name) and @holds_turn(old self, name))
+      or (@keeps_seat(old self, name) and @holds_turn(old self, name, now))
   }
 
   // Someone who is away loses their seat exactly when they're overdue, and their game after a day.
@@ -926,7 +940,7 @@ pub fn Hall.check_clock(edit self, edit tx: Tx, id: RoomId, now: MonotonicTime) 
       } else if each == id and before.is_absentee_overdue(now) {
         if @rooms.get(id) is some(after) { after.unseats_mover(before) }
       } else {
-        @holds_absent_turn(old self, each) or @has_pushed_out(old self, each)
+        @holds_absent_turn(old self, each, now) or @has_pushed_out(old self, each)
       }
     }
   }
@@ -962,9 +976,9 @@ pub fn Hall.rooms_with_alarm_due(self, now: MonotonicTime) -> List<RoomId> {
 }
 
 // No alarm comes before this, even for a turn that has yet to begin, or a mover who has yet to be
-// cut off. So nothing has to wake the timer.
+// cut off. Whatever else can bring one nearer, such as a clock's going on, has to wake alarm_moved.
 pub fn Hall.next_alarm(self, now: MonotonicTime) -> MonotonicTime {
-  var earliest = TurnClock(@turn_limit, now).next_alarm(away_since: now)
+  var earliest = TurnClock(@turn_limit, now).next_alarm(is_mover_away: true)
   @rooms.each((_, each) => { earliest = min(earliest, each.next_alarm()) })
   earliest
 }

@@ -577,6 +577,28 @@ fn Trial.start_solo(edit self, person: Person) -> SeatKey {
 
 fn back_line(key: SeatKey) -> Text { "back {key.notice().trim_suffix(".").last_bytes(12)}" }
 
+test "a seat whose time was up as the clock stopped still goes, and the next turn stands still" {
+  var trial = Trial.new(1), tx = Tx.for_test()
+  for person in Person.all { expect trial.hall.enter(edit tx, name_of(person)) }
+  for step in [Step.new(:ann), :join(:bob, :ann), :join(:cy, :ann), :start(:ann)] {
+    trial.take_step(step)
+  }
+
+  (anns_key, bobs_key) = (trial.key_of("ann"), trial.key_of("bob"))
+  trial.now += turn_limit
+  for person in Person.all { trial.reconnect(person) }
+  expect not trial.send(:ann, back_line(anns_key))
+
+  trial.now += 1s
+  expect trial.hall.rooms_with_alarm_due(trial.now) == [1]
+  trial.hall.check_clock(edit tx, 1, trial.now)
+  expect trial.hall.rooms.at(1).next_alarm() == trial.now - 1s + 24h
+
+  trial.now += 1h
+  expect trial.send(:bob, back_line(bobs_key))
+  expect trial.hall.take_outbox("bob").text.ends_with("Seconds left: 600.\n")
+}
+
 test "the 5,001st game with nobody connected closes the one that has been so for longest" {
   var trial = Trial.new(1), tx = Tx.for_test()
   for person in Person.all { expect trial.hall.enter(edit tx, name_of(person)) }

@@ -1169,6 +1169,30 @@ test "a game of two closes after 24 hours with nobody connected" {
   })
 }
 
+test "a turn that begins with nobody connected has all of its time" {
+  with_server(() => {
+    began = start_timed_game(["bob", "cy"], 600)
+    key = key_in("{send("bob", "key")}\n     A ")
+    for name in ["bob", "cy"] { cut_off(name) }
+    _ = send("ann", each("leave", "quit"))
+    wait_until(began, 5h)
+    expect come_back("bob", key).ends_with("Seconds left: 600.\n")
+  })
+}
+
+test "the day of a game's last person counts from their cut, though its clock stood still" {
+  with_server(() => {
+    duel = desert_duel()
+    wait_until(duel.began, 24h - 10s)
+    _ = come_back("bob", duel.bobs_key)
+    _ = send("bob", "leave")
+    wait_until(duel.began, 24h + 9s)
+    expect send("bob", "join 1") == "That room's game has already started.\n"
+    wait_until(duel.began, 24h + 11s)
+    expect send("bob", "join 1") == "There's no room 1.\n"
+  })
+}
+
 test "a key that arrives just as the 120 seconds end either saves the seat or is dead" {
   with_server(() => {
     duel = start_duel()

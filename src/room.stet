@@ -74,6 +74,9 @@ pub type Room {
     }
   }
 
+  // The clock runs exactly while someone is connected.
+  claim @clock.is_running == any seat in @seats { seat is :person(_) }
+
   // Only a person in a game has a living key, and someone who is away always has one.
   claim every thread in 0..game.max_seats {
     if @keys[thread] is none {
@@ -114,36 +117,55 @@ pub spec fn Room.has_company(self, name: Name) -> Bool {
 
 // Whether this person has kept another waiting for the whole of the limit.
 pub spec fn Room.is_overdue(self, name: Name, now: MonotonicTime) -> Bool {
-  @waits_for(name) and @has_company(name) and now - @clock.began >= @clock.limit
+  @waits_for(name) and @has_company(name) and @clock.time_used(now) >= @clock.limit
 }
 
 // Whether someone who is away has kept another waiting for the whole of the limit, or for 120
 // seconds of this turn in which they were away throughout.
 pub spec fn Room.is_absentee_overdue(self, now: MonotonicTime) -> Bool {
   mover = @seat_to_move() else return false
-  :away(_, since) = mover else return false
-  time_used = now - @clock.began
   has_company = any seat in @seats { seat != mover and seat is not :robot(_) }
-  has_company and (time_used >= @clock.limit or (time_used >= 120s and now - since >= 120s))
+  mover is :away(_, _)
+    and has_company
+    and (@clock.time_used(now) >= @clock.limit or @clock.time_away(now) >= 120s)
 }
 
-// Whether the game's only person was cut off a day ago or more.
+// Whether the game's only person was cut off a day ago or more, or it has several, and its clock
+// has stood still for that long.
 pub spec fn Room.is_forsaken(self, now: MonotonicTime) -> Bool {
   any seat in @seats {
     seat is :away(_, since)
-      and now - since >= 24h
-      and every other in @seats { other == seat or other is :robot(_) }
+      and if every other in @seats { other == seat or other is :robot(_) } {
+        now - since >= 24h
+      } else {
+        not @clock.is_running and now - @clock.since >= 24h
+      }
   }
 }
 
-// Whether this is still the turn that it was in `earlier`, in the same game and on the same clock.
-pub spec fn Room.has_same_turn(self, earlier: Room) -> Bool {
-  identical(@playing, earlier.playing) and @clock.began == earlier.clock.began
+// Whether this is still the turn that it was in `earlier`, in the same game and with as much time
+// used.
+pub spec fn Room.has_same_turn(self, earlier: Room, now: MonotonicTime) -> Bool {
+  identical(@playing, earlier.playing) and @clock.time_used(now) == earlier.clock.time_used(now)
+}
+
+// Whether none of this turn's time has been used, and so none of its 120 seconds away.
+pub spec fn Room.has_fresh_turn(self, now: MonotonicTime) -> Bool {
+  @clock.time_used(now) == 0s and @clock.time_away(now) == 0s
+}
+
+// Whether a mover who was away in `earlier` still has that turn, and as much of their 120 seconds.
+pub spec fn Room.holds_absent_turn(self, earlier: Room, now: MonotonicTime) -> Bool {
+  if earlier.waits_for_absentee() {
+    @has_same_turn(earlier, now) and @clock.time_away(now) == earlier.clock.time_away(now)
+  } else {
+    true
+  }
 }
 
 // Whether a person whose turn it was in `earlier` still has that turn.
-pub spec fn Room.holds_turn(self, earlier: Room, name: Name) -> Bool {
-  if earlier.waits_for(name) { @waits_for(name) and @has_same_turn(earlier) } else { true }
+pub spec fn Room.holds_turn(self, earlier: Room, name: Name, now: MonotonicTime) -> Bool {
+  if earlier.waits_for(name) { @waits_for(name) and @has_same_turn(earlier, now) } else { true }
 }
 
 pub spec fn Room.has_same_seats(self, earlier: Room) -> Bool {
@@ -173,9 +195,11 @@ pub spec fn Room.unseats_mover(self, earlier: Room) -> Bool {
   }
 }
 
-// Whether each seat and key is as it was, but that this person has been away since `now`.
+// Whether each seat and key is as it was, but that this person has been away since `now`, with
+// all of their 120 seconds to come if it's their turn.
 pub spec fn Room.keeps_seat_for(self, earlier: Room, name: Name, now: MonotonicTime) -> Bool {
   @keys == earlier.keys
+    and (not earlier.waits_for(name) or @clock.time_away(now) == 0s)
     and @seats.size == earlier.seats.size
     and every thread, seat in earlier.seats {
       @seats[thread] == if seat == :person(name) { :away(name, now) } else { seat }
@@ -289,16 +313,16 @@ fn Room.add_seat(edit self, seat: Seat) -> Text {
 }
 
 // Once the game has begun, a robot takes the seat, so that the others can finish.
-pub fn Room.remove_person(edit self, name: Name, why: Departure) -> Text {
+pub fn Room.remove_person(edit self, name: Name, why: Departure, now: MonotonicTime) -> Text {
   proved require @has_person(name)
   claim never panics
-  claim @has_same_turn(old self)
+  claim @has_same_turn(old self, now) and @holds_absent_turn(old self, now)
   claim if @playing is none { @robot_count() == (old self).robot_count() }
   claim every each: Name {
     @has_person(each) == (each != name and (old self).has_person(each))
   }
 
-  claim every other: Name { other == name or @holds_turn(old self, other) }
+  claim every other: Name { other == name or @holds_turn(old self, other, now) }
 
   // Before a game the others close up in order, and during one they keep their threads.
   claim if @playing is none { @seats == (old @seats).filter(seat => seat != :person(name)) }
@@ -308,31 +332,37 @@ pub fn Room.remove_person(edit self, name: Name, why: Departure) -> Text {
   if @playing is none {
     was_host = @host() == name
     _ = @seats.remove(thread)
+    update_clock(edit @clock, @seats, now)
     if was_host and @host() is some(host) { return "{name} leaves.\n{host} is now the host." }
     return "{name} leaves."
   }
 
-  @give_to_robot(thread, why)
+  @give_to_robot(thread, why, now)
 }
 
-fn Room.give_to_robot(edit self, thread: Thread, why: Departure) -> Text {
+fn Room.give_to_robot(edit self, thread: Thread, why: Departure, now: MonotonicTime) -> Text {
   proved require @playing is not none and thread < @seats.size
 
   name = @seats[thread].label()
   @seats[thread] = :robot("{name}'s robot")
   @keys[thread] = none
+  update_clock(edit @clock, @seats, now)
   "{name} {why.verb}, and a robot carries on in their thread."
 }
 
 pub fn Room.keep_seat(edit self, name: Name, now: MonotonicTime) -> Text {
   proved require @has_person(name) and @key_of(name) is not none
   claim never panics
-  claim @has_same_turn(old self) and @keeps_seat_for(old self, name, now)
+  claim @has_same_turn(old self, now) and @holds_absent_turn(old self, now)
+  claim @keeps_seat_for(old self, name, now)
   claim every each: Name {
     @has_person(each) == (each != name and (old self).has_person(each))
   }
 
-  @seats[@thread_of(name)] = :away(name, now)
+  thread = @thread_of(name)
+  @seats[thread] = :away(name, now)
+  if @playing?.turn == thread { @clock.note_mover_cut_off(now) }
+  update_clock(edit @clock, @seats, now)
   "{name} is away, and their seat is kept."
 }
 
@@ -371,10 +401,11 @@ pub fn Room.holder_of(self, key: SeatKey) -> Name? {
 }
 
 // Gives a person the seat that has this key. Returns the news for the others.
-pub fn Room.take_up_seat(edit self, key: SeatKey, name: Name) -> Text {
+pub fn Room.take_up_seat(edit self, key: SeatKey, name: Name, now: MonotonicTime) -> Text {
   proved require not @has_person(name)
   claim never panics
-  claim @has_same_turn(old self) and @only_admits(old self, name, key)
+  claim @has_same_turn(old self, now) and @holds_absent_turn(old self, now)
+  claim @only_admits(old self, name, key)
   claim if fails { identical(self, old self) } else { @playing is not none }
   claim if succeeds {
     every each: Name {
@@ -393,6 +424,7 @@ pub fn Room.take_up_seat(edit self, key: SeatKey, name: Name) -> Text {
   living = @keys[thread] else panic("that thread has the key")
   @keys[thread] = KeyUses.of(living.uses_left - 1).map(uses_left => LivingKey { key, uses_left })
   former = replace(edit @seats[thread], :person(name)).label()
+  update_clock(edit @clock, @seats, now)
   if former == name { "{name} is back." } else { "{former} is back, as {name}." }
 }
 
@@ -431,14 +463,14 @@ pub fn Room.start(edit self, name: Name, keys: [SeatKey], now: MonotonicTime) ->
   proved require @has_person(name) and keys.size == game.max_seats
   claim succeeds == (old @playing is none and @has_host(name) and @seats.size >= 2)
   claim @seats == old @seats
-  claim if succeeds { @clock.began == now }
+  claim if succeeds { @has_fresh_turn(now) }
   claim if succeeds { @seat_to_move() == @seats[0] } else { identical(self, old self) }
 
   @check_may_set_up(name)
   seats = SeatCount.of(@seats.size)
     else fail Complaint { text: "It takes two. Wait for someone to join, or type robot." }
   @playing = Game(@size, seats, @rng.next())
-  @clock = TurnClock(@clock.limit, now)
+  @clock.begin_turn(now)
   for thread, seat in @seats {
     if seat is :person(_) { @keys[thread] = LivingKey { key: keys[thread] } }
   }
@@ -456,7 +488,7 @@ pub fn Room.play(edit self, name: Name, move: Move, now: MonotonicTime) -> Text 
   // Only the person whose turn it is can move, and they can make any legal move.
   claim succeeds == ((old self).waits_for(name) and (old self).allows(move))
   claim if succeeds { @follows(old self, move) } else { identical(self, old self) }
-  claim if succeeds { @clock.began == now }
+  claim if succeeds { @has_fresh_turn(now) }
 
   if @playing is none { fail @not_started(name) }
   @play_as(@thread_of(name), move, now)
@@ -474,7 +506,7 @@ pub fn Room.play_robot(edit self, now: MonotonicTime) -> Text? {
     any move: Move { @follows(old self, move) }
   }
 
-  claim if result is not none { @clock.began == now }
+  claim if result is not none { @has_fresh_turn(now) }
   claim if result is not none { 0 <= @max_moves_left() < (old self).max_moves_left() }
 
   current = try @playing
@@ -490,7 +522,7 @@ fn Room.play_as(edit self, thread: Thread, move: Move, now: MonotonicTime) -> Te
   claim succeeds
     == (old @playing is some(current) and current.turn == thread and (old self).allows(move))
   claim if succeeds { @follows(old self, move) } else { identical(self, old self) }
-  claim if succeeds { @clock.began == now }
+  claim if succeeds { @has_fresh_turn(now) }
 
   edit current = @playing else panic("the game has started")
   before = copy current.quilt.layout
@@ -498,7 +530,7 @@ fn Room.play_as(edit self, thread: Thread, move: Move, now: MonotonicTime) -> Te
     fail Complaint { text: describe_illegal_move(current, move, why) }
   }
 
-  @clock = TurnClock(@clock.limit, now)
+  @clock.begin_turn(now)
   sewn = if reasons.is_empty() { "nothing" } else { reasons.size.with_noun("patch", "patches") }
   headline = "{@seats[thread].label()} puts patch {move.slot + 1} at {move.spot}, and sews {sewn}."
   news = ([headline] + story.tell_effects(before, current.quilt.layout, reasons)).join("\n")
@@ -561,6 +593,19 @@ pub fn Room.count_message(edit self, speaker: Name, now: MonotonicTime) {
 
 // ## The clock
 
+// The clock stands still while nobody is connected, since nobody is then being kept waiting.
+fn update_clock(edit clock: TurnClock, seats: [Seat], now: MonotonicTime) {
+  clock.set_running(seats.any(seat => seat is :person(_)), now)
+}
+
+// Left to itself, a turn uses all of the time when someone is connected, and none when nobody is.
+pub proof fn Room.counts_attended_time(self, now: MonotonicTime, later: MonotonicTime) {
+  require @clock.since <= now <= later and 0s <= @clock.time_used(now) <= 24h
+  require later - @clock.since <= 24h * 365
+  claim @clock.time_used(later) - @clock.time_used(now)
+    == if @is_unattended() { 0s } else { later - now }
+}
+
 // Whether a game is going on that has at least two people in it.
 pub fn Room.is_timed(self) -> Bool {
   claim every name: Name {
@@ -571,13 +616,16 @@ pub fn Room.is_timed(self) -> Bool {
 }
 
 pub fn Room.next_alarm(self) -> MonotonicTime {
-  if @timed_thread() is some(thread) { return @clock.next_alarm(@seats[thread].away_since()) }
-  if @deserted_since() is some(since) { since + time_kept } else { MonotonicTime.distant_future() }
+  closing = @deserted_since().map(since => since + time_kept) else MonotonicTime.distant_future()
+  thread = @timed_thread() else return closing
+  min(closing, @clock.next_alarm(@seats[thread] is :away(_, _)))
 }
 
-// When the game's only person was cut off, if it has just one and they're away.
+// When the game's day of being kept began. With just one person, that's when they were cut off,
+// even if someone else stayed on for a while.
 fn Room.deserted_since(self) -> MonotonicTime? {
-  if @person_count() != 1 { return none }
+  if @clock.is_running { return none }
+  if @person_count() >= 2 { return @clock.since }
   (try @seats.first_where(seat => seat is not :robot(_))).away_since()
 }
 
@@ -598,7 +646,7 @@ fn Room.timed_mover(self) -> Name? {
 
 fn Room.overdue_thread(self, now: MonotonicTime) -> Thread? {
   thread = try @timed_thread()
-  if @clock.has_run_out(@seats[thread].away_since(), now) { thread } else { none }
+  if @clock.has_run_out(@seats[thread] is :away(_, _), now) { thread } else { none }
 }
 
 pub fn Room.overdue_mover(self, now: MonotonicTime) -> Name? {
@@ -616,10 +664,10 @@ pub fn Room.has_overdue_absentee(self, now: MonotonicTime) -> Bool {
 pub fn Room.remove_overdue_absentee(edit self, now: MonotonicTime) -> Text {
   proved require @has_overdue_absentee(now)
   claim never panics
-  claim @has_same_turn(old self) and @unseats_mover(old self)
+  claim @has_same_turn(old self, now) and @unseats_mover(old self)
   claim every name: Name { @has_person(name) == (old self).has_person(name) }
 
-  @give_to_robot(@overdue_thread(now) else panic("someone is overdue"), :out_of_time)
+  @give_to_robot(@overdue_thread(now) else panic("someone is overdue"), :out_of_time, now)
 }
 
 // Returns the mover, just once, when it's time to warn them. One who is away misses the warning.

@@ -9,12 +9,16 @@ const pause_after_failure = 1s
 // Runs until the server stops. A change can panic when memory is short, and that mustn't end it.
 pub fn run() {
   loop {
-    pause = tasks.isolated(check_clocks) catch why {
-      Log.line("couldn't check the clocks: {why}")
-      pause_after_failure
-    }
+    end = hall.alarm_moved.watch(watch => {
+      pause = tasks.isolated(check_clocks) catch why {
+        Log.line("couldn't check the clocks: {why}")
+        pause_after_failure
+      }
 
-    if tasks.sleep(pause) is not :woke { return }
+      watch.wait(pause)
+    })
+
+    if end is :canceled | :malformed { return }
   }
 }
 

@@ -1,4 +1,4 @@
-// The time that's been used on a turn.
+// The time that's been used on a turn. Like a stopwatch, the clock can stand still and go on.
 
 pub type TurnSeconds = Int where 1 <= it <= 3600
 
@@ -7,33 +7,60 @@ const away_limit = 120s
 
 pub type TurnClock {
   pub readonly limit: Duration,
-  pub readonly began: MonotonicTime,
+  pub readonly is_running: Bool = true,
+  pub readonly since: MonotonicTime,  // When it began to run, or to stand still.
+  used_before: Duration = 0s,         // The time that this turn had used by then.
+  used_at_cut: Duration = 0s,         // The same, for when its mover was last cut off.
   owes_warning: Bool,
 }
 
-pub fn TurnClock.new(limit: Duration, began: MonotonicTime) -> TurnClock {
-  TurnClock { limit, began, owes_warning: limit > warning_lead }
+pub fn TurnClock.new(limit: Duration, now: MonotonicTime) -> TurnClock {
+  TurnClock { limit, since: now, owes_warning: limit > warning_lead }
 }
 
-// `away_since` is when the mover was cut off, if they're away. Time before this turn doesn't count.
-pub fn TurnClock.has_run_out(self, away_since: MonotonicTime?, now: MonotonicTime) -> Bool {
-  now - @began >= @limit or (away_since is some(since) and now - max(since, @began) >= away_limit)
+// A clock that's standing still stays so.
+pub fn TurnClock.begin_turn(edit self, now: MonotonicTime) {
+  since = if @is_running { now } else { @since }
+  self = TurnClock { ..TurnClock(@limit, since), is_running: @is_running }
 }
 
-pub fn TurnClock.time_left(self, now: MonotonicTime) -> Duration { @limit - (now - @began) }
+pub fn TurnClock.set_running(edit self, is_running: Bool, now: MonotonicTime) {
+  if is_running == @is_running { return }
+  @used_before = @time_used(now)
+  @since = now
+  @is_running = is_running
+}
+
+pub fn TurnClock.note_mover_cut_off(edit self, now: MonotonicTime) {
+  @used_at_cut = @time_used(now)
+}
+
+pub fn TurnClock.time_used(self, now: MonotonicTime) -> Duration {
+  if @is_running { @used_before + (now - @since) } else { @used_before }
+}
+
+// How much of that a mover who is away has been so without a break.
+pub fn TurnClock.time_away(self, now: MonotonicTime) -> Duration { @time_used(now) - @used_at_cut }
+
+pub fn TurnClock.has_run_out(self, is_mover_away: Bool, now: MonotonicTime) -> Bool {
+  @time_used(now) >= @limit or (is_mover_away and @time_away(now) >= away_limit)
+}
+
+pub fn TurnClock.time_left(self, now: MonotonicTime) -> Duration { @limit - @time_used(now) }
 
 // When the mover is next to be warned, or else to lose their seat.
-pub fn TurnClock.next_alarm(self, away_since: MonotonicTime?) -> MonotonicTime {
-  usual = if @owes_warning { @warning_time() } else { @began + @limit }
-  since = away_since else return usual
-  min(usual, max(since, @began) + away_limit)
-}
+pub fn TurnClock.next_alarm(self, is_mover_away: Bool) -> MonotonicTime {
+  var used_by_then = if @owes_warning { @limit - warning_lead } else { @limit }
+  if is_mover_away { used_by_then = min(used_by_then, @used_at_cut + away_limit) }
 
-fn TurnClock.warning_time(self) -> MonotonicTime { @began + (@limit - warning_lead) }
+  // An alarm that was due before the clock stopped is still due.
+  to_go = used_by_then - @used_before
+  if @is_running or to_go <= 0s { @since + to_go } else { MonotonicTime.distant_future() }
+}
 
 // Returns true just once, when it's time to warn the mover.
 pub fn TurnClock.take_warning(edit self, now: MonotonicTime) -> Bool {
-  is_due = @owes_warning and now >= @warning_time()
+  is_due = @owes_warning and @time_left(now) <= warning_lead
   if is_due { @owes_warning = false }
   is_due
 }
