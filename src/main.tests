@@ -1329,6 +1329,25 @@ test "a key works 20 times, and a refusal isn't one of them" {
   })
 }
 
+test "a key can be copied with its full stop, and that's one of its uses" {
+  with_server(() => {
+    duel = start_duel()
+    cut_off("ann")
+    enter("ann")
+    for word in ["{duel.anns_key}..", ".", ".{duel.anns_key}"] {
+      expect send("ann", "back {word}") == no_such_key
+    }
+
+    for uses in 1..=20 {
+      reply = send("ann", "back {duel.anns_key}.")
+      expect reply.starts_with("Welcome back to room 1.\n")
+      expect reply.ends_with("{last_use}\n") == (uses == 20)
+      cut_off("ann")
+      enter("ann")
+    }
+  })
+}
+
 const last_use = "That was your key's last use. If you're cut off again, you can't come back."
 
 test "a key's 20th use ends by saying that it was the last, and nobody else is told" {
