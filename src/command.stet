@@ -64,7 +64,7 @@ pub fn parse(line: Str) -> Command? {
     ["start"] => :start
     ["look"] => :look
     ["key"] => :key
-    ["back", word] => :back(seat_key.parse(word))
+    ["back", word] => :back(seat_key.parse(word.trim_suffix(".")))  // A key's notice ends so.
     [number, spot] => :play(Move { slot: try parse_slot(number), spot: try patch.parse_spot(spot) })
     else => none
   }
