@@ -954,7 +954,7 @@ test "a key is no use in a room, or once its holder has gone for good" {
   })
 }
 
-test "whoever comes back reads each seat's latest move, and a key dies with its game" {
+test "whoever comes back reads each seat's latest move, or else how the game ended" {
   with_server(() => {
     duel = start_duel()
     var holders: List<Text> = ["ann", "bob"], stories = List<Text>()
@@ -968,7 +968,7 @@ test "whoever comes back reads each seat's latest move, and a key dies with its 
       reply = send(name, "back {duel.anns_key}")
       holders[0] = name
       if turn == 15 {
-        expect reply == no_such_key
+        expect reply == result_in(news)
       } else {
         recap = "Welcome back to room 1.\n{stories.last_items(2).join("")}{send(name, "look")}"
         expect reply == recap + if turn % 2 == 1 { "Seconds left: 599.\n" } else { "" }
@@ -1390,6 +1390,98 @@ test "when I'm cut off just as I come back on another connection, the new one ha
 
     expect receive("bob").trim_prefix(ann_is_away) == "ann is back, as ann2.\n"
     expect movers_in(send("ann2", "1 a1")) == ["ann2"]
+  })
+}
+
+// ## Results
+
+// What a key is told once its game has ended with this news.
+fn result_in(news: Str) -> Text {
+  "That game is over.\n{news.lines().last_items(3)[..2].join("\n")}\n"
+}
+
+test "a finished game's key shows its result, as often as I like, and seats nobody" {
+  with_server(() => {
+    duel = start_duel()
+    for turn in 0..15 {
+      _ = send(["ann", "bob"][turn % 2], "1 {"abcd"[turn % 4..turn % 4 + 1]}{turn / 4 + 1}")
+    }
+
+    cut_off("ann")
+    _ = send("bob", "2 d4")
+    enter("ann")
+    outcome = """
+      That game is over.
+      Sewn: ann (#) 9, bob (%) 4
+      Game over. The quilt is full. The winner is ann.
+
+      """
+    for _ in 0..26 { expect send("ann", "back {duel.anns_key}") == outcome }
+    expect receive("bob") == ""
+    for _ in 0..26 { expect send("bob", "back {duel.bobs_key}.") == outcome }
+    expect send("ann", "look\nkey") == no_room + no_key
+
+    _ = send("ann", "new")
+    expect send("ann", "back {duel.anns_key}") == "You're already in room 2. Type leave first.\n"
+  })
+}
+
+test "a key that had died by the end of its game shows no result" {
+  with_server(() => {
+    duel = start_duel()
+    match each("leave", "out of time", "spent") {
+      "leave" => _ = send("ann", "leave")
+      "out of time" => wait(601s)
+      else => {
+        for _ in 0..20 {
+          cut_off("ann")
+          _ = come_back("ann", duel.anns_key)
+        }
+      }
+    }
+
+    var news = ""
+    while not news.contains("Game over.") {
+      mover = if send("ann", "look").contains("Your move, ann.") { "ann" } else { "bob" }
+      news = make_any_move(mover)
+    }
+
+    for name in ["ann", "bob"] { _ = receive(name) }
+    expect send("bob", "back {duel.bobs_key}") == result_in(news)
+    expect send("ann", "back {duel.anns_key}") == no_such_key
+  })
+}
+
+test "I learn the result of a game that a robot finished with nobody connected" {
+  with_server(() => {
+    duel = start_duel()
+    for turn in 0..15 { _ = make_any_move(["ann", "bob"][turn % 2]) }
+    cut_off("ann")
+    _ = send("bob", "leave")
+    wait(2 * 24h)
+    expect come_back("ann", duel.anns_key) == """
+      That game is over.
+      Sewn: ann (#) 9, bob's robot (%) 4
+      Game over. The quilt is full. The winner is ann.
+
+      """
+  })
+}
+
+test "a key that's given just as the last move is made gets either the seat or the result" {
+  with_server(() => {
+    duel = start_duel()
+    for turn in 0..15 { _ = make_any_move(["ann", "bob"][turn % 2]) }
+    cut_off("ann")
+    enter("ann")
+    lines = [("ann", "back {duel.anns_key}"), ("bob", "2 d4")]
+    replies = simulate(only: [], () => tasks.map(lines, ((name, line)) => send(name, line)))
+
+    outcome = result_in(replies[1])
+    was_seated = replies[1].contains("ann is back.")
+    heard = replies[0] + receive("ann")
+    expect heard.starts_with("Welcome back") == was_seated
+    expect (if was_seated { result_in(heard) } else { heard }) == outcome
   })
 }
 
