@@ -100,6 +100,7 @@ type Trial {
   rooms: List<ModelRoom> = [],
   rooms_opened: Int = 0,
   keys: List<Text> = [],
+  endings: Map<Text, Text?> = Map(),  // These go by key, and are none if nobody was there to hear.
   now: MonotonicTime,
 }
 
@@ -112,13 +113,16 @@ fn Trial.new(seed: u64) -> Trial {
 
 fn name_of(person: Person) -> Name { Name.of(person.name) else panic("not a name") }
 
-// Returns whether the line was accepted. Like the server, it drops the changes of one that wasn't.
-fn Trial.send(edit self, person: Person, line: Str) -> Bool {
+// Returns the complaint, if there is one. Like the server, it then drops the line's changes.
+fn Trial.complaint_at(edit self, person: Person, line: Str) -> Text? {
   var draft = copy @hall, tx = Tx.for_test()
-  draft.run_line(edit tx, name_of(person), line, @now) catch _ { return false }
+  draft.run_line(edit tx, name_of(person), line, @now) catch complaint { return complaint.text }
   @hall = draft
-  true
+  none
 }
+
+// Returns whether the line was accepted.
+fn Trial.send(edit self, person: Person, line: Str) -> Bool { @complaint_at(person, line) is none }
 
 fn Trial.reconnect(edit self, person: Person) {
   var tx = Tx.for_test()
@@ -178,11 +182,13 @@ fn Trial.cut_off(edit self, person: Person) {
 }
 
 fn Trial.give_key(edit self, person: Person, key: Str) {
-  is_accepted = @send(person, "back {key}")
-  (at, seat) = @find_seat(each => each.key == key) else {
-    expect not is_accepted
-    return
-  }
+  complaint = @complaint_at(person, "back {key}")
+  is_accepted = complaint is none
+  (at, seat) = @find_seat(each => each.key == key) else return @check_reply_to_dead_key(
+    person,
+    key,
+    complaint else panic("a dead key was accepted"),
+  )
 
   has_namesake = @rooms[at].seats.any(each => each.person == person and each.key != key)
 
@@ -213,6 +219,23 @@ fn Trial.give_key(edit self, person: Person, key: Str) {
 
   expect recap.cut_text("Seconds left: ").1 == time_left
   expect @keys.all(other => not reply.contains(other)) and not reply.contains("says:")
+}
+
+fn Trial.check_reply_to_dead_key(self, person: Person, key: Str, reply: Str) {
+  if @room_of(person) is not none {
+    expect reply.starts_with("You're already in room")
+  } else if @endings.get(key) is some(ending) {
+    expect reply == "That game is over.\n{ending else ending_in(reply)}"
+  } else {
+    expect reply == "No seat has that key."
+  }
+}
+
+// The scores and the verdict.
+fn ending_in(news: Str) -> Text {
+  lines = news.lines()
+  at = lines.find_where(line => line.starts_with("Game over.")) else panic("no verdict")
+  lines[at - 1..at + 1].join("\n")
 }
 
 fn headlines_in(news: Str) -> List<Text> {
@@ -414,6 +437,11 @@ fn Trial.read_news(edit self) {
     if people.all(person => news[Int(person)].contains("Game over.")) { ended.push(each.id) }
   }
 
+  for each in @rooms.filter(each => ended.has(each.id)) {
+    ending = each.present().first().map(person => ending_in(news[Int(person)]))
+    for key in each.seats.filter_map(seat => seat.key) { @endings[key] = ending }
+  }
+
   @rooms.retain(each => not ended.has(each.id))
 }
 
@@ -426,6 +454,12 @@ fn Trial.compare(edit self) {
     expect @send(person, "key")
     reply = @hall.take_outbox(name_of(person)).text
     expect reply.starts_with(@model_key(person).map(key => "Your key is {key}.") else "You have no")
+  }
+
+  if Person.all.first_where(person => @room_of(person) is none) is some(person) {
+    for key in @keys.filter(key => @find_seat(seat => seat.key == key) is none) {
+      @give_key(person, key)
+    }
   }
 
   for each in @rooms {
