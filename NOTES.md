@@ -23,6 +23,7 @@
 17. Talking changes no patch, tray, score, seat, turn or clock.
 18. A move that I send in time is made, whatever anyone has said.
 19. Time when nobody is connected to my game never counts against my turn, and all other time does.
+20. A finished game's key shows its own game's result, and never gets anyone a seat.
 
 ## Other rules that a player would notice
 - The new patch counts. If it has only one way to lie, it's sewn and won like any other.
@@ -44,7 +45,8 @@
 - If you have a living key and your connection ends in any way but `quit`, even for silence or a long line, you're away. Your seat is kept, no robot moves for you, and your name is free for anyone.
 - After `leave` or `quit`, or a lost connection with no living key, you can't come back to that game. Your patches stay in your thread.
 - `back KEY` gives you the seat under your present name, with each seat's latest move, the picture, and your seconds left if your clock is running. A connection that still had the seat is told, and is then in no room. The others hear that you're back either way.
-- `back` is refused if you're in a room, then if the key is wrong or dead, and then if another of that game's people is away under your name. A refusal isn't a use of the key.
+- `back` is refused if you're in a room, then if the key is wrong or dead (with its game's result, if that's remembered), and then if another of that game's people is away under your name. A refusal isn't a use of the key.
+- A game that robots finish while its people are away has a result like any other. Each finished game counts toward the 5,000 that are remembered, even with no living key, and one that closes unfinished doesn't.
 - A key is refused from the moment that its seat's or its game's time is up, even if the server has yet to act on that.
 - A room closes when its game ends, when its last person leaves, 24 hours after its only person was cut off, or with several people after 24 unbroken hours with nobody connected. The first of those days isn't paused, and counts time before the others left.
 - At most 5,000 games are kept with nobody connected. One more closes the one that has been so for longest.

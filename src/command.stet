@@ -85,7 +85,8 @@ pub const help = """
     look         show the quilt again
     say TEXT     talk to the people in your room, up to 10 times in 30 seconds
     key          show your seat's key again (anyone who has it can take the seat)
-    back KEY     come back to your game (keys don't outlast the server)
+    back KEY     come back to your game, or learn how it ended
+                 (keys don't outlast the server)
     leave        leave your room, and let a robot finish your game
     color on     draw the edges in color, or stop with color off
     help         show this list
@@ -118,7 +119,8 @@ pub const rules = """
   connect again, give any name, and type back and the key. If your clock is
   running, 120 seconds away uses up your time. While nobody is connected to a
   game its clock stands still, and it's kept for up to 24 hours. A key works 20
-  times, and not after leave or quit.
+  times, and not after leave or quit. If your game is played to its end, your
+  key shows the result instead, until 5,000 more games have finished.
   Anyone with the key can take the seat, and keys don't outlast the server.
 
   In any 30 seconds, a room accepts 10 messages from one name, and 40 in all.

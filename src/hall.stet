@@ -6,6 +6,7 @@ import tasks
 import ./command { Message, Name, RoomId }
 import ./game { Move, QuiltSize }
 import ./picture { Style }
+import ./results { Results }
 import ./room { Complaint, Departure, Room }
 import ./seat_key { KeyMaker, SeatKey }
 import ./turn_clock { TurnClock }
@@ -50,6 +51,7 @@ pub type Hall {
   // the changes that edit it have to copy it.
   unattended: Frozen<List<RoomId>> = Frozen.of([]),
 
+  results: Results = Results(),
   turn_limit: Duration,
   rng: random.Rng,  // This seeds each room.
   key_maker: KeyMaker,
@@ -318,7 +320,12 @@ pub fn Hall.run_line(edit self, edit tx: Tx, name: Name, line: Str, now: Monoton
     @only_unseats(old self, name) and @spares_others(old self, name, now)
   }
 
-  // Nor does anything that I type myself change my turn, but for a move or leaving.
+  // A finished game's key gets nobody a seat, and changes nothing.
+  claim if not line.is_blank() and command.parse(line) is some(:back(some(key))) {
+    if (old @results).knows(key) { fails and identical(self, old self) }
+  }
+
+  // Nothing that I type myself changes my turn, but for a move or leaving.
   claim command.parse(line) is some(:play(_) | :leave | :quit) or @holds_turn(old self, name, now)
   claim if fails { @holds_turn(old self, name, now) }
 
@@ -600,19 +607,20 @@ fn Hall.carry_on(edit self, edit tx: Tx, id: RoomId, news: Str, now: MonotonicTi
   @conclude(edit tx, id)
 }
 
-// Shows everyone where the game stands, and closes the room if it's over.
+// Shows everyone where the game stands, and if it's over, records how it ended and closes the room.
 fn Hall.conclude(edit self, edit tx: Tx, id: RoomId) {
   proved require @rooms.has(id)
   claim never panics except [shared_state.Table.remove]
   claim if (old @rooms).at(id).is_finished() {
-    @has_closed(old self, id)
+    @has_closed(old self, id) and @results.has_added(old @results, (old @rooms).at(id).outcome())
   } else {
-    @has_same_seating(old self)
+    @has_same_seating(old self) and identical(@results, old @results)
   }
 
   @show_game(edit tx, id)
   if @rooms.at(id).is_finished() {
     @tell_room(edit tx, id, "To play again, type new, or rooms.")
+    @results.add(@rooms.at(id).outcome())
     @close_room(id)
   }
 }
@@ -769,9 +777,14 @@ fn Hall.come_back(edit self, edit tx: Tx, name: Name, given: SeatKey?, now: Mono
   claim @keeps_quilts(old self) and @gives_whole_turns(old self, now)
   claim @respects_hosts(old self, name)
   claim @unattended.size <= old @unattended.size
+  claim if given is some(key) and (old @results).knows(key) { fails and identical(self, old self) }
 
   @check_has_no_room(name)
   key = given else fail room.no_such_key()
+  if @results.ending_for(key) is some(ending) {
+    fail Complaint { text: "That game is over.\n{ending}" }
+  }
+
   [id, ..] = @rooms.keys_where((_, each) => each.accepts(key, now)) else fail room.no_such_key()
 
   @excuse_silence(id, now)

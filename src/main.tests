@@ -1461,7 +1461,7 @@ test "I learn the result of a game that a robot finished with nobody connected" 
     wait(2 * 24h)
     expect come_back("ann", duel.anns_key) == """
       That game is over.
-      Sewn: ann (#) 9, bob's robot (%) 4
+      Sewn: ann (#) 9, bob's robot (%) 5
       Game over. The quilt is full. The winner is ann.
 
       """

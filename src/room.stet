@@ -1,5 +1,6 @@
 // A room: who sits in it, their game, and what they're told. Methods return the news for everyone
 // in the room, and fail with a Complaint for the one who asked.
+import arrays
 import random
 import ./command { Name }
 import ./game { Game, IllegalMove, Move, QuiltSize, SeatCount }
@@ -7,6 +8,7 @@ import ./layout { Thread }
 import ./patch
 import ./picture
 import ./quilt
+import ./results { Outcome }
 import ./robot
 import ./rules { keeps_work }
 import ./seat_key { SeatKey }
@@ -687,7 +689,7 @@ pub fn Room.view(self, name: Name, style: picture.Style) -> Text? {
   current = try @playing
   var drawn = picture.draw_quilt(current.quilt.layout, current.size, style)
   if not is_full(current) { drawn.add("\n\n{picture.draw_tray(current.tray, style)}") }
-  thread = current.turn else return "\n{drawn}\n\n{@scores(current)}\n{@verdict(current)}"
+  thread = current.turn else return "\n{drawn}\n\n{@ending(current)}"
   prompt: Text = if thread == @thread_of(name) {
     "Your move, {name}. Type a tray number and a spot, such as 2 C3."
   } else {
@@ -712,6 +714,18 @@ pub fn Room.recap(self, name: Name, style: picture.Style, now: MonotonicTime) ->
 
   text
 }
+
+pub fn Room.outcome(self) -> Outcome {
+  proved require @is_finished()
+  claim never panics
+  claim terminates
+  claim every thread in 0..game.max_seats { result.keys[thread] == @keys[thread]?.key }
+
+  current = @playing else panic("the game has started")
+  Outcome { keys: arrays.map(@keys, living => living?.key), ending: Frozen.of(@ending(current)) }
+}
+
+fn Room.ending(self, current: Game) -> Text { "{@scores(current)}\n{@verdict(current)}" }
 
 fn is_full(current: Game) -> Bool {
   current.quilt.layout.patches.size == current.size * current.size

@@ -1,10 +1,10 @@
 const names: List<Name> = ["ann", "bob", "cy", "di"]
 
 // A finished game, with what its players could count from the news as it went.
-data Outcome { last_lines: List<Text>, moves_made: Int, scores: List<Int> }
+data Playout { last_lines: List<Text>, moves_made: Int, scores: List<Int> }
 
 // Plays random moves until the game is over.
-fn play_out(size: QuiltSize, seats: SeatCount, seed: u64) -> Outcome {
+fn play_out(size: QuiltSize, seats: SeatCount, seed: u64) -> Playout {
   var room = Room(size, names[0], 10m, seed), rng = random.new(seed)
   for name in names[1..seats] { _ = room.add_person(name) }
   _ = room.start(names[0], [seat_key.KeyMaker().key_for(1, 0); 4], Clock.monotonic())
@@ -19,7 +19,7 @@ fn play_out(size: QuiltSize, seats: SeatCount, seed: u64) -> Outcome {
   }
 
   view = room.view("ann", :plain) else panic("the game has started")
-  Outcome { last_lines: view.lines().last_items(2).map(line => Text(line)), moves_made, scores }
+  Playout { last_lines: view.lines().last_items(2).map(line => Text(line)), moves_made, scores }
 }
 
 fn play_first(edit room: Room, name: Name, moves: [Move]) -> Text {
@@ -31,9 +31,9 @@ fn play_first(edit room: Room, name: Name, moves: [Move]) -> Text {
 }
 
 test "a game that's stuck with a spot still empty says so" {
-  outcome = play_out(4, 2, 35)
-  expect outcome.moves_made == 15
-  expect outcome.last_lines == [
+  playout = play_out(4, 2, 35)
+  expect playout.moves_made == 15
+  expect playout.last_lines == [
     "Sewn: ann (#) 3, bob (%) 12",
     "Game over. Nothing in the tray fits anywhere. The winner is bob.",
   ]
@@ -48,7 +48,7 @@ test "those who share the highest score tie, and nobody else does" {
 
 // Returns how many won.
 fn check_ending(size: QuiltSize, seats: SeatCount, seed: u64) -> Int {
-  Outcome { last_lines, moves_made, scores } = play_out(size, seats, seed)
+  Playout { last_lines, moves_made, scores } = play_out(size, seats, seed)
   var listed = List<Text>(), winners = List<Text>()
   for seat, score in scores {
     listed.push("{names[seat]} ({"#%@="[seat..seat + 1]}) {score}")
