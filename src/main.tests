@@ -47,12 +47,38 @@ test "a player gives a name, is forgiven a slip, and quits" {
   })
 }
 
-test "a first line that isn't a name closes the connection" {
+const not_a_name = "A name is 1 to 12 letters or digits. What else can I call you?\n"
+const reserved_name = "That word can't be a name. What else can I call you?\n"
+const no_more_tries = "A name is 1 to 12 letters or digits. Goodbye.\n"
+
+test "two slips in a name are forgiven, and a reserved word isn't one of them" {
+  with_server(() => {
+    _ = receive("newcomer")
+    expect send("newcomer", "") == not_a_name
+    expect send("newcomer", "robot") == reserved_name
+    expect send("newcomer", "Ann Lee") == not_a_name
+    expect send("newcomer", "Ann").starts_with("Hello, ann.\n")
+
+    _ = receive("other")
+    expect send("other", "") == not_a_name
+    expect send("other", "quit") == "Goodbye.\n"
+  })
+}
+
+test "a third line that isn't a name closes the connection" {
   with_server(() => {
     _ = receive("stranger")
-    reply = write_bytes("stranger", "EHLO example\nann\n", 1s)
-    expect reply.bytes() == "A name is 1 to 12 letters or digits. Goodbye.\n"
+    reply = write_bytes("stranger", "José\nthirteenchars\n{each("a b", "EHLO example")}\nann\n", 1s)
+    expect reply.bytes() == not_a_name.repeat(2) + no_more_tries
     expect reply.is_closed()
+  })
+}
+
+test "a browser's request gets no second try" {
+  with_server(() => {
+    _ = receive("browser")
+    reply = write_bytes("browser", "POST / HTTP/1.1\r\n\r\nann\n", 1s)
+    expect reply.bytes() == "" and reply.is_closed()
   })
 }
 
