@@ -74,6 +74,39 @@ test "a third line that isn't a name closes the connection" {
   })
 }
 
+table Attempt | typed: Str      | is_slip: Bool {
+  empty       | ""              | true
+  blank       | " \t"           | true
+  two_words   | "Ann Lee"       | true
+  accented    | "José"          | true
+  too_many    | "thirteenchars" | true
+  control     | "a\u{1b}b"      | true
+  reserved    | "help"          | false
+  taken       | "bob"           | false
+}
+
+test "a newcomer gets in unless they've made three slips, whatever else they've tried" (
+  attempts: List<Attempt>,
+) {
+  with_server(() => {
+    enter("bob")
+    _ = receive("newcomer")
+    for at, attempt in attempts {
+      reply = write_bytes("newcomer", "{attempt.typed}\n", 1s)
+      expect reply.is_closed() == (attempts[..at + 1].count(each => each.is_slip) == 3)
+      if reply.is_closed() {
+        expect reply.bytes() == no_more_tries
+        return
+      }
+
+      expect reply.bytes().ends_with("What else can I call you?\n")
+      expect (reply.bytes() == not_a_name) == attempt.is_slip
+    }
+
+    expect send("newcomer", "ann").starts_with("Hello, ann.\n")
+  })
+}
+
 test "a browser's request gets no second try" {
   with_server(() => {
     _ = receive("browser")
