@@ -56,8 +56,8 @@
 - The limit of 10 messages goes by name, so someone who comes back under another name has that name's count. Each room has counts of its own, and nothing resets them.
 - `say` passes on a key like anything else. Rule 14 covers only what the server tells of its own accord.
 - `rooms` shows the 50 newest that can be joined.
-- A name is 1 to 12 letters or digits, is shown in lower case, and is held until its connection ends. Anything else in place of a name ends the connection, but a mistyped command doesn't.
-- `you`, `robot` and `help`, in any case, aren't names, and get another try. `quit` in place of a name says goodbye.
+- A name is 1 to 12 letters or digits, is shown in lower case, and is held until its connection ends. A connection's first two lines that aren't names get another try, and the third ends it. A mistyped command never does.
+- `you`, `robot` and `help`, in any case, aren't names. They and a taken name get another try, and don't count toward those three. `quit` in place of a name says goodbye.
 - Nothing that anyone types restarts a turn's clock, not even a refused move. It stops if the mover becomes the only person in the game. Someone who is away still counts as a person, for clocks and for silence.
 - A running clock also runs out after 120 unbroken seconds away during that turn. Coming back ends those, and restarts nobody's clock. Time with nobody connected neither counts toward them nor breaks them.
 - If you're away when "One minute left." is due, you miss it.

@@ -9,6 +9,7 @@ import ./command { Name }
 import ./hall { Hall, Shared }
 
 const max_line_size = 256
+const max_name_slips = 2
 const batch_size = 64 << 10
 const idle_timeout_with_name = 1h
 const write_timeout = 1m
@@ -190,15 +191,23 @@ fn run_line(name: Name, line: Str) {
 
 // ## Greeting and parting
 
-// Asks for a name until it gets a free one. A line that isn't a name ends the connection, since the
-// client may be speaking some other protocol. After this, a typing slip is forgiven.
+// Asks for a name until it gets a free one. A third line that isn't a name ends the connection,
+// since the client may be speaking some other protocol. After this, any typing slip is forgiven.
 fn greet(edit connection: listener.Connection) -> Guest? {
   connection.send("Welcome to No Two Edges Alike. What's your name?\n")
+  var slips = 0
   loop {
     connection.mark_idle()
     name = command.parse_name(connection.read_line(max_line_size).utf8_lossy()) else {
-      connection.send("A name is 1 to {command.max_name_size} letters or digits. Goodbye.\n")
-      return none
+      slips += 1
+      rule = "A name is 1 to {command.max_name_size} letters or digits."
+      if slips > max_name_slips {
+        connection.send("{rule} Goodbye.\n")
+        return none
+      }
+
+      connection.send("{rule} What else can I call you?\n")
+      continue
     }
 
     if name == "quit" {
