@@ -562,7 +562,15 @@ fn Hall.leave_room(
 
   // The person who is left may have been away for most of their day.
   if @rooms.at(id).is_unattended() { tx.wake_all(alarm_moved) }
+  prove @holds_absent_turns(old self, now)
+  prove every each: RoomId {
+    if (old @rooms).get(each) is some(before) and before.waits_for_absentee() {
+      @rooms.get(each) is some(after) and after.waits_for_absentee()
+    }
+  }
+
   @carry_on(edit tx, id, news, now)
+  prove @holds_absent_turns(old self, now)
   @limit_unattended()  // This comes last, since the robots may have finished the game.
 }
 
@@ -768,6 +776,19 @@ fn Hall.limit_unattended(edit self) {
   if @unattended.size > max_unattended { @close_room(@unattended.value[0]) }
 }
 
+// Fails with the game's result if it's over.
+fn Hall.room_with_key(self, key: SeatKey, now: MonotonicTime) -> RoomId {
+  claim never panics
+  claim if succeeds { @rooms.has(result) and not @results.knows(key) }
+
+  if @results.ending_for(key) is some(ending) {
+    fail Complaint { text: "That game is over.\n{ending}" }
+  }
+
+  [id, ..] = @rooms.keys_where((_, each) => each.accepts(key, now)) else fail room.no_such_key()
+  id
+}
+
 fn Hall.come_back(edit self, edit tx: Tx, name: Name, given: SeatKey?, now: MonotonicTime) {
   proved require @players.has(name)
   claim never panics
@@ -781,12 +802,7 @@ fn Hall.come_back(edit self, edit tx: Tx, name: Name, given: SeatKey?, now: Mono
 
   @check_has_no_room(name)
   key = given else fail room.no_such_key()
-  if @results.ending_for(key) is some(ending) {
-    fail Complaint { text: "That game is over.\n{ending}" }
-  }
-
-  [id, ..] = @rooms.keys_where((_, each) => each.accepts(key, now)) else fail room.no_such_key()
-
+  id = @room_with_key(key, now)
   @excuse_silence(id, now)
   holder = @rooms.at(id).holder_of(key)
   if @rooms.at(id).is_timed() and @rooms.at(id).is_unattended() { tx.wake_all(alarm_moved) }

@@ -76,8 +76,8 @@ pub type Room {
     }
   }
 
-  // The clock runs exactly while someone is connected.
-  claim @clock.is_running == any seat in @seats { seat is :person(_) }
+  // The clock stands still exactly while nobody is connected to a game.
+  claim @clock.is_running == (@playing is none or any seat in @seats { seat is :person(_) })
 
   // Only a person in a game has a living key, and someone who is away always has one.
   claim every thread in 0..game.max_seats {
@@ -146,9 +146,11 @@ pub spec fn Room.is_forsaken(self, now: MonotonicTime) -> Bool {
 }
 
 // Whether this is still the turn that it was in `earlier`, in the same game and with as much time
-// used.
+// used. The mover's 120 seconds away may have begun again.
 pub spec fn Room.has_same_turn(self, earlier: Room, now: MonotonicTime) -> Bool {
-  identical(@playing, earlier.playing) and @clock.time_used(now) == earlier.clock.time_used(now)
+  identical(@playing, earlier.playing)
+    and @clock.time_used(now) == earlier.clock.time_used(now)
+    and (@clock.time_away(now) == earlier.clock.time_away(now) or @clock.time_away(now) == 0s)
 }
 
 // Whether none of this turn's time has been used, and so none of its 120 seconds away.
@@ -334,7 +336,6 @@ pub fn Room.remove_person(edit self, name: Name, why: Departure, now: MonotonicT
   if @playing is none {
     was_host = @host() == name
     _ = @seats.remove(thread)
-    update_clock(edit @clock, @seats, now)
     if was_host and @host() is some(host) { return "{name} leaves.\n{host} is now the host." }
     return "{name} leaves."
   }
@@ -601,7 +602,9 @@ fn update_clock(edit clock: TurnClock, seats: [Seat], now: MonotonicTime) {
 }
 
 // Left to itself, a turn uses all of the time when someone is connected, and none when nobody is.
+// The bounds, which no timed turn comes near, only keep the arithmetic from being clamped.
 pub proof fn Room.counts_attended_time(self, now: MonotonicTime, later: MonotonicTime) {
+  require @playing is not none
   require @clock.since <= now <= later and 0s <= @clock.time_used(now) <= 24h
   require later - @clock.since <= 24h * 365
   claim @clock.time_used(later) - @clock.time_used(now)
