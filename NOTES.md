@@ -1,7 +1,8 @@
 # Notes
 
 ## Open questions about the spec
-- **Is it right that my commands wait while I have over 128 KB of my own replies and news to read?** Talk doesn't count toward that, but it can fill my link, and then the rest backs up sooner. It takes about 75 `rules`, all unread. Without the wait, asking for a lot at once would get me disconnected for falling behind.
+- **Is it right that my commands wait while I have over 128 KB of my own replies and news to read?** Talk doesn't count toward that, but it can fill my link, and then the rest backs up sooner. It takes about 70 `rules`, all unread. Without the wait, asking for a lot at once would get me disconnected for falling behind.
+- **Should a game close at once when I leave its only other person, who has been away for a day?** Now that a clock can stand still, two people can be away for 23 hours, and one can come back and later leave. The ticket keeps the one-person day as it was, so it counts from the other's cut.
 
 ## Rules that must always hold
 1. No two touching edges match.
@@ -18,7 +19,7 @@
 12. The clock takes my seat only when I've had my whole time for this very turn, or have been away for 120 unbroken seconds of it, and it changes no patch or score.
 13. Only the host starts a game or seats a robot.
 14. Another person can get my seat only by giving its key, and the server shows that key only to whoever holds the seat.
-15. Going away and coming back change no patch, tray, score or turn, and never add to a turn's time, but that rule 19 stops its clock.
+15. Going away and coming back change no patch, tray, score or turn, and never give back time that a turn has used.
 16. What I say is read only by the people in my room, on one line that begins with my own name.
 17. Talking changes no patch, tray, score, seat, turn or clock.
 18. A move that I send in time is made, whatever anyone has said.
@@ -48,7 +49,7 @@
 - `back` is refused if you're in a room, then if the key is wrong or dead (with its game's result, if that's remembered), and then if another of that game's people is away under your name. A refusal isn't a use of the key.
 - A game that robots finish while its people are away has a result like any other. Each finished game counts toward the 5,000 that are remembered, even with no living key, and one that closes unfinished doesn't.
 - A key is refused from the moment that its seat's or its game's time is up, even if the server has yet to act on that.
-- A room closes when its game ends, when its last person leaves, 24 hours after its only person was cut off, or with several people after 24 unbroken hours with nobody connected. The first of those days isn't paused, and counts time before the others left.
+- A room closes when its game ends, when its last person leaves, 24 hours after its only person was cut off, or with several people after 24 unbroken hours with nobody connected.
 - At most 5,000 games are kept with nobody connected. One more closes the one that has been so for longest.
 - A room can be joined 100 times in all. Then its people are told that nobody else can join, and they can still add robots and play.
 - Games and keys don't outlast the server. There are no accounts, and nothing is saved.
@@ -64,7 +65,6 @@
 - Running out of time is like `leave` but for the words, so the player stays connected, in no room. A move that arrives just then is either made, and the seat kept, or not made at all.
 - A connection ends after an hour of silence (five minutes before it has a name), a line over 256 bytes, a minute in which it takes none of the output that's being sent, or 256 KB of output that's waiting to be sent.
 - Other people's talk doesn't count toward those 256 KB, and you miss any line of it that would put more than that in wait for you, without being told.
-- Your commands are carried out at once, however much talk you have yet to read. They wait only while over 128 KB of other output is waiting for you.
 - While some of other people's talk is still on its way to you, that minute for taking output has no limit. It's an hour if your commands are waiting too, or your connection is ending.
 - Hearing talk doesn't end your silence.
 - Silence doesn't count while you're in a game with another person, and your hour starts afresh when that stops being so.
