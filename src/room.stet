@@ -605,10 +605,12 @@ fn update_clock(edit clock: TurnClock, seats: [Seat], now: MonotonicTime) {
 // The bounds, which no timed turn comes near, only keep the arithmetic from being clamped.
 pub proof fn Room.counts_attended_time(self, now: MonotonicTime, later: MonotonicTime) {
   require @playing is not none
-  require @clock.since <= now <= later and 0s <= @clock.time_used(now) <= 24h
-  require later - @clock.since <= 24h * 365
-  claim @clock.time_used(later) - @clock.time_used(now)
-    == if @is_unattended() { 0s } else { later - now }
+  require @clock.since <= now <= later and later - @clock.since <= 24h * 365
+  require 0s <= @clock.time_away(now) <= @clock.time_used(now) <= 24h
+
+  spec attended = if @is_unattended() { 0s } else { later - now }
+  claim @clock.time_used(later) - @clock.time_used(now) == attended
+  claim @clock.time_away(later) - @clock.time_away(now) == attended
 }
 
 // Whether a game is going on that has at least two people in it.
