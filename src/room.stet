@@ -1,6 +1,5 @@
 // A room: who sits in it, their game, and what they're told. Methods return the news for everyone
 // in the room, and fail with a Complaint for the one who asked.
-import arrays
 import random
 import ./command { Name }
 import ./game { Game, IllegalMove, Move, QuiltSize, SeatCount }
@@ -727,7 +726,9 @@ pub fn Room.outcome(self) -> Outcome {
   claim every thread in 0..game.max_seats { result.keys[thread] == @keys[thread]?.key }
 
   current = @playing else panic("the game has started")
-  Outcome { keys: arrays.map(@keys, living => living?.key), ending: Frozen.of(@ending(current)) }
+  var keys: [SeatKey?; game.max_seats] = [none; game.max_seats]
+  for thread, living in @keys { keys[thread] = living?.key }
+  Outcome { keys, ending: Frozen.of(@ending(current)) }
 }
 
 fn Room.ending(self, current: Game) -> Text { "{@scores(current)}\n{@verdict(current)}" }
