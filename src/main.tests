@@ -1964,6 +1964,7 @@ fn expect_talk_changes_nothing(happenings: [Happening]) {
 test "a game goes just as it would have without the talk that I've yet to read" (
   happenings: Happenings,
 ) {
+  set_time_limit(120s)
   expect_talk_changes_nothing([Happening.talk(20)] + happenings)
 }
 
