@@ -10,15 +10,11 @@ import ./game
 
 with scenarios
 
-fn with_server(scenario: fn()) { with_seed(1, scenario) }
-
-fn with_seed(seed: Int, scenario: fn()) {
-  scenarios.run(main, settings: ["--listen", "127.0.0.1:8090", "--seed", "{seed}"], scenario)
-}
-
-fn with_turn_seconds(limit: Int, scenario: fn()) {
-  settings = ["--listen", "127.0.0.1:8090", "--seed", "1", "--turn-seconds", "{limit}"]
-  scenarios.run(main, settings: settings, scenario)
+// Without `turn_seconds`, the server has its own default limit.
+fn with_server(seed: Int = 1, turn_seconds: Int? = none, scenario: fn()) {
+  var settings: List<Text> = ["--listen", "127.0.0.1:8090", "--seed", "{seed}"]
+  if turn_seconds is some(limit) { settings.append(["--turn-seconds", "{limit}"]) }
+  scenarios.run(main, settings: settings.map(word => word[..]), scenario)
 }
 
 // Sends a line on the named connection, which stays open, and returns what arrives within a second.
@@ -375,13 +371,42 @@ test "a stranger who keeps coming and going can't get a room's host disconnected
 
 // ## Playing
 
-// Ann has the first move, and Bob the second.
-fn start_game() {
-  for name in ["ann", "bob"] { enter(name) }
+// Ann opens room 1, and these guests join it in order. Nobody has any news left to read.
+fn open_room(guests: [Str] = ["bob"]) {
+  enter("ann")
   _ = send("ann", "new 4")
-  _ = send("bob", "join 1")
-  expect send("ann", "start").contains("\nYour move, ann.")
-  expect receive("bob").ends_with("Sewn: ann (#) 0, bob (%) 0\nWaiting for ann.\n")
+  for name in guests {
+    enter(name)
+    _ = send(name, "join 1")
+  }
+
+  _ = receive("ann")
+  for name in guests[..guests.size - 1] { _ = receive(name) }
+}
+
+// `empty_quilt` is ann's first picture.
+data Started { began: Checkpoint, anns_key: Text, bobs_key: Text, empty_quilt: Text }
+
+// Ann starts a game in such a room, and has the first move. Bob has to be the first guest.
+fn start_game(guests: [Str] = ["bob"], turn_seconds: Int = 600) -> Started {
+  open_room(guests)
+  began = checkpoint()
+  anns_news = send("ann", "start")
+  guests_news = guests.map(name => receive(name))
+  news = [anns_news] + guests_news
+  keys = news.map(text => key_in(text))
+
+  unit = if turn_seconds == 1 { "second" } else { "seconds" }
+  opening = "The game begins.\nEach turn has a limit of {turn_seconds} {unit}.\nYour key is "
+  for seat, text in news {
+    expect text.starts_with(opening)
+    expect keys.filter(key => text.contains(key)) == [keys[seat]]
+  }
+
+  scores = List.filled_by(guests.size, i => "{guests[i]} ({"%@="[i..i + 1]}) 0").join(", ")
+  expect anns_news.contains("\nYour move, ann.")
+  expect guests_news.all(text => text.ends_with("Sewn: ann (#) 0, {scores}\nWaiting for ann.\n"))
+  Started { began, anns_key: keys[0], bobs_key: keys[1], empty_quilt: picture_in(anns_news) }
 }
 
 test "a game needs two players, and starts once" {
@@ -399,10 +424,8 @@ test "a game needs two players, and starts once" {
 }
 
 test "before the game a guest waits for the host, and a limit of 1 is a second" {
-  with_turn_seconds(1, () => {
-    _ = send("ann", "ann\nnew 4")
-    for name in ["bob", "cy"] { _ = send(name, "{name}\njoin 1") }
-    for name in ["ann", "bob"] { _ = receive(name) }
+  with_server(turn_seconds: 1, () => {
+    open_room(["bob", "cy"])
     for line in ["look", "1 a1"] {
       expect send("bob", line) == "The game hasn't started. Waiting for ann, the host.\n"
     }
@@ -418,7 +441,7 @@ test "before the game a guest waits for the host, and a limit of 1 is a second" 
 
 test "everyone sees a move, but a rejected one changes nothing and only its player hears of it" {
   with_server(() => {
-    start_game()
+    _ = start_game()
     expect send("ann", "2 b2").starts_with("ann puts patch 2 at B2, and sews nothing.\n")
     expect receive("bob").starts_with("ann puts patch 2 at B2, and sews nothing.\n")
 
@@ -433,7 +456,7 @@ test "everyone sees a move, but a rejected one changes nothing and only its play
 
 test "when two players go for one spot at once, it goes to the one whose turn it is" {
   with_server(() => {
-    start_game()
+    _ = start_game()
     replies = simulate(only: [], () => tasks.map(["ann", "bob"], name => send(name, "1 a1")))
     expect replies[0].starts_with("ann puts patch 1 at A1")
     expect replies[1].contains("It isn't your turn.")
@@ -444,7 +467,7 @@ test "when two players go for one spot at once, it goes to the one whose turn it
 
 test "a robot takes over from a player who goes, and the room closes with the last person" {
   with_server(() => {
-    start_game()
+    _ = start_game()
     _ = send("ann", "1 a1")
     _ = send("bob", each("leave", "quit"))
 
@@ -514,7 +537,7 @@ test "robots in the first seats move as the game starts, and then wait for the p
 
 test "a player who goes out of turn is played for only when their turn comes" {
   with_server(() => {
-    start_game()
+    _ = start_game()
     _ = send("bob", "quit")
     news = receive("ann")
     expect movers_in(news) == [] and news.contains("Your move, ann.")
@@ -530,9 +553,7 @@ test "a player who goes out of turn is played for only when their turn comes" {
 
 test "when one player leaves as the host starts the game, they're replaced only if it had begun" {
   with_server(() => {
-    for name in ["ann", "bob", "cy"] { enter(name) }
-    _ = send("ann", "new 4")
-    for name in ["bob", "cy"] { _ = send(name, "join 1") }
+    open_room(["bob", "cy"])
     lines = [("bob", "leave"), ("ann", "start\n1 a1")]
     replies = simulate(only: [], () => tasks.map(lines, ((name, line)) => send(name, line)))
 
@@ -551,9 +572,7 @@ test "when one player leaves as the host starts the game, they're replaced only 
 
 test "when the host leaves as the next person types start, it starts only if the host had gone" {
   with_server(() => {
-    _ = send("ann", "ann\nnew 4")
-    for name in ["bob", "cy"] { _ = send(name, "{name}\njoin 1") }
-    _ = receive("bob")
+    open_room(["bob", "cy"])
     lines = [("ann", "leave"), ("bob", "start")]
     replies = simulate(only: [], () => tasks.map(lines, ((name, line)) => send(name, line)))
 
@@ -566,7 +585,7 @@ test "when the host leaves as the next person types start, it starts only if the
 
 test "color is each player's own choice" {
   with_server(() => {
-    start_game()
+    _ = start_game()
     plain = send("ann", "look")
     expect send("ann", "color on") == "Color is on.\n"
     expect send("ann", "look").contains("\u{1b}[")
@@ -588,7 +607,7 @@ fn make_any_move(name: Str) -> Text {
 
 test "two people play a game to its end, and can then start another" {
   with_server(() => {
-    start_game()
+    _ = start_game()
     var mover = "ann", other = "bob", ending = "", sewn = Map<Text, Int>()
     while not ending.contains("Game over.") {
       story = make_any_move(mover)
@@ -609,8 +628,8 @@ test "two people play a game to its end, and can then start another" {
 }
 
 test "a game that's stuck before the quilt is full ends for both players" {
-  with_seed(112, () => {
-    start_game()
+  with_server(seed: 112, () => {
+    _ = start_game()
     for turn in 0..14 { _ = make_any_move(["ann", "bob"][turn % 2]) }
     ending = make_any_move("ann")
     expect receive("bob") == ending
@@ -632,7 +651,7 @@ test "a game that's stuck before the quilt is full ends for both players" {
 }
 
 test "a game against robots has no limit, and its last tray is shown if a spot is empty" {
-  with_seed(2, () => {
+  with_server(seed: 2, () => {
     enter("ann")
     opening = send("ann", "new 4\nrobot\nrobot\nstart\n1 a1\n1 b1\n1 c1\n1 d1")
     expect opening.contains("The game begins.\nYour key is ") and not opening.contains("limit")
@@ -656,7 +675,7 @@ test "a game against robots has no limit, and its last tray is shown if a spot i
 }
 
 test "a full quilt shows no tray, and a tie of three is told with a comma" {
-  with_seed(80, () => {
+  with_server(seed: 80, () => {
     enter("ann")
     _ = send("ann", "new 4\nrobot\nrobot\nrobot\nstart\n1 a1\n1 b1\n1 c1")
     ending = send("ann", "1 d1")
@@ -679,7 +698,7 @@ fn time_since(since: Checkpoint) -> Duration { Duration.from_ms(checkpoint().at 
 
 test "a player who only sends blank lines can't hold a game" {
   with_server(() => {
-    start_game()
+    _ = start_game()
     for _ in 0..3 {
       wait(4m)
       _ = send("ann", "")
@@ -687,20 +706,6 @@ test "a player who only sends blank lines can't hold a game" {
 
     expect receive("bob").contains("Your move, bob.")
   })
-}
-
-// Ann opens a room, the others join, and she starts. Returns when she did.
-fn start_timed_game(others: [Str], limit: Int) -> Checkpoint {
-  enter("ann")
-  _ = send("ann", "new 4")
-  for name in others { _ = send(name, "{name}\njoin 1") }
-
-  began = checkpoint()
-  unit = if limit == 1 { "second" } else { "seconds" }
-  opening = "The game begins.\nEach turn has a limit of {limit} {unit}.\nYour key is "
-  expect send("ann", "start").contains(opening)
-  for name in others { expect receive(name).contains(opening) }
-  began
 }
 
 // Expects nothing until just before that time, and returns what comes then.
@@ -714,7 +719,7 @@ const out_of_time = "You ran out of time, and a robot carries on in your thread.
 
 test "a player who stalls is warned, and then a robot takes their seat" {
   with_server(() => {
-    began = start_timed_game(["bob"], 600)
+    began = start_game().began
     wait_until(began, 300s)
     expect send("ann", "look").contains("Your move, ann.")
     wait_until(began, 500s)
@@ -735,8 +740,8 @@ test "a player who stalls is warned, and then a robot takes their seat" {
 }
 
 test "each turn has its own time, and the last person has no clock" {
-  with_turn_seconds(5, () => {
-    began = start_timed_game(["bob"], 5)
+  with_server(turn_seconds: 5, () => {
+    began = start_game(turn_seconds: 5).began
     for turn, name in ["ann", "bob", "ann"] {
       wait_until(began, 4s * (turn + 1))
       news = send(name, "1 a{turn + 1}")
@@ -759,16 +764,16 @@ test "a turn's limit is 1 to 3600 seconds" {
 
 test "only a limit of over a minute has a warning" {
   limit = each(1, 60, 61, 3600)
-  with_turn_seconds(limit, () => {
-    began = start_timed_game(["bob"], limit)
+  with_server(turn_seconds: limit, () => {
+    began = start_game(turn_seconds: limit).began
     wait_until(began, Duration.from_seconds(limit) + 1s)
     expect receive("ann") == (if limit > 60 { "One minute left.\n" } else { "" }) + out_of_time
   })
 }
 
 test "someone's going doesn't restart my clock, and stops it if I'm the last person" {
-  with_turn_seconds(30, () => {
-    began = start_timed_game(["bob", "cy"], 30)
+  with_server(turn_seconds: 30, () => {
+    began = start_game(["bob", "cy"], turn_seconds: 30).began
     wait(10s)
     is_cy_away = each(false, true)
     if is_cy_away { close("cy") } else { _ = send("cy", "quit") }
@@ -781,16 +786,16 @@ test "someone's going doesn't restart my clock, and stops it if I'm the last per
 }
 
 test "a mover who has stopped reading still runs out of time" {
-  with_turn_seconds(30, () => {
-    began = start_timed_game(["bob"], 30)
+  with_server(turn_seconds: 30, () => {
+    began = start_game(turn_seconds: 30).began
     _ = write_bytes("ann", "rules\n".repeat(1000), 0s)
     expect receive_at("bob", began, 30s).starts_with("ann ran out of time")
   })
 }
 
 test "each game keeps its own time, whatever the date does" {
-  with_turn_seconds(30, () => {
-    first = start_timed_game(["bob"], 30)
+  with_server(turn_seconds: 30, () => {
+    first = start_game(turn_seconds: 30).began
     wait(10s)
     _ = send("cy", "cy\nnew")
     _ = send("di", "di\njoin 2")
@@ -804,7 +809,7 @@ test "each game keeps its own time, whatever the date does" {
 }
 
 test "a move that arrives just as time runs out is either made or not made at all" {
-  with_turn_seconds(5, () => {
+  with_server(turn_seconds: 5, () => {
     var outcomes = Set<Bool>()
     for i, offset in [-50ms, -1ms, 0ms, 1ms, 50ms] {
       (mover, other) = ("ann{i}", "bob{i}")
@@ -829,9 +834,8 @@ test "a move that arrives just as time runs out is either made or not made at al
 }
 
 test "waiting for someone's move isn't silence" {
-  with_turn_seconds(3600, () => {
-    _ = send("ann", "ann\nnew 4")
-    _ = send("bob", "bob\njoin 1")
+  with_server(turn_seconds: 3600, () => {
+    open_room()
     wait(30m)
     began = checkpoint()
     _ = send("ann", "start")
@@ -845,7 +849,7 @@ test "waiting for someone's move isn't silence" {
 
 // Ann takes 59 minutes over her move, and then bob over his, while cy says nothing.
 fn keep_cy_waiting() {
-  began = start_timed_game(["bob", "cy"], 3600)
+  began = start_game(["bob", "cy"], turn_seconds: 3600).began
   _ = write_bytes("cy", each("", "half a li"), 1s)
   for turn, name in ["ann", "bob"] {
     wait_until(began, 59m * (turn + 1))
@@ -856,7 +860,7 @@ fn keep_cy_waiting() {
 }
 
 test "my hour starts afresh when I'm no longer in a game with anyone, or type something later" {
-  with_turn_seconds(3600, () => {
+  with_server(turn_seconds: 3600, () => {
     keep_cy_waiting()
     _ = send("ann", "quit")
     var since = checkpoint()
@@ -873,8 +877,8 @@ test "my hour starts afresh when I'm no longer in a game with anyone, or type so
 }
 
 test "my hour starts afresh when someone else's move ends the game" {
-  with_seed(112, () => {
-    start_game()
+  with_server(seed: 112, () => {
+    _ = start_game()
     for turn in 0..14 { _ = make_any_move(["ann", "bob"][turn % 2]) }
     wait(8m)
     expect make_any_move("ann").contains("Game over.")
@@ -899,7 +903,7 @@ test "silence still counts in a waiting room, and in a game with only robots" {
 }
 
 test "a shutdown says goodbye to someone who has been waiting for hours" {
-  with_turn_seconds(3600, () => {
+  with_server(turn_seconds: 3600, () => {
     keep_cy_waiting()
     since = checkpoint()
     send_sigterm()
@@ -923,20 +927,6 @@ fn key_in(news: Str) -> Text {
   key
 }
 
-data Duel { began: Checkpoint, anns_key: Text, bobs_key: Text, empty_quilt: Text }
-
-// Ann starts a game with bob. `empty_quilt` is her first picture.
-fn start_duel() -> Duel {
-  _ = send("ann", "ann\nnew 4")
-  _ = send("bob", "bob\njoin 1")
-  began = checkpoint()
-  anns_news = send("ann", "start")
-  bobs_news = receive("bob")
-  (anns_key, bobs_key) = (key_in(anns_news), key_in(bobs_news))
-  expect not anns_news.contains(bobs_key) and not bobs_news.contains(anns_key)
-  Duel { began, anns_key, bobs_key, empty_quilt: picture_in(anns_news) }
-}
-
 // From the last picture in this news to its end.
 fn picture_in(news: Str) -> Text {
   "\n     A {news.split_text("\n     A ").last() else panic("no picture")}"
@@ -948,7 +938,7 @@ test "each person has a key of their own for as long as they're in the game" {
   with_server(() => {
     enter("cy")
     expect send("cy", "key") == no_key
-    duel = start_duel()
+    duel = start_game()
     expect send("ann", "key") == key_line(duel.anns_key)
     expect send("bob", "KEY") == key_line(duel.bobs_key)
     expect receive("ann") == "" and receive("cy") == ""
@@ -975,7 +965,7 @@ const taken_up = "Your seat has been taken up on another connection.\n"
 
 test "a key takes a seat from a connection that's still open, and its clock runs on" {
   with_server(() => {
-    duel = start_duel()
+    duel = start_game()
     enter("ann2")
     wait_until(duel.began, 200.5s)
     quilt = duel.empty_quilt.replace("ann", "ann2")
@@ -996,7 +986,7 @@ test "a key takes a seat from a connection that's still open, and its clock runs
 
 test "a key is no use in a room, or once its holder has gone for good" {
   with_server(() => {
-    duel = start_duel()
+    duel = start_game()
     expect send("bob", "key") == key_line(duel.bobs_key)
     for key in [duel.anns_key[..], duel.bobs_key, "wrong"] {
       expect send("bob", "back {key}") == "You're already in room 1. Type leave first.\n"
@@ -1015,7 +1005,7 @@ test "a key is no use in a room, or once its holder has gone for good" {
 
 test "whoever comes back reads each seat's latest move, or else how the game ended" {
   with_server(() => {
-    duel = start_duel()
+    duel = start_game()
     var holders: List<Text> = ["ann", "bob"], stories = List<Text>()
     for turn in 0..16 {
       news = make_any_move(holders[turn % 2])
@@ -1038,7 +1028,7 @@ test "whoever comes back reads each seat's latest move, or else how the game end
 
 test "of those who give a key at once, the last to be heard has the seat" {
   with_server(() => {
-    duel = start_duel()
+    duel = start_game()
     names = ["cy", "di", "ed"]
     for name in names { enter(name) }
     replies = simulate(only: [], () => tasks.map(names, name => send(name, "back {duel.anns_key}")))
@@ -1056,8 +1046,8 @@ test "of those who give a key at once, the last to be heard has the seat" {
 }
 
 test "my hour starts afresh when another connection takes up my seat" {
-  with_turn_seconds(3600, () => {
-    duel = start_duel()
+  with_server(turn_seconds: 3600, () => {
+    duel = start_game(turn_seconds: 3600)
     wait_until(duel.began, 50m)
     enter("bob2")
     since = checkpoint()
@@ -1085,7 +1075,7 @@ fn come_back(name: Str, key: Str) -> Text {
 
 test "a seat is kept for its key, and not for whoever takes its name" {
   with_server(() => {
-    duel = start_duel()
+    duel = start_game()
     var anns_news = send("ann", "1 a1"), bobs_news = receive("bob")
     close("ann")
     expect receive("bob") == ann_is_away
@@ -1116,7 +1106,7 @@ test "a seat is kept for its key, and not for whoever takes its name" {
 
 test "a mover who is away runs out of time as usual, and their namesake hears nothing of it" {
   with_server(() => {
-    duel = start_duel()
+    duel = start_game()
     wait_until(duel.began, each(550s, 500s))
     cut_off("ann")
     expect receive("bob") == ann_is_away
@@ -1135,7 +1125,7 @@ const ann_ran_out = "ann ran out of time, and a robot carries on in their thread
 
 test "a mover who is away runs out of time after 120 seconds" {
   with_server(() => {
-    duel = start_duel()
+    duel = start_game()
     wait_until(duel.began, 30s)
     close("ann")
     expect receive("bob") == ann_is_away
@@ -1146,7 +1136,7 @@ test "a mover who is away runs out of time after 120 seconds" {
 
 test "the 120 seconds are unbroken ones, and of that very turn" {
   with_server(() => {
-    duel = start_duel()
+    duel = start_game()
     _ = send("ann", "1 a1")
     cut_off("ann")
     wait_until(duel.began, 300s)
@@ -1168,7 +1158,7 @@ test "the 120 seconds are unbroken ones, and of that very turn" {
 
 test "when both are cut off together, neither loses their seat" {
   with_server(() => {
-    duel = start_duel()
+    duel = start_game()
     wait_until(duel.began, 10.5s)
     for name in ["ann", "bob"] { close(name) }
     wait_until(duel.began, 20s)
@@ -1181,8 +1171,8 @@ test "when both are cut off together, neither loses their seat" {
 }
 
 // Ann is cut off 10 seconds into her turn, and bob just short of 40.
-fn desert_duel() -> Duel {
-  duel = start_duel()
+fn desert_duel() -> Started {
+  duel = start_game()
   wait_until(duel.began, 10s)
   close("ann")
   wait_until(duel.began, 39.99s)
@@ -1230,12 +1220,11 @@ test "a game of two closes after 24 hours with nobody connected" {
 
 test "a turn that begins with nobody connected has all of its time" {
   with_server(() => {
-    began = start_timed_game(["bob", "cy"], 600)
-    key = key_in("{send("bob", "key")}\n     A ")
+    trio = start_game(["bob", "cy"])
     for name in ["bob", "cy"] { cut_off(name) }
     _ = send("ann", each("leave", "quit"))
-    wait_until(began, 5h)
-    expect come_back("bob", key).ends_with("Seconds left: 600.\n")
+    wait_until(trio.began, 5h)
+    expect come_back("bob", trio.bobs_key).ends_with("Seconds left: 600.\n")
   })
 }
 
@@ -1254,7 +1243,7 @@ test "the day of a game's last person counts from their cut, though its clock st
 
 test "a key that arrives just as the 120 seconds end either saves the seat or is dead" {
   with_server(() => {
-    duel = start_duel()
+    duel = start_game()
     since = checkpoint()
     cut_off("ann")
     enter("ann")
@@ -1271,8 +1260,8 @@ test "a key that arrives just as the 120 seconds end either saves the seat or is
 }
 
 test "someone who is away still excuses my silence, until their seat goes" {
-  with_turn_seconds(3600, () => {
-    _ = start_timed_game(["bob", "cy"], 3600)
+  with_server(turn_seconds: 3600, () => {
+    _ = start_game(["bob", "cy"], turn_seconds: 3600)
     _ = send("ann", "1 a1")
     cut_off("ann")
     _ = send("bob", "1 a2")
@@ -1287,7 +1276,7 @@ test "someone who is away still excuses my silence, until their seat goes" {
 
 test "a warning that's missed doesn't come late" {
   with_server(() => {
-    duel = start_duel()
+    duel = start_game()
     wait_until(duel.began, 500s)
     cut_off("ann")
     enter("ann")
@@ -1338,7 +1327,7 @@ test "a game against a robot is kept for a day after each cut" {
 
 test "the day counts from the cut, even if someone else stayed on after it" {
   with_server(() => {
-    duel = start_duel()
+    duel = start_game()
     cut = checkpoint()
     close("bob")
     wait(5m)
@@ -1390,7 +1379,7 @@ test "a key works 20 times, and a refusal isn't one of them" {
 
 test "a key can be copied with its full stop, and that's one of its uses" {
   with_server(() => {
-    duel = start_duel()
+    duel = start_game()
     cut_off("ann")
     enter("ann")
     for word in ["{duel.anns_key}..", ".", ".{duel.anns_key}"] {
@@ -1411,7 +1400,7 @@ const last_use = "That was your key's last use. If you're cut off again, you can
 
 test "a key's 20th use ends by saying that it was the last, and nobody else is told" {
   with_server(() => {
-    duel = start_duel()
+    duel = start_game()
     for uses in 1..=20 {
       close("ann")
       expect receive("bob") == ann_is_away
@@ -1427,7 +1416,7 @@ test "a key's 20th use ends by saying that it was the last, and nobody else is t
 
 test "being cut off with a spent key is like leaving" {
   with_server(() => {
-    duel = start_duel()
+    duel = start_game()
     for _ in 0..20 {
       cut_off("ann")
       _ = come_back("ann", duel.anns_key)
@@ -1441,7 +1430,7 @@ test "being cut off with a spent key is like leaving" {
 
 test "when I'm cut off just as I come back on another connection, the new one has the seat" {
   with_server(() => {
-    duel = start_duel()
+    duel = start_game()
     enter("ann2")
     _ = simulate(only: [], () => tasks.map_index(2, i => {
       if i == 0 { close("ann") } else { _ = send("ann2", "back {duel.anns_key}") }
@@ -1461,7 +1450,7 @@ fn result_in(news: Str) -> Text {
 
 test "a finished game's key shows its result, as often as I like, and seats nobody" {
   with_server(() => {
-    duel = start_duel()
+    duel = start_game()
     for turn in 0..15 {
       _ = send(["ann", "bob"][turn % 2], "1 {"abcd"[turn % 4..turn % 4 + 1]}{turn / 4 + 1}")
     }
@@ -1487,7 +1476,7 @@ test "a finished game's key shows its result, as often as I like, and seats nobo
 
 test "a key that had died by the end of its game shows no result" {
   with_server(() => {
-    duel = start_duel()
+    duel = start_game()
     match each("leave", "out of time", "spent") {
       "leave" => _ = send("ann", "leave")
       "out of time" => wait(601s)
@@ -1513,7 +1502,7 @@ test "a key that had died by the end of its game shows no result" {
 
 test "I learn the result of a game that a robot finished with nobody connected" {
   with_server(() => {
-    duel = start_duel()
+    duel = start_game()
     for turn in 0..15 { _ = make_any_move(["ann", "bob"][turn % 2]) }
     cut_off("ann")
     _ = send("bob", "leave")
@@ -1529,7 +1518,7 @@ test "I learn the result of a game that a robot finished with nobody connected" 
 
 test "a key that's given just as the last move is made gets either the seat or the result" {
   with_server(() => {
-    duel = start_duel()
+    duel = start_game()
     for turn in 0..15 { _ = make_any_move(["ann", "bob"][turn % 2]) }
     cut_off("ann")
     enter("ann")
@@ -1545,13 +1534,6 @@ test "a key that's given just as the last move is made gets either the seat or t
 }
 
 // ## Talk
-
-// Ann opens a room, and bob joins it.
-fn open_room() {
-  _ = send("ann", "ann\nnew 4")
-  _ = send("bob", "bob\njoin 1")
-  _ = receive("ann")
-}
 
 test "what I say is read by those in my room, and isn't kept for anyone who joins later" {
   with_server(() => {
@@ -1607,7 +1589,7 @@ test "a message is 1 to 200 plain characters, and only its speaker reads a refus
 
 test "talk changes neither the game nor its clock" {
   with_server(() => {
-    duel = start_duel()
+    duel = start_game()
     views = ["ann", "bob"].map(name => send(name, "look"))
     wait_until(duel.began, 100s)
     expect send("bob", "say Your move!") == "bob says: Your move!\n"
@@ -1626,7 +1608,7 @@ test "talk changes neither the game nor its clock" {
 
 test "talk reaches neither someone who is away nor their namesake, and uses my present name" {
   with_server(() => {
-    duel = start_duel()
+    duel = start_game()
     _ = send("ann", "1 a1")
     cut_off("ann")
     expect send("stranger", "ann").contains("Hello, ann.\n")
@@ -1652,10 +1634,8 @@ test "talking to a robot changes none of its moves" {
 
 test "when several talk at once, everyone reads the same whole lines in the same order" {
   with_server(() => {
-    open_room()
-    _ = send("cy", "cy\njoin 1")
     names = ["ann", "bob", "cy"]
-    for name in names { _ = receive(name) }
+    open_room(names[1..])
     replies = simulate(only: [], () => tasks.map(names, name => send(name, "say 1\nsay 2")))
 
     heard = replies[0] + receive("ann")
@@ -1688,8 +1668,8 @@ const too_much_talk = "Too much talk. Wait a little.\n"
 const long_line = "bob says: {"x".repeat(200)}\n"
 
 test "a flood is refused after 10 messages, and the move that it would have buried is made" {
-  with_turn_seconds(5, () => {
-    began = start_timed_game(["bob"], 5)
+  with_server(turn_seconds: 5, () => {
+    began = start_game(turn_seconds: 5).began
     var replies = ""
     for _ in 0..4 { replies.add(send("bob", say_most.repeat(5000))) }
     expect replies == long_line.repeat(10) + too_much_talk.repeat(19_990)
@@ -1781,16 +1761,9 @@ fn talk_for(length: Duration) -> Text {
   said
 }
 
-// Ann opens a room, and the talkers join it.
-fn open_full_room() {
-  _ = send("ann", "ann\nnew 4")
-  for name in talkers { _ = send(name, "{name}\njoin 1") }
-  _ = receive("ann")
-}
-
 // Ann makes the first move, and reads it.
 fn start_game_with_talkers() {
-  _ = start_timed_game(talkers, 3600)
+  _ = start_game(talkers, turn_seconds: 3600)
   _ = send("ann", "1 a1")
 }
 
@@ -1799,7 +1772,7 @@ fn make_talkers_moves() {
 }
 
 test "someone who falls far behind misses some talk, but keeps their connection and their news" {
-  with_turn_seconds(3600, () => {
+  with_server(turn_seconds: 3600, () => {
     start_game_with_talkers()
     said = talk_for(50m)
     make_talkers_moves()
@@ -1816,7 +1789,7 @@ test "someone who falls far behind misses some talk, but keeps their connection 
 
 test "someone who keeps up misses no talk, however much there is" {
   with_server(() => {
-    open_full_room()
+    open_room(talkers)
     for _ in 0..3 {
       said = talk_for(20m)
       expect said.lines().size == 1200 and send("ann", "") == said
@@ -1825,7 +1798,7 @@ test "someone who keeps up misses no talk, however much there is" {
 }
 
 test "talk can't end the connection of someone who doesn't read for a few minutes" {
-  with_turn_seconds(3600, () => {
+  with_server(turn_seconds: 3600, () => {
     start_game_with_talkers()
 
     // 310 lines all but fill her link, so that it's the move that has to wait.
@@ -1842,7 +1815,7 @@ test "talk can't end the connection of someone who doesn't read for a few minute
 
 test "someone who stops reading behind talk is only timed out if they're silent or ask for a lot" {
   with_server(() => {
-    open_full_room()
+    open_room(talkers)
     var since = checkpoint()
     said = talk_for(17m)
     for name in talkers[1..] { _ = send(name, "quit") }
@@ -1867,8 +1840,8 @@ test "someone who stops reading behind talk is only timed out if they're silent 
 }
 
 test "my move and my quit are carried out at once, though I've read none of 50 minutes' talk" {
-  with_turn_seconds(3600, () => {
-    _ = start_timed_game(talkers, 3600)
+  with_server(turn_seconds: 3600, () => {
+    _ = start_game(talkers, turn_seconds: 3600)
     _ = talk_for(50m)
 
     _ = write_bytes("ann", "1 a1\n", 0s)
@@ -1884,8 +1857,8 @@ test "my move and my quit are carried out at once, though I've read none of 50 m
 }
 
 test "replies that wait behind talk don't hold up my move, and none of them is lost" {
-  with_turn_seconds(3600, () => {
-    _ = start_timed_game(talkers, 3600)
+  with_server(turn_seconds: 3600, () => {
+    _ = start_game(talkers, turn_seconds: 3600)
     _ = talk_for(30m)
     _ = write_bytes("ann", "{"rules\n".repeat(70)}1 a1\n", 0s)
     expect movers_in(receive("bob")) == ["ann"]
@@ -1917,7 +1890,7 @@ type Happenings = List<Happening> where it.size <= 6
 // Returns what bob reads after each of these, other than the talk. Ann is the last to move.
 fn news_for_bob(happenings: [Happening], has_talk: Bool) -> List<Text> {
   var news = List<Text>()
-  with_turn_seconds(3600, () => {
+  with_server(turn_seconds: 3600, () => {
     _ = send("bob", "bob\nnew 4")
     for name in ["cy", "di", "ann"] { _ = send(name, "{name}\njoin 1") }
     _ = send("bob", "start")
@@ -2116,10 +2089,7 @@ test "a seat or a connection is lost exactly when its time is up, whatever anyon
   script: Script,
 ) {
   with_server(() => {
-    for name in people[..seats] { enter(name) }
-    _ = send("ann", "new 4")
-    for name in people[1..seats] { _ = send(name, "join 1") }
-
+    open_room(people[1..seats])
     var sitting = Sitting {
       since: checkpoint(),
       sitters: people[..seats].map(name => Sitter { name }),
