@@ -7,6 +7,13 @@ import server/scenarios {
 }
 import ./command
 import ./game
+import ./scenes/replies {
+  already_in_room_1, already_started, ann_is_away, ann_left_game, ann_ran_out, bad_message,
+  bob_left_game, bob_takes_over, key_line, last_use, line_too_long, no_key, no_message,
+  no_more_tries, no_room, no_room_1, no_such_key, not_a_name, not_understood, not_your_turn,
+  one_minute_left, out_of_time, reserved_name, room_is_full, shutting_down, silent_too_long,
+  taken_up, too_much_talk, welcome_back, you_left,
+}
 
 with scenarios
 
@@ -35,17 +42,13 @@ test "a player gives a name, is forgiven a slip, and quits" {
     expect send("ann", "Ann\r") == "Hello, ann.\n{command.help}\n"
     expect send("ann", "rules") == "{command.rules}\n"
     expect send("ann", "") == ""
-    expect send("ann", "hlep") == "I don't understand that. Type help for the commands.\n"
+    expect send("ann", "hlep") == not_understood
 
     reply = write_bytes("ann", "quit\nhelp\n", 1s)
     expect reply.bytes() == "Goodbye.\n"
     expect reply.is_closed()
   })
 }
-
-const not_a_name = "A name is 1 to 12 letters or digits. What else can I call you?\n"
-const reserved_name = "That word can't be a name. What else can I call you?\n"
-const no_more_tries = "A name is 1 to 12 letters or digits. Goodbye.\n"
 
 test "two slips in a name are forgiven, and a reserved word isn't one of them" {
   with_server(() => {
@@ -115,7 +118,7 @@ test "you, robot and help aren't names" {
   with_server(() => {
     _ = receive("newcomer")
     for word in ["You", "help", "robot", " ROBOT\r"] {
-      expect send("newcomer", word) == "That word can't be a name. What else can I call you?\n"
+      expect send("newcomer", word) == reserved_name
     }
 
     expect send("newcomer", "robot2").starts_with("Hello, robot2.\n")
@@ -154,13 +157,13 @@ test "of those who ask for a name at once, one gets it" {
 test "a long line or a long silence ends the connection" {
   with_server(() => {
     enter("ann")
-    expect send("ann", "x".repeat(257)) == "That line is too long. Goodbye.\n"
+    expect send("ann", "x".repeat(257)) == line_too_long
 
     enter("bob")
     wait(59m)
     expect receive("bob") == ""
     wait(5m)
-    expect receive("bob") == "You've been silent for too long. Goodbye.\n"
+    expect receive("bob") == silent_too_long
   })
 }
 
@@ -173,7 +176,7 @@ test "a line may have 256 bytes, and a stranger has five minutes to give a name"
     wait(290s)
     expect receive("stranger") == ""
     wait(1m)
-    expect receive("stranger") == "You've been silent for too long. Goodbye.\n"
+    expect receive("stranger") == silent_too_long
   })
 }
 
@@ -184,7 +187,7 @@ test "a shutdown says goodbye, and doesn't wait for an idle player" {
     send_sigterm()
     expect since.exit_codes() == [0]
     expect checkpoint().at - since.at < 1000
-    expect receive("ann") == "The server is shutting down. Goodbye.\n"
+    expect receive("ann") == shutting_down
   })
 }
 
@@ -194,23 +197,23 @@ test "players find a room, fill it and leave it" {
   with_server(() => {
     for name in ["ann", "bob", "cy"] { enter(name) }
     expect send("bob", "rooms") == "No room is waiting for players. Type new to open one.\n"
-    expect send("bob", "join 1") == "There's no room 1.\n"
-    expect send("bob", "robot") == "You aren't in a room. Type new, or rooms.\n"
+    expect send("bob", "join 1") == no_room_1
+    expect send("bob", "robot") == no_room
     expect send("ann", "new 5").starts_with("You've opened room 1.")
-    expect send("ann", each("new", "join 1")) == "You're already in room 1. Type leave first.\n"
+    expect send("ann", each("new", "join 1")) == already_in_room_1
     expect send("bob", "rooms") == "Room 1 is 5 by 5, with ann.\n"
 
     expect send("bob", "join 1") == "bob sits down. The room is 5 by 5, with ann, bob.\n"
     expect receive("ann") == "bob sits down. The room is 5 by 5, with ann, bob.\n"
-    expect send("ann", "robot\nrobot\nrobot").ends_with("robot 1, robot 2.\nThat room is full.\n")
+    expect send("ann", "robot\nrobot\nrobot").ends_with("robot 1, robot 2.\n{room_is_full}")
     expect send("cy", "rooms").starts_with("No room")
-    expect send("cy", "join 1") == "That room is full.\n"
+    expect send("cy", "join 1") == room_is_full
 
     close("bob")
     expect receive("ann") == "bob leaves.\n"
     expect send("cy", "rooms") == "Room 1 is 5 by 5, with ann, robot 1, robot 2.\n"
-    expect send("ann", "leave") == "You've left the room.\n"
-    expect send("cy", "join 1") == "There's no room 1.\n"
+    expect send("ann", "leave") == you_left
+    expect send("cy", "join 1") == no_room_1
   })
 }
 
@@ -226,9 +229,7 @@ test "only the host seats a robot or starts, and the next person takes over from
 
     how = each("leave", "quit")
     _ = send("ann", how)
-    for name in ["bob", "cy"] {
-      expect receive(name) == "ann leaves.\nbob is now the host.\n"
-    }
+    for name in ["bob", "cy"] { expect receive(name) == bob_takes_over }
 
     if how == "quit" {
       close("ann")
@@ -240,7 +241,7 @@ test "only the host seats a robot or starts, and the next person takes over from
     expect movers_in(send("bob", "start")) == ["robot 1"]
 
     _ = receive("cy")
-    expect send("cy", "robot\nstart") == "That room's game has already started.\n".repeat(2)
+    expect send("cy", "robot\nstart") == already_started.repeat(2)
     _ = send("bob", "leave")
     expect not receive("cy").contains("host")
   })
@@ -254,7 +255,7 @@ test "of those who join a room at once, only as many as fit get a seat" {
     _ = send("ann", "new\nrobot")
     replies = simulate(only: [], () => tasks.map(names, name => send(name, "join 1")))
     expect replies.count(reply => reply.contains("sits down")) == 2
-    expect replies.count(reply => reply == "That room is full.\n") == 1
+    expect replies.count(reply => reply == room_is_full) == 1
   })
 }
 
@@ -277,7 +278,7 @@ test "a player who stops reading is disconnected, and holds nobody up" {
     expect send("bob", "join 1") == "bob sits down. The room is 6 by 6, with ann, bob.\n"
 
     wait(1m)
-    expect receive("bob") == "ann leaves.\nbob is now the host.\n"
+    expect receive("bob") == bob_takes_over
     expect write_bytes("ann", "", 10s).is_closed()
   })
 }
@@ -339,7 +340,7 @@ test "a room can be joined 100 times, and then its people are told that it's clo
     // A join that's refused doesn't count, and nor does a robot.
     _ = send("bob", "join 1")
     _ = send("ann", "robot\nrobot")
-    expect send("cy", "join 1") == "That room is full.\n"
+    expect send("cy", "join 1") == room_is_full
     _ = send("bob", "leave")
     expect send("cy", "rooms").starts_with("Room 1 is")
     expect not receive("ann").contains("nobody else")
@@ -417,8 +418,8 @@ test "a game needs two players, and starts once" {
     expect send("ann", "start") == "It takes two. Wait for someone to join, or type robot.\n"
     expect send("ann", "robot\nstart").contains("The game begins.")
 
-    expect send("ann", each("start", "robot")) == "That room's game has already started.\n"
-    expect send("bob", "join 1") == "That room's game has already started.\n"
+    expect send("ann", each("start", "robot")) == already_started
+    expect send("bob", "join 1") == already_started
     expect send("bob", "rooms").starts_with("No room")
   })
 }
@@ -446,7 +447,7 @@ test "everyone sees a move, but a rejected one changes nothing and only its play
     expect receive("bob").starts_with("ann puts patch 2 at B2, and sews nothing.\n")
 
     view = send("bob", "look")
-    expect send("ann", "1 a1") == "It isn't your turn.\n"
+    expect send("ann", "1 a1") == not_your_turn
     expect send("bob", "1 b2") == "B2 already has a patch.\n"
     expect send("bob", "1 e1") == "E1 is off the quilt.\n"
     expect send("bob", "look") == view
@@ -472,11 +473,11 @@ test "a robot takes over from a player who goes, and the room closes with the la
     _ = send("bob", each("leave", "quit"))
 
     news = receive("ann")
-    expect news.starts_with("bob leaves, and a robot carries on in their thread.\nbob's robot puts")
+    expect news.starts_with("{bob_left_game}bob's robot puts")
     expect news.contains("Sewn: ann (#) 0, bob's robot (%) 0\nYour move, ann.")
 
     _ = send("ann", "leave")
-    expect send("ann", "join 1") == "There's no room 1.\n"
+    expect send("ann", "join 1") == no_room_1
   })
 }
 
@@ -504,15 +505,13 @@ test "when someone leaves before the start, the others close up and move in that
         _ = receive(name)
         prompt = if name == mover { "\nYour move, {name}." } else { "\nWaiting for {mover}.\n" }
         expect send(name, "look").contains(prompt)
-        if name != mover { expect send(name, "1 h8") == "It isn't your turn.\n" }
+        if name != mover { expect send(name, "1 h8") == not_your_turn }
       }
 
       expect send(mover, "1 a{turn + 1}").starts_with("{mover} puts patch 1 at A{turn + 1},")
     }
 
-    if not order.has(leaver) {
-      expect send(leaver, "1 h8") == "You aren't in a room. Type new, or rooms.\n"
-    }
+    if not order.has(leaver) { expect send(leaver, "1 h8") == no_room }
   })
 }
 
@@ -544,8 +543,8 @@ test "a player who goes out of turn is played for only when their turn comes" {
 
     // Taking the same name again doesn't give the seat back.
     expect send("again", "bob").contains("Hello, bob.")
-    expect send("again", "join 1") == "That room's game has already started.\n"
-    expect send("again", "1 a1") == "You aren't in a room. Type new, or rooms.\n"
+    expect send("again", "join 1") == already_started
+    expect send("again", "1 a1") == no_room
     expect movers_in(send("ann", "1 a1")) == ["ann", "bob's robot"]
     expect receive("again") == ""
   })
@@ -566,7 +565,7 @@ test "when one player leaves as the host starts the game, they're replaced only 
     }
 
     expect send("cy", "look").contains("Sewn: {seats}\nYour move, cy.")
-    expect send("ann", "1 a1").ends_with("It isn't your turn.\n")
+    expect send("ann", "1 a1").ends_with(not_your_turn)
   })
 }
 
@@ -576,10 +575,9 @@ test "when the host leaves as the next person types start, it starts only if the
     lines = [("ann", "leave"), ("bob", "start")]
     replies = simulate(only: [], () => tasks.map(lines, ((name, line)) => send(name, line)))
 
-    handover = "ann leaves.\nbob is now the host.\n"
     expect not replies[0].contains("The game begins.")
-    expect replies[1] == "Only ann, the host, can do that.\n{handover}"
-      or replies[1].starts_with("{handover}The game begins.")
+    expect replies[1] == "Only ann, the host, can do that.\n{bob_takes_over}"
+      or replies[1].starts_with("{bob_takes_over}The game begins.")
   })
 }
 
@@ -646,7 +644,7 @@ test "a game that's stuck before the quilt is full ends for both players" {
       "Game over. Nothing in the tray fits anywhere. The winner is ann.",
       "To play again, type new, or rooms.",
     ]
-    expect send("bob", "1 c4") == "You aren't in a room. Type new, or rooms.\n"
+    expect send("bob", "1 c4") == no_room
   })
 }
 
@@ -715,8 +713,6 @@ fn receive_at(connection: Str, since: Checkpoint, elapsed: Duration) -> Text {
   receive(connection)
 }
 
-const out_of_time = "You ran out of time, and a robot carries on in your thread.\n"
-
 test "a player who stalls is warned, and then a robot takes their seat" {
   with_server(() => {
     began = start_game().began
@@ -725,14 +721,14 @@ test "a player who stalls is warned, and then a robot takes their seat" {
     wait_until(began, 500s)
     expect send("ann", "1 h8") == "H8 is off the quilt.\n"
 
-    expect receive_at("ann", began, 540s) == "One minute left.\n"
+    expect receive_at("ann", began, 540s) == one_minute_left
     expect receive("bob") == ""
 
     expect receive_at("ann", began, 600s) == out_of_time
     news = receive("bob")
-    expect news.starts_with("ann ran out of time, and a robot carries on in their thread.\n")
+    expect news.starts_with(ann_ran_out)
     expect movers_in(news) == ["ann's robot"] and news.contains("Your move, bob.")
-    expect send("ann", "1 a1") == "You aren't in a room. Type new, or rooms.\n"
+    expect send("ann", "1 a1") == no_room
 
     wait_until(began, 600s + 50m)
     expect send("bob", "1 a1").starts_with("bob puts patch 1 at A1")
@@ -767,7 +763,7 @@ test "only a limit of over a minute has a warning" {
   with_server(turn_seconds: limit, () => {
     began = start_game(turn_seconds: limit).began
     wait_until(began, Duration.from_seconds(limit) + 1s)
-    expect receive("ann") == (if limit > 60 { "One minute left.\n" } else { "" }) + out_of_time
+    expect receive("ann") == (if limit > 60 { one_minute_left } else { "" }) + out_of_time
   })
 }
 
@@ -824,7 +820,7 @@ test "a move that arrives just as time runs out is either made or not made at al
       news = receive(other)
       expect movers_in(news) == [if was_made { mover } else { "{mover}'s robot" }]
       expect news.contains("ran out of time") == not was_made
-      expect was_made or reply == "{out_of_time}You aren't in a room. Type new, or rooms.\n"
+      expect was_made or reply == "{out_of_time}{no_room}"
       expect send(mover, "look").ends_with("Waiting for {other}.\n") == was_made
       outcomes.add(was_made)
     }
@@ -872,7 +868,7 @@ test "my hour starts afresh when I'm no longer in a game with anyone, or type so
       _ = write_bytes("cy", " ", 1s)
     }
 
-    expect receive_at("cy", since, 1h) == "You've been silent for too long. Goodbye.\n"
+    expect receive_at("cy", since, 1h) == silent_too_long
   })
 }
 
@@ -886,7 +882,7 @@ test "my hour starts afresh when someone else's move ends the game" {
     wait(59m)
     expect receive("bob") == ""
     wait(1m)
-    expect receive("bob") == "You've been silent for too long. Goodbye.\n"
+    expect receive("bob") == silent_too_long
   })
 }
 
@@ -898,7 +894,7 @@ test "silence still counts in a waiting room, and in a game with only robots" {
     wait(5m)
     _ = send("ann", each("", "leave"))
     _ = receive("bob")
-    expect receive_at("bob", since, 1h) == "You've been silent for too long. Goodbye.\n"
+    expect receive_at("bob", since, 1h) == silent_too_long
   })
 }
 
@@ -908,15 +904,11 @@ test "a shutdown says goodbye to someone who has been waiting for hours" {
     since = checkpoint()
     send_sigterm()
     expect since.exit_codes() == [0]
-    expect receive("cy") == "The server is shutting down. Goodbye.\n"
+    expect receive("cy") == shutting_down
   })
 }
 
 // ## Keys
-
-fn key_line(key: Str) -> Text {
-  "Your key is {key}. If you're cut off, connect again and type back {key}.\n"
-}
 
 // The one key that this news tells of, just before its first picture.
 fn key_in(news: Str) -> Text {
@@ -931,8 +923,6 @@ fn key_in(news: Str) -> Text {
 fn picture_in(news: Str) -> Text {
   "\n     A {news.split_text("\n     A ").last() else panic("no picture")}"
 }
-
-const no_key = "You have no key.\n"
 
 test "each person has a key of their own for as long as they're in the game" {
   with_server(() => {
@@ -959,18 +949,13 @@ test "a key comes after the moves of robots that sit first" {
   })
 }
 
-const no_such_key = "No seat has that key.\n"
-const no_room = "You aren't in a room. Type new, or rooms.\n"
-const taken_up = "Your seat has been taken up on another connection.\n"
-
 test "a key takes a seat from a connection that's still open, and its clock runs on" {
   with_server(() => {
     duel = start_game()
     enter("ann2")
     wait_until(duel.began, 200.5s)
     quilt = duel.empty_quilt.replace("ann", "ann2")
-    expect send("ann2", "back {duel.anns_key}")
-      == "Welcome back to room 1.\n{quilt}Seconds left: 399.\n"
+    expect send("ann2", "back {duel.anns_key}") == "{welcome_back}{quilt}Seconds left: 399.\n"
     expect receive("bob") == "ann is back, as ann2.\n"
     expect receive("ann") == taken_up
     expect send("ann", "1 a1\nkey") == no_room + no_key
@@ -978,7 +963,7 @@ test "a key takes a seat from a connection that's still open, and its clock runs
 
     close("ann")
     expect receive("bob") == ""
-    expect receive_at("ann2", duel.began, 540s) == "One minute left.\n"
+    expect receive_at("ann2", duel.began, 540s) == one_minute_left
     expect receive_at("ann2", duel.began, 600s) == out_of_time
     expect send("ann2", "back {duel.anns_key}") == no_such_key
   })
@@ -989,11 +974,11 @@ test "a key is no use in a room, or once its holder has gone for good" {
     duel = start_game()
     expect send("bob", "key") == key_line(duel.bobs_key)
     for key in [duel.anns_key[..], duel.bobs_key, "wrong"] {
-      expect send("bob", "back {key}") == "You're already in room 1. Type leave first.\n"
+      expect send("bob", "back {key}") == already_in_room_1
     }
 
     _ = send("bob", each("quit", "leave"))
-    expect receive("ann").starts_with("bob leaves, and a robot carries on in their thread.\n")
+    expect receive("ann").starts_with(bob_left_game)
     enter("cy")
     for key in [duel.bobs_key[..], duel.anns_key[1..], "0{duel.anns_key}", "000000000000", "?"] {
       expect send("cy", "back {key}") == no_such_key
@@ -1019,7 +1004,7 @@ test "whoever comes back reads each seat's latest move, or else how the game end
       if turn == 15 {
         expect reply == result_in(news)
       } else {
-        recap = "Welcome back to room 1.\n{stories.last_items(2).join("")}{send(name, "look")}"
+        recap = "{welcome_back}{stories.last_items(2).join("")}{send(name, "look")}"
         expect reply == recap + if turn % 2 == 1 { "Seconds left: 599.\n" } else { "" }
       }
     }
@@ -1032,7 +1017,7 @@ test "of those who give a key at once, the last to be heard has the seat" {
     names = ["cy", "di", "ed"]
     for name in names { enter(name) }
     replies = simulate(only: [], () => tasks.map(names, name => send(name, "back {duel.anns_key}")))
-    expect replies.all(reply => reply.starts_with("Welcome back to room 1.\n"))
+    expect replies.all(reply => reply.starts_with(welcome_back))
     expect receive("ann") == taken_up
 
     heard = receive("bob")
@@ -1053,13 +1038,11 @@ test "my hour starts afresh when another connection takes up my seat" {
     since = checkpoint()
     _ = send("bob2", "back {duel.bobs_key}")
     expect receive("bob") == taken_up
-    expect receive_at("bob", since, 1h) == "You've been silent for too long. Goodbye.\n"
+    expect receive_at("bob", since, 1h) == silent_too_long
   })
 }
 
 // ## Being away
-
-const ann_is_away = "ann is away, and their seat is kept.\n"
 
 // Returns once the server has noticed.
 fn cut_off(connection: Str) {
@@ -1091,7 +1074,7 @@ test "a seat is kept for its key, and not for whoever takes its name" {
     wait_until(duel.began, 400.5s)
     recap = send("ann2", "back {duel.anns_key}")
     expect receive("bob") == "ann is back, as ann2.\n"
-    expect recap.starts_with("Welcome back to room 1.\nann puts patch 1 at A1, and sews nothing.\n")
+    expect recap.starts_with("{welcome_back}ann puts patch 1 at A1, and sews nothing.\n")
     expect movers_in(recap) == ["ann", "bob"] and recap.contains("Sewn: ann2 (#) 0, bob (%) 0\n")
     expect recap.ends_with("Seconds left: 499.\n")
 
@@ -1116,12 +1099,10 @@ test "a mover who is away runs out of time as usual, and their namesake hears no
     news = receive_at("bob", duel.began, 600s)
     expect news.starts_with(ann_ran_out)
     expect movers_in(news) == ["ann's robot"] and receive("ann") == ""
-    expect send("ann", "leave") == "You've left the room.\n"
+    expect send("ann", "leave") == you_left
     expect send("ann", "back {duel.anns_key}") == no_such_key
   })
 }
-
-const ann_ran_out = "ann ran out of time, and a robot carries on in their thread.\n"
 
 test "a mover who is away runs out of time after 120 seconds" {
   with_server(() => {
@@ -1186,7 +1167,7 @@ test "a clock that has stood still goes on from where it was" {
     enter("ann2")
     wait_until(duel.began, 1000s)
     expect send("ann2", "back {duel.anns_key}").ends_with("Seconds left: 560.\n")
-    expect receive_at("ann2", duel.began, 1500s) == "One minute left.\n"
+    expect receive_at("ann2", duel.began, 1500s) == one_minute_left
     expect receive_at("ann2", duel.began, 1560s) == out_of_time
   })
 }
@@ -1214,7 +1195,7 @@ test "a game of two closes after 24 hours with nobody connected" {
     reply = send("cy", "back {each(duel.anns_key, duel.bobs_key)}")
     expect if is_in_time { reply.starts_with("Welcome back") } else { reply == no_such_key }
     enter("di")
-    expect (send("di", "join 1") == "There's no room 1.\n") == not is_in_time
+    expect (send("di", "join 1") == no_room_1) == not is_in_time
   })
 }
 
@@ -1235,9 +1216,9 @@ test "the day of a game's last person counts from their cut, though its clock st
     _ = come_back("bob", duel.bobs_key)
     _ = send("bob", "leave")
     wait_until(duel.began, 24h + 9s)
-    expect send("bob", "join 1") == "That room's game has already started.\n"
+    expect send("bob", "join 1") == already_started
     wait_until(duel.began, 24h + 11s)
-    expect send("bob", "join 1") == "There's no room 1.\n"
+    expect send("bob", "join 1") == no_room_1
   })
 }
 
@@ -1270,7 +1251,7 @@ test "someone who is away still excuses my silence, until their seat goes" {
     turn = checkpoint()
     _ = send("cy", "1 a3")
     expect receive_at("cy", turn, 120s).starts_with(ann_ran_out)
-    expect receive_at("cy", turn, 120s + 1h) == "You've been silent for too long. Goodbye.\n"
+    expect receive_at("cy", turn, 120s + 1h) == silent_too_long
   })
 }
 
@@ -1315,13 +1296,13 @@ test "a game against a robot is kept for a day after each cut" {
     close("ann")
 
     wait_until(cut, 2h)
-    expect come_back("ann", key) == "Welcome back to room 1.\n{news}"
+    expect come_back("ann", key) == "{welcome_back}{news}"
     cut = checkpoint()
     close("ann")
 
     wait_until(cut, 24h + 1s)
     expect come_back("ann", key) == no_such_key
-    expect send("ann", "join 1") == "There's no room 1.\n"
+    expect send("ann", "join 1") == no_room_1
   })
 }
 
@@ -1337,7 +1318,7 @@ test "the day counts from the cut, even if someone else stayed on after it" {
     wait_until(cut, if is_in_time { 24h - 1s } else { 24h + 1s })
     expect come_back("bob", duel.bobs_key).starts_with("Welcome back") == is_in_time
     enter("cy")
-    expect (send("cy", "join 1") == "There's no room 1.\n") == not is_in_time
+    expect (send("cy", "join 1") == no_room_1) == not is_in_time
   })
 }
 
@@ -1352,7 +1333,7 @@ test "a connection that the server ends leaves its player away" {
 
     wait(2m)
     expect write_bytes("ann", "", 10s).is_closed()
-    expect come_back("ann2", key).starts_with("Welcome back to room 1.\n")
+    expect come_back("ann2", key).starts_with(welcome_back)
   })
 }
 
@@ -1364,8 +1345,8 @@ test "a key works 20 times, and a refusal isn't one of them" {
       expect send("ann", "back {key}").starts_with("You're already in room 1.")
       cut_off("ann")
       reply = come_back("ann", key)
-      expect reply.starts_with("Welcome back to room 1.\n")
-      expect reply.ends_with("such as 2 C3.\n{last_use}\n") == (uses == 20)
+      expect reply.starts_with(welcome_back)
+      expect reply.ends_with("such as 2 C3.\n{last_use}") == (uses == 20)
     }
 
     expect send("ann", "key") == no_key
@@ -1373,7 +1354,7 @@ test "a key works 20 times, and a refusal isn't one of them" {
     expect movers_in(send("ann", "1 b2")) == ["ann", "robot 1"]
     cut_off("ann")
     expect come_back("ann", key) == no_such_key
-    expect send("ann", "join 1") == "There's no room 1.\n"
+    expect send("ann", "join 1") == no_room_1
   })
 }
 
@@ -1388,15 +1369,13 @@ test "a key can be copied with its full stop, and that's one of its uses" {
 
     for uses in 1..=20 {
       reply = send("ann", "back {duel.anns_key}.")
-      expect reply.starts_with("Welcome back to room 1.\n")
-      expect reply.ends_with("{last_use}\n") == (uses == 20)
+      expect reply.starts_with(welcome_back)
+      expect reply.ends_with(last_use) == (uses == 20)
       cut_off("ann")
       enter("ann")
     }
   })
 }
-
-const last_use = "That was your key's last use. If you're cut off again, you can't come back."
 
 test "a key's 20th use ends by saying that it was the last, and nobody else is told" {
   with_server(() => {
@@ -1406,7 +1385,7 @@ test "a key's 20th use ends by saying that it was the last, and nobody else is t
       expect receive("bob") == ann_is_away
       reply = come_back("ann", duel.anns_key)
       ending = (reply.cut_text("\nSeconds left: ").1 else panic("no clock")).cut('.').1
-      expect ending == if uses < 20 { "\n" } else { "\n{last_use}\n" }
+      expect ending == if uses < 20 { "\n" } else { "\n{last_use}" }
       expect receive("bob") == "ann is back.\n"
     }
 
@@ -1424,7 +1403,7 @@ test "being cut off with a spent key is like leaving" {
 
     expect receive("bob") == "{ann_is_away}ann is back.\n".repeat(20)
     close("ann")
-    expect receive("bob").starts_with("ann leaves, and a robot carries on in their thread.\n")
+    expect receive("bob").starts_with(ann_left_game)
   })
 }
 
@@ -1553,21 +1532,16 @@ test "a message keeps its capitals and inner spaces, and is never taken for a co
     expect send("bob", "  SAY   No,  let's GO  \r") == "bob says: No,  let's GO\n"
     expect receive("ann") == "bob says: No,  let's GO\n"
     expect send("bob", "say quit") == "bob says: quit\n"
-    expect send("bob", "sayhello") == "I don't understand that. Type help for the commands.\n"
+    expect send("bob", "sayhello") == not_understood
     expect receive("ann") == "bob says: quit\n"
-    expect send("bob", "new") == "You're already in room 1. Type leave first.\n"
+    expect send("bob", "new") == already_in_room_1
   })
 }
-
-const bad_message =
-  "A message is at most 200 plain letters, digits, spaces and punctuation marks.\n"
 
 test "a message is 1 to 200 plain characters, and only its speaker reads a refusal" {
   with_server(() => {
     open_room()
-    for line in ["say", "say   "] {
-      expect send("bob", line) == "Type say and then your message.\n"
-    }
+    for line in ["say", "say   "] { expect send("bob", line) == no_message }
 
     for text in ["x".repeat(201), "café", "a\tb", "a\rb", "a\u{1b}b", "a\r\r"] {
       expect send("bob", "say {text}") == bad_message
@@ -1582,7 +1556,7 @@ test "a message is 1 to 200 plain characters, and only its speaker reads a refus
 
     _ = send("bob", "leave")
     for line in ["say", "say hi", "say café"] { expect send("bob", line) == no_room }
-    expect send("bob", "say {"x".repeat(253)}") == "That line is too long. Goodbye.\n"
+    expect send("bob", "say {"x".repeat(253)}") == line_too_long
     expect receive("ann") == "bob leaves.\n"
   })
 }
@@ -1599,7 +1573,7 @@ test "talk changes neither the game nor its clock" {
     expect receive("bob") == "ann says: 1 a1\n"
     expect ["ann", "bob"].map(name => send(name, "look")) == views and views[0] == duel.empty_quilt
 
-    expect receive_at("ann", duel.began, 540s) == "One minute left.\n"
+    expect receive_at("ann", duel.began, 540s) == one_minute_left
     expect receive_at("bob", duel.began, 600s).starts_with(ann_ran_out)
     expect send("bob", "say Bad luck") == "bob says: Bad luck\n"
     expect receive("ann") == out_of_time
@@ -1656,7 +1630,7 @@ test "hearing talk doesn't end my silence, but talking does" {
     wait_until(since, 30m)
     _ = send("ann", "say Still there?")
     expect receive("bob") == "ann says: Still there?\n"
-    expect receive_at("bob", since, 1h) == "You've been silent for too long. Goodbye.\n"
+    expect receive_at("bob", since, 1h) == silent_too_long
     expect send("ann", "say No") == "bob leaves.\nann says: No\n"
   })
 }
@@ -1664,7 +1638,6 @@ test "hearing talk doesn't end my silence, but talking does" {
 // A line's time in transit varies by a millisecond or so. talk_limit.tests tries the exact moment.
 const talk_window = 30s + 10ms
 
-const too_much_talk = "Too much talk. Wait a little.\n"
 const long_line = "bob says: {"x".repeat(200)}\n"
 
 test "a flood is refused after 10 messages, and the move that it would have buried is made" {
@@ -1692,8 +1665,7 @@ test "a room takes 10 messages from a name, and 40 in all, in 30 seconds" {
     _ = receive("ann")
 
     wait_until(first, 29s)
-    expect send("bob", "say hi\nsay\nsay é")
-      == "{too_much_talk}Type say and then your message.\n{bad_message}"
+    expect send("bob", "say hi\nsay\nsay é") == "{too_much_talk}{no_message}{bad_message}"
     expect send("ann", "say hello") == "ann says: hello\n"
     expect receive("bob") == "ann says: hello\n"
     wait_until(first, talk_window)
@@ -1835,7 +1807,7 @@ test "someone who stops reading behind talk is only timed out if they're silent 
     }
 
     wait_until(since, limit + 1m)
-    expect receive("bob") == "ann leaves.\nbob is now the host.\n"
+    expect receive("bob") == bob_takes_over
   })
 }
 
@@ -1850,9 +1822,7 @@ test "my move and my quit are carried out at once, though I've read none of 50 m
     }
 
     _ = write_bytes("ann", "quit\n", 0s)
-    for name in talkers {
-      expect receive(name).starts_with("ann leaves, and a robot carries on in their thread.\n")
-    }
+    for name in talkers { expect receive(name).starts_with(ann_left_game) }
   })
 }
 
@@ -2048,17 +2018,17 @@ fn Sitting.pass_beat(edit self) {
   wait_until(@since, @now)
 
   if @has_clock() and before < @turn_began + 540s <= @now {
-    @sitters[@mover].due.push("One minute left.")
+    @sitters[@mover].due.push(one_minute_left)
   }
 
   if @has_clock() and @turn_began + 600s <= @now {
     @excuse_silence(@turn_began + 600s)
     loser = copy @sitters[@mover].name
-    @sitters[@mover].due.push("You ran out of time, and a robot carries on in your thread.")
+    @sitters[@mover].due.push(out_of_time)
     @sitters[@mover].is_seated = false
     for edit each in @sitters {
       if each.is_seated {
-        each.due.push("{loser} ran out of time, and a robot carries on in their thread.")
+        each.due.push("{loser} ran out of time, and a robot carries on in their thread.\n")
       }
     }
 
@@ -2069,11 +2039,11 @@ fn Sitting.pass_beat(edit self) {
   @listen()
   for edit each in @sitters {
     if each.is_connected and each.silent_since + 1h <= @now {
-      each.due.append(["You've been silent for too long. Goodbye.", "(closed)"])
+      each.due.append([silent_too_long, "(closed)\n"])
       each.is_connected = false
     }
 
-    expect each.heard.lines().filter(is_about_time).join("\n") == each.due.join("\n")
+    expect each.heard.lines().filter(is_about_time).map(line => "{line}\n") == each.due
     each.heard.clear()
     each.due.clear()
   }
