@@ -1,12 +1,15 @@
 // These tests run the real main on a simulated network and clock, so a wait takes no time and a
 // race can be repeated.
 import shared_state
-import tasks
 import server/scenarios {
   Checkpoint, checkpoint, close, move_clock, run_command, send_sigterm, wait, write_bytes,
 }
 import ./command
 import ./game
+import ./scenes/players {
+  Started, come_back, cut_off, enter, key_in, make_any_move, movers_in, open_room, picture_in,
+  receive, receive_at, result_in, send, start_game, start_solo, time_since, wait_until,
+}
 import ./scenes/replies {
   already_in_room_1, already_started, ann_is_away, ann_left_game, ann_ran_out, bad_message,
   bob_left_game, bob_takes_over, key_line, last_use, line_too_long, no_key, no_message,
@@ -18,21 +21,11 @@ import ./scenes/replies {
 with scenarios
 
 // Without `turn_seconds`, the server has its own default limit.
-fn with_server(seed: Int = 1, turn_seconds: Int? = none, scenario: fn()) {
+pub fn with_server(seed: Int = 1, turn_seconds: Int? = none, scenario: fn()) {
   var settings: List<Text> = ["--listen", "127.0.0.1:8090", "--seed", "{seed}"]
   if turn_seconds is some(limit) { settings.append(["--turn-seconds", "{limit}"]) }
   scenarios.run(main, settings: settings.map(word => word[..]), scenario)
 }
-
-// Sends a line on the named connection, which stays open, and returns what arrives within a second.
-fn send(connection: Str, line: Str) -> Text {
-  write_bytes(connection, "{line}\n", 1s).bytes().utf8_lossy()
-}
-
-fn receive(connection: Str) -> Text { write_bytes(connection, "", 1s).bytes().utf8_lossy() }
-
-// Opens a connection that's named after its player.
-fn enter(name: Str) { expect send(name, name).contains("Hello, {name}.\n") }
 
 // ## Coming and going
 
@@ -372,44 +365,6 @@ test "a stranger who keeps coming and going can't get a room's host disconnected
 
 // ## Playing
 
-// Ann opens room 1, and these guests join it in order. Nobody has any news left to read.
-fn open_room(guests: [Str] = ["bob"]) {
-  enter("ann")
-  _ = send("ann", "new 4")
-  for name in guests {
-    enter(name)
-    _ = send(name, "join 1")
-  }
-
-  _ = receive("ann")
-  for name in guests[..guests.size - 1] { _ = receive(name) }
-}
-
-// `empty_quilt` is ann's first picture.
-data Started { began: Checkpoint, anns_key: Text, bobs_key: Text, empty_quilt: Text }
-
-// Ann starts a game in such a room, and has the first move. Bob has to be the first guest.
-fn start_game(guests: [Str] = ["bob"], turn_seconds: Int = 600) -> Started {
-  open_room(guests)
-  began = checkpoint()
-  anns_news = send("ann", "start")
-  guests_news = guests.map(name => receive(name))
-  news = [anns_news] + guests_news
-  keys = news.map(text => key_in(text))
-
-  unit = if turn_seconds == 1 { "second" } else { "seconds" }
-  opening = "The game begins.\nEach turn has a limit of {turn_seconds} {unit}.\nYour key is "
-  for seat, text in news {
-    expect text.starts_with(opening)
-    expect keys.filter(key => text.contains(key)) == [keys[seat]]
-  }
-
-  scores = List.filled_by(guests.size, i => "{guests[i]} ({"%@="[i..i + 1]}) 0").join(", ")
-  expect anns_news.contains("\nYour move, ann.")
-  expect guests_news.all(text => text.ends_with("Sewn: ann (#) 0, {scores}\nWaiting for ann.\n"))
-  Started { began, anns_key: keys[0], bobs_key: keys[1], empty_quilt: picture_in(anns_news) }
-}
-
 test "a game needs two players, and starts once" {
   with_server(() => {
     for name in ["ann", "bob"] { enter(name) }
@@ -515,11 +470,6 @@ test "when someone leaves before the start, the others close up and move in that
   })
 }
 
-// The seats that moved, in the order that this news tells of them.
-fn movers_in(news: Str) -> List<Text> {
-  news.lines().filter(line => line.contains(" puts ")).map(line => Text(line.cut_text(" puts ").0))
-}
-
 test "robots in the first seats move as the game starts, and then wait for the person" {
   with_server(() => {
     for name in ["ann", "bob"] { enter(name) }
@@ -590,17 +540,6 @@ test "color is each player's own choice" {
     expect not send("bob", "look").contains("\u{1b}[")
     expect send("ann", "color off\nlook") == "Color is off.\n{plain}"
   })
-}
-
-// Tries each patch on each spot, and returns the reply to the first move that's accepted.
-fn make_any_move(name: Str) -> Text {
-  _ = receive(name)
-  for move in game.moves_on(4) {
-    reply = send(name, "{move.slot + 1} {move.spot}")
-    if reply.starts_with("{name} puts") { return reply }
-  }
-
-  panic("{name} has no move")
 }
 
 test "two people play a game to its end, and can then start another" {
@@ -687,13 +626,6 @@ test "a full quilt shows no tray, and a tie of three is told with a comma" {
 
 // ## The clock
 
-// Lets time pass until it's this long after `since`. A longer wait would make the timers late.
-fn wait_until(since: Checkpoint, elapsed: Duration) {
-  while time_since(since) < elapsed { wait(min(elapsed - time_since(since), 10m)) }
-}
-
-fn time_since(since: Checkpoint) -> Duration { Duration.from_ms(checkpoint().at - since.at) }
-
 test "a player who only sends blank lines can't hold a game" {
   with_server(() => {
     _ = start_game()
@@ -704,13 +636,6 @@ test "a player who only sends blank lines can't hold a game" {
 
     expect receive("bob").contains("Your move, bob.")
   })
-}
-
-// Expects nothing until just before that time, and returns what comes then.
-fn receive_at(connection: Str, since: Checkpoint, elapsed: Duration) -> Text {
-  wait_until(since, elapsed - 1.1s)
-  expect receive(connection) == ""
-  receive(connection)
 }
 
 test "a player who stalls is warned, and then a robot takes their seat" {
@@ -910,20 +835,6 @@ test "a shutdown says goodbye to someone who has been waiting for hours" {
 
 // ## Keys
 
-// The one key that this news tells of, just before its first picture.
-fn key_in(news: Str) -> Text {
-  expect news.count("Your key is ") == 1
-  key = (news.cut_text("Your key is ").1 else panic("no key")).cut('.').0
-  expect key.size == 12 and key.bytes.all(byte => byte is 'a'..='z' | '0'..='9')
-  expect news.cut_text("\n     A ").0.ends_with(key_line(key))
-  key
-}
-
-// From the last picture in this news to its end.
-fn picture_in(news: Str) -> Text {
-  "\n     A {news.split_text("\n     A ").last() else panic("no picture")}"
-}
-
 test "each person has a key of their own for as long as they're in the game" {
   with_server(() => {
     enter("cy")
@@ -1043,18 +954,6 @@ test "my hour starts afresh when another connection takes up my seat" {
 }
 
 // ## Being away
-
-// Returns once the server has noticed.
-fn cut_off(connection: Str) {
-  close(connection)
-  wait(1s)
-}
-
-// Connects afresh under this name, and returns the reply to the key.
-fn come_back(name: Str, key: Str) -> Text {
-  enter(name)
-  send(name, "back {key}")
-}
 
 test "a seat is kept for its key, and not for whoever takes its name" {
   with_server(() => {
@@ -1268,9 +1167,6 @@ test "a warning that's missed doesn't come late" {
   })
 }
 
-// Starts a game against a robot, and returns the key.
-fn start_solo(name: Str) -> Text { key_in(send(name, "{name}\nnew 4\nrobot\nstart")) }
-
 test "a game against a robot is kept for a day after each cut" {
   with_server(() => {
     key = start_solo("ann")
@@ -1421,11 +1317,6 @@ test "when I'm cut off just as I come back on another connection, the new one ha
 }
 
 // ## Results
-
-// What a key is told once its game has ended with this news.
-fn result_in(news: Str) -> Text {
-  "That game is over.\n{news.lines().last_items(3)[..2].join("\n")}\n"
-}
 
 test "a finished game's key shows its result, as often as I like, and seats nobody" {
   with_server(() => {
