@@ -122,3 +122,10 @@ pub fn picture_in(news: Str) -> Text {
 pub fn result_in(news: Str) -> Text {
   "That game is over.\n{news.lines().last_items(3)[..2].join("\n")}\n"
 }
+
+// ## Talk
+
+// A line's time in transit varies by a millisecond or so. talk_limit.tests tries the exact moment.
+pub const talk_window = 30s + 10ms
+
+pub const say_most = "say {"x".repeat(200)}\n"
