@@ -44,6 +44,38 @@ test "a seat is kept for its key, and not for whoever takes its name" {
   })
 }
 
+test "color goes with my connection, and not with my seat" {
+  with_server(() => {
+    duel = start_game()
+    _ = send("ann", "color on")
+    cut_off("ann")
+    plain = come_back("ann", duel.anns_key)
+    expect plain.contains(duel.empty_quilt) and not plain.contains("\u{1b}")
+
+    cut_off("ann")
+    enter("ann")
+    _ = send("ann", "color on")
+    expect picture_in(send("ann", "back {duel.anns_key}")).contains("\u{1b}[")
+  })
+}
+
+test "I can come back under the name of someone who has left the game" {
+  with_server(() => {
+    trio = start_game(["bob", "cy"])
+    _ = send("ann", "quit")
+    for name in ["ann", "bob"] { cut_off(name) }
+    _ = receive("cy")
+    _ = come_back("ann", trio.bobs_key)
+    expect receive("cy") == "bob is back, as ann.\n"
+
+    _ = send("ann", "leave")
+    expect receive("cy").lines().last_items(2) == [
+      "Sewn: ann's robot (#) 0, ann's robot (%) 0, cy (@) 0",
+      "Your move, cy. Type a tray number and a spot, such as 2 C3.",
+    ]
+  })
+}
+
 test "a mover who is away runs out of time as usual, and their namesake hears nothing of it" {
   with_server(() => {
     duel = start_game()
@@ -176,6 +208,18 @@ test "the day of a game's last person counts from their cut, though its clock st
     expect send("bob", "join 1") == already_started
     wait_until(duel.began, 24h + 11s)
     expect send("bob", "join 1") == no_room_1
+  })
+}
+
+test "a game closes as soon as I leave it to someone who was cut off over a day ago" {
+  with_server(() => {
+    duel = desert_duel()
+    wait_until(duel.began, 24h + 20s)
+    expect come_back("bob", duel.bobs_key).ends_with("Waiting for ann.\n")
+    expect send("bob", "leave") == you_left
+    wait(1s)
+    expect send("bob", "join 1") == no_room_1
+    expect come_back("ann", duel.anns_key) == no_such_key
   })
 }
 

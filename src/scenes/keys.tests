@@ -3,8 +3,8 @@ import tasks
 import server/scenarios { checkpoint, close, wait }
 import /src/main { with_server }
 import ./players {
-  come_back, cut_off, enter, key_in, make_any_move, movers_in, receive, receive_at, result_in, send,
-  start_game, start_solo, time_since, wait_until,
+  come_back, cut_off, enter, fill_all_but_d4, key_in, make_any_move, movers_in, receive, receive_at,
+  result_in, send, start_game, start_solo, time_since, wait_until,
 }
 import ./replies {
   already_in_room_1, ann_is_away, ann_left_game, bob_left_game, key_line, last_use, no_key, no_room,
@@ -57,6 +57,18 @@ test "a key takes a seat from a connection that's still open, and its clock runs
     expect receive_at("ann2", duel.began, 540s) == one_minute_left
     expect receive_at("ann2", duel.began, 600s) == out_of_time
     expect send("ann2", "back {duel.anns_key}") == no_such_key
+  })
+}
+
+test "a key that I say is passed on like anything else, and a stranger can take my seat with it" {
+  with_server(() => {
+    duel = start_game()
+    expect send("ann", "say {duel.anns_key}") == "ann says: {duel.anns_key}\n"
+    expect receive("bob") == "ann says: {duel.anns_key}\n"
+
+    expect come_back("cy", duel.anns_key).starts_with(welcome_back)
+    expect receive("ann") == taken_up
+    expect receive("bob") == "ann is back, as cy.\n"
   })
 }
 
@@ -210,10 +222,7 @@ test "being cut off with a spent key is like leaving" {
 test "a finished game's key shows its result, as often as I like, and seats nobody" {
   with_server(() => {
     duel = start_game()
-    for turn in 0..15 {
-      _ = send(["ann", "bob"][turn % 2], "1 {"abcd"[turn % 4..turn % 4 + 1]}{turn / 4 + 1}")
-    }
-
+    fill_all_but_d4()
     cut_off("ann")
     _ = send("bob", "2 d4")
     enter("ann")

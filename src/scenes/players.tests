@@ -97,6 +97,13 @@ pub fn make_any_move(name: Str) -> Text {
   panic("{name} has no move")
 }
 
+// In turn, ann and bob put patch 1 on each spot up to C4, row by row. With seed 1, they all fit.
+pub fn fill_all_but_d4() {
+  for turn in 0..15 {
+    _ = send(["ann", "bob"][turn % 2], "1 {"abcd"[turn % 4..turn % 4 + 1]}{turn / 4 + 1}")
+  }
+}
+
 // ## Reading the news
 
 // The seats that moved, in the order that this news tells of them.

@@ -2,9 +2,11 @@
 import tasks
 import server/scenarios { close }
 import /src/main { with_server }
-import ./players { enter, make_any_move, movers_in, open_room, receive, send, start_game }
+import ./players {
+  enter, fill_all_but_d4, make_any_move, movers_in, open_room, receive, send, start_game,
+}
 import ./replies {
-  already_started, bob_left_game, bob_takes_over, no_room, no_room_1, not_your_turn,
+  already_started, bob_left_game, bob_takes_over, no_key, no_room, no_room_1, not_your_turn,
 }
 
 with scenarios
@@ -205,6 +207,18 @@ test "two people play a game to its end, and can then start another" {
     ]
     expect send("ann", "new").starts_with("You've opened room 2.")
     expect send("bob", "join 2").starts_with("bob sits down.")
+  })
+}
+
+test "a game's last move closes its room, so its players have no talk and no key" {
+  with_server(() => {
+    _ = start_game()
+    fill_all_but_d4()
+    expect send("bob", "2 d4").contains("Game over.")
+    expect send("bob", "say Good game") == no_room
+    expect receive("ann").ends_with("To play again, type new, or rooms.\n")
+    expect send("ann", "join 1") == no_room_1
+    expect send("ann", "key") == no_key
   })
 }
 

@@ -4,7 +4,8 @@ import server/scenarios { close, write_bytes }
 import /src/main { with_server }
 import ./players { enter, movers_in, receive, send }
 import ./replies {
-  already_in_room_1, already_started, bob_takes_over, no_room, no_room_1, room_is_full, you_left,
+  already_in_room_1, already_started, bob_takes_over, no_room, no_room_1, not_understood,
+  room_is_full, you_left,
 }
 
 with scenarios
@@ -30,6 +31,18 @@ test "players find a room, fill it and leave it" {
     expect send("cy", "rooms") == "Room 1 is 5 by 5, with ann, robot 1, robot 2.\n"
     expect send("ann", "leave") == you_left
     expect send("cy", "join 1") == no_room_1
+  })
+}
+
+test "a command with a wrong or missing word isn't understood, and a quilt is 6 wide by default" {
+  with_server(() => {
+    enter("ann")
+    for line in ["new 9", "4 a1", "1 i1", "color", "back"] {
+      expect send("ann", line) == not_understood
+    }
+
+    _ = send("ann", "new")
+    expect send("ann", "rooms") == "Room 1 is 6 by 6, with ann.\n"
   })
 }
 

@@ -192,6 +192,18 @@ test "neither start nor back lets me say more" {
   })
 }
 
+test "coming back under another name gives me that name's count of messages" {
+  with_server(() => {
+    duel = start_game()
+    expect send("ann", "say hi\n".repeat(11)) == "ann says: hi\n".repeat(10) + too_much_talk
+    cut_off("ann")
+    _ = come_back("ann2", duel.anns_key)
+    _ = receive("bob")
+    expect send("ann2", "say hi") == "ann2 says: hi\n"
+    expect receive("bob") == "ann2 says: hi\n"
+  })
+}
+
 test "when several flood a room at once, just 40 of their messages are accepted" {
   with_server(() => {
     _ = send("ann", "ann\nnew")
