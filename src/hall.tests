@@ -104,11 +104,18 @@ type Trial {
   now: MonotonicTime,
 }
 
-fn Trial.new(seed: u64) -> Trial {
-  Trial {
+// Everyone enters, and then takes these steps.
+fn Trial.new(steps: [Step] = [], seed: u64 = 1) -> Trial {
+  var tx = Tx.for_test()
+  var trial = Trial {
     hall: Hall { turn_limit, rng: random.new(seed), key_maker: KeyMaker() },
     now: Clock.monotonic(),
   }
+
+  for person in Person.all { expect trial.hall.enter(edit tx, name_of(person)) }
+  trial.read_news()
+  for step in steps { trial.take_step(step) }
+  trial
 }
 
 fn name_of(person: Person) -> Name { Name.of(person.name) else panic("not a name") }
@@ -468,6 +475,8 @@ fn Trial.compare(edit self) {
   }
 }
 
+const all_in_one_room: List<Step> = [:new(:ann), :join(:bob, :ann), :join(:cy, :ann)]
+
 // Random steps seldom get as far as a game, so most runs begin in a room that's ready for one.
 const openings: List<List<Step>> = [
   [],
@@ -490,10 +499,8 @@ const openings: List<List<Step>> = [
 ]
 
 test "a hall agrees with a plain list of rooms" (steps: Steps, seed: u64) {
-  var trial = Trial.new(seed), tx = Tx.for_test()
-  for person in Person.all { expect trial.hall.enter(edit tx, name_of(person)) }
-  trial.read_news()
-  for step in sim.one_of(openings) + steps { trial.take_step(step) }
+  var trial = Trial(sim.one_of(openings), seed)
+  for step in steps { trial.take_step(step) }
 }
 
 // ## What others can make a player hear
@@ -542,9 +549,7 @@ const hostings: List<List<Step>> = [
 fn Outbox.size_without_talk(self) -> Int { @text.size - @text.count("bob says: hello\n") * 16 }
 
 test "nothing that one player keeps doing can fill another's outbox" {
-  var trial = Trial.new(1), tx = Tx.for_test()
-  for person in Person.all { expect trial.hall.enter(edit tx, name_of(person)) }
-  for step in each(hostings) { trial.take_step(step) }
+  var trial = Trial(each(hostings))
 
   // Bob repeats his routine for as long as ann still hears of it, other than by his talk. Given
   // time, he can keep that up forever, which is the next test.
@@ -560,9 +565,7 @@ test "nothing that one player keeps doing can fill another's outbox" {
 }
 
 test "talk stops at 256 KB, and leaves the rest of the news as much room as it had" {
-  var trial = Trial.new(1), tx = Tx.for_test()
-  for person in Person.all { expect trial.hall.enter(edit tx, name_of(person)) }
-  for step in [Step.new(:ann), :join(:bob, :ann), :join(:cy, :ann)] { trial.take_step(step) }
+  var trial = Trial(all_in_one_room), tx = Tx.for_test()
 
   // Each line has 128 bytes. Cy keeps up, and ann reads nothing.
   line = "bob says: {"x".repeat(117)}\n"
@@ -580,10 +583,7 @@ test "talk stops at 256 KB, and leaves the rest of the news as much room as it h
 }
 
 test "a player who is over 256 KB behind is told so, and then hears no more" {
-  var hall = Hall { turn_limit, rng: random.new(1), key_maker: KeyMaker() }, tx = Tx.for_test()
-  expect hall.enter(edit tx, "ann")
-  _ = hall.take_outbox("ann")
-
+  var hall = Trial().hall, tx = Tx.for_test()
   backlog = "x".repeat(256 << 10)
   for message in [backlog[..], "one more", "and another"] { hall.tell(edit tx, "ann", message) }
   expect hall.take_outbox("ann")
@@ -612,12 +612,7 @@ fn Trial.start_solo(edit self, person: Person) -> SeatKey {
 fn back_line(key: SeatKey) -> Text { "back {key.notice().trim_suffix(".").last_bytes(12)}" }
 
 test "a seat whose time was up as the clock stopped still goes, and the next turn stands still" {
-  var trial = Trial.new(1), tx = Tx.for_test()
-  for person in Person.all { expect trial.hall.enter(edit tx, name_of(person)) }
-  for step in [Step.new(:ann), :join(:bob, :ann), :join(:cy, :ann), :start(:ann)] {
-    trial.take_step(step)
-  }
-
+  var trial = Trial(all_in_one_room + [Step.start(:ann)]), tx = Tx.for_test()
   (anns_key, bobs_key) = (trial.key_of("ann"), trial.key_of("bob"))
   trial.now += turn_limit
   for person in Person.all { trial.reconnect(person) }
@@ -634,8 +629,7 @@ test "a seat whose time was up as the clock stopped still goes, and the next tur
 }
 
 test "the 5,001st game with nobody connected closes the one that has been so for longest" {
-  var trial = Trial.new(1), tx = Tx.for_test()
-  for person in Person.all { expect trial.hall.enter(edit tx, name_of(person)) }
+  var trial = Trial(), tx = Tx.for_test()
 
   // Bob is cut off from room 1 before anyone, but ann stays. Cy stays in room 2 throughout.
   trial.run("ann", ["new 4"])
