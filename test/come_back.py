@@ -1,40 +1,13 @@
 #!/usr/bin/env python3
 """Cuts players off from the built server, whose keys come from the real system."""
-import os
 import re
-import socket
-import sys
 import time
 
-sys.dont_write_bytecode = True
-from referee import running_server
+from harness import Client, running_server
 
 MAX_UNATTENDED = 5000
 MAX_RESULTS = 5000
 NO_SUCH_KEY = "No seat has that key.\n"
-
-
-class Client:
-    def __init__(self, name):
-        self.socket = socket.create_connection(("127.0.0.1", os.environ["PORT"]), timeout=30)
-        self.lines = self.socket.makefile()
-        assert f"Hello, {name}." in self.ask(name)
-
-    def ask(self, lines):
-        """The reply to one more line marks the end of the others'."""
-        self.socket.sendall(f"{lines}\ncolor off\n".encode())
-        reply = ""
-        while (line := self.lines.readline()) != "Color is off.\n":
-            assert line, "the server hung up"
-            reply += line
-        return reply
-
-    def cut_off(self):
-        """Returns once the server has closed its end too."""
-        self.socket.shutdown(socket.SHUT_WR)
-        self.lines.read()
-        self.lines.close()
-        self.socket.close()
 
 
 def key_in(news):

@@ -1,12 +1,8 @@
 #!/usr/bin/env python3
 """Floods a full room on the built server, whose real sockets hold far more than simulated ones."""
-import os
-import socket
-import sys
 import time
 
-sys.dont_write_bytecode = True
-from referee import running_server
+from harness import Client, running_server
 
 ROOM_COUNT = 800  # That's 5 MB of talk, which is more than a socket holds.
 SPEAKERS = ["thelongest10", "thelongest11", "thelongest12"]
@@ -17,29 +13,14 @@ def line_from(name):
     return f"{name} says: {'x' * 200}\n"
 
 
-class Client:
-    def __init__(self, lines):
-        self.socket = socket.create_connection(("127.0.0.1", os.environ["PORT"]), timeout=30)
-        self.socket.setsockopt(socket.SOL_SOCKET, socket.SO_RCVBUF, 128 << 10)  # So it can't grow.
-        self.socket.setsockopt(socket.IPPROTO_TCP, socket.TCP_NODELAY, 1)
-        self.lines = self.socket.makefile()
-        self.ask(lines)
-
-    def send(self, lines):
-        self.socket.sendall(f"{lines}\n".encode())
-
-    def ask(self, lines):
-        """The reply to one more line marks the end of the others'."""
-        self.send(f"{lines}\ncolor off")
-        reply = []
-        while (line := self.lines.readline()) != "Color is off.\n":
-            assert line, "the server hung up"
-            reply.append(line)
-        return "".join(reply)
+def connect(name):
+    return Client(name, receive_buffer=128 << 10)
 
 
 with running_server("--turn-seconds", "5"):
-    ann, bob = Client("ann\nnew 4"), Client("bob\njoin 1")
+    ann, bob = connect("ann"), connect("bob")
+    ann.ask("new 4")
+    bob.ask("join 1")
     ann.ask("start")
     bob.ask("")
 
@@ -49,12 +30,12 @@ with running_server("--turn-seconds", "5"):
     print(f"100,000 messages took {time.monotonic() - began:.1f} s")
     assert replies == line_from("bob") * 10 + "Too much talk. Wait a little.\n" * 99_990
     ann.send("1 a1")
-    assert bob.lines.readline() == "ann puts patch 1 at A1, and sews nothing.\n"
+    assert bob.read_line() == "ann puts patch 1 at A1, and sews nothing.\n"
     assert ann.ask("").startswith(line_from("bob") * 10 + "ann puts patch 1 at A1")
 
 with running_server():
-    ann = Client("ann")
-    host, *guests = speakers = [Client(name) for name in SPEAKERS]
+    ann = connect("ann")
+    host, *guests = speakers = [connect(name) for name in SPEAKERS]
 
     # Each room has a limit of its own, so ann follows the others from one to the next, unread.
     # She goes first and comes last, which keeps her other news under 128 KB.
@@ -62,13 +43,13 @@ with running_server():
         if room > 1:
             host.ask("")
             ann.send("leave")
-            assert host.lines.readline() == "ann leaves.\n"
+            assert host.read_line() == "ann leaves.\n"
         host.ask("leave\nnew 8")
         for guest in guests:
             guest.ask(f"leave\njoin {room}")
         host.ask("")
         ann.send(f"join {room}")
-        assert host.lines.readline().startswith("ann sits down.")
+        assert host.read_line().startswith("ann sits down.")
         for name, speaker in zip(SPEAKERS, speakers):
             assert speaker.ask(SAY * 10).endswith(line_from(name) * 10)
 
@@ -77,7 +58,7 @@ with running_server():
         speaker.ask(f"1 {spot}")
     host.ask("")
     ann.send("1 a7")
-    assert host.lines.readline().startswith("ann puts patch 1 at A7")
+    assert host.read_line().startswith("ann puts patch 1 at A7")
 
     # Her link did fill up, since she has missed some of the talk, but she has all of her news.
     news = ann.ask("")

@@ -5,12 +5,10 @@ It knows only what a player is shown. It works out each refusal and stitch by it
 transitive closure of the implications, and checks every printed reason against the picture.
 When a game ends early, it checks that nothing in the last tray fits.
 """
-import contextlib
-import os
 import random
 import re
-import socket
-import subprocess
+
+from harness import Client, running_server
 
 SIZE = 8
 MARKS = "#%@="
@@ -83,39 +81,19 @@ def check_reason(text, patches, sewn, start, turned):
     assert color[0] == shows(patches, spot, lie, other) == shows(patches, other, other_lie, spot)
 
 
-class Player:
-    def __init__(self, name):
-        self.name = name
-        connection = socket.create_connection(("127.0.0.1", int(os.environ["PORT"])), timeout=30)
-        self.file = connection.makefile("rw")
-        self.ask(name, "  quit")
-
-    def ask(self, line, *endings):
-        print(line, file=self.file, flush=True)
-        return self.read(*endings)
-
-    def read(self, *endings):
-        lines = []
-        while not lines or not lines[-1].startswith(endings):
-            line = self.file.readline()
-            assert line, "the server hung up"
-            lines.append(line.rstrip("\n"))
-        return lines
-
-
 class Game:
     ENDINGS = ("Your move", "Waiting for", "Game over")
 
     def __init__(self, names):
-        self.players = [Player(name) for name in names]
-        self.room = int(re.search(r"\d+", self.players[0].ask(f"new {SIZE}", "You've opened")[-1])[0])
+        self.players = [Client(name) for name in names]
+        self.room = int(re.match(r"You've opened room (\d+)", self.players[0].ask(f"new {SIZE}"))[1])
         for player in self.players[1:]:
-            player.ask(f"join {self.room}", f"{player.name} sits down")
+            assert player.ask(f"join {self.room}").startswith(f"{player.name} sits down")
         self.patches, self.sewn, self.owners = {}, {}, {}
         self.tray = [None] * 3  # A slot is None until its new patch is shown.
         self.refusals = self.longest_string = 0
-        print("start", file=self.players[0].file, flush=True)
-        views = [player.read(*self.ENDINGS) for player in self.players]
+        self.players[0].send("start")
+        views = [player.read_until(*self.ENDINGS) for player in self.players]
         self.check_view(views[0])
         self.check_prompts(views)
 
@@ -173,8 +151,7 @@ class Game:
         forced = forced_lies(patches)
         move = f"{slot + 1} {word_of(spot)}"
         if forced is None:
-            # The reply to the second line marks the end of the first's.
-            reply = "\n".join(mover.ask(f"{move}\ncolor off", "Color is off")[:-1])
+            reply = mover.ask(move).removesuffix("\n")
             headline, *reasons = re.split(r"\n  (?=If)", reply)
             assert headline.startswith(f"That patch can't lie either way at {word_of(spot)}."), reply
             assert len(reasons) == 2, reply
@@ -183,7 +160,8 @@ class Game:
             self.refusals += 1
             return False
 
-        lines = mover.ask(move, *self.ENDINGS)
+        mover.send(move)
+        lines = mover.read_until(*self.ENDINGS)
         story = "\n".join(lines[:lines.index("")])
         stitches = re.findall(r"\n  (..) is sewn (\w+)\. (.*(?:\n    .*)*)", story)
         for word, way, reason in stitches:
@@ -202,7 +180,7 @@ class Game:
         told = re.search(r"Turned around to make room: (.*)\.", story)
         assert moved == set(told[1].split(", ") if told else []), story
 
-        views = [lines if player is mover else player.read(*self.ENDINGS) for player in self.players]
+        views = [lines if player is mover else player.read_until(*self.ENDINGS) for player in self.players]
         assert all(view[:-1] == lines[:-1] for view in views)
         self.check_prompts(views)
         return True
@@ -215,19 +193,6 @@ class Game:
             keeps_loose = lambda move: forced_lies({**self.patches, move[1]: self.tray[move[0]]}) == self.sewn
             moves = [next(filter(keeps_loose, moves), moves[0])] + moves
         assert any(self.try_move(*move) for move in moves), "the game is stuck"
-
-
-@contextlib.contextmanager
-def running_server(*options):
-    address = f"127.0.0.1:{os.environ['PORT']}"
-    command = [os.environ["PROGRAM"], "--listen", address, "--seed", "1", *options]
-    server = subprocess.Popen(command, stdout=subprocess.PIPE)
-    try:
-        server.stdout.readline()
-        yield
-    finally:
-        server.terminate()
-        server.wait()
 
 
 def main():
