@@ -776,16 +776,11 @@ fn Hall.limit_unattended(edit self) {
   if @unattended.size > max_unattended { @close_room(@unattended.value[0]) }
 }
 
-// Fails with the game's result if it's over.
-fn Hall.room_with_key(self, key: SeatKey, now: MonotonicTime) -> RoomId {
+fn Hall.room_with_key(self, key: SeatKey, now: MonotonicTime) -> RoomId? {
   claim never panics
-  claim if succeeds { @rooms.has(result) and not @results.knows(key) }
+  claim if result is some(id) { @rooms.has(id) }
 
-  if @results.ending_for(key) is some(ending) {
-    fail Complaint { text: "That game is over.\n{ending}" }
-  }
-
-  [id, ..] = @rooms.keys_where((_, each) => each.accepts(key, now)) else fail room.no_such_key()
+  [id, ..] = @rooms.keys_where((_, each) => each.accepts(key, now)) else return none
   id
 }
 
@@ -802,7 +797,11 @@ fn Hall.come_back(edit self, edit tx: Tx, name: Name, given: SeatKey?, now: Mono
 
   @check_has_no_room(name)
   key = given else fail room.no_such_key()
-  id = @room_with_key(key, now)
+  if @results.ending_for(key) is some(ending) {
+    fail Complaint { text: "That game is over.\n{ending}" }
+  }
+
+  id = @room_with_key(key, now) else fail room.no_such_key()
   @excuse_silence(id, now)
   holder = @rooms.at(id).holder_of(key)
   if @rooms.at(id).is_timed() and @rooms.at(id).is_unattended() { tx.wake_all(alarm_moved) }

@@ -4,7 +4,7 @@
 //     .-r-.                 ##R##
 //     y ^ b  is loose, and  Y ^ B  is sewn in the thread #.
 //     '-b-'                 ##B##
-import ./game { Game, Tray }
+import ./game { Tray }
 import ./layout { Layout, Thread }
 import ./patch { Color, Lie, Patch, Spot }
 

@@ -75,8 +75,9 @@ pub type Room {
     }
   }
 
-  // The clock stands still exactly while nobody is connected to a game.
-  claim @clock.is_running == (@playing is none or any seat in @seats { seat is :person(_) })
+  // The clock is paused exactly while nobody is connected to a game.
+  claim @clock.is_paused
+    == (@playing is not none and every seat in @seats { seat is not :person(_) })
 
   // Only a person in a game has a living key, and someone who is away always has one.
   claim every thread in 0..game.max_seats {
@@ -132,14 +133,14 @@ pub spec fn Room.is_absentee_overdue(self, now: MonotonicTime) -> Bool {
 }
 
 // Whether the game's only person was cut off a day ago or more, or it has several, and its clock
-// has stood still for that long.
+// has been paused for that long.
 pub spec fn Room.is_forsaken(self, now: MonotonicTime) -> Bool {
   any seat in @seats {
     seat is :away(_, since)
       and if every other in @seats { other == seat or other is :robot(_) } {
         now - since >= 24h
       } else {
-        not @clock.is_running and now - @clock.since >= 24h
+        @clock.is_paused and now - @clock.since >= 24h
       }
   }
 }
@@ -595,9 +596,9 @@ pub fn Room.count_message(edit self, speaker: Name, now: MonotonicTime) {
 
 // ## The clock
 
-// The clock stands still while nobody is connected, since nobody is then being kept waiting.
+// The clock is paused while nobody is connected, since nobody is then being kept waiting.
 fn update_clock(edit clock: TurnClock, seats: [Seat], now: MonotonicTime) {
-  clock.set_running(seats.any(seat => seat is :person(_)), now)
+  clock.set_paused(seats.all(seat => seat is not :person(_)), now)
 }
 
 // Left to itself, a turn uses all of the time when someone is connected, and none when nobody is.
@@ -630,7 +631,7 @@ pub fn Room.next_alarm(self) -> MonotonicTime {
 // When the game's day of being kept began. With just one person, that's when they were cut off,
 // even if someone else stayed on for a while.
 fn Room.deserted_since(self) -> MonotonicTime? {
-  if @clock.is_running { return none }
+  if not @clock.is_paused { return none }
   if @person_count() >= 2 { return @clock.since }
   (try @seats.first_where(seat => seat is not :robot(_))).away_since()
 }
@@ -641,7 +642,7 @@ pub fn Room.has_expired(self, now: MonotonicTime) -> Bool {
   @deserted_since() is some(since) and now - since >= time_kept
 }
 
-// The thread whose clock is running.
+// The thread whose turn it is, if that turn has a limit. Its clock may be paused.
 fn Room.timed_thread(self) -> Thread? {
   if @is_timed() { @playing?.turn } else { none }
 }

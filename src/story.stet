@@ -1,6 +1,6 @@
 // Puts reasons into words.
 import ./layout { Layout, Reason }
-import ./patch { Color, Pose, Side, Spot }
+import ./patch { Color, Pose, Side }
 import ./quilt { Refusal }
 import ./rules { clash, is_true_of }
 

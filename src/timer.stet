@@ -1,5 +1,5 @@
-// Watches the clocks of all games. A mover's own task can't do that, since it may be stuck sending
-// to them, and then they could hold up a game by not reading.
+// Watches the clocks of all games. No player's own task could do that, since time also runs out for
+// a mover who is away, and for a game with nobody connected.
 import shared_state
 import tasks
 import ./hall { Shared }

@@ -1,4 +1,4 @@
-// The time that's been used on a turn. Like a stopwatch, the clock can stand still and go on.
+// The time that's been used on a turn. Like a stopwatch, the clock can be paused and go on.
 
 pub type TurnSeconds = Int where 1 <= it <= 3600
 
@@ -7,8 +7,8 @@ const away_limit = 120s
 
 pub type TurnClock {
   pub readonly limit: Duration,
-  pub readonly is_running: Bool = true,
-  pub readonly since: MonotonicTime,  // When it began to run, or to stand still.
+  pub readonly is_paused: Bool = false,
+  pub readonly since: MonotonicTime,  // When it was last started, paused or resumed.
   used_before: Duration = 0s,         // The time that this turn had used by then.
   used_at_cut: Duration = 0s,         // The same, for when its mover was last cut off.
   owes_warning: Bool,
@@ -18,17 +18,17 @@ pub fn TurnClock.new(limit: Duration, now: MonotonicTime) -> TurnClock {
   TurnClock { limit, since: now, owes_warning: limit > warning_lead }
 }
 
-// A clock that's standing still stays so.
+// A clock that's paused stays so.
 pub fn TurnClock.begin_turn(edit self, now: MonotonicTime) {
-  since = if @is_running { now } else { @since }
-  self = TurnClock { ..TurnClock(@limit, since), is_running: @is_running }
+  since = if @is_paused { @since } else { now }
+  self = TurnClock { ..TurnClock(@limit, since), is_paused: @is_paused }
 }
 
-pub fn TurnClock.set_running(edit self, is_running: Bool, now: MonotonicTime) {
-  if is_running == @is_running { return }
+pub fn TurnClock.set_paused(edit self, is_paused: Bool, now: MonotonicTime) {
+  if is_paused == @is_paused { return }
   @used_before = @time_used(now)
   @since = now
-  @is_running = is_running
+  @is_paused = is_paused
 }
 
 pub fn TurnClock.note_mover_cut_off(edit self, now: MonotonicTime) {
@@ -36,7 +36,7 @@ pub fn TurnClock.note_mover_cut_off(edit self, now: MonotonicTime) {
 }
 
 pub fn TurnClock.time_used(self, now: MonotonicTime) -> Duration {
-  if @is_running { @used_before + (now - @since) } else { @used_before }
+  if @is_paused { @used_before } else { @used_before + (now - @since) }
 }
 
 // How much of that a mover who is away has been so without a break.
@@ -53,9 +53,9 @@ pub fn TurnClock.next_alarm(self, is_mover_away: Bool) -> MonotonicTime {
   var used_by_then = if @owes_warning { @limit - warning_lead } else { @limit }
   if is_mover_away { used_by_then = min(used_by_then, @used_at_cut + away_limit) }
 
-  // An alarm that was due before the clock stopped is still due.
+  // An alarm that was due before the clock was paused is still due.
   to_go = used_by_then - @used_before
-  if @is_running or to_go <= 0s { @since + to_go } else { MonotonicTime.distant_future() }
+  if @is_paused and to_go > 0s { MonotonicTime.distant_future() } else { @since + to_go }
 }
 
 // Returns true just once, when it's time to warn the mover.
