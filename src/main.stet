@@ -7,7 +7,7 @@ import net
 import tasks
 import server/listener
 import ./hall { Shared }
-import ./talk
+import ./session
 import ./timer
 import ./turn_clock { TurnSeconds }
 
@@ -25,10 +25,10 @@ fn main() {
     has_listened = listener.serve(
       address.host,
       address.port,
-      talk.options,
+      session.options,
       port => Console.line("listening on {address.line_with_port(port)}"),
-      connection => talk.handle_connection(edit connection),
-      talk.send_goodbye,
+      connection => session.handle_connection(edit connection),
+      session.send_goodbye,
       background: timer.run,
     )
     if not has_listened { tasks.quit(1) }

@@ -5,7 +5,7 @@ import server/listener
 import server/scenarios { close, wait, write_bytes }
 import /src/command
 import /src/hall { Shared }
-import /src/talk
+import /src/session
 import /src/main { with_server }
 import ./players { enter, receive, send }
 import ./replies {
@@ -193,10 +193,10 @@ fn serve_and_flood_ann() -> u8 {
     _ = listener.serve(
       "127.0.0.1",
       scenarios.port,
-      talk.options,
+      session.options,
       _ => {},
-      connection => talk.handle_connection(edit connection),
-      talk.send_goodbye,
+      connection => session.handle_connection(edit connection),
+      session.send_goodbye,
       background: () => {
         _ = tasks.sleep(1m)
         shared_state.change(Shared, (state, tx) => {
