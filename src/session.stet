@@ -6,14 +6,12 @@ import shared_state
 import tasks
 import server/listener
 import ./command { Name }
-import ./hall { Hall, Shared }
+import ./hall { Shared }
+import ./link { Link, send_output, wait_until, write_timeout }
 
 const max_line_size = 256
 const max_name_slips = 2
-const batch_size = 64 << 10
 const idle_timeout_with_name = 1h
-const write_timeout = 1m
-const write_timeout_behind_talk = 1h
 const reserved_words: List<Text> = ["you", "robot", "help"]
 
 pub const options: listener.Options = listener.Options {
@@ -38,10 +36,7 @@ pub fn handle_connection(edit connection: listener.Connection) {
   if link.has_stalled or failure is some(:aborted) { fail listener.EndReason.aborted }
 
   // The others have heard by now that this player has gone, however long the rest takes to send.
-  connection.write_timeout = link.timeout()
-  connection.send(link.unsent)
-  connection.flush()
-  connection.mark_idle()
+  link.send_rest(edit connection)
   if failure is some(reason) { fail reason }
 }
 
@@ -57,78 +52,6 @@ fn play(edit connection: listener.Connection) -> (listener.EndReason?, Link)? {
 
   link.take_outbox(guest.name)
   (failure, link)
-}
-
-// ## Output
-
-// What has left a player's outbox, but has yet to reach them.
-type Link {
-  socket: net.ConnId,
-  unsent: List<u8> = [],
-  is_behind_talk: Bool = false,
-  has_stalled: Bool = false,
-}
-
-fn Link.take_outbox(edit self, name: Name) {
-  if @is_behind_talk and @unsent.is_empty() and Net.unacked_bytes(@socket) == 0 {
-    @is_behind_talk = false
-  }
-
-  outbox = shared_state.change(Shared, (state, tx) => {
-    tx.wake_all(hall.outbox_signal(name))
-    state.take_outbox(name)
-  })
-
-  if outbox.talk_size > 0 { @is_behind_talk = true }
-  @unsent.extend(outbox.text)
-}
-
-// A burst of commands is run one at a time, and a write for each reply would be three times slower.
-fn Link.take_batch(edit self, name: Name) {
-  loop {
-    @take_outbox(name)
-    if @unsent.size >= batch_size or tasks.sleep(0s) is not :woke { return }
-    if not shared_state.read(Shared, state => state.has_output(name)) { return }
-  }
-}
-
-// Other people's talk can fill a slow link, and then anything that's sent has to wait. So the usual
-// minute for taking output only applies once all of that talk has been received.
-fn Link.timeout(self) -> Duration {
-  if @is_behind_talk { write_timeout_behind_talk } else { write_timeout }
-}
-
-// Runs until it's canceled, or the player has stopped reading.
-fn send_output(socket: net.ConnId, name: Name) -> Link {
-  var link = Link { socket }
-  while not link.has_stalled and not tasks.is_canceled() {
-    if link.unsent.is_empty() {
-      if not wait_until(name, state => state.has_output(name)) { break }
-      link.take_batch(name)
-    }
-
-    (outcome, size_sent) = net.write_counted(socket, link.unsent, link.timeout())
-    match outcome {
-      // A connection that has closed may still have commands to read, such as quit.
-      :sent | :closed => link.unsent = []
-      :canceled => link.unsent.remove_range(0, size_sent)
-      :timed_out | :malformed => {
-        link.unsent.remove_range(0, size_sent)
-
-        // Talk alone never ends a connection whose commands are still being read.
-        link.has_stalled = outcome is :malformed
-          or not link.is_behind_talk
-          or shared_state.read(Shared, state => state.is_backlogged(name))
-      }
-    }
-  }
-
-  link
-}
-
-// Returns false if this task is canceled first.
-fn wait_until(name: Name, test: pure fn(Hall) -> Bool) -> Bool {
-  hall.outbox_signal(name).wait_until(forever, () => shared_state.read(Shared, test))
 }
 
 // ## Commands
