@@ -11,11 +11,12 @@ import ./link { Link, send_output, wait_until, write_timeout }
 
 const max_line_size = 256
 const max_name_slips = 2
-const idle_timeout_with_name = 1h
+const max_silence = 1h
+const max_silence_without_name = 5m
 const reserved_words: List<Text> = ["you", "robot", "help"]
 
 pub const options: listener.Options = listener.Options {
-  idle_timeout: 5m,
+  idle_timeout: max_silence_without_name,
   write_timeout,
   shutdown_timeout: 4s,
   files_per_connection: 0,
@@ -31,60 +32,105 @@ fn exit(name: Name) {
   shared_state.change(Shared, (state, tx) => state.exit(edit tx, name, Clock.monotonic()))
 }
 
-pub fn handle_connection(edit connection: listener.Connection) {
-  (failure, link) = play(edit connection) else return
-  if link.has_stalled or failure is some(:aborted) { fail listener.EndReason.aborted }
+// Every way in which a connection ends, once it has a name.
+type Ending =
+  // The hall has put the player's last words in their outbox. They typed quit, or fell too far
+  // behind.
+  | dismissed
 
-  // The others have heard by now that this player has gone, however long the rest takes to send.
-  link.send_rest(edit connection)
-  if failure is some(reason) { fail reason }
+  // No more lines will be read. They hung up, sent too long a line or were silent for too long, or
+  // the server is shutting down. send_goodbye has the words for each.
+  | input_ended(listener.EndReason)
+
+  // Nothing more can be sent. Their link has stalled, or the connection was reset or canceled.
+  | broken
+
+pub fn handle_connection(edit connection: listener.Connection) {
+  guest = greet(edit connection) else return
+  connection.flush()
+  (ending, link) = serve(edit connection, guest.name)
+
+  // The others hear now that this player has gone, however long the rest takes to send.
+  _ = take guest
+  match ending {
+    :dismissed => link.send_rest(edit connection)
+    :input_ended(reason) => {
+      link.send_rest(edit connection)
+      fail reason
+    }
+    :broken => fail listener.EndReason.aborted
+  }
 }
 
-// Returns none if the client never gave a name.
-fn play(edit connection: listener.Connection) -> (listener.EndReason?, Link)? {
-  guest = try greet(edit connection)
-  connection.flush()
+// Runs commands and sends output until either stops. The link then holds all that's left to send.
+fn serve(edit connection: listener.Connection, name: Name) -> (Ending, Link) {
   socket = connection.socket
-  var (failure, link) = tasks.race(
-    () => run_commands(edit connection, guest.name),
-    () => send_output(socket, guest.name),
-  )
+  var (ending, link) =
+    tasks.race(() => run_commands(edit connection, name), () => send_output(socket, name))
 
-  link.take_outbox(guest.name)
-  (failure, link)
+  link.take_outbox(name)
+  (if link.has_stalled { :broken } else { ending }, link)
 }
 
 // ## Commands
 
-// Returns none once the player's last output is in their outbox.
-fn run_commands(edit connection: listener.Connection, name: Name) -> listener.EndReason? {
+fn run_commands(edit connection: listener.Connection, name: Name) -> Ending {
   while wait_until(name, state => state.is_ending(name) or not state.is_backlogged(name)) {
-    if shared_state.read(Shared, state => state.is_ending(name)) { return none }
+    if shared_state.read(Shared, state => state.is_ending(name)) { return :dismissed }
 
     connection.mark_idle()  // A shutdown doesn't wait for a connection that is between commands.
-    line = wait_for_line(edit connection, name) catch reason { return reason }
+    line = wait_for_line(edit connection, name) catch reason {
+      return if reason is :aborted { :broken } else { :input_ended(reason) }
+    }
+
     if line is some(bytes) { run_line(name, bytes.utf8_lossy()) }
   }
 
-  :aborted
+  :broken
 }
 
-// Returns none if the connection is ending, or if it's time to look at the player's silence again.
-fn wait_for_line(edit connection: listener.Connection, name: Name) -> List<u8>? {
-  excused_until = shared_state.read(Shared, state => state.excused_until(name))
-  read_line(edit connection, name, excused_until, idle_timeout_with_name) catch :idle {
-    // The listener counts from their last input, but some of the time since may be excused.
-    time_left = idle_timeout_with_name - (Clock.monotonic() - excused_until)
-    if time_left <= 0s { fail listener.EndReason.idle }
-    tasks.limit_waits(
-      time_left,
-      () => read_line(edit connection, name, excused_until, forever),
-    ) catch :idle {
-      none
-    }
+// A command that complains fails its change, so whatever it had done is dropped.
+fn run_line(name: Name, line: Str) {
+  now = Clock.monotonic()
+  shared_state.change(
+    Shared,
+    (state, tx) => state.run_line(edit tx, name, line, now),
+  ) catch complaint {
+    shared_state.change(Shared, (state, tx) => state.tell(edit tx, name, complaint.text))
   }
 }
 
+// ## Silence
+
+// Fails with `:idle` once both the player's last input and their last excuse for silence are an
+// hour old. Returns none if there's no line yet, but the caller should look at the player again.
+fn wait_for_line(edit connection: listener.Connection, name: Name) -> List<u8>? {
+  excused_until = shared_state.read(Shared, state => state.excused_until(name))
+  read_line(edit connection, name, excused_until, max_silence) catch :idle {
+    wait_out_excuse(edit connection, name, excused_until)
+  }
+}
+
+// The player's last input is an hour old by now, so only their excuse can keep them connected.
+fn wait_out_excuse(
+  edit connection: listener.Connection,
+  name: Name,
+  excused_until: MonotonicTime,
+) -> List<u8>? {
+  time_left = max_silence - (Clock.monotonic() - excused_until)
+  if time_left <= 0s { fail listener.EndReason.idle }
+
+  // Part of a line may arrive meanwhile, so this time's running out doesn't prove silence.
+  tasks.limit_waits(
+    time_left,
+    () => read_line(edit connection, name, excused_until, forever),
+  ) catch :idle {
+    none
+  }
+}
+
+// The timeout counts from the last input. Returns none if the player is dismissed, or their excuse
+// changes.
 fn read_line(
   edit connection: listener.Connection,
   name: Name,
@@ -99,17 +145,6 @@ fn read_line(
       state.is_ending(name) or state.excused_until(name) != excused_until
     }),
   )
-}
-
-// A command that complains fails its change, so whatever it had done is dropped.
-fn run_line(name: Name, line: Str) {
-  now = Clock.monotonic()
-  shared_state.change(
-    Shared,
-    (state, tx) => state.run_line(edit tx, name, line, now),
-  ) catch complaint {
-    shared_state.change(Shared, (state, tx) => state.tell(edit tx, name, complaint.text))
-  }
 }
 
 // ## Greeting and parting
