@@ -1,6 +1,7 @@
 // The state that all connections share, and what each command does to it. A change runs on a draft,
 // so if it fails or panics, the state stays as it was and the other connections carry on.
 part hall/terms
+part hall/clocks
 part hall/talk
 part hall/output
 
@@ -17,9 +18,6 @@ import ./turn_clock { TurnClock }
 
 const max_rooms_listed = 50
 const max_unattended = 5000
-
-// This is woken when a room's alarm may have come nearer than next_alarm allowed for.
-pub const alarm_moved = tasks.Notify.new()
 
 data Player {
   outbox: Outbox = Outbox {},
@@ -596,101 +594,4 @@ fn Hall.come_back(edit self, edit tx: Tx, name: Name, given: SeatKey?, now: Mono
       "That was your key's last use. If you're cut off again, you can't come back.",
     )
   }
-}
-
-// ## The clocks
-
-// Warns this room's mover, takes their seat or closes the room, if it's time to. The room may have
-// closed or moved on since its alarm was due.
-pub fn Hall.check_clock(edit self, edit tx: Tx, id: RoomId, now: MonotonicTime) {
-  claim never panics except [shared_state.Table.remove]
-  claim terminates
-
-  // Whoever has kept another person waiting for the whole limit loses their seat.
-  claim every name: Name {
-    if (old self).is_overdue(id, name, now) { @players.get(name)?.room is none }
-  }
-
-  // Nobody else loses their seat, their turn or any of their time.
-  claim every name: Name {
-    (old self).is_overdue(id, name, now)
-      or (@keeps_seat(old self, name) and @holds_turn(old self, name, now))
-  }
-
-  // Someone who is away loses their seat exactly when they're overdue, and their game after a day.
-  claim every each: RoomId {
-    if (old @rooms).get(each) is some(before) {
-      if each == id and before.is_forsaken(now) {
-        not @rooms.has(id)
-      } else if each == id and before.is_absentee_overdue(now) {
-        if @rooms.get(id) is some(after) { after.unseats_mover(before) }
-      } else {
-        @holds_absent_turn(old self, each, now) or @has_pushed_out(old self, each)
-      }
-    }
-  }
-
-  // The clock gives no seat to a person, and takes none but the mover's.
-  claim every each: RoomId {
-    if (old self).game_room(each) is some(before) and @rooms.get(each) is some(after) {
-      every thread in 0..game.max_seats {
-        after.has_same_seat(before, thread) or (each == id and after.unseats_mover(before))
-      }
-    }
-  }
-
-  claim @stays_within_limit(old self)
-  claim @has_same_players(old self) and @keeps_quilts(old self)
-  claim @keeps_robots_moving(old self) and @gives_whole_turns(old self, now)
-
-  if not @rooms.has(id) { return }
-  if @rooms.at(id).has_expired(now) { return @close_room(id) }
-  if @rooms.at(id).overdue_mover(now) is some(name) {
-    @leave_room(edit tx, name, id, :out_of_time, now)
-    @tell(edit tx, name, "You ran out of time, and a robot carries on in your thread.")
-  } else if @rooms.at(id).has_overdue_absentee(now) {
-    @excuse_silence(id, now)
-    @carry_on(edit tx, id, @rooms.at_to_edit(id).remove_overdue_absentee(now), now)
-  } else if @rooms.at_to_edit(id).take_warning(now) is some(name) {
-    @tell(edit tx, name, "One minute left.")
-  }
-}
-
-pub fn Hall.rooms_with_alarm_due(self, now: MonotonicTime) -> List<RoomId> {
-  @rooms.keys_where((_, each) => each.next_alarm() <= now)
-}
-
-// No alarm comes before this, even for a turn that has yet to begin, or a mover who has yet to be
-// cut off. Whatever else can bring one nearer, such as a clock's going on, has to wake alarm_moved.
-pub fn Hall.next_alarm(self, now: MonotonicTime) -> MonotonicTime {
-  var earliest = TurnClock(@turn_limit, now).next_alarm(is_mover_away: true)
-  @rooms.each((_, each) => { earliest = min(earliest, each.next_alarm()) })
-  earliest
-}
-
-// ## Silence
-
-// Time in a game with another person isn't silence. This records that it lasted until now, so it's
-// called before whatever could end it, which is a move, a departure or a seat's changing hands.
-fn Hall.excuse_silence(edit self, id: RoomId, now: MonotonicTime) {
-  proved require @rooms.has(id)
-  claim never panics
-  claim @has_same_seating(old self)
-
-  if not @rooms.at(id).is_timed() { return }
-  for name in @rooms.at(id).people() { @players.at_to_edit(name).excused_until = now }
-}
-
-// A player's silence only counts from this time on. If it comes nearer, they're sent some output.
-pub fn Hall.excused_until(self, name: Name) -> MonotonicTime {
-  claim every id: RoomId {
-    if @rooms.get(id) is some(found) and found.has_company(name) {
-      result == MonotonicTime.distant_future()
-    }
-  }
-
-  player = @players.at(name)
-  if player.room is some(id) and @rooms.at(id).is_timed() { return MonotonicTime.distant_future() }
-
-  player.excused_until
 }
