@@ -1,11 +1,7 @@
-// The state that all connections share, and what each command does to it. A change runs on a draft,
-// so if it fails or panics, the state stays as it was and the other connections carry on.
-part hall/terms
-part hall/keys
-part hall/play
-part hall/clocks
-part hall/talk
-part hall/output
+// The state that all connections share, and the three things that a connection can do to it: enter,
+// run a line and exit. The parts in hall/ do the work. A change runs on a draft, so if it fails or
+// panics, the state stays as it was and the other connections carry on.
+part hall/rooms, hall/play, hall/keys, hall/talk, hall/clocks, hall/output, hall/terms
 
 import random
 import shared_state { SharedState, Table, Tx, Visitor }
@@ -17,9 +13,6 @@ import ./results { Results }
 import ./room { Complaint, Departure, Room }
 import ./seat_key { KeyMaker, SeatKey }
 import ./turn_clock { TurnClock }
-
-const max_rooms_listed = 50
-const max_unattended = 5000
 
 data Player {
   outbox: Outbox = Outbox {},
@@ -224,179 +217,4 @@ pub fn Hall.run_line(edit self, edit tx: Tx, name: Name, line: Str, now: Monoton
     :say(text) => @say(edit tx, name, text, now)
     :play(move) => @make_move(edit tx, name, move, now)
   }
-}
-
-fn Hall.seat_robot(edit self, edit tx: Tx, name: Name) {
-  proved require @players.has(name)
-  claim every each: Name, now: MonotonicTime { @holds_turn(old self, each, now) }
-  claim @keeps_robots_moving(old self) and @keeps_quilts(old self)
-  claim every now: MonotonicTime {
-    @gives_whole_turns(old self, now) and @disturbs_nobody(old self, now)
-  }
-
-  claim @respects_hosts(old self, name)
-
-  id = @room_of(name)
-  @tell_room(edit tx, id, @rooms.at_to_edit(id).add_robot(name))
-}
-
-// ## Rooms
-
-fn Hall.room_of(self, name: Name) -> RoomId {
-  proved require @players.has(name)
-  claim never panics
-  claim if succeeds { @players.get(name)?.room == result } else { @players.get(name)?.room is none }
-
-  @players.at(name).room else fail Complaint { text: "You aren't in a room. Type new, or rooms." }
-}
-
-fn Hall.check_has_no_room(self, name: Name) {
-  proved require @players.has(name)
-  claim never panics
-  claim succeeds == (@players.get(name)?.room is none)
-
-  if @players.at(name).room is some(id) {
-    fail Complaint { text: "You're already in room {id}. Type leave first." }
-  }
-}
-
-fn Hall.list_rooms(self) -> Text {
-  ids = @rooms.keys_where((_, each) => each.is_open()).sorted()
-  if ids.is_empty() {
-    return "No room is waiting for players. Type new to open one."
-  }
-
-  var lines = ids.last_items(max_rooms_listed).map(id => {
-    listed = @rooms.get(id) else listed_room_is_missing()
-    "Room {id} is {listed.summary()}."
-  })
-
-  if ids.size > lines.size {
-    lines.push("Older rooms not shown: {ids.size - lines.size}.")
-  }
-
-  lines.join("\n")
-}
-
-fn listed_room_is_missing() -> never { panic("keys_where only returns keys that are in the table") }
-
-fn out_of_room_ids() -> never { panic("fewer than 2^63 rooms are ever opened") }
-
-fn Hall.open_room(edit self, edit tx: Tx, name: Name, size: QuiltSize) {
-  proved require @players.has(name)
-  claim @only_seats_people(old self) and identical(@unattended, old @unattended)
-
-  @check_has_no_room(name)
-  @last_room_id = @last_room_id.checked_add(1) else out_of_room_ids()
-  id = @last_room_id
-  @rooms.put(id, Room(size, name, @turn_limit, @rng.next()))
-  @players.at_to_edit(name).room = id
-  @tell(
-    edit tx,
-    name,
-    "You've opened room {id}. Others can type join {id}, or you can type robot. Then type start.",
-  )
-}
-
-fn Hall.join_room(edit self, edit tx: Tx, name: Name, id: RoomId) {
-  proved require @players.has(name)
-  claim @only_seats_people(old self) and identical(@unattended, old @unattended)
-
-  @check_has_no_room(name)
-  edit joined = @rooms.get_to_edit(id) else fail Complaint { text: "There's no room {id}." }
-  news = joined.add_person(name)
-  @players.at_to_edit(name).room = id
-  @tell_room(edit tx, id, news)
-}
-
-fn Hall.leave_room(
-  edit self,
-  edit tx: Tx,
-  name: Name,
-  id: RoomId,
-  why: Departure,
-  now: MonotonicTime,
-) {
-  proved require @players.get(name)?.room == id
-  claim never panics except [shared_state.Table.remove]
-  claim @has_same_players(old self) and @players.get(name)?.room is none
-  claim @spares_others(old self, name, now) and @keeps_robots_moving(old self)
-  claim @keeps_quilts(old self) and @gives_whole_turns(old self, now)
-  claim @respects_hosts(old self, name)
-  claim every other: Name { other == name or @keeps_seat(old self, other) }
-  claim @only_unseats(old self, name)
-  claim @spares_absentees(old self, now) and @stays_within_limit(old self)
-
-  @excuse_silence(id, now)
-  @players.at_to_edit(name).room = none
-  news = @rooms.at_to_edit(id).remove_person(name, why, now)
-  if @rooms.at(id).person_count() == 0 { return @rooms.remove(id) }
-  set_unattended(edit @unattended, id, @rooms.at(id).is_unattended())
-
-  // The person who is left may have been away for most of their day.
-  if @rooms.at(id).is_unattended() { tx.wake_all(alarm_moved) }
-  prove @holds_absent_turns(old self, now)
-  prove every each: RoomId {
-    if (old @rooms).get(each) is some(before) and before.waits_for_absentee() {
-      @rooms.get(each) is some(after) and after.waits_for_absentee()
-    }
-  }
-
-  @carry_on(edit tx, id, news, now)
-  prove @holds_absent_turns(old self, now)
-  @limit_unattended()  // This comes last, since the robots may have finished the game.
-}
-
-fn Hall.close_room(edit self, id: RoomId) {
-  proved require @rooms.has(id)
-  claim never panics except [shared_state.Table.remove]
-  claim @has_closed(old self, id)
-
-  people = @rooms.at(id).people()
-  for at, name in people {
-    invariant @has_same_players(old self)
-    invariant every each: Name {
-      @players.get(each)?.room
-        == if people[..at].has(each) { none } else { (old @players).get(each)?.room }
-    }
-
-    @players.at_to_edit(name).room = none
-  }
-
-  set_unattended(edit @unattended, id, false)
-  @rooms.remove(id)
-}
-
-fn set_unattended(edit unattended: Frozen<List<RoomId>>, id: RoomId, is_unattended: Bool) {
-  spec before = old unattended.value
-  claim never panics
-  claim every each: RoomId {
-    unattended.value.has(each) == if each == id { is_unattended } else { before.has(each) }
-  }
-
-  claim if before.has(id) == is_unattended {
-    identical(unattended, old unattended)
-  } else if is_unattended {
-    unattended.value == before + [id]
-  } else {
-    unattended.size < before.size
-  }
-
-  if unattended.value.has(id) == is_unattended { return }
-  unattended.edit_value(ids => {
-    if is_unattended { ids.push(id) } else { ids.retain(each => each != id) }
-  })
-}
-
-fn Hall.limit_unattended(edit self) {
-  claim never panics except [shared_state.Table.remove]
-  claim every name: Name { @players.get(name)?.room == (old @players).get(name)?.room }
-  claim every name: Name, now: MonotonicTime { @holds_turn(old self, name, now) }
-  claim if old @unattended.size > 5000 {
-    @has_closed(old self, old @unattended.value[0]) and @unattended.size < old @unattended.size
-  } else {
-    identical(self, old self)
-  }
-
-  if @unattended.size > max_unattended { @close_room(@unattended.value[0]) }
 }
