@@ -95,7 +95,7 @@ pub fn Hall.exit(edit self, edit tx: Tx, name: Name, now: MonotonicTime) {
   claim @spares_others(old self, name, now) and @keeps_robots_moving(old self)
   claim @keeps_quilts(old self) and @gives_whole_turns(old self, now)
   claim @respects_hosts(old self, name)
-  claim @spares_absentees(old self, now) and @stays_within_limit(old self)
+  claim @keeps_away_turns_unless_evicted(old self, now) and @stays_within_limit(old self)
   claim every each: Name {
     @players.has(each) == (each != name and (old @players).has(each))
   }
@@ -143,7 +143,7 @@ pub fn Hall.run_line(edit self, edit tx: Tx, name: Name, line: Str, now: Monoton
   claim if fails { @holds_turn(old self, name, now) }
 
   // My turn waits for me while I'm away, too.
-  claim @spares_absentees(old self, now)
+  claim @keeps_away_turns_unless_evicted(old self, now)
 
   claim @gives_whole_turns(old self, now) and @stays_within_limit(old self)
 

@@ -159,7 +159,7 @@ pub spec fn Room.has_fresh_turn(self, now: MonotonicTime) -> Bool {
 }
 
 // Whether a mover who was away in `earlier` still has that turn, and as much of their 120 seconds.
-pub spec fn Room.holds_absent_turn(self, earlier: Room, now: MonotonicTime) -> Bool {
+pub spec fn Room.keeps_away_turn(self, earlier: Room, now: MonotonicTime) -> Bool {
   if earlier.waits_for_absentee() {
     @has_same_turn(earlier, now) and @clock.time_away(now) == earlier.clock.time_away(now)
   } else {
@@ -320,7 +320,7 @@ fn Room.add_seat(edit self, seat: Seat) -> Text {
 pub fn Room.remove_person(edit self, name: Name, why: Departure, now: MonotonicTime) -> Text {
   proved require @has_person(name)
   claim never panics
-  claim @has_same_turn(old self, now) and @holds_absent_turn(old self, now)
+  claim @has_same_turn(old self, now) and @keeps_away_turn(old self, now)
   claim if @playing is none { @robot_count() == (old self).robot_count() }
   claim every each: Name {
     @has_person(each) == (each != name and (old self).has_person(each))
@@ -356,7 +356,7 @@ fn Room.give_to_robot(edit self, thread: Thread, why: Departure, now: MonotonicT
 pub fn Room.keep_seat(edit self, name: Name, now: MonotonicTime) -> Text {
   proved require @has_person(name) and @key_of(name) is not none
   claim never panics
-  claim @has_same_turn(old self, now) and @holds_absent_turn(old self, now)
+  claim @has_same_turn(old self, now) and @keeps_away_turn(old self, now)
   claim @keeps_seat_for(old self, name, now)
   claim every each: Name {
     @has_person(each) == (each != name and (old self).has_person(each))
@@ -407,7 +407,7 @@ pub fn Room.holder_of(self, key: SeatKey) -> Name? {
 pub fn Room.take_up_seat(edit self, key: SeatKey, name: Name, now: MonotonicTime) -> Text {
   proved require not @has_person(name)
   claim never panics
-  claim @has_same_turn(old self, now) and @holds_absent_turn(old self, now)
+  claim @has_same_turn(old self, now) and @keeps_away_turn(old self, now)
   claim @only_admits(old self, name, key)
   claim if fails { identical(self, old self) } else { @playing is not none }
   claim if succeeds {

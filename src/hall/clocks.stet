@@ -31,7 +31,7 @@ pub fn Hall.check_clock(edit self, edit tx: Tx, id: RoomId, now: MonotonicTime) 
       } else if each == id and before.is_absentee_overdue(now) {
         if @rooms.get(id) is some(after) { after.unseats_mover(before) }
       } else {
-        @holds_absent_turn(old self, each, now) or @has_pushed_out(old self, each)
+        @keeps_away_turn_in(old self, each, now) or @has_evicted(old self, each)
       }
     }
   }

@@ -22,7 +22,7 @@ fn Hall.go_away(edit self, edit tx: Tx, name: Name, id: RoomId, now: MonotonicTi
   claim @spares_others(old self, name, now) and @keeps_robots_moving(old self)
   claim @keeps_quilts(old self) and @gives_whole_turns(old self, now)
   claim @respects_hosts(old self, name)
-  claim @spares_absentees(old self, now) and @stays_within_limit(old self)
+  claim @keeps_away_turns_unless_evicted(old self, now) and @stays_within_limit(old self)
 
   @players.at_to_edit(name).room = none
   news = @rooms.at_to_edit(id).keep_seat(name, now)
@@ -43,7 +43,7 @@ fn Hall.come_back(edit self, edit tx: Tx, name: Name, given: SeatKey?, now: Mono
   proved require @players.has(name)
   claim never panics
   claim @only_admits(old self, name, given) and @keeps_turns(old self, now)
-  claim @holds_turn(old self, name, now) and @holds_absent_turns(old self, now)
+  claim @holds_turn(old self, name, now) and @keeps_all_away_turns(old self, now)
   claim @keeps_robots_moving(old self)
   claim @keeps_quilts(old self) and @gives_whole_turns(old self, now)
   claim @respects_hosts(old self, name)

@@ -6,7 +6,7 @@ fn Hall.start_game(edit self, edit tx: Tx, name: Name, now: MonotonicTime) {
   claim every each: Name { @holds_turn(old self, each, now) }
   claim @keeps_robots_moving(old self) and @keeps_quilts(old self)
   claim @gives_whole_turns(old self, now) and @respects_hosts(old self, name)
-  claim @disturbs_nobody(old self, now)
+  claim @has_no_coming_or_going(old self, now)
 
   id = @room_of(name)
   keys = List.filled_by(game.max_seats, thread => @key_maker.key_for(id, thread))
@@ -23,7 +23,7 @@ fn Hall.make_move(edit self, edit tx: Tx, name: Name, move: Move, now: Monotonic
   claim @spares_others(old self, name, now)
   claim @keeps_robots_moving(old self) and @keeps_quilts(old self)
   claim @gives_whole_turns(old self, now) and @respects_hosts(old self, name)
-  claim @disturbs_nobody(old self, now)
+  claim @has_no_coming_or_going(old self, now)
 
   id = @room_of(name)
   @excuse_silence(id, now)
@@ -48,7 +48,7 @@ fn Hall.carry_on(edit self, edit tx: Tx, id: RoomId, news: Str, now: MonotonicTi
   claim not @waits_for_robot(id) and @keeps_robots_moving(old self)
   claim @keeps_quilts(old self) and @gives_whole_turns(old self, now)
   claim @only_plays_on(old self, id)
-  claim @holds_absent_turns(old self, now) and @keeps_unattended(old self, id)
+  claim @keeps_all_away_turns(old self, now) and @keeps_unattended(old self, id)
 
   @tell_room(edit tx, id, news)
   @let_robots_move(edit tx, id, now)
@@ -65,14 +65,14 @@ fn Hall.let_robots_move(edit self, edit tx: Tx, id: RoomId, now: MonotonicTime) 
   claim not @waits_for_robot(id) and @keeps_robots_moving(old self)
   claim @keeps_quilts(old self) and @gives_whole_turns(old self, now)
   claim @only_plays_on(old self, id)
-  claim @holds_absent_turns(old self, now) and identical(@unattended, old @unattended)
+  claim @keeps_all_away_turns(old self, now) and identical(@unattended, old @unattended)
 
   while @rooms.at_to_edit(id).play_robot(now) is some(move) {
     invariant @rooms.has(id) and @has_same_players(old self)
     invariant every name: Name { @holds_turn(old self, name, now) }
     invariant @keeps_quilts(old self) and @gives_whole_turns(old self, now)
     invariant @only_plays_on(old self, id)
-    invariant @holds_absent_turns(old self, now) and identical(@unattended, old @unattended)
+    invariant @keeps_all_away_turns(old self, now) and identical(@unattended, old @unattended)
     decreases @rooms.at(id).max_moves_left()
 
     @tell_room(edit tx, id, move)

@@ -80,7 +80,7 @@ fn Hall.seat_robot(edit self, edit tx: Tx, name: Name) {
   claim every each: Name, now: MonotonicTime { @holds_turn(old self, each, now) }
   claim @keeps_robots_moving(old self) and @keeps_quilts(old self)
   claim every now: MonotonicTime {
-    @gives_whole_turns(old self, now) and @disturbs_nobody(old self, now)
+    @gives_whole_turns(old self, now) and @has_no_coming_or_going(old self, now)
   }
 
   claim @respects_hosts(old self, name)
@@ -105,7 +105,7 @@ fn Hall.leave_room(
   claim @respects_hosts(old self, name)
   claim every other: Name { other == name or @keeps_seat(old self, other) }
   claim @only_unseats(old self, name)
-  claim @spares_absentees(old self, now) and @stays_within_limit(old self)
+  claim @keeps_away_turns_unless_evicted(old self, now) and @stays_within_limit(old self)
 
   @excuse_silence(id, now)
   @players.at_to_edit(name).room = none
@@ -115,7 +115,7 @@ fn Hall.leave_room(
 
   // The person who is left may have been away for most of their day.
   if @rooms.at(id).is_unattended() { tx.wake_all(alarm_moved) }
-  prove @holds_absent_turns(old self, now)
+  prove @keeps_all_away_turns(old self, now)
   prove every each: RoomId {
     if (old @rooms).get(each) is some(before) and before.waits_for_absentee() {
       @rooms.get(each) is some(after) and after.waits_for_absentee()
@@ -123,7 +123,7 @@ fn Hall.leave_room(
   }
 
   @carry_on(edit tx, id, news, now)
-  prove @holds_absent_turns(old self, now)
+  prove @keeps_all_away_turns(old self, now)
   @limit_unattended()  // This comes last, since the robots may have finished the game.
 }
 

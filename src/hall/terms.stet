@@ -174,27 +174,30 @@ spec fn Hall.keeps_seat_for(self, earlier: Hall, name: Name, now: MonotonicTime)
 
 // ## Movers who are away
 
-spec fn Hall.holds_absent_turn(self, earlier: Hall, id: RoomId, now: MonotonicTime) -> Bool {
+// Whether this room, if it was waiting for a mover who is away, still has that turn as it was.
+spec fn Hall.keeps_away_turn_in(self, earlier: Hall, id: RoomId, now: MonotonicTime) -> Bool {
   before = earlier.rooms.get(id) else return true
   not before.waits_for_absentee()
-    or (@rooms.get(id) is some(after) and after.holds_absent_turn(before, now))
+    or (@rooms.get(id) is some(after) and after.keeps_away_turn(before, now))
 }
 
-// Whether every game that was waiting for someone who is away still has that turn.
-spec fn Hall.holds_absent_turns(self, earlier: Hall, now: MonotonicTime) -> Bool {
-  every id: RoomId { @holds_absent_turn(earlier, id, now) }
+// The same, for every room.
+spec fn Hall.keeps_all_away_turns(self, earlier: Hall, now: MonotonicTime) -> Bool {
+  every id: RoomId { @keeps_away_turn_in(earlier, id, now) }
 }
 
-spec fn Hall.spares_absentees(self, earlier: Hall, now: MonotonicTime) -> Bool {
+// The same, for every room but one that has closed to make way.
+spec fn Hall.keeps_away_turns_unless_evicted(self, earlier: Hall, now: MonotonicTime) -> Bool {
   every id: RoomId {
-    @holds_absent_turn(earlier, id, now) or @has_pushed_out(earlier, id)
+    @keeps_away_turn_in(earlier, id, now) or @has_evicted(earlier, id)
   }
 }
 
-// This is what the commands that aren't about coming or going have in common.
-spec fn Hall.disturbs_nobody(self, earlier: Hall, now: MonotonicTime) -> Bool {
+// Whether no game's seats have changed hands, no more games are unattended, and those who are away
+// still have their turns.
+spec fn Hall.has_no_coming_or_going(self, earlier: Hall, now: MonotonicTime) -> Bool {
   @keeps_all_seats(earlier)
-    and @holds_absent_turns(earlier, now)
+    and @keeps_all_away_turns(earlier, now)
     and @unattended.size <= earlier.unattended.size
 }
 
@@ -219,7 +222,7 @@ spec fn Hall.has_closed(self, earlier: Hall, id: RoomId) -> Bool {
 
 // Whether this room has closed to make way, being the first in a full list of unattended ones. The
 // list is never over its limit, by stays_within_limit, so it doesn't matter which would close then.
-spec fn Hall.has_pushed_out(self, earlier: Hall, id: RoomId) -> Bool {
+spec fn Hall.has_evicted(self, earlier: Hall, id: RoomId) -> Bool {
   not @rooms.has(id)
     and earlier.unattended.size >= 5000
     and (earlier.unattended.value[0] == id or earlier.unattended.size > 5000)
