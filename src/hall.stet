@@ -92,10 +92,8 @@ pub fn Hall.exit(edit self, edit tx: Tx, name: Name, now: MonotonicTime) {
   require @players.has(name)
   claim never panics except [shared_state.Table.remove]
   claim terminates
-  claim @spares_others(old self, name, now) and @keeps_robots_moving(old self)
-  claim @keeps_quilts(old self) and @gives_whole_turns(old self, now)
-  claim @respects_hosts(old self, name)
-  claim @keeps_away_turns_unless_evicted(old self, now) and @stays_within_limit(old self)
+  claim @keeps_ground_rules(old self, now, set_up_by: none)
+  claim @spares_others(old self, name, now) and @keeps_away_turns_unless_evicted(old self, now)
   claim every each: Name {
     @players.has(each) == (each != name and (old @players).has(each))
   }
@@ -124,6 +122,7 @@ pub fn Hall.run_line(edit self, edit tx: Tx, name: Name, line: Str, now: Monoton
     fails Complaint {
   require @players.has(name)
   claim terminates
+  claim @keeps_ground_rules(old self, now, set_up_by: name)
 
   // Only a seat's key gets anyone that seat, and coming back changes no game, turn or clock. While
   // it's my turn, nothing else that anyone else types changes my game, my turn or my clock.
@@ -144,17 +143,6 @@ pub fn Hall.run_line(edit self, edit tx: Tx, name: Name, line: Str, now: Monoton
 
   // My turn waits for me while I'm away, too.
   claim @keeps_away_turns_unless_evicted(old self, now)
-
-  claim @gives_whole_turns(old self, now) and @stays_within_limit(old self)
-
-  // Only the host starts a game or seats a robot.
-  claim @respects_hosts(old self, name)
-
-  // No command moves a patch, or turns or unpicks one that's sewn.
-  claim @keeps_quilts(old self)
-
-  // Robots make their moves before the command that gave them the turn is over.
-  claim @keeps_robots_moving(old self)
 
   // A move is accepted exactly when it's legal in the sender's room, and it's their turn there.
   claim if not line.is_blank() and command.parse(line) is some(:play(move)) {

@@ -11,6 +11,8 @@ pub const alarm_moved = tasks.Notify.new()
 pub fn Hall.check_clock(edit self, edit tx: Tx, id: RoomId, now: MonotonicTime) {
   claim never panics except [shared_state.Table.remove]
   claim terminates
+  claim @keeps_ground_rules(old self, now, set_up_by: none)
+  claim @has_same_players(old self)
 
   // Whoever has kept another person waiting for the whole limit loses their seat.
   claim every name: Name {
@@ -44,10 +46,6 @@ pub fn Hall.check_clock(edit self, edit tx: Tx, id: RoomId, now: MonotonicTime) 
       }
     }
   }
-
-  claim @stays_within_limit(old self)
-  claim @has_same_players(old self) and @keeps_quilts(old self)
-  claim @keeps_robots_moving(old self) and @gives_whole_turns(old self, now)
 
   if not @rooms.has(id) { return }
   if @rooms.at(id).has_expired(now) { return @close_room(id) }

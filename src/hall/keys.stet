@@ -17,12 +17,10 @@ fn Hall.tell_key(edit self, edit tx: Tx, name: Name) {
 fn Hall.go_away(edit self, edit tx: Tx, name: Name, id: RoomId, now: MonotonicTime) {
   proved require @players.get(name)?.room == id and @rooms.at(id).key_of(name) is not none
   claim never panics except [shared_state.Table.remove]
+  claim @keeps_ground_rules(old self, now, set_up_by: none)
   claim @has_same_players(old self) and @players.get(name)?.room is none
   claim @keeps_seat_for(old self, name, now) and @keeps_turns(old self, now)
-  claim @spares_others(old self, name, now) and @keeps_robots_moving(old self)
-  claim @keeps_quilts(old self) and @gives_whole_turns(old self, now)
-  claim @respects_hosts(old self, name)
-  claim @keeps_away_turns_unless_evicted(old self, now) and @stays_within_limit(old self)
+  claim @spares_others(old self, name, now) and @keeps_away_turns_unless_evicted(old self, now)
 
   @players.at_to_edit(name).room = none
   news = @rooms.at_to_edit(id).keep_seat(name, now)
@@ -42,11 +40,9 @@ fn Hall.room_with_key(self, key: SeatKey, now: MonotonicTime) -> RoomId? {
 fn Hall.come_back(edit self, edit tx: Tx, name: Name, given: SeatKey?, now: MonotonicTime) {
   proved require @players.has(name)
   claim never panics
+  claim @keeps_ground_rules(old self, now, set_up_by: none)
   claim @only_admits(old self, name, given) and @keeps_turns(old self, now)
   claim @holds_turn(old self, name, now) and @keeps_all_away_turns(old self, now)
-  claim @keeps_robots_moving(old self)
-  claim @keeps_quilts(old self) and @gives_whole_turns(old self, now)
-  claim @respects_hosts(old self, name)
   claim @unattended.size <= old @unattended.size
   claim if given is some(key) and (old @results).knows(key) { fails and identical(self, old self) }
 

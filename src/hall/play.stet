@@ -3,10 +3,9 @@ part of hall
 
 fn Hall.start_game(edit self, edit tx: Tx, name: Name, now: MonotonicTime) {
   proved require @players.has(name)
-  claim every each: Name { @holds_turn(old self, each, now) }
-  claim @keeps_robots_moving(old self) and @keeps_quilts(old self)
-  claim @gives_whole_turns(old self, now) and @respects_hosts(old self, name)
+  claim @keeps_ground_rules(old self, now, set_up_by: name)
   claim @has_no_coming_or_going(old self, now)
+  claim every each: Name { @holds_turn(old self, each, now) }
 
   id = @room_of(name)
   keys = List.filled_by(game.max_seats, thread => @key_maker.key_for(id, thread))
@@ -18,12 +17,11 @@ fn Hall.start_game(edit self, edit tx: Tx, name: Name, now: MonotonicTime) {
 
 fn Hall.make_move(edit self, edit tx: Tx, name: Name, move: Move, now: MonotonicTime) {
   proved require @players.has(name)
+  claim @keeps_ground_rules(old self, now, set_up_by: none)
+  claim @has_no_coming_or_going(old self, now)
   claim succeeds == (old self).allows(name, move)
   claim if succeeds { @has_made(old self, name, move) } else { @holds_turn(old self, name, now) }
   claim @spares_others(old self, name, now)
-  claim @keeps_robots_moving(old self) and @keeps_quilts(old self)
-  claim @gives_whole_turns(old self, now) and @respects_hosts(old self, name)
-  claim @has_no_coming_or_going(old self, now)
 
   id = @room_of(name)
   @excuse_silence(id, now)
@@ -36,6 +34,7 @@ fn Hall.make_move(edit self, edit tx: Tx, name: Name, move: Move, now: Monotonic
 fn Hall.carry_on(edit self, edit tx: Tx, id: RoomId, news: Str, now: MonotonicTime) {
   proved require @rooms.has(id)
   claim never panics except [shared_state.Table.remove]
+  claim @keeps_ground_rules(old self, now, set_up_by: none)
   claim @has_same_players(old self)
   claim every name: Name {
     if (old @players).get(name)?.room is none { @players.get(name)?.room is none }
@@ -45,9 +44,7 @@ fn Hall.carry_on(edit self, edit tx: Tx, id: RoomId, news: Str, now: MonotonicTi
     @holds_turn(old self, name, now) and @keeps_seat(old self, name)
   }
 
-  claim not @waits_for_robot(id) and @keeps_robots_moving(old self)
-  claim @keeps_quilts(old self) and @gives_whole_turns(old self, now)
-  claim @only_plays_on(old self, id)
+  claim @only_plays_on(old self, id) and not @waits_for_robot(id)
   claim @keeps_all_away_turns(old self, now) and @keeps_unattended(old self, id)
 
   @tell_room(edit tx, id, news)
@@ -59,12 +56,11 @@ fn Hall.let_robots_move(edit self, edit tx: Tx, id: RoomId, now: MonotonicTime) 
   proved require @rooms.has(id)
   claim never panics
   claim terminates
+  claim @keeps_ground_rules(old self, now, set_up_by: none)
   claim @rooms.has(id) and @has_same_players(old self)
   claim every name: Name { @players.get(name)?.room == (old @players).get(name)?.room }
   claim every name: Name { @holds_turn(old self, name, now) }
-  claim not @waits_for_robot(id) and @keeps_robots_moving(old self)
-  claim @keeps_quilts(old self) and @gives_whole_turns(old self, now)
-  claim @only_plays_on(old self, id)
+  claim @only_plays_on(old self, id) and not @waits_for_robot(id)
   claim @keeps_all_away_turns(old self, now) and identical(@unattended, old @unattended)
 
   while @rooms.at_to_edit(id).play_robot(now) is some(move) {

@@ -77,13 +77,9 @@ fn Hall.join_room(edit self, edit tx: Tx, name: Name, id: RoomId) {
 
 fn Hall.seat_robot(edit self, edit tx: Tx, name: Name) {
   proved require @players.has(name)
+  claim every now: MonotonicTime { @keeps_ground_rules(old self, now, set_up_by: name) }
+  claim every now: MonotonicTime { @has_no_coming_or_going(old self, now) }
   claim every each: Name, now: MonotonicTime { @holds_turn(old self, each, now) }
-  claim @keeps_robots_moving(old self) and @keeps_quilts(old self)
-  claim every now: MonotonicTime {
-    @gives_whole_turns(old self, now) and @has_no_coming_or_going(old self, now)
-  }
-
-  claim @respects_hosts(old self, name)
 
   id = @room_of(name)
   @tell_room(edit tx, id, @rooms.at_to_edit(id).add_robot(name))
@@ -99,13 +95,11 @@ fn Hall.leave_room(
 ) {
   proved require @players.get(name)?.room == id
   claim never panics except [shared_state.Table.remove]
+  claim @keeps_ground_rules(old self, now, set_up_by: none)
   claim @has_same_players(old self) and @players.get(name)?.room is none
-  claim @spares_others(old self, name, now) and @keeps_robots_moving(old self)
-  claim @keeps_quilts(old self) and @gives_whole_turns(old self, now)
-  claim @respects_hosts(old self, name)
+  claim @spares_others(old self, name, now) and @keeps_away_turns_unless_evicted(old self, now)
   claim every other: Name { other == name or @keeps_seat(old self, other) }
   claim @only_unseats(old self, name)
-  claim @keeps_away_turns_unless_evicted(old self, now) and @stays_within_limit(old self)
 
   @excuse_silence(id, now)
   @players.at_to_edit(name).room = none

@@ -1,7 +1,17 @@
 // The terms that the hall's claims use. Most compare the hall with what it was `earlier`.
 part of hall
 
-// ## Rules for every change
+// ## The ground rules
+
+// What holds of every command, departure and check of a clock. `set_up_by` is the one person, if
+// any, who may have started a game or seated a robot, and then only in a room that they host.
+spec fn Hall.keeps_ground_rules(self, earlier: Hall, now: MonotonicTime, set_up_by: Name?) -> Bool {
+  @keeps_quilts(earlier)
+    and @keeps_robots_moving(earlier)
+    and @gives_whole_turns(earlier, now)
+    and @respects_hosts(earlier, set_up_by)
+    and @stays_within_limit(earlier)
+}
 
 // Whether nothing has been undone on the quilt of any room that's still open.
 spec fn Hall.keeps_quilts(self, earlier: Hall) -> Bool {
@@ -27,16 +37,17 @@ spec fn Hall.gives_whole_turns(self, earlier: Hall, now: MonotonicTime) -> Bool 
 }
 
 // Whether every room that wasn't `actor`'s to set up is still waiting, with no more robots.
-spec fn Hall.respects_hosts(self, earlier: Hall, actor: Name) -> Bool {
+spec fn Hall.respects_hosts(self, earlier: Hall, actor: Name?) -> Bool {
   every id: RoomId {
     if earlier.rooms.get(id) is some(before) and @rooms.get(id) is some(after) {
       before.playing is not none
-        or before.has_host(actor)
+        or (actor is some(name) and before.has_host(name))
         or (after.playing is none and after.robot_count() == before.robot_count())
     }
   }
 }
 
+// Whether the games with nobody connected haven't been taken over their limit.
 spec fn Hall.stays_within_limit(self, earlier: Hall) -> Bool {
   @unattended.size <= max(earlier.unattended.size, 5000)
 }
