@@ -1,5 +1,7 @@
 // A room: who sits in it, their game, and what they're told. Methods return the news for everyone
 // in the room, and fail with a Complaint for the one who asked.
+part room/terms
+
 import random
 import ./command { Name }
 import ./game { Game, IllegalMove, Move, QuiltSize, SeatCount }
@@ -38,13 +40,6 @@ fn Seat.label(self) -> Text {
   match self {
     :person(name) | :away(name, _) => name
     :robot(label) => label
-  }
-}
-
-spec fn Seat.belongs_to(self, name: Name) -> Bool {
-  match self {
-    :person(owner) | :away(owner, _) => owner == name
-    :robot(_) => false
   }
 }
 
@@ -87,147 +82,6 @@ pub type Room {
       @playing is not none and @seats.get(thread) is some(:person(_) | :away(_, _))
     }
   }
-
-// Whether this person has a seat, and isn't away.
-pub spec fn Room.has_person(self, name: Name) -> Bool { @seats.has(:person(name)) }
-
-// Whether this person has a seat, and only robots sit ahead of it.
-pub spec fn Room.has_host(self, name: Name) -> Bool {
-  any i, seat in @seats {
-    seat == :person(name) and every j in 0..i { @seats[j] is :robot(_) }
-  }
-}
-
-// The seat whose turn it is, while a game is going on.
-spec fn Room.seat_to_move(self) -> Seat? {
-  current = try @playing
-  @seats.get(try current.turn)
-}
-
-pub spec fn Room.waits_for(self, name: Name) -> Bool { @seat_to_move() == :person(name) }
-
-pub spec fn Room.waits_for_robot(self) -> Bool { @seat_to_move() is some(:robot(_)) }
-
-pub spec fn Room.waits_for_absentee(self) -> Bool { @seat_to_move() is some(:away(_, _)) }
-
-// Whether this person is in a game that's going on, and so is another person, who may be away.
-pub spec fn Room.has_company(self, name: Name) -> Bool {
-  @seat_to_move() is not none
-    and @has_person(name)
-    and any seat in @seats { seat != :person(name) and seat is not :robot(_) }
-}
-
-// Whether this person has kept another waiting for the whole of the limit.
-pub spec fn Room.is_overdue(self, name: Name, now: MonotonicTime) -> Bool {
-  @waits_for(name) and @has_company(name) and @clock.time_used(now) >= @clock.limit
-}
-
-// Whether someone who is away has kept another waiting for the whole of the limit, or for 120
-// seconds of this turn in which they were away throughout.
-pub spec fn Room.is_absentee_overdue(self, now: MonotonicTime) -> Bool {
-  mover = @seat_to_move() else return false
-  has_company = any seat in @seats { seat != mover and seat is not :robot(_) }
-  mover is :away(_, _)
-    and has_company
-    and (@clock.time_used(now) >= @clock.limit or @clock.time_away(now) >= 120s)
-}
-
-// Whether the game's only person was cut off a day ago or more, or it has several, and its clock
-// has been paused for that long.
-pub spec fn Room.is_forsaken(self, now: MonotonicTime) -> Bool {
-  any seat in @seats {
-    seat is :away(_, since)
-      and if every other in @seats { other == seat or other is :robot(_) } {
-        now - since >= 24h
-      } else {
-        @clock.is_paused and now - @clock.since >= 24h
-      }
-  }
-}
-
-// Whether this is still the turn that it was in `earlier`, in the same game and with as much time
-// used. The mover's 120 seconds away may have begun again.
-pub spec fn Room.has_same_turn(self, earlier: Room, now: MonotonicTime) -> Bool {
-  identical(@playing, earlier.playing)
-    and @clock.time_used(now) == earlier.clock.time_used(now)
-    and (@clock.time_away(now) == earlier.clock.time_away(now) or @clock.time_away(now) == 0s)
-}
-
-// Whether none of this turn's time has been used, and so none of its 120 seconds away.
-pub spec fn Room.has_fresh_turn(self, now: MonotonicTime) -> Bool {
-  @clock.time_used(now) == 0s and @clock.time_away(now) == 0s
-}
-
-// Whether a mover who was away in `earlier` still has that turn, and as much of their 120 seconds.
-pub spec fn Room.keeps_away_turn(self, earlier: Room, now: MonotonicTime) -> Bool {
-  if earlier.waits_for_absentee() {
-    @has_same_turn(earlier, now) and @clock.time_away(now) == earlier.clock.time_away(now)
-  } else {
-    true
-  }
-}
-
-// Whether a person whose turn it was in `earlier` still has that turn.
-pub spec fn Room.holds_turn(self, earlier: Room, name: Name, now: MonotonicTime) -> Bool {
-  if earlier.waits_for(name) { @waits_for(name) and @has_same_turn(earlier, now) } else { true }
-}
-
-pub spec fn Room.has_same_seats(self, earlier: Room) -> Bool {
-  @seats == earlier.seats and @keys == earlier.keys
-}
-
-pub spec fn Room.has_same_seat(self, earlier: Room, thread: Thread) -> Bool {
-  @seats.get(thread) == earlier.seats.get(thread) and @keys[thread] == earlier.keys[thread]
-}
-
-// Whether each seat and key is as it was, but that this person's may have gone to a robot.
-pub spec fn Room.only_unseats(self, earlier: Room, name: Name) -> Bool {
-  every thread in 0..game.max_seats {
-    @has_same_seat(earlier, thread)
-      or (earlier.seats.get(thread) == :person(name) and @seats.get(thread) is some(:robot(_)))
-  }
-}
-
-// Whether each seat and key is as it was, but that the mover's has gone to a robot.
-pub spec fn Room.unseats_mover(self, earlier: Room) -> Bool {
-  every thread in 0..game.max_seats {
-    if earlier.playing?.turn == thread {
-      @seats.get(thread) is some(:robot(_))
-    } else {
-      @has_same_seat(earlier, thread)
-    }
-  }
-}
-
-// Whether each seat and key is as it was, but that this person has been away since `now`, with
-// all of their 120 seconds to come if it's their turn.
-pub spec fn Room.keeps_seat_for(self, earlier: Room, name: Name, now: MonotonicTime) -> Bool {
-  @keys == earlier.keys
-    and (not earlier.waits_for(name) or @clock.time_away(now) == 0s)
-    and @seats.size == earlier.seats.size
-    and every thread, seat in earlier.seats {
-      @seats[thread] == if seat == :person(name) { :away(name, now) } else { seat }
-    }
-}
-
-// Whether each seat and key is as it was, but that this person may have the seat that had this key.
-pub spec fn Room.only_admits(self, earlier: Room, name: Name, given: SeatKey?) -> Bool {
-  every thread in 0..game.max_seats {
-    @has_same_seat(earlier, thread)
-      or (earlier.keys[thread] is some(living)
-        and living.key == given
-        and @seats.get(thread) == :person(name)
-        and (@keys[thread]?.uses_left else 0) == living.uses_left - 1)
-  }
-}
-
-pub spec fn Room.robot_count(self) -> Int { @seats.count(seat => seat is :robot(_)) }
-
-// Whether a game that had begun in `earlier` is still here, with nothing on its quilt undone.
-pub spec fn Room.builds_on(self, earlier: Room) -> Bool {
-  previous = earlier.playing else return true
-  @playing is some(current) and keeps_work(previous.quilt.layout, current.quilt.layout)
-}
 
 pub fn Room.new(size: QuiltSize, host: Name, turn_limit: Duration, seed: u64) -> Room {
   claim result.seats == [:person(host)] and result.size == size and result.playing is none
@@ -544,24 +398,6 @@ fn Room.play_as(edit self, thread: Thread, move: Move, now: MonotonicTime) -> Te
   news
 }
 
-pub spec fn Room.max_moves_left(self) -> Int {
-  patch.max_spot_count
-    - if @playing is some(current) { current.quilt.layout.patches.size } else { 0 }
-}
-
-pub spec fn Room.allows(self, move: Move) -> Bool {
-  @playing is some(current) and current.allows(move)
-}
-
-// Whether this room is what `earlier` becomes when the seat whose turn it is makes this move.
-pub spec fn Room.follows(self, earlier: Room, move: Move) -> Bool {
-  @has_same_seats(earlier)
-    and @clock.limit == earlier.clock.limit
-    and @playing is some(current)
-    and earlier.playing is some(previous)
-    and current.follows(previous, move)
-}
-
 fn describe_illegal_move(current: Game, move: Move, why: IllegalMove) -> Text {
   proved require any thread: Thread { game.is_fair_rejection(current, thread, move, why) }
   claim never panics
@@ -578,11 +414,6 @@ fn describe_illegal_move(current: Game, move: Move, why: IllegalMove) -> Text {
 }
 
 // ## Talk
-
-// Whether nothing has changed but what counts toward the limit on talk.
-pub spec fn Room.only_counts_talk(self, earlier: Room) -> Bool {
-  identical(self, Room { ..earlier, talk_limit: @talk_limit })
-}
 
 pub fn Room.count_message(edit self, speaker: Name, now: MonotonicTime) {
   claim never panics
