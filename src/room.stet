@@ -12,10 +12,12 @@ import ./quilt
 import ./results { Outcome }
 import ./robot
 import ./rules { keeps_work }
+import ./seat { Seat }
 import ./seat_key { SeatKey }
 import ./story
 import ./talk_limit { TalkLimit }
 import ./turn_clock { TurnClock }
+import ./view
 
 // Everyone in a room hears of each person who comes and goes. Without a limit, a stranger could
 // make that news faster than they can read it, and so have them disconnected.
@@ -30,21 +32,6 @@ pub data Complaint { text: Text }
 pub table Departure | verb: Str {
   by_choice         | "leaves"
   out_of_time       | "ran out of time"
-}
-
-// A seat's position is its thread. Someone who is away has given up their name, so a player who
-// has that name now is no more than a stranger.
-type Seat = person(Name) | away(Name, since: MonotonicTime) | robot(label: Text)
-
-fn Seat.label(self) -> Text {
-  match self {
-    :person(name) | :away(name, _) => name
-    :robot(label) => label
-  }
-}
-
-fn Seat.away_since(self) -> MonotonicTime? {
-  if self is :away(_, since) { since } else { none }
 }
 
 type KeyUses = Int where 1 <= it <= max_key_uses
@@ -522,17 +509,7 @@ pub fn Room.view(self, name: Name, style: picture.Style) -> Text? {
   claim terminates
   claim (result is none) == (@playing is none)
 
-  current = try @playing
-  var drawn = picture.draw_quilt(current.quilt.layout, current.size, style)
-  if not is_full(current) { drawn.add("\n\n{picture.draw_tray(current.tray, style)}") }
-  thread = current.turn else return "\n{drawn}\n\n{@ending(current)}"
-  prompt: Text = if thread == @thread_of(name) {
-    "Your move, {name}. Type a tray number and a spot, such as 2 C3."
-  } else {
-    "Waiting for {@seats[thread].label()}."
-  }
-
-  "\n{drawn}\n\n{@scores(current)}\n{prompt}"
+  view.show(try @playing, @seats, @thread_of(name), style)
 }
 
 // What someone who has just come back needs in order to play on.
@@ -560,32 +537,5 @@ pub fn Room.outcome(self) -> Outcome {
   current = @playing else panic("the game has started")
   var keys: [SeatKey?; game.max_seats] = [none; game.max_seats]
   for thread, living in @keys { keys[thread] = living?.key }
-  Outcome { keys, ending: Frozen.of(@ending(current)) }
-}
-
-fn Room.ending(self, current: Game) -> Text { "{@scores(current)}\n{@verdict(current)}" }
-
-fn is_full(current: Game) -> Bool {
-  current.quilt.layout.patches.size == current.size * current.size
-}
-
-fn Room.scores(self, current: Game) -> Text {
-  scores = List.filled_by(@seats.size, thread => {
-    "{@seats[thread].label()} ({picture.thread_mark(thread)}) {current.score(thread)}"
-  })
-
-  "Sewn: {scores.join(", ")}"
-}
-
-fn Room.verdict(self, current: Game) -> Text {
-  cause = if is_full(current) { "The quilt is full." } else { "Nothing in the tray fits anywhere." }
-  var others = current.leaders().map(thread => @seats[thread].label())
-  last = others.pop() else panic("someone has sewn the most")
-  outcome: Text = if others.is_empty() {
-    "The winner is {last}."
-  } else {
-    "It's a tie between {others.join(", ")} and {last}."
-  }
-
-  "Game over. {cause} {outcome}"
+  Outcome { keys, ending: Frozen.of(view.ending(current, @seats)) }
 }

@@ -3,13 +3,6 @@ part of room
 
 // ## Who sits where
 
-spec fn Seat.belongs_to(self, name: Name) -> Bool {
-  match self {
-    :person(owner) | :away(owner, _) => owner == name
-    :robot(_) => false
-  }
-}
-
 // Whether this person has a seat, and isn't away.
 pub spec fn Room.has_person(self, name: Name) -> Bool { @seats.has(:person(name)) }
 
