@@ -12,7 +12,7 @@ import ./quilt
 import ./results { Outcome }
 import ./robot
 import ./rules { keeps_work }
-import ./seat { Seat }
+import ./seat { LivingKey, Person, Seat }
 import ./seat_key { SeatKey }
 import ./story
 import ./talk_limit { TalkLimit }
@@ -22,7 +22,6 @@ import ./view
 // Everyone in a room hears of each person who comes and goes. Without a limit, a stranger could
 // make that news faster than they can read it, and so have them disconnected.
 const max_joins = 100
-const max_key_uses = 20
 const time_kept = 24h
 
 // Why a command did nothing, in words for the player who sent it.
@@ -34,13 +33,9 @@ pub table Departure | verb: Str {
   out_of_time       | "ran out of time"
 }
 
-type KeyUses = Int where 1 <= it <= max_key_uses
-data LivingKey { key: SeatKey, uses_left: KeyUses = max_key_uses }
-
 pub type Room {
   size: QuiltSize,
-  seats: List<Seat>,
-  keys: [LivingKey?; game.max_seats] = [none; game.max_seats],  // These go by thread too.
+  seats: List<Seat>,  // A seat's position is its thread.
   joins_left: Size = max_joins,
   pub readonly playing: Game? = none,
   pub readonly clock: TurnClock,  // Each turn restarts it, but it only counts in a timed game.
@@ -53,29 +48,27 @@ pub type Room {
   // Nobody has two seats, and no two people in a room go by one name, even if they're away.
   claim every i, seat in @seats {
     every j in 0..i {
-      every name: Name { not (seat.belongs_to(name) and @seats[j].belongs_to(name)) }
+      if seat is :person(one) and @seats[j] is :person(other) { one.name != other.name }
     }
   }
 
   // The clock is paused exactly while nobody is connected to a game.
   claim @clock.is_paused
-    == (@playing is not none and every seat in @seats { seat is not :person(_) })
+    == (@playing is not none and every seat in @seats { not has_connected_person(seat) })
 
-  // Only a person in a game has a living key, and someone who is away always has one.
-  claim every thread in 0..game.max_seats {
-    if @keys[thread] is none {
-      @seats.get(thread) is not some(:away(_, _))
-    } else {
-      @playing is not none and @seats.get(thread) is some(:person(_) | :away(_, _))
-    }
+  // Nobody has a key before the game, and so nobody is away.
+  claim every seat in @seats {
+    if @playing is none and seat is :person(person) { person.key is none }
   }
 
 pub fn Room.new(size: QuiltSize, host: Name, turn_limit: Duration, seed: u64) -> Room {
-  claim result.seats == [:person(host)] and result.size == size and result.playing is none
+  claim result.seats == [:person(Person { name: host })]
+    and result.size == size
+    and result.playing is none
   claim result.clock.limit == turn_limit
 
   clock = TurnClock(turn_limit, MonotonicTime.distant_past())
-  Room { size, seats: [:person(host)], clock, rng: random.new(seed) }
+  Room { size, seats: [:person(Person { name: host })], clock, rng: random.new(seed) }
 }
 
 // Those who are connected.
@@ -83,17 +76,17 @@ pub fn Room.people(self) -> List<Name> {
   claim every name: Name { result.has(name) == @has_person(name) }
   claim every at, name in result { not result[..at].has(name) }
 
-  @seats.filter_map(seat => if seat is :person(name) { name } else { none })
+  @seats.filter_map(seat => seat.connected_name())
 }
 
 pub fn Room.is_unattended(self) -> Bool {
   claim result == every name: Name { not @has_person(name) }
 
-  @seats.all(seat => seat is not :person(_))
+  not @seats.any(seat => seat.is_connected())
 }
 
 // This counts those who are away too.
-pub fn Room.person_count(self) -> Int { @seats.count(seat => seat is not :robot(_)) }
+pub fn Room.person_count(self) -> Int { @seats.count(seat => seat is :person(_)) }
 
 // Seats are in the order in which they were taken, so this is the person who has sat longest.
 fn Room.host(self) -> Name? {
@@ -102,7 +95,7 @@ fn Room.host(self) -> Name? {
   claim (result is none) == @seats.all(seat => seat is :robot(_))
 
   for seat in @seats {
-    if seat is :person(name) { return name }
+    if seat is :person(person) { return person.name }
   }
 
   none
@@ -123,13 +116,17 @@ pub fn Room.summary(self) -> Text {
 pub fn Room.add_person(edit self, name: Name) -> Text {
   proved require not @has_person(name)
   claim succeeds == (old self).is_open()
-  claim if succeeds { @seats == old @seats + [:person(name)] } else { identical(self, old self) }
+  claim if succeeds {
+    @seats == old @seats + [:person(Person { name })]
+  } else {
+    identical(self, old self)
+  }
 
   if @joins_left == 0 {
     fail Complaint { text: "Too many people have been in and out of that room." }
   }
 
-  news = @add_seat(:person(name))
+  news = @add_seat(:person(Person { name }))
   @joins_left -= 1
   if @joins_left > 0 { return news }
   "{news}\nSo many have come and gone that nobody else can join this room."
@@ -146,7 +143,7 @@ pub fn Room.add_robot(edit self, name: Name) -> Text {
 }
 
 fn Room.add_seat(edit self, seat: Seat) -> Text {
-  proved require seat is :robot(_) or (seat is :person(_) and not @seats.has(seat))
+  proved require if seat is :person(person) { person.key is none and not @has_person(person.name) }
   claim succeeds == (old @playing is none and old @seats.size < game.max_seats)
   claim @seats == if succeeds { old @seats + [seat] } else { old @seats }
   claim identical(@playing, old @playing)
@@ -170,7 +167,10 @@ pub fn Room.remove_person(edit self, name: Name, why: Departure, now: MonotonicT
   claim every other: Name { other == name or @holds_turn(old self, other, now) }
 
   // Before a game the others close up in order, and during one they keep their threads.
-  claim if @playing is none { @seats == (old @seats).filter(seat => seat != :person(name)) }
+  claim if @playing is none {
+    @seats == (old @seats).filter(seat => not is_held_by(seat, name))
+  }
+
   claim if @playing is not none { @only_unseats(old self, name) }
 
   thread = @thread_of(name)
@@ -189,7 +189,6 @@ fn Room.give_to_robot(edit self, thread: Thread, why: Departure, now: MonotonicT
 
   name = @seats[thread].label()
   @seats[thread] = :robot("{name}'s robot")
-  @keys[thread] = none
   update_clock(edit @clock, @seats, now)
   "{name} {why.verb}, and a robot carries on in their thread."
 }
@@ -204,14 +203,20 @@ pub fn Room.keep_seat(edit self, name: Name, now: MonotonicTime) -> Text {
   }
 
   thread = @thread_of(name)
-  @seats[thread] = :away(name, now)
+  @seats[thread] = :person(Person { ..@person_at(thread), away_since: now })
   if @playing?.turn == thread { @clock.note_mover_cut_off(now) }
   update_clock(edit @clock, @seats, now)
   "{name} is away, and their seat is kept."
 }
 
 fn Room.thread_of(self, name: Name) -> Thread {
-  @seats.find(:person(name)) else panic("a player has a seat in their room")
+  @seats.find_where(seat => seat is :person(person) and person.name == name and seat.is_connected())
+    else panic("a player has a seat in their room")
+}
+
+fn Room.person_at(self, thread: Thread) -> read Person {
+  :person(person) = @seats[thread] else panic("that seat is a person's")
+  person
 }
 
 // ## Keys
@@ -219,15 +224,15 @@ fn Room.thread_of(self, name: Name) -> Thread {
 pub fn Room.key_of(self, name: Name) -> SeatKey? {
   proved require @has_person(name)
   claim never panics
-  claim every thread, seat in @seats {
-    if seat == :person(name) { result == @keys[thread]?.key }
+  claim every seat in @seats {
+    if is_held_by(seat, name) { result == living_key_of(seat)?.key }
   }
 
-  @keys[@thread_of(name)]?.key
+  @seats[@thread_of(name)].key()
 }
 
 fn Room.thread_with_key(self, key: SeatKey) -> Thread? {
-  @keys.find_where(living => living?.key == key)
+  @seats.find_where(seat => seat.key() == key)
 }
 
 // A seat whose time is up is as good as gone, even if the timer has yet to get to it.
@@ -241,7 +246,7 @@ pub fn Room.holder_of(self, key: SeatKey) -> Name? {
   claim never panics
   claim if result is some(name) { @has_person(name) }
 
-  if @seats[try @thread_with_key(key)] is :person(name) { name } else { none }
+  @seats[try @thread_with_key(key)].connected_name()
 }
 
 // Gives a person the seat that has this key. Returns the news for the others.
@@ -260,14 +265,13 @@ pub fn Room.take_up_seat(edit self, key: SeatKey, name: Name, now: MonotonicTime
 
   thread = @thread_with_key(key) else fail no_such_key()
   for other, seat in @seats {
-    if other != thread and seat is :away(absent, _) and absent == name {
+    if other != thread and seat is :person(person) and person.name == name {
       fail Complaint { text: "Someone else in that game has your name." }
     }
   }
 
-  living = @keys[thread] else panic("that thread has the key")
-  @keys[thread] = KeyUses.of(living.uses_left - 1).map(uses_left => LivingKey { key, uses_left })
-  former = replace(edit @seats[thread], :person(name)).label()
+  living = @person_at(thread).key else panic("that thread has the key")
+  former = replace(edit @seats[thread], :person(Person { name, key: living.after_use() })).label()
   update_clock(edit @clock, @seats, now)
   if former == name { "{name} is back." } else { "{former} is back, as {name}." }
 }
@@ -306,7 +310,7 @@ pub fn Room.not_started(self, name: Name) -> Complaint {
 pub fn Room.start(edit self, name: Name, keys: [SeatKey], now: MonotonicTime) -> Text {
   proved require @has_person(name) and keys.size == game.max_seats
   claim succeeds == (old @playing is none and @has_host(name) and @seats.size >= 2)
-  claim @seats == old @seats
+  claim @only_gives_keys(old self)
   claim if succeeds { @has_fresh_turn(now) }
   claim if succeeds { @seat_to_move() == @seats[0] } else { identical(self, old self) }
 
@@ -315,8 +319,8 @@ pub fn Room.start(edit self, name: Name, keys: [SeatKey], now: MonotonicTime) ->
     else fail Complaint { text: "It takes two. Wait for someone to join, or type robot." }
   @playing = Game(@size, seats, @rng.next())
   @clock.begin_turn(now)
-  for thread, seat in @seats {
-    if seat is :person(_) { @keys[thread] = LivingKey { key: keys[thread] } }
+  for thread in 0..@seats.size {
+    if edit @seats[thread] is :person(person) { person.key = LivingKey { key: keys[thread] } }
   }
 
   if not @is_timed() { return "The game begins." }
@@ -416,7 +420,7 @@ pub fn Room.count_message(edit self, speaker: Name, now: MonotonicTime) {
 
 // The clock is paused while nobody is connected, since nobody is then being kept waiting.
 fn update_clock(edit clock: TurnClock, seats: [Seat], now: MonotonicTime) {
-  clock.set_paused(seats.all(seat => seat is not :person(_)), now)
+  clock.set_paused(not seats.any(seat => seat.is_connected()), now)
 }
 
 // Left to itself, a turn uses all of the time when someone is connected, and none when nobody is.
@@ -443,7 +447,7 @@ pub fn Room.is_timed(self) -> Bool {
 pub fn Room.next_alarm(self) -> MonotonicTime {
   closing = @deserted_since().map(since => since + time_kept) else MonotonicTime.distant_future()
   thread = @timed_thread() else return closing
-  min(closing, @clock.next_alarm(@seats[thread] is :away(_, _)))
+  min(closing, @clock.next_alarm(@seats[thread].away_since() is not none))
 }
 
 // When the game's day of being kept began. With just one person, that's when they were cut off,
@@ -451,7 +455,7 @@ pub fn Room.next_alarm(self) -> MonotonicTime {
 fn Room.deserted_since(self) -> MonotonicTime? {
   if not @clock.is_paused { return none }
   if @person_count() >= 2 { return @clock.since }
-  (try @seats.first_where(seat => seat is not :robot(_))).away_since()
+  (try @seats.first_where(seat => seat is :person(_))).away_since()
 }
 
 pub fn Room.has_expired(self, now: MonotonicTime) -> Bool {
@@ -465,25 +469,23 @@ fn Room.timed_thread(self) -> Thread? {
   if @is_timed() { @playing?.turn } else { none }
 }
 
-fn Room.timed_mover(self) -> Name? {
-  if @seats[try @timed_thread()] is :person(name) { name } else { none }
-}
+fn Room.timed_mover(self) -> Name? { @seats[try @timed_thread()].connected_name() }
 
 fn Room.overdue_thread(self, now: MonotonicTime) -> Thread? {
   thread = try @timed_thread()
-  if @clock.has_run_out(@seats[thread] is :away(_, _), now) { thread } else { none }
+  if @clock.has_run_out(@seats[thread].away_since() is not none, now) { thread } else { none }
 }
 
 pub fn Room.overdue_mover(self, now: MonotonicTime) -> Name? {
   claim every name: Name { (result == name) == @is_overdue(name, now) }
 
-  if @seats[try @overdue_thread(now)] is :person(name) { name } else { none }
+  @seats[try @overdue_thread(now)].connected_name()
 }
 
 pub fn Room.has_overdue_absentee(self, now: MonotonicTime) -> Bool {
   claim result == @is_absentee_overdue(now)
 
-  @overdue_thread(now) is some(thread) and @seats[thread] is :away(_, _)
+  @overdue_thread(now) is some(thread) and @seats[thread].away_since() is not none
 }
 
 pub fn Room.remove_overdue_absentee(edit self, now: MonotonicTime) -> Text {
@@ -532,10 +534,13 @@ pub fn Room.outcome(self) -> Outcome {
   proved require @is_finished()
   claim never panics
   claim terminates
-  claim every thread in 0..game.max_seats { result.keys[thread] == @keys[thread]?.key }
+  claim every thread in 0..game.max_seats {
+    result.keys[thread]
+      == if @seats.get(thread) is some(seat) { living_key_of(seat)?.key } else { none }
+  }
 
   current = @playing else panic("the game has started")
   var keys: [SeatKey?; game.max_seats] = [none; game.max_seats]
-  for thread, living in @keys { keys[thread] = living?.key }
+  for thread, seat in @seats { keys[thread] = seat.key() }
   Outcome { keys, ending: Frozen.of(view.ending(current, @seats)) }
 }

@@ -1,15 +1,32 @@
 // The terms that the claims about a room use. Many compare it with what it was `earlier`.
 part of room
 
+// ## One seat
+
+spec fn has_connected_person(seat: Seat) -> Bool {
+  seat is :person(person) and person.away_since is none
+}
+
+// Whether this person has this seat, and isn't away.
+spec fn is_held_by(seat: Seat, name: Name) -> Bool {
+  seat is :person(person) and person.away_since is none and person.name == name
+}
+
+spec fn living_key_of(seat: Seat) -> LivingKey? {
+  if seat is :person(person) { person.key } else { none }
+}
+
 // ## Who sits where
 
 // Whether this person has a seat, and isn't away.
-pub spec fn Room.has_person(self, name: Name) -> Bool { @seats.has(:person(name)) }
+pub spec fn Room.has_person(self, name: Name) -> Bool {
+  any seat in @seats { is_held_by(seat, name) }
+}
 
 // Whether this person has a seat, and only robots sit ahead of it.
 pub spec fn Room.has_host(self, name: Name) -> Bool {
   any i, seat in @seats {
-    seat == :person(name) and every j in 0..i { @seats[j] is :robot(_) }
+    is_held_by(seat, name) and every j in 0..i { @seats[j] is :robot(_) }
   }
 }
 
@@ -17,7 +34,7 @@ pub spec fn Room.has_host(self, name: Name) -> Bool {
 pub spec fn Room.has_company(self, name: Name) -> Bool {
   @seat_to_move() is not none
     and @has_person(name)
-    and any seat in @seats { seat != :person(name) and seat is not :robot(_) }
+    and any seat in @seats { seat is :person(other) and other.name != name }
 }
 
 pub spec fn Room.robot_count(self) -> Int { @seats.count(seat => seat is :robot(_)) }
@@ -30,11 +47,15 @@ spec fn Room.seat_to_move(self) -> Seat? {
   @seats.get(try current.turn)
 }
 
-pub spec fn Room.waits_for(self, name: Name) -> Bool { @seat_to_move() == :person(name) }
+pub spec fn Room.waits_for(self, name: Name) -> Bool {
+  @seat_to_move() is some(seat) and is_held_by(seat, name)
+}
 
 pub spec fn Room.waits_for_robot(self) -> Bool { @seat_to_move() is some(:robot(_)) }
 
-pub spec fn Room.waits_for_absentee(self) -> Bool { @seat_to_move() is some(:away(_, _)) }
+pub spec fn Room.waits_for_absentee(self) -> Bool {
+  @seat_to_move() is some(:person(mover)) and mover.away_since is not none
+}
 
 // ## Moves
 
@@ -72,9 +93,9 @@ pub spec fn Room.is_overdue(self, name: Name, now: MonotonicTime) -> Bool {
 // Whether someone who is away has kept another waiting for the whole of the limit, or for 120
 // seconds of this turn in which they were away throughout.
 pub spec fn Room.is_absentee_overdue(self, now: MonotonicTime) -> Bool {
-  mover = @seat_to_move() else return false
-  has_company = any seat in @seats { seat != mover and seat is not :robot(_) }
-  mover is :away(_, _)
+  some(:person(mover)) = @seat_to_move() else return false
+  has_company = any seat in @seats { seat is :person(other) and other.name != mover.name }
+  mover.away_since is not none
     and has_company
     and (@clock.time_used(now) >= @clock.limit or @clock.time_away(now) >= 120s)
 }
@@ -83,7 +104,8 @@ pub spec fn Room.is_absentee_overdue(self, now: MonotonicTime) -> Bool {
 // has been paused for that long.
 pub spec fn Room.is_forsaken(self, now: MonotonicTime) -> Bool {
   any seat in @seats {
-    seat is :away(_, since)
+    seat is :person(person)
+      and person.away_since is some(since)
       and if every other in @seats { other == seat or other is :robot(_) } {
         now - since >= 24h
       } else {
@@ -121,23 +143,23 @@ pub spec fn Room.keeps_away_turn(self, earlier: Room, now: MonotonicTime) -> Boo
 
 // ## How seats change
 
-pub spec fn Room.has_same_seats(self, earlier: Room) -> Bool {
-  @seats == earlier.seats and @keys == earlier.keys
-}
+pub spec fn Room.has_same_seats(self, earlier: Room) -> Bool { @seats == earlier.seats }
 
 pub spec fn Room.has_same_seat(self, earlier: Room, thread: Thread) -> Bool {
-  @seats.get(thread) == earlier.seats.get(thread) and @keys[thread] == earlier.keys[thread]
+  @seats.get(thread) == earlier.seats.get(thread)
 }
 
-// Whether each seat and key is as it was, but that this person's may have gone to a robot.
+// Whether each seat is as it was, but that this person's may have gone to a robot.
 pub spec fn Room.only_unseats(self, earlier: Room, name: Name) -> Bool {
   every thread in 0..game.max_seats {
     @has_same_seat(earlier, thread)
-      or (earlier.seats.get(thread) == :person(name) and @seats.get(thread) is some(:robot(_)))
+      or (earlier.seats.get(thread) is some(seat)
+        and is_held_by(seat, name)
+        and @seats.get(thread) is some(:robot(_)))
   }
 }
 
-// Whether each seat and key is as it was, but that the mover's has gone to a robot.
+// Whether each seat is as it was, but that the mover's has gone to a robot.
 pub spec fn Room.unseats_mover(self, earlier: Room) -> Bool {
   every thread in 0..game.max_seats {
     if earlier.playing?.turn == thread {
@@ -148,25 +170,46 @@ pub spec fn Room.unseats_mover(self, earlier: Room) -> Bool {
   }
 }
 
-// Whether each seat and key is as it was, but that this person has been away since `now`, with
+// Whether each seat is as it was, but that this person has been away since `now`, with
 // all of their 120 seconds to come if it's their turn.
 pub spec fn Room.keeps_seat_for(self, earlier: Room, name: Name, now: MonotonicTime) -> Bool {
-  @keys == earlier.keys
-    and (not earlier.waits_for(name) or @clock.time_away(now) == 0s)
+  (not earlier.waits_for(name) or @clock.time_away(now) == 0s)
     and @seats.size == earlier.seats.size
     and every thread, seat in earlier.seats {
-      @seats[thread] == if seat == :person(name) { :away(name, now) } else { seat }
+      if is_held_by(seat, name) {
+        @seats[thread] is :person(after)
+          and after.name == name
+          and after.key == living_key_of(seat)
+          and after.away_since == now
+      } else {
+        @seats[thread] == seat
+      }
     }
 }
 
-// Whether each seat and key is as it was, but that this person may have the seat that had this key.
+// Whether each seat is as it was, but that this person may have the seat that had this key.
 pub spec fn Room.only_admits(self, earlier: Room, name: Name, given: SeatKey?) -> Bool {
   every thread in 0..game.max_seats {
     @has_same_seat(earlier, thread)
-      or (earlier.keys[thread] is some(living)
+      or (earlier.seats.get(thread) is some(before)
+        and living_key_of(before) is some(living)
         and living.key == given
-        and @seats.get(thread) == :person(name)
-        and (@keys[thread]?.uses_left else 0) == living.uses_left - 1)
+        and @seats.get(thread) is some(after)
+        and is_held_by(after, name)
+        and (living_key_of(after)?.uses_left else 0) == living.uses_left - 1)
+  }
+}
+
+// Whether each seat is as it was, but for its key.
+spec fn Room.only_gives_keys(self, earlier: Room) -> Bool {
+  @seats.size == earlier.seats.size and every thread, seat in earlier.seats {
+    if seat is :person(before) {
+      @seats[thread] is :person(after)
+        and after.name == before.name
+        and after.away_since == before.away_since
+    } else {
+      @seats[thread] == seat
+    }
   }
 }
 
