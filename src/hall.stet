@@ -8,6 +8,7 @@ import shared_state { SharedState, Table, Tx, Visitor }
 import tasks
 import ./command { Message, Name, RoomId }
 import ./game { Move, QuiltSize }
+import ./layout { Thread }
 import ./picture { Style }
 import ./results { Results }
 import ./room { Complaint, Departure, Room }
@@ -107,7 +108,7 @@ pub fn Hall.exit(edit self, edit tx: Tx, name: Name, now: MonotonicTime) {
 
   if @players.at(name).room is some(id) {
     if @rooms.at(id).key_of(name) is none {
-      @leave_room(edit tx, name, id, :by_choice, now)
+      @leave_room(edit tx, name, id, now)
     } else {
       @go_away(edit tx, name, id, now)
     }
@@ -183,7 +184,7 @@ pub fn Hall.run_line(edit self, edit tx: Tx, name: Name, line: Str, now: Monoton
       @tell(edit tx, name, "Color is {if style is :color { "on" } else { "off" }}.")
     }
     :quit => {
-      if @players.at(name).room is some(id) { @leave_room(edit tx, name, id, :by_choice, now) }
+      if @players.at(name).room is some(id) { @leave_room(edit tx, name, id, now) }
       @tell(edit tx, name, "Goodbye.")
       @players.at_to_edit(name).outbox.is_last = true
     }
@@ -192,7 +193,7 @@ pub fn Hall.run_line(edit self, edit tx: Tx, name: Name, line: Str, now: Monoton
     :join(id) => @join_room(edit tx, name, id)
     :robot => @seat_robot(edit tx, name)
     :leave => {
-      @leave_room(edit tx, name, @room_of(name), :by_choice, now)
+      @leave_room(edit tx, name, @room_of(name), now)
       @tell(edit tx, name, "You've left the room.")
     }
     :start => @start_game(edit tx, name, now)

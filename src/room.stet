@@ -154,26 +154,26 @@ fn Room.add_seat(edit self, seat: Seat) -> Text {
   "{seat.label()} sits down. The room is {@summary()}."
 }
 
-// Once the game has begun, a robot takes the seat, so that the others can finish.
-pub fn Room.remove_person(edit self, name: Name, why: Departure, now: MonotonicTime) -> Text {
-  proved require @has_person(name)
+// Takes this seat from its person, who may be away. Once the game has begun, a robot takes it, so
+// that the others can finish.
+pub fn Room.unseat(edit self, thread: Thread, why: Departure, now: MonotonicTime) -> Text {
+  proved require @has_person_at(thread)
   claim never panics
   claim @has_same_turn(old self, now) and @keeps_away_turn(old self, now)
   claim if @playing is none { @robot_count() == (old self).robot_count() }
-  claim every each: Name {
-    @has_person(each) == (each != name and (old self).has_person(each))
+  claim every name: Name {
+    @has_person(name) == ((old self).has_person(name) and not (old self).is_seat_of(thread, name))
   }
 
-  claim every other: Name { other == name or @holds_turn(old self, other, now) }
+  claim every name: Name {
+    (old self).is_seat_of(thread, name) or @holds_turn(old self, name, now)
+  }
 
   // Before a game the others close up in order, and during one they keep their threads.
-  claim if @playing is none {
-    @seats == (old @seats).filter(seat => not is_held_by(seat, name))
-  }
+  claim if @playing is none { @seats == (old @seats).without(thread) }
+  claim if @playing is not none { @gives_to_robot(old self, thread) }
 
-  claim if @playing is not none { @only_unseats(old self, name) }
-
-  thread = @thread_of(name)
+  name = @seats[thread].label()
   if @playing is none {
     was_host = @host() == name
     _ = @seats.remove(thread)
@@ -181,13 +181,6 @@ pub fn Room.remove_person(edit self, name: Name, why: Departure, now: MonotonicT
     return "{name} leaves."
   }
 
-  @give_to_robot(thread, why, now)
-}
-
-fn Room.give_to_robot(edit self, thread: Thread, why: Departure, now: MonotonicTime) -> Text {
-  proved require @playing is not none and thread < @seats.size
-
-  name = @seats[thread].label()
   @seats[thread] = :robot("{name}'s robot")
   update_clock(edit @clock, @seats, now)
   "{name} {why.verb}, and a robot carries on in their thread."
@@ -209,9 +202,22 @@ pub fn Room.keep_seat(edit self, name: Name, now: MonotonicTime) -> Text {
   "{name} is away, and their seat is kept."
 }
 
-fn Room.thread_of(self, name: Name) -> Thread {
+pub fn Room.thread_of(self, name: Name) -> Thread {
+  proved require @has_person(name)
+  claim never panics
+  claim @is_seat_of(result, name)
+
   @seats.find_where(seat => seat is :person(person) and person.name == name and seat.is_connected())
     else panic("a player has a seat in their room")
+}
+
+// Returns none if that seat's person is away.
+pub fn Room.name_connected_at(self, thread: Thread) -> Name? {
+  proved require @has_person_at(thread)
+  claim never panics
+  claim every name: Name { (result == name) == @is_seat_of(thread, name) }
+
+  @seats[thread].connected_name()
 }
 
 fn Room.person_at(self, thread: Thread) -> read Person {
@@ -471,30 +477,12 @@ fn Room.timed_thread(self) -> Thread? {
 
 fn Room.timed_mover(self) -> Name? { @seats[try @timed_thread()].connected_name() }
 
-fn Room.overdue_thread(self, now: MonotonicTime) -> Thread? {
+// The mover's thread, if their time is up.
+pub fn Room.overdue_thread(self, now: MonotonicTime) -> Thread? {
+  claim result == if @is_overdue(now) { @playing?.turn } else { none }
+
   thread = try @timed_thread()
   if @clock.has_run_out(@seats[thread].away_since() is not none, now) { thread } else { none }
-}
-
-pub fn Room.overdue_mover(self, now: MonotonicTime) -> Name? {
-  claim every name: Name { (result == name) == @is_overdue(name, now) }
-
-  @seats[try @overdue_thread(now)].connected_name()
-}
-
-pub fn Room.has_overdue_absentee(self, now: MonotonicTime) -> Bool {
-  claim result == @is_absentee_overdue(now)
-
-  @overdue_thread(now) is some(thread) and @seats[thread].away_since() is not none
-}
-
-pub fn Room.remove_overdue_absentee(edit self, now: MonotonicTime) -> Text {
-  proved require @has_overdue_absentee(now)
-  claim never panics
-  claim @has_same_turn(old self, now) and @unseats_mover(old self)
-  claim every name: Name { @has_person(name) == (old self).has_person(name) }
-
-  @give_to_robot(@overdue_thread(now) else panic("someone is overdue"), :out_of_time, now)
 }
 
 // Returns the mover, just once, when it's time to warn them. One who is away misses the warning.

@@ -14,23 +14,24 @@ pub fn Hall.check_clock(edit self, edit tx: Tx, id: RoomId, now: MonotonicTime) 
   claim @keeps_ground_rules(old self, now, set_up_by: none)
   claim @has_same_players(old self)
 
-  // Whoever has kept another person waiting for the whole limit loses their seat.
+  // A connected mover who is overdue is left in no room.
   claim every name: Name {
     if (old self).is_overdue(id, name, now) { @players.get(name)?.room is none }
   }
 
-  // Nobody else loses their seat, their turn or any of their time.
+  // Nobody else who is connected loses their seat, their turn or any of their time.
   claim every name: Name {
     (old self).is_overdue(id, name, now)
       or (@keeps_seat(old self, name) and @holds_turn(old self, name, now))
   }
 
-  // Someone who is away loses their seat exactly when they're overdue, and their game after a day.
+  // A forsaken game closes, and an overdue mover's seat goes to a robot. Any other mover who is
+  // away keeps their turn.
   claim every each: RoomId {
     if (old @rooms).get(each) is some(before) {
       if each == id and before.is_forsaken(now) {
         not @rooms.has(id)
-      } else if each == id and before.is_absentee_overdue(now) {
+      } else if each == id and before.is_overdue(now) {
         if @rooms.get(id) is some(after) { after.unseats_mover(before) }
       } else {
         @keeps_away_turn_in(old self, each, now) or @has_evicted(old self, each)
@@ -49,12 +50,12 @@ pub fn Hall.check_clock(edit self, edit tx: Tx, id: RoomId, now: MonotonicTime) 
 
   if not @rooms.has(id) { return }
   if @rooms.at(id).has_expired(now) { return @close_room(id) }
-  if @rooms.at(id).overdue_mover(now) is some(name) {
-    @leave_room(edit tx, name, id, :out_of_time, now)
-    @tell(edit tx, name, "You ran out of time, and a robot carries on in your thread.")
-  } else if @rooms.at(id).has_overdue_absentee(now) {
-    @excuse_silence(id, now)
-    @carry_on(edit tx, id, @rooms.at_to_edit(id).remove_overdue_absentee(now), now)
+  if @rooms.at(id).overdue_thread(now) is some(thread) {
+    mover = @rooms.at(id).name_connected_at(thread)
+    @unseat(edit tx, id, thread, :out_of_time, now)
+    if mover is some(name) {
+      @tell(edit tx, name, "You ran out of time, and a robot carries on in your thread.")
+    }
   } else if @rooms.at_to_edit(id).take_warning(now) is some(name) {
     @tell(edit tx, name, "One minute left.")
   }

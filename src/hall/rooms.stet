@@ -85,39 +85,56 @@ fn Hall.seat_robot(edit self, edit tx: Tx, name: Name) {
   @tell_room(edit tx, id, @rooms.at_to_edit(id).add_robot(name))
 }
 
-fn Hall.leave_room(
-  edit self,
-  edit tx: Tx,
-  name: Name,
-  id: RoomId,
-  why: Departure,
-  now: MonotonicTime,
-) {
+fn Hall.leave_room(edit self, edit tx: Tx, name: Name, id: RoomId, now: MonotonicTime) {
   proved require @players.get(name)?.room == id
   claim never panics except [shared_state.Table.remove]
   claim @keeps_ground_rules(old self, now, set_up_by: none)
   claim @has_same_players(old self) and @players.get(name)?.room is none
   claim @spares_others(old self, name, now) and @keeps_away_turns_unless_evicted(old self, now)
-  claim every other: Name { other == name or @keeps_seat(old self, other) }
   claim @only_unseats(old self, name)
 
+  @unseat(edit tx, id, @rooms.at(id).thread_of(name), :by_choice, now)
+}
+
+// This is the one way in which a person loses their seat, whether or not they're away.
+fn Hall.unseat(
+  edit self,
+  edit tx: Tx,
+  id: RoomId,
+  thread: Thread,
+  why: Departure,
+  now: MonotonicTime,
+) {
+  proved require @rooms.get(id) is some(found) and found.has_person_at(thread)
+  spec before = (old @rooms).at(id)
+  claim never panics except [shared_state.Table.remove]
+  claim @keeps_ground_rules(old self, now, set_up_by: none)
+  claim @has_same_players(old self) and @only_gives_to_robot(old self, id, thread)
+
+  // Whoever was connected in that seat is in no room, and nobody else loses a seat or a turn.
+  claim every name: Name {
+    if before.is_seat_of(thread, name) {
+      @players.get(name)?.room is none
+    } else {
+      @keeps_seat(old self, name) and @holds_turn(old self, name, now)
+    }
+  }
+
+  claim every each: RoomId {
+    (each == id and before.playing?.turn == thread and before.waits_for_absentee())
+      or @keeps_away_turn_in(old self, each, now)
+      or @has_evicted(old self, each)
+  }
+
   @excuse_silence(id, now)
-  @players.at_to_edit(name).room = none
-  news = @rooms.at_to_edit(id).remove_person(name, why, now)
+  if @rooms.at(id).name_connected_at(thread) is some(name) { @players.at_to_edit(name).room = none }
+  news = @rooms.at_to_edit(id).unseat(thread, why, now)
   if @rooms.at(id).person_count() == 0 { return @rooms.remove(id) }
   set_unattended(edit @unattended, id, @rooms.at(id).is_unattended())
 
   // The person who is left may have been away for most of their day.
   if @rooms.at(id).is_unattended() { tx.wake_all(alarm_moved) }
-  prove @keeps_all_away_turns(old self, now)
-  prove every each: RoomId {
-    if (old @rooms).get(each) is some(before) and before.waits_for_absentee() {
-      @rooms.get(each) is some(after) and after.waits_for_absentee()
-    }
-  }
-
   @carry_on(edit tx, id, news, now)
-  prove @keeps_all_away_turns(old self, now)
   @limit_unattended()  // This comes last, since the robots may have finished the game.
 }
 

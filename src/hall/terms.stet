@@ -76,7 +76,7 @@ spec fn Hall.has_made(self, earlier: Hall, name: Name, move: Move) -> Bool {
 }
 
 spec fn Hall.is_overdue(self, id: RoomId, name: Name, now: MonotonicTime) -> Bool {
-  @rooms.get(id) is some(found) and found.is_overdue(name, now)
+  @rooms.get(id) is some(found) and found.waits_for(name) and found.is_overdue(now)
 }
 
 spec fn Hall.holds_turn(self, earlier: Hall, name: Name, now: MonotonicTime) -> Bool {
@@ -146,11 +146,20 @@ spec fn Hall.only_seats_people(self, earlier: Hall) -> Bool {
   }
 }
 
-// The same, but that a robot may have taken over from `actor`.
+// Whether each game that's still open has the same seats, but that `actor`'s may be a robot's.
 spec fn Hall.only_unseats(self, earlier: Hall, actor: Name) -> Bool {
   every id: RoomId {
     if earlier.game_room(id) is some(before) and @rooms.get(id) is some(after) {
       after.only_unseats(before, actor)
+    }
+  }
+}
+
+// Whether each game that's still open has the same seats, but that this one has gone to a robot.
+spec fn Hall.only_gives_to_robot(self, earlier: Hall, id: RoomId, thread: Thread) -> Bool {
+  every each: RoomId {
+    if earlier.game_room(each) is some(before) and @rooms.get(each) is some(after) {
+      if each == id { after.gives_to_robot(before, thread) } else { after.has_same_seats(before) }
     }
   }
 }

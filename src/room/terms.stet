@@ -23,6 +23,16 @@ pub spec fn Room.has_person(self, name: Name) -> Bool {
   any seat in @seats { is_held_by(seat, name) }
 }
 
+// Whether this person has the seat with this thread, and isn't away.
+pub spec fn Room.is_seat_of(self, thread: Thread, name: Name) -> Bool {
+  @seats.get(thread) is some(seat) and is_held_by(seat, name)
+}
+
+// Whether this seat is a person's, even one who is away.
+pub spec fn Room.has_person_at(self, thread: Thread) -> Bool {
+  @seats.get(thread) is some(:person(_))
+}
+
 // Whether this person has a seat, and only robots sit ahead of it.
 pub spec fn Room.has_host(self, name: Name) -> Bool {
   any i, seat in @seats {
@@ -85,19 +95,13 @@ pub spec fn Room.max_moves_left(self) -> Int {
 
 // ## Time
 
-// Whether this person has kept another waiting for the whole of the limit.
-pub spec fn Room.is_overdue(self, name: Name, now: MonotonicTime) -> Bool {
-  @waits_for(name) and @has_company(name) and @clock.time_used(now) >= @clock.limit
-}
-
-// Whether someone who is away has kept another waiting for the whole of the limit, or for 120
-// seconds of this turn in which they were away throughout.
-pub spec fn Room.is_absentee_overdue(self, now: MonotonicTime) -> Bool {
+// Whether the mover has kept another person waiting for the whole of the limit, or for 120 seconds
+// of this turn in which the mover was away throughout.
+pub spec fn Room.is_overdue(self, now: MonotonicTime) -> Bool {
   some(:person(mover)) = @seat_to_move() else return false
   has_company = any seat in @seats { seat is :person(other) and other.name != mover.name }
-  mover.away_since is not none
-    and has_company
-    and (@clock.time_used(now) >= @clock.limit or @clock.time_away(now) >= 120s)
+  is_away_too_long = mover.away_since is not none and @clock.time_away(now) >= 120s
+  has_company and (@clock.time_used(now) >= @clock.limit or is_away_too_long)
 }
 
 // Whether the game's only person was cut off a day ago or more, or it has several, and its clock
@@ -153,21 +157,23 @@ pub spec fn Room.has_same_seat(self, earlier: Room, thread: Thread) -> Bool {
 pub spec fn Room.only_unseats(self, earlier: Room, name: Name) -> Bool {
   every thread in 0..game.max_seats {
     @has_same_seat(earlier, thread)
-      or (earlier.seats.get(thread) is some(seat)
-        and is_held_by(seat, name)
-        and @seats.get(thread) is some(:robot(_)))
+      or (earlier.is_seat_of(thread, name) and @seats.get(thread) is some(:robot(_)))
   }
 }
 
-// Whether each seat is as it was, but that the mover's has gone to a robot.
-pub spec fn Room.unseats_mover(self, earlier: Room) -> Bool {
+// Whether each seat is as it was, but that this one has gone to a robot.
+pub spec fn Room.gives_to_robot(self, earlier: Room, vacated: Thread) -> Bool {
   every thread in 0..game.max_seats {
-    if earlier.playing?.turn == thread {
+    if thread == vacated {
       @seats.get(thread) is some(:robot(_))
     } else {
       @has_same_seat(earlier, thread)
     }
   }
+}
+
+pub spec fn Room.unseats_mover(self, earlier: Room) -> Bool {
+  earlier.playing?.turn is some(mover) and @gives_to_robot(earlier, mover)
 }
 
 // Whether each seat is as it was, but that this person has been away since `now`, with
