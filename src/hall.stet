@@ -30,6 +30,10 @@ pub type Hall {
   rooms: Table<RoomId, Room> = Table(),
   last_room_id: RoomId = 0,
 
+  // Where `back` should look for each key that was made for a game that's still open. Only the room
+  // knows whether that key is living.
+  rooms_by_key: Table<SeatKey, RoomId> = Table(),
+
   // The rooms with nobody connected, in the order in which they became so. It's frozen so that only
   // the changes that edit it have to copy it.
   unattended: Frozen<List<RoomId>> = Frozen.of([]),
@@ -64,6 +68,7 @@ pub type Hall {
 fn Hall.visit_tables(edit self, edit visitor: Visitor) {
   @players.visit(edit visitor)
   @rooms.visit(edit visitor)
+  @rooms_by_key.visit(edit visitor)
 }
 
 pub fn new(seed: Int, turn_limit: Duration) -> SharedState<Hall> {

@@ -469,6 +469,10 @@ fn Trial.compare(edit self) {
     }
   }
 
+  // No key is still listed once its room has closed.
+  games = @rooms.filter(each => each.moves_made is not none)
+  expect @hall.rooms_by_key.size() == games.sum(each => each.seats.size)
+
   for each in @rooms {
     expect @hall.rooms.at(each.id).people() == each.present().map(name_of)
     expect not each.waits_for_robot()

@@ -85,6 +85,8 @@ pub fn Room.is_unattended(self) -> Bool {
   not @seats.any(seat => seat.is_connected())
 }
 
+pub fn Room.seat_count(self) -> Int { @seats.size }
+
 // This counts those who are away too.
 pub fn Room.person_count(self) -> Int { @seats.count(seat => seat is :person(_)) }
 
@@ -173,7 +175,7 @@ pub fn Room.unseat(edit self, thread: Thread, why: Departure, now: MonotonicTime
   claim if @playing is none { @seats == (old @seats).without(thread) }
   claim if @playing is not none { @gives_to_robot(old self, thread) }
 
-  name = @seats[thread].label()
+  name = copy @person_at(thread).name
   if @playing is none {
     was_host = @host() == name
     _ = @seats.remove(thread)
@@ -276,10 +278,11 @@ pub fn Room.take_up_seat(edit self, key: SeatKey, name: Name, now: MonotonicTime
     }
   }
 
-  living = @person_at(thread).key else panic("that thread has the key")
-  former = replace(edit @seats[thread], :person(Person { name, key: living.after_use() })).label()
+  former = copy @person_at(thread)
+  living = former.key else panic("that thread has the key")
+  @seats[thread] = :person(Person { name, key: living.after_use() })
   update_clock(edit @clock, @seats, now)
-  if former == name { "{name} is back." } else { "{former} is back, as {name}." }
+  if former.name == name { "{name} is back." } else { "{former.name} is back, as {name}." }
 }
 
 pub fn no_such_key() -> Complaint { Complaint { text: "No seat has that key." } }
@@ -314,7 +317,7 @@ pub fn Room.not_started(self, name: Name) -> Complaint {
 
 // Each person is given the key for their thread.
 pub fn Room.start(edit self, name: Name, keys: [SeatKey], now: MonotonicTime) -> Text {
-  proved require @has_person(name) and keys.size == game.max_seats
+  proved require @has_person(name) and keys.size >= @seat_count()
   claim succeeds == (old @playing is none and @has_host(name) and @seats.size >= 2)
   claim @only_gives_keys(old self)
   claim if succeeds { @has_fresh_turn(now) }

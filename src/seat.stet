@@ -14,7 +14,7 @@ pub data Person { name: Name, key: LivingKey? = none, away_since: MonotonicTime?
 
 pub type Seat = person(Person) | robot(label: Text)
 
-pub fn Seat.label(self) -> Text {
+pub fn Seat.label(self) -> Str {
   match self {
     :person(person) => person.name
     :robot(label) => label

@@ -1,6 +1,18 @@
 // Keys, and going away from a seat and coming back to it.
 part of hall
 
+// The keys for this room's seats, by thread. They're the same each time.
+fn Hall.make_keys(self, id: RoomId) -> List<SeatKey> {
+  proved require @rooms.has(id)
+
+  List.filled_by(@rooms.at(id).seat_count(), thread => @key_maker.key_for(id, thread))
+}
+
+fn Hall.forget_keys(edit self, id: RoomId) {
+  if @rooms.at(id).playing is none { return }
+  for key in @make_keys(id) { @rooms_by_key.remove(key) }
+}
+
 // Nothing else shows a key to anyone.
 fn Hall.tell_key(edit self, edit tx: Tx, name: Name) {
   proved require @players.has(name)
@@ -33,8 +45,8 @@ fn Hall.room_with_key(self, key: SeatKey, now: MonotonicTime) -> RoomId? {
   claim never panics
   claim if result is some(id) { @rooms.has(id) }
 
-  [id, ..] = @rooms.keys_where((_, each) => each.accepts(key, now)) else return none
-  id
+  id = try @rooms_by_key.get(key)
+  if (try @rooms.get(id)).accepts(key, now) { id } else { none }
 }
 
 fn Hall.come_back(edit self, edit tx: Tx, name: Name, given: SeatKey?, now: MonotonicTime) {

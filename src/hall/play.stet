@@ -8,8 +8,9 @@ fn Hall.start_game(edit self, edit tx: Tx, name: Name, now: MonotonicTime) {
   claim every each: Name { @holds_turn(old self, each, now) }
 
   id = @room_of(name)
-  keys = List.filled_by(game.max_seats, thread => @key_maker.key_for(id, thread))
+  keys = @make_keys(id)
   @tell_room(edit tx, id, @rooms.at_to_edit(id).start(name, keys, now))
+  for key in keys { @rooms_by_key.put(key, id) }
   @let_robots_move(edit tx, id, now)
   for each in @rooms.at(id).people() { @tell_key(edit tx, each) }
   @conclude(edit tx, id)

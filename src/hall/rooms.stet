@@ -129,7 +129,11 @@ fn Hall.unseat(
   @excuse_silence(id, now)
   if @rooms.at(id).name_connected_at(thread) is some(name) { @players.at_to_edit(name).room = none }
   news = @rooms.at_to_edit(id).unseat(thread, why, now)
-  if @rooms.at(id).person_count() == 0 { return @rooms.remove(id) }
+  if @rooms.at(id).person_count() == 0 {
+    @forget_keys(id)
+    return @rooms.remove(id)
+  }
+
   set_unattended(edit @unattended, id, @rooms.at(id).is_unattended())
 
   // The person who is left may have been away for most of their day.
@@ -145,6 +149,7 @@ fn Hall.close_room(edit self, id: RoomId) {
   claim never panics except [shared_state.Table.remove]
   claim @has_closed(old self, id)
 
+  @forget_keys(id)
   people = @rooms.at(id).people()
   for at, name in people {
     invariant @has_same_players(old self)
