@@ -88,7 +88,18 @@ pub fn Room.is_unattended(self) -> Bool {
 pub fn Room.seat_count(self) -> Int { @seats.size }
 
 // This counts those who are away too.
-pub fn Room.person_count(self) -> Int { @seats.count(seat => seat is :person(_)) }
+fn Room.person_count(self) -> Int { @seats.count(seat => seat is :person(_)) }
+
+// Whether any seat but this one is a person's, even one who is away.
+pub fn Room.has_other_person(self, thread: Thread) -> Bool {
+  claim result == any other in 0..@seats.size { other != thread and @has_person_at(other) }
+
+  for other, seat in @seats {
+    if other != thread and seat is :person(_) { return true }
+  }
+
+  false
+}
 
 // Seats are in the order in which they were taken, so this is the person who has sat longest.
 fn Room.host(self) -> Name? {
@@ -192,7 +203,7 @@ pub fn Room.keep_seat(edit self, name: Name, now: MonotonicTime) -> Text {
   proved require @has_person(name) and @key_of(name) is not none
   claim never panics
   claim @has_same_turn(old self, now) and @keeps_away_turn(old self, now)
-  claim @keeps_seat_for(old self, name, now)
+  claim @playing is not none and @keeps_seat_for(old self, name, now)
   claim every each: Name {
     @has_person(each) == (each != name and (old self).has_person(each))
   }
@@ -319,7 +330,8 @@ pub fn Room.not_started(self, name: Name) -> Complaint {
 pub fn Room.start(edit self, name: Name, keys: [SeatKey], now: MonotonicTime) -> Text {
   proved require @has_person(name) and keys.size >= @seat_count()
   claim succeeds == (old @playing is none and @has_host(name) and @seats.size >= 2)
-  claim @only_gives_keys(old self)
+  claim @only_gives_keys(old self) and @clock.limit == old @clock.limit
+  claim every each: Name { @has_person(each) == (old self).has_person(each) }
   claim if succeeds { @has_fresh_turn(now) }
   claim if succeeds { @seat_to_move() == @seats[0] } else { identical(self, old self) }
 
@@ -485,7 +497,8 @@ pub fn Room.overdue_thread(self, now: MonotonicTime) -> Thread? {
   claim result == if @is_overdue(now) { @playing?.turn } else { none }
 
   thread = try @timed_thread()
-  if @clock.has_run_out(@seats[thread].away_since() is not none, now) { thread } else { none }
+  :person(mover) = @seats[thread] else return none
+  if @clock.has_run_out(mover.away_since is not none, now) { thread } else { none }
 }
 
 // Returns the mover, just once, when it's time to warn them. One who is away misses the warning.

@@ -9,6 +9,10 @@ fn Hall.make_keys(self, id: RoomId) -> List<SeatKey> {
 }
 
 fn Hall.forget_keys(edit self, id: RoomId) {
+  proved require @rooms.has(id)
+  claim never panics except [shared_state.Table.remove]
+  claim identical(self, Hall { ..old self, rooms_by_key: @rooms_by_key })
+
   if @rooms.at(id).playing is none { return }
   for key in @make_keys(id) { @rooms_by_key.remove(key) }
 }
@@ -38,6 +42,8 @@ fn Hall.go_away(edit self, edit tx: Tx, name: Name, id: RoomId, now: MonotonicTi
   news = @rooms.at_to_edit(id).keep_seat(name, now)
   set_unattended(edit @unattended, id, @rooms.at(id).is_unattended())
   @tell_room(edit tx, id, news)
+  prove @spares_others(old self, name, now)
+  prove @keeps_quilts(old self) and @respects_hosts(old self, none)
   @limit_unattended()
 }
 
