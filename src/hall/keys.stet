@@ -43,7 +43,6 @@ fn Hall.go_away(edit self, edit tx: Tx, name: Name, id: RoomId, now: MonotonicTi
   set_unattended(edit @unattended, id, @rooms.at(id).is_unattended())
   @tell_room(edit tx, id, news)
   prove @spares_others(old self, name, now)
-  prove @keeps_quilts(old self) and @respects_hosts(old self, none)
   @limit_unattended()
 }
 

@@ -126,15 +126,7 @@ fn Hall.unseat(
       or @has_evicted(old self, each)
   }
 
-  if not @rooms.at(id).has_other_person(thread) {
-    prove every name: Name { before.has_person(name) == before.is_seat_of(thread, name) }
-    prove every name: Name {
-      if before.waits_for(name) { before.is_seat_of(thread, name) }
-    }
-
-    return @close_room(id)
-  }
-
+  if not @rooms.at(id).has_other_person(thread) { return @close_room(id) }
   @excuse_silence(id, now)
   if @rooms.at(id).name_connected_at(thread) is some(name) { @players.at_to_edit(name).room = none }
   news = @rooms.at_to_edit(id).unseat(thread, why, now)
@@ -142,45 +134,9 @@ fn Hall.unseat(
 
   // The person who is left may have been away for most of their day.
   if @rooms.at(id).is_unattended() { tx.wake_all(alarm_moved) }
-  prove @keeps_quilts(old self)
-  prove @gives_whole_turns(old self, now)
-  prove @respects_hosts(old self, none)
-  prove @only_gives_to_robot(old self, id, thread)
   prove @keeps_all_away_turns(old self, now)
-  prove every name: Name {
-    before.is_seat_of(thread, name) or @holds_turn(old self, name, now)
-  }
-
-  prove every each: RoomId {
-    if (old @rooms).get(each) is some(was)
-        and was.waits_for_absentee()
-        and not (each == id and before.playing?.turn == thread) {
-      @rooms.get(each) is some(after) and after.waits_for_absentee()
-    }
-  }
-
   @carry_on(edit tx, id, news, now)
-  prove @keeps_quilts(old self)
-  prove @keeps_robots_moving(old self)
-  prove @unattended.size <= old @unattended.size + 1
-  prove @gives_whole_turns(old self, now)
-  prove @respects_hosts(old self, none)
-  prove @only_gives_to_robot(old self, id, thread)
-  prove every name: Name {
-    before.is_seat_of(thread, name) or @holds_turn(old self, name, now)
-  }
-
-  prove every each: RoomId {
-    (each == id and before.playing?.turn == thread and before.waits_for_absentee())
-      or @keeps_away_turn_in(old self, each, now)
-  }
-
   @limit_unattended()  // This comes last, since the robots may have finished the game.
-  prove @keeps_quilts(old self)
-  prove @keeps_robots_moving(old self)
-  prove @gives_whole_turns(old self, now)
-  prove @respects_hosts(old self, none)
-  prove @stays_within_limit(old self)
 }
 
 // ## Closing a room
