@@ -1,5 +1,5 @@
 // Short ways to write patches and spots in tests.
-import ./patch { Color, Lie, Patch, Pose, Spot }
+import ./patch { Color, Patch, Pose, Spot }
 
 pub fn at(word: Str) -> Spot { patch.parse_spot(word) else panic("not a spot") }
 

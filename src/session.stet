@@ -42,7 +42,8 @@ type Ending =
   // the server is shutting down. send_goodbye has the words for each.
   | input_ended(listener.EndReason)
 
-  // Nothing more can be sent. Their link has stalled, or the connection was reset or canceled.
+  // Nothing more can be sent. The connection was reset or canceled, or their link has stalled: they
+  // took no output for a minute, or for an hour if they're behind talk and their commands wait too.
   | broken
 
 pub fn handle_connection(edit connection: listener.Connection) {
